@@ -1,0 +1,117 @@
+// The communal dung piles: how far each one smells, who knows it, and which one a llama goes to.
+// The dung itself is in the ledger. A pile that's left alone rots to nothing, but its place is
+// kept.
+import ./grid { Spot }
+
+// A llama will walk this many paces to a pile that it knows.
+pub const reach = 17
+
+// From this close, a llama notices any pile, even a stranger's or one that has rotted away.
+pub const notice = 11
+
+// From this close, a llama is standing on the pile.
+pub const on_pile = 2
+
+// A pile's smell thins out to nothing at this distance.
+pub const smell_radius = 8
+
+// Smells and scents lose one point a second, so these are also how long they last.
+pub const strongest_smell = 160
+pub const strongest_scent = 300
+const smell_per_visit = 60
+const scent_per_visit = 90
+
+pub type Smell = Int where 0 <= it <= strongest_smell
+pub type Scent = Int where 0 <= it <= strongest_scent
+
+pub const herd_count = 3
+pub type HerdId = Int where 0 <= it < herd_count
+
+// `smell` is what puts any llama off its food. `scents` is how familiar the pile is to each herd.
+pub data Pile { spot: Spot, smell: Smell = 0, scents: [Scent; herd_count] = [0; herd_count] }
+
+pub type Piles { pub readonly all: List<Pile> }
+  // No pile is ever started on the doorstep of another.
+  claim every later in 0..@all.size {
+    every earlier in 0..later { not @all[earlier].spot.is_within(notice, @all[later].spot) }
+  }
+
+pub fn Piles.new() -> Piles { Piles { all: [] } }
+
+pub fn Pile.smell_at(self, spot: Spot) -> Size {
+  claim if spot == @spot { result == @smell }
+  claim if not @spot.is_within(smell_radius, spot) { result == 0 }
+
+  limit = smell_radius * smell_radius
+  @smell * max(limit - @spot.distance_squared(spot), 0) / limit
+}
+
+// Where two piles' smells meet, they add up.
+pub fn Piles.smell_at(self, spot: Spot) -> Int { @all.sum(pile => pile.smell_at(spot)) }
+
+// Whether a llama of this herd, standing here, knows of the pile and has it within reach.
+pub fn Pile.serves(self, herd: HerdId, spot: Spot) -> Bool {
+  claim if result { @spot.is_within(reach, spot) }
+  claim if @scents[herd] > 0 { result == @spot.is_within(reach, spot) }
+
+  @spot.is_within(if @scents[herd] > 0 { reach } else { notice }, spot)
+}
+
+// The pile that a llama heads for, which is the most familiar of those that serve it.
+pub fn Piles.choose(self, herd: HerdId, spot: Spot) -> Size? {
+  claim (result is none) == (not @all.any(pile => pile.serves(herd, spot)))
+  claim if result is some(chosen) {
+    chosen < @all.size and @all[chosen].serves(herd, spot) and every pile in @all {
+      not pile.serves(herd, spot) or pile.scents[herd] <= @all[chosen].scents[herd]
+    }
+  }
+
+  var best: Size? = none
+  for index, pile in @all {
+    invariant (best is none) == (not @all[..index].any(seen => seen.serves(herd, spot)))
+    invariant if best is some(chosen) {
+      chosen < index and @all[chosen].serves(herd, spot) and every seen in @all[..index] {
+        not seen.serves(herd, spot) or seen.scents[herd] <= @all[chosen].scents[herd]
+      }
+    }
+
+    if not pile.serves(herd, spot) { continue }
+    if best is some(rival) and @all[rival].scents[herd] >= pile.scents[herd] { continue }
+    best = index
+  }
+
+  best
+}
+
+// A llama uses the pile that it's standing on, or starts one if none serves it. Returns where that
+// pile is, or none if the llama has to walk to one first.
+pub fn Piles.visit(edit self, herd: HerdId, spot: Spot) -> Spot? {
+  spec is_served = (old @all).any(pile => pile.serves(herd, spot))
+  spec is_on_pile = (old @all).any(pile => pile.spot.is_within(on_pile, spot))
+
+  claim @all.size == (old @all).size + (if is_served { 0 } else { 1 })
+  claim (result is none) == (is_served and not is_on_pile)
+  claim if result is none { identical(self, old self) }
+  claim if result is some(used) {
+    used.is_within(on_pile, spot) and any pile in @all {
+      pile.spot == used and pile.smell > 0 and pile.scents[herd] > 0
+    }
+  }
+
+  if @choose(herd, spot) is none { @all.push(Pile { spot }) }
+  index = try @all.find_where(pile => pile.spot.is_within(on_pile, spot))
+  edit used = @all[index]
+  used.smell = min(used.smell + smell_per_visit, strongest_smell)
+  used.scents[herd] = min(used.scents[herd] + scent_per_visit, strongest_scent)
+  used.spot
+}
+
+// One second passes.
+pub fn Piles.fade(edit self) {
+  claim @all.size == (old @all).size
+
+  for edit pile in @all {
+    pile.smell = max(pile.smell - 1, 0)
+    for edit scent in pile.scents { scent = max(scent - 1, 0) }
+  }
+}

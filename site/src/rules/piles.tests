@@ -1,0 +1,47 @@
+const first = Spot { x: 40, y: 50 }
+
+fn east(paces: Int) -> Spot { Spot { x: first.x + paces, y: first.y } }
+
+fn one_pile() -> Piles {
+  var piles = Piles()
+  _ = piles.visit(0, first)
+  piles
+}
+
+test "a llama walks 17 paces to its herd's pile, and starts another at 18" {
+  var piles = one_pile()
+  expect piles.visit(0, east(17)) is none and piles.choose(0, east(17)) == 0
+  expect piles.visit(0, east(18)) == east(18)
+  expect piles.all.size == 2
+}
+
+test "a stranger only knows a pile from close by, until it has used it" {
+  var piles = one_pile()
+  expect piles.choose(1, east(11)) == 0 and piles.choose(1, east(12)) is none
+  expect piles.visit(1, east(2)) == first
+  expect piles.choose(1, east(17)) == 0
+}
+
+test "the familiar pile wins over the nearer one" {
+  var piles = one_pile()
+  _ = piles.visit(0, first)
+  _ = piles.visit(0, east(20))
+  expect piles.choose(0, east(15)) == 0
+}
+
+test "a smell thins with distance, and fades with time" {
+  var piles = one_pile()
+  expect [0, 4, 7, 8].map(paces => piles.smell_at(east(paces))) == [60, 45, 14, 0]
+  for _ in 0..59 { piles.fade() }
+  expect piles.smell_at(first) == 1
+  piles.fade()
+  expect piles.smell_at(first) == 0
+}
+
+test "a herd forgets a pile that it has stopped using" {
+  var piles = one_pile()
+  for _ in 0..89 { piles.fade() }
+  expect piles.choose(0, east(15)) == 0
+  piles.fade()
+  expect piles.choose(0, east(15)) is none
+}
