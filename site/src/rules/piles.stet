@@ -18,7 +18,7 @@ pub const smell_radius = 8
 // Smells and scents lose one point a second, so these are also how long they last.
 pub const strongest_smell = 160
 pub const strongest_scent = 300
-const smell_per_visit = 60
+pub const smell_per_visit = 60
 const scent_per_visit = 90
 
 pub type Smell = Int where 0 <= it <= strongest_smell

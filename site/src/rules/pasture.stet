@@ -1,0 +1,130 @@
+// The ledger and the piles together. Whatever a llama decides to do, it can only eat through
+// `graze` and only leave dung through `relieve`, so their rules hold for every llama.
+import math { tau }
+import random { Rng }
+import ./grid { Spot, plot_count }
+import ./nutrients { Ledger }
+import ./piles { HerdId, Piles }
+
+const bite_size = 30
+const growth_per_second = 2
+
+pub type Pasture { pub readonly ledger: Ledger, pub readonly piles: Piles }
+
+pub fn Pasture.new(richness: [u8]) -> Pasture {
+  Pasture { ledger: Ledger.new(richness), piles: Piles() }
+}
+
+// ## Llamas
+
+// 0 is a full stomach, and 100 is an empty one.
+pub type Hunger = Int where 0 <= it <= 100
+
+// The strongest smell that a llama will graze in.
+pub fn tolerance(hunger: Hunger) -> Size { 8 + hunger / 2 }
+
+// Hunger never makes a llama fussier, and even a starving one turns down a fresh pile.
+pub proof fn hunger_lowers_standards(less: Hunger, more: Hunger) {
+  claim if less <= more { tolerance(less) <= tolerance(more) }
+  claim tolerance(more) < piles.smell_per_visit
+}
+
+pub fn Pasture.add_animal(edit self) -> Size { @ledger.add_animal() }
+
+pub fn Pasture.hunger(self, animal: Size) -> Hunger {
+  100 - @ledger.bellies[animal].food * 100 / nutrients.full
+}
+
+pub fn Pasture.is_put_off(self, animal: Size, spot: Spot) -> Bool {
+  @piles.smell_at(spot) > tolerance(@hunger(animal))
+}
+
+pub type Bite = taken | too_smelly | nothing
+
+pub fn Pasture.graze(edit self, animal: Size, spot: Spot) -> Bite {
+  require animal < @ledger.bellies.size
+  spec food = old @ledger.bellies[animal].food
+  spec is_bearable = old @piles.smell_at(spot) <= tolerance(old @hunger(animal))
+
+  // Nothing at all is eaten where the smell is too strong, and otherwise any llama with room eats.
+  claim if not is_bearable { result == :too_smelly and identical(self, old self) }
+  claim (result == :taken)
+    == (is_bearable and old @ledger.at(spot).plants > nutrients.roots and food < nutrients.full)
+  claim (result == :taken) == (@ledger.bellies[animal].food > food)
+
+  // Grazing touches no other plot, and never takes a garden back to gravel.
+  claim every i in 0..plot_count {
+    i == spot.index() or @ledger.plots[i] == (old @ledger.plots)[i]
+  }
+
+  claim @ledger.at(spot).plants >= min(old @ledger.at(spot).plants, nutrients.roots)
+
+  if @is_put_off(animal, spot) { return :too_smelly }
+  if @ledger.eat(animal, spot, bite_size) > 0 { :taken } else { :nothing }
+}
+
+pub fn Pasture.digest(edit self, animal: Size, most: u8) {
+  claim @ledger.plots == old @ledger.plots and @piles == old @piles
+
+  @ledger.digest(animal, most)
+}
+
+// Returns false if the llama has to walk to a pile first.
+pub fn Pasture.relieve(edit self, animal: Size, herd: HerdId, spot: Spot) -> Bool {
+  require animal < @ledger.bellies.size
+  spec is_served = (old @piles.all).any(pile => pile.serves(herd, spot))
+
+  // A new pile is started exactly when the llama knows of none within reach.
+  claim @piles.all.size == (old @piles.all).size + (if is_served { 0 } else { 1 })
+  claim if result { @ledger.bellies[animal].waste == 0 } else { identical(self, old self) }
+
+  // Dung only ever lands on a pile that the llama is standing on.
+  claim every i in 0..plot_count {
+    @ledger.plots[i] == (old @ledger.plots)[i] or any pile in @piles.all {
+      pile.spot.index() == i and pile.spot.is_within(piles.on_pile, spot)
+    }
+  }
+
+  used = @piles.visit(herd, spot) else return false
+  @ledger.drop_dung(animal, used)
+  true
+}
+
+// ## Time
+
+// Plants grow, dung rots and smells fade.
+pub fn Pasture.pass_second(edit self, edit rng: Rng) {
+  claim @piles.all.size == (old @piles.all).size and @ledger.bellies == old @ledger.bellies
+  claim every i in 0..plot_count { @ledger.plots[i].plants >= (old @ledger.plots)[i].plants }
+
+  grow_everywhere(edit @ledger)
+  for pile in @piles.all { rot_around(edit @ledger, pile.spot, edit rng) }
+  @piles.fade()
+}
+
+fn grow_everywhere(edit ledger: Ledger) {
+  for index in 0..plot_count { ledger.grow(Spot.from_index(index), growth_per_second) }
+}
+
+// Beetles and rain carry a pile away a crumb at a time, and a large one faster than a small one.
+fn rot_around(edit ledger: Ledger, pile: Spot, edit rng: Rng) {
+  for _ in 0..ledger.at(pile).dung.ceil_div(240) {
+    ledger.rot(pile, resting_place(ledger, pile, edit rng), 12)
+  }
+}
+
+// A crumb passes over the scalded ground at the pile's foot, and stops at the first plot that isn't
+// rich yet. That's why a garden is a ring, and why it widens as the pile is fed.
+fn resting_place(ledger: Ledger, pile: Spot, edit rng: Rng) -> Spot {
+  (angle, rich) = (rng.float() * tau, rng.between(110, 220))
+  var place = pile
+  for half_paces in 5..=20 {
+    distance = F64(half_paces) / 2.0
+    x = pile.x + (angle.cos() * distance).round().to_int_clamped(-10, 10)
+    y = pile.y + (angle.sin() * distance).round().to_int_clamped(-10, 10)
+    place = Spot.of(x, y) else break
+    if ledger.at(place).soil + ledger.at(place).plants < rich { break }
+  }
+
+  place
+}

@@ -1,0 +1,68 @@
+const pile = Spot { x: 50, y: 40 }
+const meadow_row = 90
+
+// A strip of meadow along the foot of a bare valley.
+fn pasture_with_meadow(edit rng: Rng) -> Pasture {
+  var pasture = Pasture.new(
+    List.filled_by(plot_count, index => if index / grid.columns >= meadow_row { u8(1) } else { 0 })
+  )
+  pass(edit pasture, 50, edit rng)
+  pasture
+}
+
+fn pass(edit pasture: Pasture, seconds: Int, edit rng: Rng) {
+  for _ in 0..seconds { pasture.pass_second(edit rng) }
+}
+
+// A new llama eats its fill along one row of the meadow.
+fn fed_llama(edit pasture: Pasture, row: Int) -> Size {
+  llama = pasture.add_animal()
+  for x in 0..grid.columns { _ = pasture.graze(llama, Spot { x, y: row }) }
+  llama
+}
+
+// Six llamas carry a meal each to the pile.
+fn feed_pile(edit pasture: Pasture) {
+  for k in 0..6 {
+    llama = fed_llama(edit pasture, meadow_row + k)
+    for _ in 0..4 { pasture.digest(llama, 250) }
+    expect pasture.relieve(llama, 0, pile)
+  }
+}
+
+fn plants_east(pasture: Pasture, paces: Int) -> Int {
+  pasture.ledger.at(Spot { x: pile.x + paces, y: pile.y }).plants
+}
+
+test "a pile on bare gravel grows a ring, with a bare middle" {
+  var rng = random.new(1), pasture = pasture_with_meadow(edit rng)
+  feed_pile(edit pasture)
+  expect pasture.ledger.at(pile).dung == 6000
+
+  pass(edit pasture, 90, edit rng)
+  expect [-3, 3].all(paces => plants_east(pasture, paces) > 50)
+  expect [-8, -1, 0, 1, 8].all(paces => plants_east(pasture, paces) == 0)
+}
+
+test "a starving llama eats the ring long before a fed one will" {
+  var rng = random.new(1), pasture = pasture_with_meadow(edit rng)
+  feed_pile(edit pasture)
+  (starving, fed) = (pasture.add_animal(), fed_llama(edit pasture, 99))
+  pasture.digest(fed, 100)
+  ring = Spot { x: pile.x + 3, y: pile.y }
+
+  pass(edit pasture, 60, edit rng)
+  expect pasture.graze(starving, ring) == :too_smelly
+  pass(edit pasture, 40, edit rng)
+  expect pasture.graze(fed, ring) == :too_smelly
+  expect pasture.graze(starving, ring) == :taken
+  pass(edit pasture, 50, edit rng)
+  expect pasture.graze(fed, ring) == :taken
+}
+
+test "hunger runs from a full stomach to an empty one, and raises the tolerance" {
+  var rng = random.new(1), pasture = pasture_with_meadow(edit rng)
+  (fed, starving) = (fed_llama(edit pasture, meadow_row), pasture.add_animal())
+  expect [fed, starving].map(llama => pasture.hunger(llama)) == [0, 100]
+  expect tolerance(0) == 8 and tolerance(100) == 58
+}
