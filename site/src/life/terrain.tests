@@ -1,0 +1,20 @@
+test "wherever a llama is sent, it ends up on dry floor below the ice" (
+  x: i8,
+  y: i8,
+  is_late: Bool,
+) {
+  ice_row: F32 = if is_late { 9 } else { 16 }
+  at = nearest_footing(vec2(F32(x), F32(y)), ice_row)
+  expect past_edge(at) < 0 and from_tarn(at) > 0
+  expect ice_front(at.x, ice_row) < at.y < F32(grid.rows)
+}
+
+test "open gravel is footing already" { expect nearest_footing(vec2(40, 50), 16) == vec2(40, 50) }
+
+test "only the foot of the valley starts out fertile" {
+  fertile = List
+    .filled_by(grid.plot_count, index => Spot.from_index(index))
+    .filter(spot => richness(spot) > 0)
+  expect fertile.all(spot => spot.y > 60)
+  expect grid.plot_count / 10 < fertile.size < grid.plot_count / 4
+}

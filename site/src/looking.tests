@@ -1,0 +1,48 @@
+// Helpers for the tests that open the page and look at its picture.
+import shading { Vec2 }
+import test_tabs { BrowserTab, TestColor, css, open_blank_tab, wait }
+import ./picture/perspective
+
+const width = 800
+const height = 500
+
+// Drawing in software is slow, so the tab only draws when it's asked to `look`.
+pub fn open_valley() -> BrowserTab {
+  tab = open_blank_tab()
+  tab.add_gpu()
+  tab.resize(width, height)
+  tab.set_frame_rate(4)
+  tab.set_gpu_drawing(false)
+  tab.visit("/")
+  look(tab)
+  tab
+}
+
+pub fn look(tab: BrowserTab) {
+  tab.set_gpu_drawing(true)
+  wait(500ms)
+  tab.set_gpu_drawing(false)
+}
+
+// Where a point of the picture is in the window, before any zooming.
+pub fn in_window(point: Vec2) -> (F64, F64) {
+  scale = F64(height) / 106.0
+  (F64(width) / 2.0 + F64(point.x) * scale, F64(point.y) * scale)
+}
+
+pub fn color_in_picture(tab: BrowserTab, point: Vec2) -> TestColor {
+  (x, y) = in_window(point)
+  tab.color_at(css("canvas"), x, y)
+}
+
+pub fn color_on_ground(tab: BrowserTab, ground: Vec2) -> TestColor {
+  color_in_picture(tab, perspective.to_picture(ground))
+}
+
+pub fn is_green(color: TestColor) -> Bool { color.g > color.r + 8 and color.g > color.b + 30 }
+
+pub fn is_gray(color: TestColor) -> Bool {
+  (color.r - color.g).abs() < 22 and (color.g - color.b).abs() < 22 and 90 < color.g < 205
+}
+
+pub fn is_turquoise(color: TestColor) -> Bool { min(color.g, color.b) > color.r + 50 }
