@@ -1,6 +1,6 @@
 import shading { vec2 }
 import test_tabs { open_tab }
-import ./looking { color_on_ground, is_gray, is_green, is_turquoise, open_valley }
+import ./looking { color_in_picture, color_on_ground, is_gray, is_green, is_turquoise, open_valley }
 
 with test_tabs
 
@@ -9,6 +9,17 @@ test "the valley is gray gravel, with a green edge and a tarn" {
   expect is_gray(color_on_ground(tab, vec2(38, 40)))
   expect is_green(color_on_ground(tab, vec2(10, 94)))
   expect is_turquoise(color_on_ground(tab, vec2(64, 23)))
+}
+
+test "a glacier fills the head of the valley, between rock walls and under the sky" {
+  tab = open_valley()
+  (snowfield, cliff) = (color_in_picture(tab, vec2(-12, 26)), color_on_ground(tab, vec2(50, 12)))
+  expect min(snowfield.r, snowfield.b) > 200
+  expect cliff.b > 180 and cliff.b > cliff.r + 25
+
+  (wall, sky) = (color_in_picture(tab, vec2(70, 40)), color_in_picture(tab, vec2(-35, 1)))
+  expect wall.r > wall.g and wall.b < 150
+  expect sky.b > 200 and sky.b > sky.r + 40
 }
 
 test "a browser with no GPU is told so" {

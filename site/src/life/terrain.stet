@@ -59,7 +59,7 @@ pub fn nearest_footing(at: Vec2, ice_row: F32) -> Vec2 {
 // How much of the supply a plot starts with. Only the edges that the ice left first have any.
 pub fn richness(spot: Spot) -> u8 {
   at = center_of(spot)
-  if past_edge(at) > 0 or from_water(at) < 0 { return 0 }
+  if past_edge(at) > 2 { return 0 }
 
   toward_walls = smoothstep(-34, 0, past_edge(at)).powi(2) * 21
   ragged = noise(at * 0.13) * 9 + noise(at * 0.4) * 3

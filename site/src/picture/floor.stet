@@ -7,11 +7,11 @@ import ./paint { coverage, rough, speckle }
 import ./perspective
 import ./setting { Setting }
 
-const cool_gravel = srgb(0x8f929b)
-const warm_gravel = srgb(0xb3aca3)
+const cool_gravel = srgb(0x8a8f9b)
+const warm_gravel = srgb(0xa9a7a6)
 const humus = srgb(0x5f4c38)
 const turf = srgb(0x93a04e)
-const lush_green = srgb(0x3d8f3a)
+const lush_green = srgb(0x4a8a3c)
 const shallows = srgb(0xa5e0d6)
 const deep_water = srgb(0x2aa5b5)
 const foam = srgb(0xf2fbfa)

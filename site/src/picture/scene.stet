@@ -4,8 +4,7 @@ import graphics { Frame }
 import shading { Camera2d, black }
 import ../life/valley { Valley }
 import ./cover
-import ./floor
-import ./perspective
+import ./landscape
 import ./setting { Setting }
 
 pub fn draw(canvas: HTMLCanvasElement, valley: Valley, camera: Camera2d) {
@@ -19,6 +18,6 @@ pub fn draw(canvas: HTMLCanvasElement, valley: Valley, camera: Camera2d) {
   covers = cover.survey(valley)
   frame.render_to_screen(black, (edit pass) => {
     pass.camera = camera
-    pass.fill(pixel => floor.color_at(perspective.to_ground(pixel.position_2d()), covers, setting))
+    pass.fill(pixel => landscape.color_at(pixel.position_2d(), covers, setting))
   })
 }
