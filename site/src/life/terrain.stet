@@ -56,6 +56,16 @@ pub fn nearest_footing(at: Vec2, ice_row: F32) -> Vec2 {
   tarn_center + outward * tarn_radii * 1.1
 }
 
+// The way to walk from one place toward another, which follows the shore if the tarn is in between.
+pub fn heading(from: Vec2, to: Vec2) -> Vec2 {
+  straight = (to - from).normalize_or_zero()
+  if (to - from).length() < 1.5 or from_tarn(from + straight) >= 0.5 { return straight }
+
+  (here, there) = ((from - tarn_center) / tarn_radii, (to - tarn_center) / tarn_radii)
+  shore = (here.perpendicular() * tarn_radii).normalize_or_zero()
+  if here.cross(there) >= 0 { shore } else { shore * -1 }
+}
+
 // How much of the supply a plot starts with. Only the edges that the ice left first have any.
 pub fn richness(spot: Spot) -> u8 {
   at = center_of(spot)

@@ -18,3 +18,14 @@ test "only the foot of the valley starts out fertile" {
   expect fertile.all(spot => spot.y > 60)
   expect grid.plot_count / 10 < fertile.size < grid.plot_count / 4
 }
+
+test "a walk to the far side of the tarn goes around it" {
+  (start, goal) =
+    each((vec2(64, 32), vec2(64, 14)), (vec2(48, 23), vec2(78, 23)), (vec2(60, 15), vec2(66, 30)))
+  var at = start
+  for _ in 0..200 {
+    if (goal - at).length() > 0.3 { at = nearest_footing(at + heading(at, goal) * 0.3, 9) }
+  }
+
+  expect (goal - at).length() <= 0.3
+}

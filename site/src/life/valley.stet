@@ -1,7 +1,12 @@
 // The whole world, which moves on a tick at a time. It knows nothing of the page or the GPU.
 import random { Rng }
+import shading { Vec2, vec2 }
 import ../rules/grid { Spot }
-import ../rules/pasture { Pasture }
+import ../rules/pasture { Hunger, Pasture }
+import ../rules/piles { HerdId, herd_count }
+import ./forage
+import ./herd { Herd, Outlook }
+import ./llama { Llama }
 import ./terrain
 
 pub const ticks_per_second = 10
@@ -11,17 +16,38 @@ const first_ice_row: F32 = 16
 const last_ice_row: F32 = 9
 const retreat_seconds: F32 = 1500
 
-pub type Valley { pub readonly pasture: Pasture, pub readonly ticks: Int = 0, rng: Rng }
+const first_sites: [Vec2; herd_count] = [vec2(16, 84), vec2(46, 93), vec2(86, 86)]
+const first_herd_size = 6
+
+// A llama's place in `llamas` is its id.
+pub type Valley {
+  pub readonly pasture: Pasture,
+  pub readonly herds: List<Herd>,
+  pub readonly llamas: List<Llama> = [],
+  pub readonly ticks: Int = 0,
+  rng: Rng,
+}
 
 pub fn Valley.new(seed: Int) -> Valley {
-  var rng = random.new(seed)
-  var ground =
-    Pasture.new(List.filled_by(grid.plot_count, index => terrain.richness(Spot.from_index(index))))
+  richness = List.filled_by(grid.plot_count, index => terrain.richness(Spot.from_index(index)))
+  var valley = Valley {
+    pasture: Pasture.new(richness),
+    herds: List.filled_by(herd_count, id => Herd(id, first_sites[id])),
+    rng: random.new(seed),
+  }
 
-  // The meadow is fully grown before anything else happens.
-  for _ in 0..50 { ground.pass_second(edit rng) }
+  // The meadow is fully grown before the llamas come.
+  for _ in 0..50 { valley.pasture.pass_second(edit valley.rng) }
+  for k in 0..herd_count * first_herd_size {
+    valley.add_llama(k % herd_count, first_sites[k % herd_count])
+  }
 
-  Valley { pasture: ground, rng }
+  valley
+}
+
+fn Valley.add_llama(edit self, herd: HerdId, near: Vec2) {
+  at = terrain.nearest_footing(forage.somewhere_near(near, 4, edit @rng), @ice_row())
+  @llamas.push(Llama(@pasture.add_animal(), herd, at))
 }
 
 pub fn Valley.seconds(self) -> F32 { F32(@ticks) / F32(ticks_per_second) }
@@ -30,7 +56,44 @@ pub fn Valley.ice_row(self) -> F32 {
   first_ice_row + (last_ice_row - first_ice_row) * min(@seconds() / retreat_seconds, 1)
 }
 
+pub fn Valley.outlook(self, id: HerdId) -> Outlook {
+  var places = Vec2.zero(), hunger = 0, count = 0
+  for member in @llamas {
+    if member.herd != id { continue }
+    places += member.at
+    hunger += @pasture.hunger(member.id)
+    count += 1
+  }
+
+  Outlook {
+    center: places / F32(count),
+    hunger: Hunger(hunger / count),
+    others: @herds.filter(other => other.id != id).map(other => other.site),
+    ice_row: @ice_row(),
+  }
+}
+
+// ## Time
+
 pub fn Valley.tick(edit self) {
   @ticks += 1
-  if @ticks % ticks_per_second == 0 { @pasture.pass_second(edit @rng) }
+  if @ticks % ticks_per_second == 0 { @pass_second() }
+
+  ice_row = @ice_row()
+  places = @llamas.map(animal => animal.at)
+  for edit animal in @llamas {
+    for other, place in places {
+      if other != animal.id { animal.make_room(place, ice_row) }
+    }
+
+    animal.tick(edit @pasture, @herds[animal.herd], ice_row, edit @rng)
+  }
+}
+
+fn Valley.pass_second(edit self) {
+  @pasture.pass_second(edit @rng)
+  for id in 0..herd_count {
+    outlook = @outlook(id)
+    @herds[id].pass_second(outlook, @pasture, edit @rng)
+  }
 }

@@ -1,0 +1,59 @@
+// How llamas look for grass. This only suggests places, and the pasture decides what may be eaten.
+import math { tau }
+import random { Rng }
+import shading { Vec2, direction, vec2 }
+import ../rules/grid
+import ../rules/pasture { Pasture }
+import ./terrain
+
+// Any place within `radius` of `center`.
+pub fn somewhere_near(center: Vec2, radius: F32, edit rng: Rng) -> Vec2 {
+  center + direction(F32(rng.float() * tau)) * (F32(rng.float().sqrt()) * radius)
+}
+
+// What could be eaten here by a llama that puts up with this much smell.
+fn edible(ground: Pasture, at: Vec2, tolerance: Int) -> Int {
+  spot = terrain.spot_under(at)
+  amount = ground.ledger.at(spot).forage()
+  if amount == 0 or terrain.past_edge(at) > -2 or terrain.from_water(at) < 0 { return 0 }
+  if ground.piles.smell_at(spot) > tolerance { 0 } else { amount }
+}
+
+// One llama glances around, at the ground by its feet first, and picks the best mouthful it sees.
+pub fn next_mouthful(ground: Pasture, from: Vec2, tolerance: Int, edit rng: Rng) -> Vec2? {
+  var best: Vec2? = none, best_worth: F32 = 0
+  for glance in 0..24 {
+    at = somewhere_near(from, 1.5 + F32(glance) * 0.28, edit rng)
+    amount = edible(ground, at, tolerance)
+    worth = F32(amount) / (2 + (at - from).length())
+    if amount >= 12 and worth > best_worth { (best, best_worth) = (at, worth) }
+  }
+
+  best
+}
+
+// A herd weighs each patch of the valley against the walk to it, and keeps clear of other herds.
+pub fn best_patch(ground: Pasture, from: Vec2, tolerance: Int, taken: [Vec2]) -> Vec2? {
+  var best: Vec2? = none, best_worth: F32 = 0
+  for y in 3..grid.rows - 2 by 3 {
+    for x in 3..grid.columns - 2 by 3 {
+      at = vec2(F32(x), F32(y))
+      crowding = taken.count(other => (other - at).length() < 13)
+      worth = F32(edible_around(ground, at, tolerance))
+        / ((14 + (at - from).length()) * F32(1 + 2 * crowding))
+      if worth > best_worth { (best, best_worth) = (at, worth) }
+    }
+  }
+
+  best
+}
+
+// Nine plots stand for the patch.
+fn edible_around(ground: Pasture, center: Vec2, tolerance: Int) -> Int {
+  var total = 0
+  for k in 0..9 {
+    total += edible(ground, center + vec2(F32(k % 3 - 1), F32(k / 3 - 1)) * 2, tolerance)
+  }
+
+  total
+}

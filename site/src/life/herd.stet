@@ -1,0 +1,63 @@
+// A herd has one plan at a time, and a site for it. Its llamas keep near that site, and otherwise
+// please themselves.
+import random { Rng }
+import shading { Vec2, vec2 }
+import ../rules/pasture { Hunger, Pasture, tolerance }
+import ../rules/piles { HerdId }
+import ./forage
+import ./terrain
+
+// A herd stops grazing when its llamas are this well fed on average, and starts again at `hungry`.
+const fed = 18
+const hungry = 62
+
+// After this many seconds of poor grazing, a herd makes do with half a meal.
+const longest_meal = 60
+
+pub type Plan = grazing | resting
+
+// `seconds` is how long it has had this plan.
+pub type Herd {
+  pub readonly id: HerdId,
+  pub readonly plan: Plan = :grazing,
+  pub readonly site: Vec2,
+  seconds: Int = 0,
+}
+
+// What a herd goes by. `center` and `hunger` are its llamas' averages, and `others` has the other
+// herds' sites.
+pub data Outlook { center: Vec2, hunger: Hunger, others: List<Vec2>, ice_row: F32 }
+
+pub fn Herd.new(id: HerdId, site: Vec2) -> Herd { Herd { id, site } }
+
+// How far a llama strays from the site before it goes back.
+pub fn Herd.spread(self) -> F32 {
+  if @plan == :grazing { 10 } else { 6.5 }
+}
+
+pub fn Herd.pass_second(edit self, outlook: Outlook, ground: Pasture, edit rng: Rng) {
+  @seconds += 1
+  match @plan {
+    :grazing if outlook.hunger <= fed or (@seconds > longest_meal and outlook.hunger < 50) =>
+      @go_to_rest(outlook, edit rng)
+    :grazing => if @seconds % 8 == 0 { @find_grass(outlook, ground) }
+    :resting => if outlook.hunger >= hungry {
+      @begin(:grazing, @site)
+      @find_grass(outlook, ground)
+    }
+  }
+}
+
+fn Herd.begin(edit self, plan: Plan, site: Vec2) { (@plan, @site, @seconds) = (plan, site, 0) }
+
+fn Herd.find_grass(edit self, outlook: Outlook, ground: Pasture) {
+  patch = forage.best_patch(ground, outlook.center, tolerance(outlook.hunger), outlook.others)
+  @site = terrain.nearest_footing(patch else @site, outlook.ice_row)
+}
+
+// Llamas like to chew the cud on dry ground, a stroll uphill from where they've been eating.
+fn Herd.go_to_rest(edit self, outlook: Outlook, edit rng: Rng) {
+  uphill = vec2((terrain.middle(@site.y) - @site.x) * 0.2, -9)
+  place = forage.somewhere_near(@site + uphill, 6, edit rng)
+  @begin(:resting, terrain.nearest_footing(place, outlook.ice_row))
+}

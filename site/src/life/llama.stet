@@ -1,0 +1,154 @@
+// One llama: what it's doing, and how it decides what to do next.
+import random { Rng }
+import shading { Vec2 }
+import ../rules/pasture { Pasture, tolerance }
+import ../rules/piles { HerdId }
+import ./forage
+import ./herd { Herd }
+import ./terrain
+
+// A llama looks for a pile once it has this much waste. On a journey, it holds on for longer.
+const urge = 300
+const urge_on_journey = 640
+
+// It nibbles between meals once it's this hungry.
+const peckish = 35
+
+pub type Errand = grass | pile | herd | stroll
+
+pub type Activity = standing | walking(Errand) | grazing | recoiling | relieving | chewing
+
+// `id` is its number in the ledger. `goal` is where it's walking to, and `ticks_left` is the
+// longest that it will go on with this activity.
+pub type Llama {
+  pub readonly id: Size,
+  pub readonly herd: HerdId,
+  pub readonly at: Vec2,
+  pub readonly activity: Activity = :standing,
+  pub readonly goal: Vec2,
+  ticks_left: Int = 0,
+}
+
+pub fn Llama.new(id: Size, herd: HerdId, at: Vec2) -> Llama { Llama { id, herd, at, goal: at } }
+
+pub fn Llama.tick(edit self, edit ground: Pasture, family: Herd, ice_row: F32, edit rng: Rng) {
+  // Most of a meal is digested at rest, so that's where most of it ends up.
+  ground.digest(@id, if @activity == :chewing { 3 } else { u8(rng.below(2)) })
+  @ticks_left -= 1
+  match @activity {
+    :walking(errand) => @walk(errand, ice_row)
+    :grazing => if @ticks_left % 5 == 0 { @bite(edit ground) }
+    :relieving => if @ticks_left == 0 { _ = ground.relieve(@id, @herd, terrain.spot_under(@at)) }
+    :standing | :recoiling | :chewing => {}
+  }
+
+  if @ticks_left <= 0 {
+    @decide(ground, family, edit rng)
+    @goal = terrain.nearest_footing(@goal, ice_row)
+  }
+}
+
+// An idle llama shuffles away from one that's too close. A busy one holds its ground.
+pub fn Llama.make_room(edit self, other: Vec2, ice_row: F32) {
+  if @activity is not :standing | :chewing { return }
+  apart = @at - other
+  if apart.length_squared() < 5 {
+    @at = terrain.nearest_footing(@at + apart.normalize_or_zero() * 0.05, ice_row)
+  }
+}
+
+fn Llama.begin(edit self, activity: Activity, ticks: Int) {
+  (@activity, @ticks_left) = (activity, ticks)
+}
+
+// ## Doing
+
+table paces_per_tick(errand: Errand) -> F32 {
+  :grass or :stroll => 0.17
+  :pile or :herd    => 0.3
+}
+
+fn Llama.walk(edit self, errand: Errand, ice_row: F32) {
+  stride = paces_per_tick(errand)
+  if (@goal - @at).length() > stride {
+    @at = terrain.nearest_footing(@at + terrain.heading(@at, @goal) * stride, ice_row)
+    return
+  }
+
+  @at = @goal
+  match errand {
+    :grass => @begin(:grazing, 23)
+    :pile => @begin(:relieving, 22)
+    :herd | :stroll => @begin(:standing, 0)
+  }
+}
+
+fn Llama.bite(edit self, edit ground: Pasture) {
+  match ground.graze(@id, terrain.spot_under(@at)) {
+    :taken => {}
+    :too_smelly => @begin(:recoiling, 18)
+    :nothing => @begin(:standing, 0)
+  }
+}
+
+// ## Deciding
+
+fn Llama.decide(edit self, ground: Pasture, family: Herd, edit rng: Rng) {
+  is_away = (family.site - @at).length() > family.spread()
+  if ground.ledger.bellies[@id].waste >= (if is_away { urge_on_journey } else { urge }) {
+    @seek_pile(ground, edit rng)
+  } else if is_away {
+    @follow(family, edit rng)
+  } else if @pick_mouthful(ground, family, edit rng) is some(mouthful) {
+    @set_off(:grass, mouthful)
+  } else {
+    @idle(family, edit rng)
+  }
+}
+
+fn Llama.set_off(edit self, errand: Errand, goal: Vec2) {
+  @goal = goal
+  @begin(:walking(errand), 120)
+}
+
+fn Llama.seek_pile(edit self, ground: Pasture, edit rng: Rng) {
+  if ground.piles.choose(@herd, terrain.spot_under(@at)) is some(index) {
+    center = terrain.center_of(ground.piles.all[index].spot)
+    @set_off(:pile, center + (@at - center).normalize_or_zero() * 1.3)
+  } else if terrain.from_water(@at) < 2.5 {
+    // A new pile has to be clear of the water.
+    @set_off(:stroll, forage.somewhere_near(@at, 5, edit rng))
+  } else {
+    @begin(:relieving, 22)
+  }
+}
+
+// A long way is walked in short legs, so the herd straggles and each llama can change its mind.
+fn Llama.follow(edit self, family: Herd, edit rng: Rng) {
+  way = forage.somewhere_near(family.site, family.spread() * 0.8, edit rng) - @at
+  @set_off(:herd, if way.length() > 14 { @at + way.normalize_or_zero() * 9 } else { @at + way })
+}
+
+fn Llama.pick_mouthful(self, ground: Pasture, family: Herd, edit rng: Rng) -> Vec2? {
+  hunger = ground.hunger(@id)
+  if hunger < (if family.plan == :grazing { 6 } else { peckish }) { return none }
+
+  // Now and then its eyes get the better of its nose, and it only finds out when it's there.
+  is_tempted = @activity != :recoiling and rng.chance(0.2)
+  forage.next_mouthful(
+    ground,
+    @at,
+    if is_tempted { Int.max_value() } else { tolerance(hunger) },
+    edit rng,
+  )
+}
+
+fn Llama.idle(edit self, family: Herd, edit rng: Rng) {
+  if family.plan != :grazing and terrain.from_water(@at) > 1 and rng.chance(0.6) {
+    @begin(:chewing, rng.between(40, 80))
+  } else if rng.chance(0.5) {
+    @set_off(:stroll, forage.somewhere_near(family.site, family.spread() * 0.9, edit rng))
+  } else {
+    @begin(:standing, rng.between(8, 25))
+  }
+}
