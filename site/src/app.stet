@@ -35,7 +35,10 @@ task play {
     last_frame = now
     graphics.resize_to_display(canvas)
     size = vec2(F32(canvas.width) / F32(max(canvas.height, 1)), 1) * 106
-    scene.draw(canvas, session.world, Camera2d { top_left: vec2(size.x / -2, 0), size })
+    scene.draw(canvas, session.world, F32(session.between_ticks), Camera2d {
+      top_left: vec2(size.x / -2, 0),
+      size,
+    })
   }
 }
 

@@ -1,6 +1,10 @@
 import shading { vec2 }
 import test_tabs { open_tab }
-import ./looking { color_in_picture, color_on_ground, is_gray, is_green, is_turquoise, open_valley }
+import ./looking {
+  color_in_picture, color_on_ground, is_gray, is_green, is_turquoise, is_yarn, open_valley,
+  shows_above,
+}
+import ./life/valley { Valley }
 
 with test_tabs
 
@@ -20,6 +24,20 @@ test "a glacier fills the head of the valley, between rock walls and under the s
   (wall, sky) = (color_in_picture(tab, vec2(70, 40)), color_in_picture(tab, vec2(-35, 1)))
   expect wall.r > wall.g and wall.b < 150
   expect sky.b > 200 and sky.b > sky.r + 40
+}
+
+test "each llama is drawn where it is, in its herd's colors" {
+  tab = open_valley()
+
+  // The same seed gives the same valley.
+  var twin = Valley.new(1)
+  for _ in 0..3 { twin.tick() }
+  for herd in 0..3 {
+    nearest = twin.llamas.filter(animal => animal.herd == herd).max_by(animal => animal.at.y)
+      else panic("no herd")
+    expect shows_above(tab, nearest.at, 1, color => is_yarn(herd, color))
+    expect not shows_above(tab, nearest.at, 1, color => is_yarn((herd + 1) % 3, color))
+  }
 }
 
 test "a browser with no GPU is told so" {

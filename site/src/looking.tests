@@ -2,6 +2,7 @@
 import shading { Vec2 }
 import test_tabs { BrowserTab, TestColor, css, open_blank_tab, wait }
 import ./picture/perspective
+import ./rules/piles { HerdId }
 
 const width = 800
 const height = 500
@@ -46,3 +47,27 @@ pub fn is_gray(color: TestColor) -> Bool {
 }
 
 pub fn is_turquoise(color: TestColor) -> Bool { min(color.g, color.b) > color.r + 50 }
+
+// Whether any pixel is of this kind, within `paces` to each side of a point and twice that above
+// it.
+pub fn shows_above(
+  tab: BrowserTab,
+  ground: Vec2,
+  paces: F32,
+  is_wanted: fn(TestColor) -> Bool,
+) -> Bool {
+  (foot, pace) = (perspective.to_picture(ground), perspective.pace_at(ground.y))
+  for k in 0..81 {
+    offset = shading.vec2(F32(k % 9 - 4), F32(-(k / 9))) * (paces * pace / 4)
+    if is_wanted(color_in_picture(tab, foot + offset)) { return true }
+  }
+
+  false
+}
+
+// The colors of the three herds' blankets.
+pub table is_yarn(herd: HerdId, color: TestColor) -> Bool {
+  0 | _ => color.r > 200 and color.g < 110 and color.b > color.g
+  1 | _ => color.r > 230 and 160 < color.g < 210 and color.b < 90
+  _ | _ => color.b > 190 and color.r < 110 and color.g < 160
+}

@@ -32,7 +32,7 @@ pub fn Herd.new(id: HerdId, site: Vec2) -> Herd { Herd { id, site } }
 
 // How far a llama strays from the site before it goes back.
 pub fn Herd.spread(self) -> F32 {
-  if @plan == :grazing { 10 } else { 6.5 }
+  if @plan == :grazing { 11 } else { 8 }
 }
 
 pub fn Herd.pass_second(edit self, outlook: Outlook, ground: Pasture, edit rng: Rng) {

@@ -5,6 +5,7 @@ import ../rules/pasture { Pasture, tolerance }
 import ../rules/piles { HerdId }
 import ./forage
 import ./herd { Herd }
+import ./pose { Pose, Posture }
 import ./terrain
 
 // A llama looks for a pile once it has this much waste. On a journey, it holds on for longer.
@@ -27,9 +28,26 @@ pub type Llama {
   pub readonly activity: Activity = :standing,
   pub readonly goal: Vec2,
   ticks_left: Int = 0,
+  pose: Pose,
+  last_pose: Pose,
 }
 
-pub fn Llama.new(id: Size, herd: HerdId, at: Vec2) -> Llama { Llama { id, herd, at, goal: at } }
+pub fn Llama.new(id: Size, herd: HerdId, at: Vec2) -> Llama {
+  standing = Pose { x: at.x, y: at.y }
+  Llama { id, herd, at, goal: at, pose: standing, last_pose: standing }
+}
+
+// Its pose at a moment between the last two ticks, so that it moves smoothly at any frame rate.
+pub fn Llama.pose_at(self, between_ticks: F32) -> Pose { @last_pose.mix(@pose, between_ticks) }
+
+table posture_of(activity: Activity) -> Posture {
+  :grazing         => :head_down
+  :walking(:grass) => :head_low
+  :chewing         => :lying
+  :relieving       => :squatting
+  :recoiling       => :recoiling
+  else             => :upright
+}
 
 pub fn Llama.tick(edit self, edit ground: Pasture, family: Herd, ice_row: F32, edit rng: Rng) {
   // Most of a meal is digested at rest, so that's where most of it ends up.
@@ -46,13 +64,15 @@ pub fn Llama.tick(edit self, edit ground: Pasture, family: Herd, ice_row: F32, e
     @decide(ground, family, edit rng)
     @goal = terrain.nearest_footing(@goal, ice_row)
   }
+
+  (@last_pose, @pose) = (@pose, @pose.next(@at, @goal, posture_of(@activity)))
 }
 
 // An idle llama shuffles away from one that's too close. A busy one holds its ground.
 pub fn Llama.make_room(edit self, other: Vec2, ice_row: F32) {
   if @activity is not :standing | :chewing { return }
   apart = @at - other
-  if apart.length_squared() < 5 {
+  if apart.length_squared() < 9 {
     @at = terrain.nearest_footing(@at + apart.normalize_or_zero() * 0.05, ice_row)
   }
 }

@@ -1,5 +1,3 @@
-import ../rules/nutrients
-
 pub fn run(edit valley: Valley, seconds: Int) {
   for _ in 0..seconds * ticks_per_second { valley.tick() }
 }

@@ -1,0 +1,53 @@
+// The things that stand on the ground. They share one list, so that the nearer of any two covers
+// the farther.
+import graphics { Fragment }
+import shading { Quad, Rgba, Vec2, rgb, smoothstep, vec2 }
+import ../life/valley { Valley }
+import ./llamas { Look }
+import ./perspective
+import ./setting { Setting }
+
+pub type Kind = llama(Look)
+
+// `at` is where it stands. It's drawn `scale` times its usual size.
+pub data Figure { at: Vec2, scale: F32 = 1, kind: Kind }
+
+// At its usual size, every figure fits a square of this many paces, whose foot is just underground.
+const frame: F32 = 5
+const footing: F32 = 0.6
+
+pub fn far_to_near(valley: Valley, between_ticks: F32) -> List<Figure> {
+  var all = List<Figure>()
+  for animal in valley.llamas {
+    look = Look.of(animal, between_ticks)
+    all.push(Figure { at: look.pose.at(), kind: :llama(look) })
+  }
+
+  all.sorted_by(figure => figure.at.y)
+}
+
+fn Figure.pace(self) -> F32 { perspective.pace_at(@at.y) * @scale }
+
+pub fn Figure.quad(self) -> Quad {
+  center = perspective.to_picture(@at) - vec2(0, (frame / 2 - footing) * @pace())
+  Quad.square(center, frame / 2 * @pace())
+}
+
+// The color is premultiplied.
+pub fn Figure.color_at(self, pixel: Fragment, setting: Setting) -> Rgba {
+  place = vec2(pixel.uv.x - 0.5, 1 - pixel.uv.y) * frame - vec2(0, footing)
+  blur = setting.pixel / @pace()
+  color = match @kind {
+    :llama(look) => look.color_at(place, blur, setting.time)
+  }
+
+  setting.light(color.rgb(), 1).with_alpha(color.a)
+}
+
+pub fn Figure.shadow_quad(self) -> Quad {
+  Quad.rectangle(perspective.to_picture(@at), vec2(3.4, 1.1) * @pace(), 0)
+}
+
+pub fn shadow_at(pixel: Fragment) -> Rgba {
+  rgb(0.02, 0.025, 0.06).with_alpha(smoothstep(0.5, 0.25, (pixel.uv - 0.5).length()) * 0.5)
+}
