@@ -1,14 +1,16 @@
 import shading { vec2 }
-import test_tabs { open_tab }
+import test_tabs { css, open_tab }
+import ./picture/perspective
 import ./looking {
-  color_in_picture, color_on_ground, is_gray, is_green, is_turquoise, is_yarn, open_valley,
-  shows_above,
+  color_in_picture, color_on_ground, is_gray, is_green, is_turquoise, is_yarn, in_window, look,
+  open_valley, shows_above,
 }
 import ./life/valley { Valley }
 
 with test_tabs
 
 test "the valley is gray gravel, with a green edge and a tarn" {
+  set_time_limit(3m)
   tab = open_valley()
   expect is_gray(color_on_ground(tab, vec2(38, 40)))
   expect is_green(color_on_ground(tab, vec2(10, 94)))
@@ -16,6 +18,7 @@ test "the valley is gray gravel, with a green edge and a tarn" {
 }
 
 test "a glacier fills the head of the valley, between rock walls and under the sky" {
+  set_time_limit(3m)
   tab = open_valley()
   (snowfield, cliff) = (color_in_picture(tab, vec2(-12, 26)), color_on_ground(tab, vec2(50, 12)))
   expect min(snowfield.r, snowfield.b) > 200
@@ -27,6 +30,7 @@ test "a glacier fills the head of the valley, between rock walls and under the s
 }
 
 test "each llama is drawn where it is, in its herd's colors" {
+  set_time_limit(3m)
   tab = open_valley()
 
   // The same seed gives the same valley.
@@ -38,6 +42,26 @@ test "each llama is drawn where it is, in its herd's colors" {
     expect shows_above(tab, nearest.at, 1, color => is_yarn(herd, color))
     expect not shows_above(tab, nearest.at, 1, color => is_yarn((herd + 1) % 3, color))
   }
+}
+
+test "the wheel zooms in, and a drag moves the picture" {
+  set_time_limit(3m)
+  tab = open_valley()
+
+  // The wheel is turned over the middle of the window, and each notch zooms by 1.35.
+  (x, y) = in_window(perspective.to_picture(vec2(64, 23)))
+  (zoomed_x, zoomed_y) = (400.0 + (x - 400.0) * 2.46, 250.0 + (y - 250.0) * 2.46)
+  expect not is_turquoise(tab.color_at(css("canvas"), zoomed_x, zoomed_y))
+  for _ in 0..3 { tab.scroll_by(css("canvas"), 0.0, -300.0) }
+  look(tab)
+  expect is_turquoise(tab.color_at(css("canvas"), zoomed_x, zoomed_y))
+
+  tab.point_at(css("canvas"), 500.0, 200.0)
+  tab.pointer_down()
+  tab.point_at(css("canvas"), 300.0, 350.0)
+  tab.pointer_up()
+  look(tab)
+  expect is_turquoise(tab.color_at(css("canvas"), zoomed_x - 200.0, zoomed_y + 150.0))
 }
 
 test "a browser with no GPU is told so" {

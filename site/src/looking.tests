@@ -27,7 +27,7 @@ pub fn look(tab: BrowserTab) {
 
 // Where a point of the picture is in the window, before any zooming.
 pub fn in_window(point: Vec2) -> (F64, F64) {
-  scale = F64(height) / 106.0
+  scale = F64(height) / 110.0
   (F64(width) / 2.0 + F64(point.x) * scale, F64(point.y) * scale)
 }
 

@@ -1,0 +1,65 @@
+// The canvas: it finds a GPU, moves and draws the valley on each frame, and takes gestures.
+import browser
+import gpu
+import graphics
+import extra/gestures
+import ./lookout { Lookout }
+import ./picture/scene
+import ./session
+
+// A hidden tab gets no frames, so the time that one frame can cover is limited.
+const longest_frame_ms = 250.0
+
+var screen: HTMLCanvasElement? = none
+pub var has_gpu: Bool? = none
+var lookout = Lookout()
+var pointers = gestures.Pointers.new()
+
+// A browser may take its GPU away, as after a long sleep, and then have none for a while.
+task find_gpu {
+  loop {
+    @has_gpu = await gpu.start()
+    if @has_gpu == true {
+      await gpu.lost()
+      @has_gpu = none
+    }
+
+    await sleep(2s)
+  }
+}
+
+task play {
+  run while @has_gpu == true and @screen is some(canvas)
+
+  var last_frame = await Window.next_frame()
+  loop {
+    now = await Window.next_frame()
+    session.advance(min(now - last_frame, longest_frame_ms) / 1000.0)
+    last_frame = now
+    graphics.resize_to_display(canvas)
+    @lookout.resize(F32(canvas.client_width), F32(canvas.client_height))
+    scene.draw(canvas, session.world, F32(session.between_ticks), @lookout.camera())
+  }
+}
+
+fn move_by_key(event: KeyEvent) {
+  canvas = @screen else return
+  motion = gestures.key(event, F64(canvas.client_width), F64(canvas.client_height)) else return
+  event.prevent_default()
+  @lookout.follow(motion)
+}
+
+pub view Stage() {
+  <canvas
+    role="img"
+    aria-label="A valley of gray gravel below a glacier, with llamas and the gardens that they leave"
+    tabindex="0"
+    on.mount={@screen = element}
+    on.pointerdown={if event.button == 0 { @pointers.press(event) }}
+    on.pointermove={if @pointers.move(event) is some(motion) { @lookout.follow(motion) }}
+    on.pointerup={@pointers.lift(event)}
+    on.pointercancel={@pointers.cancel(event)}
+    on.wheel.prevent={@lookout.follow(gestures.wheel(event, always_zooms: true))}
+    on.keydown={move_by_key(event)}
+  ></canvas>
+}
