@@ -1,5 +1,6 @@
-import shading { vec2 }
-import test_tabs { css, open_tab }
+import shading { Vec2, vec2 }
+import test_tabs { css, open_tab, wait }
+import ./life/terrain
 import ./picture/perspective
 import ./looking {
   color_in_picture, color_on_ground, is_gray, is_green, is_turquoise, is_yarn, in_window, look,
@@ -42,6 +43,43 @@ test "each llama is drawn where it is, in its herd's colors" {
     expect shows_above(tab, nearest.at, 1, color => is_yarn(herd, color))
     expect not shows_above(tab, nearest.at, 1, color => is_yarn((herd + 1) % 3, color))
   }
+}
+
+// A fresh pile on what was bare gravel, whose ring has grown, and which no llama hides.
+fn deserted_garden(valley: Valley) -> Vec2? {
+  pile = try valley.pasture.piles.all.first_where(pile => {
+    center = terrain.center_of(pile.spot)
+    east = terrain.spot_under(center + vec2(4, 0))
+    terrain.richness(east) == 0
+      and valley.pasture.ledger.at(east).plants > 50
+      and pile.smell > 100
+      and valley.llamas.all(animal => (animal.at - center).length() > 10)
+  })
+
+  terrain.center_of(pile.spot)
+}
+
+test "a pile is drawn with its fumes, and a ring of grass and flowers grows around it" {
+  set_time_limit(3m)
+  tab = open_valley()
+  var twin = Valley.new(1)
+  while deserted_garden(twin) is none { twin.tick() }
+  wait(100ms * twin.ticks - 500ms)
+  look(tab)
+  center = deserted_garden(twin) else panic("the loop ended on one")
+  expect shows_above(
+    tab,
+    center + vec2(0, 1),
+    0.6,
+    color => max(color.r, color.g) < 80 and color.r > color.b,
+  )
+  expect shows_above(
+    tab,
+    center - vec2(0, 3),
+    1,
+    color => color.r > 200 and color.g > 180 and color.b < 150,
+  )
+  expect shows_above(tab, center + vec2(4.5, 0), 0.5, is_green)
 }
 
 test "the wheel zooms in, and a drag moves the picture" {

@@ -4,7 +4,7 @@ import gpu
 import graphics
 import extra/gestures
 import ./lookout { Lookout }
-import ./picture/scene
+import ./picture/scene { Scene }
 import ./session
 
 // A hidden tab gets no frames, so the time that one frame can cover is limited.
@@ -31,14 +31,14 @@ task find_gpu {
 task play {
   run while @has_gpu == true and @screen is some(canvas)
 
-  var last_frame = await Window.next_frame()
+  var picture = Scene(), last_frame = await Window.next_frame()
   loop {
     now = await Window.next_frame()
     session.advance(min(now - last_frame, longest_frame_ms) / 1000.0)
     last_frame = now
     graphics.resize_to_display(canvas)
     @lookout.resize(F32(canvas.client_width), F32(canvas.client_height))
-    scene.draw(canvas, session.world, F32(session.between_ticks), @lookout.camera())
+    picture.draw(canvas, session.world, F32(session.between_ticks), @lookout.camera())
   }
 }
 

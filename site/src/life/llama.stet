@@ -9,8 +9,8 @@ import ./pose { Pose, Posture }
 import ./terrain
 
 // A llama looks for a pile once it has this much waste. On a journey, it holds on for longer.
-const urge = 300
-const urge_on_journey = 640
+const urge = 420
+const urge_on_journey = 900
 
 // It nibbles between meals once it's this hungry.
 const peckish = 35
@@ -51,11 +51,11 @@ table posture_of(activity: Activity) -> Posture {
 
 pub fn Llama.tick(edit self, edit ground: Pasture, family: Herd, ice_row: F32, edit rng: Rng) {
   // Most of a meal is digested at rest, so that's where most of it ends up.
-  ground.digest(@id, if @activity == :chewing { 3 } else { u8(rng.below(2)) })
+  ground.digest(@id, if @activity == :chewing { 7 } else { u8(rng.below(2)) })
   @ticks_left -= 1
   match @activity {
     :walking(errand) => @walk(errand, ice_row)
-    :grazing => if @ticks_left % 5 == 0 { @bite(edit ground) }
+    :grazing => if @ticks_left % 4 == 0 { @bite(edit ground) }
     :relieving => if @ticks_left == 0 { _ = ground.relieve(@id, @herd, terrain.spot_under(@at)) }
     :standing | :recoiling | :chewing => {}
   }
@@ -68,9 +68,9 @@ pub fn Llama.tick(edit self, edit ground: Pasture, family: Herd, ice_row: F32, e
   (@last_pose, @pose) = (@pose, @pose.next(@at, @goal, posture_of(@activity)))
 }
 
-// An idle llama shuffles away from one that's too close. A busy one holds its ground.
+// A llama shuffles away from one that's too close, unless it's on the move or at a pile.
 pub fn Llama.make_room(edit self, other: Vec2, ice_row: F32) {
-  if @activity is not :standing | :chewing { return }
+  if @activity is :walking(_) | :relieving { return }
   apart = @at - other
   if apart.length_squared() < 9 {
     @at = terrain.nearest_footing(@at + apart.normalize_or_zero() * 0.05, ice_row)
@@ -97,7 +97,7 @@ fn Llama.walk(edit self, errand: Errand, ice_row: F32) {
 
   @at = @goal
   match errand {
-    :grass => @begin(:grazing, 23)
+    :grass => @begin(:grazing, 11)
     :pile => @begin(:relieving, 22)
     :herd | :stroll => @begin(:standing, 0)
   }

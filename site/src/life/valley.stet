@@ -17,7 +17,7 @@ const last_ice_row: F32 = 9
 const retreat_seconds: F32 = 1500
 
 const first_sites: [Vec2; herd_count] = [vec2(16, 84), vec2(46, 93), vec2(86, 86)]
-const first_herd_size = 6
+const first_herd_size = 7
 
 // A llama's place in `llamas` is its id.
 pub type Valley {

@@ -6,7 +6,7 @@ pub fn run(edit valley: Valley, seconds: Int) {
 fn squared_paces(a: Spot, b: Spot) -> Int { (a.x - b.x).pow(2) + (a.y - b.y).pow(2) }
 
 fn plain_smell(all: [piles.Pile], spot: Spot) -> Int {
-  all.sum(pile => pile.smell * max(64 - squared_paces(pile.spot, spot), 0) / 64)
+  all.sum(pile => pile.smell * max(81 - squared_paces(pile.spot, spot), 0) / 81)
 }
 
 fn plain_total(valley: Valley) -> Int {
@@ -31,7 +31,7 @@ pub fn run_watched(edit valley: Valley, seconds: Int) -> Int {
       if after.food + after.waste > before.food + before.waste {
         bites += 1
         food_at_bite = before.food - (after.waste - before.waste)
-        expect plain_smell(faded.all, spot) <= 8 + (100 - food_at_bite / 10) / 2
+        expect plain_smell(faded.all, spot) <= 8 + (100 - food_at_bite / 15) / 2
       }
 
       if after.waste < before.waste { check_dropping(valley, faded.all, animal.herd, spot) }

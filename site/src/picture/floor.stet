@@ -11,7 +11,8 @@ const cool_gravel = srgb(0x8a8f9b)
 const warm_gravel = srgb(0xa9a7a6)
 const humus = srgb(0x5f4c38)
 const turf = srgb(0x93a04e)
-const lush_green = srgb(0x4a8a3c)
+const meadow = srgb(0x64853f)
+const lush_green = srgb(0x3f8c3c)
 const shallows = srgb(0xa5e0d6)
 const deep_water = srgb(0x2aa5b5)
 const foam = srgb(0xf2fbfa)
@@ -56,8 +57,10 @@ fn pebbles(at: Vec2, share: F32, blur: F32) -> F32 {
 fn overgrown(ground: Rgb, at: Vec2, here: Cover) -> Rgb {
   clumps = noise(at * 2.6)
   earth = ground.mix(humus, smoothstep(0, 0.5, here.soil) * 0.55)
-  green = turf.mix(lush_green, smoothstep(0.18, 0.8, here.plants))
-    * (0.7 + clumps * 0.25 + rough(at * 0.25) * 0.4)
+  green = turf.mix(
+    meadow.mix(lush_green, saturate(here.garden)),
+    smoothstep(0.18, 0.7, here.plants),
+  ) * (0.7 + clumps * 0.25 + rough(at * 0.25) * 0.4)
   earth.mix(green, smoothstep(0.03, 0.15, here.plants + (clumps - 0.6) * 0.1))
 }
 

@@ -53,7 +53,7 @@ pub fn Look.color_at(self, place: Vec2, blur: F32, time: F32) -> Rgba {
   trunk =
     min(limb(at, hip, shoulder, 0.52, 0.5), limb(at, hip + vec2(-0.4, 0.28), tail, 0.12, 0.15))
   curls = noise((at - hip) * 6.5 + @seed)
-  wool = smooth_union(trunk, limb(at, nape, head, 0.31, 0.19), 0.2) - (curls - 0.5) * 0.11
+  wool = smooth_union(trunk, limb(at, nape, head, 0.31, 0.19), 0.2) - (curls - 0.45) * 0.16
   body = min(smooth_union(wool, @legs(at, hip, shoulder, 0), 0.12), @head(on_head, time))
   far_legs = @legs(at + vec2(0.16, -0.04), hip, shoulder, pi)
 

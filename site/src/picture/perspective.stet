@@ -1,7 +1,7 @@
 // The picture looks up the valley from above its foot. It's 200 units wide, with x = 0 in the
 // middle and y = 100 at the valley's last row. Things shrink toward the ice, but a circle on the
 // ground is the same shape of ellipse wherever it lies.
-import shading { Vec2, exp, ln, vec2 }
+import shading { Quad, Vec2, exp, ln, vec2 }
 import ../rules/grid
 
 const nearest_pace: F32 = 1.6
@@ -24,6 +24,12 @@ pub fn to_picture(ground: Vec2) -> Vec2 {
 pub fn to_ground(point: Vec2) -> Vec2 {
   scale = max(1 - (100 - point.y) / depth, 0.01)
   vec2(middle_x + point.x / (scale * nearest_pace), last_row + ln(scale) / shrink_per_row)
+}
+
+// The quad around a circle that lies on the ground.
+pub fn on_ground(center: Vec2, radius: F32) -> Quad {
+  width = 2 * radius * pace_at(center.y)
+  Quad.rectangle(to_picture(center), vec2(width, width * flattening), 0)
 }
 
 test "a place on the ground is found again from the picture" (x: u8, y: u8) {

@@ -1,15 +1,34 @@
 // Draws the valley, from far to near.
 import browser
 import gpu
-import graphics { Frame }
+import graphics { Frame, Grid, RenderPass }
 import shading { Camera2d, black }
 import ../life/valley { Valley, ticks_per_second }
-import ./cover
+import ../rules/grid
+import ./cover { Cover }
+import ./dung
 import ./figures
+import ./grass { Tuft }
 import ./landscape
 import ./setting { Setting }
 
-pub fn draw(canvas: HTMLCanvasElement, valley: Valley, between_ticks: F32, camera: Camera2d) {
+// What stays on the GPU from frame to frame. All of it can be made again from the valley, and was
+// last brought up to date at `surveyed_tick`.
+pub type Scene { covers: Grid<Cover>, tufts: gpu.Buffer<Tuft>, surveyed_tick: Int? = none }
+
+pub fn Scene.new() -> Scene {
+  Scene { covers: Grid.filled(grid.columns, grid.rows, Cover {}), tufts: grass.sow() }
+}
+
+pub fn Scene.draw(
+  edit self,
+  canvas: HTMLCanvasElement,
+  valley: Valley,
+  between_ticks: F32,
+  camera: Camera2d,
+) {
+  if @surveyed_tick != valley.ticks { @survey(valley) }
+
   frame = Frame.new(canvas)
   setting = Setting {
     time: valley.seconds() + between_ticks / F32(ticks_per_second),
@@ -17,22 +36,51 @@ pub fn draw(canvas: HTMLCanvasElement, valley: Valley, between_ticks: F32, camer
     ice_row: valley.ice_row(),
   }
 
-  covers = cover.survey(valley)
-  standing = gpu.Buffer.of(figures.far_to_near(valley, between_ticks))
+  heaps = gpu.Buffer.of(dung.heaps(valley))
   frame.render_to_screen(black, (edit pass) => {
     pass.camera = camera
-    pass.fill(pixel => landscape.color_at(pixel.position_2d(), covers, setting))
+    pass.fill(pixel => landscape.color_at(pixel.position_2d(), @covers, setting))
     pass.draw_quads(
-      standing,
-      :alpha,
-      figure => figure.shadow_quad(),
-      (pixel, _) => figures.shadow_at(pixel),
+      heaps,
+      :premultiplied,
+      heap => heap.quad(),
+      (pixel, heap) => heap.color_at(pixel, setting),
     )
     pass.draw_quads(
-      standing,
+      @tufts,
       :premultiplied,
-      figure => figure.quad(),
-      (pixel, figure) => figure.color_at(pixel, setting),
+      tuft => tuft.quad(setting.time),
+      (pixel, tuft) => tuft.color_at(pixel, setting),
+    )
+    draw_figures(edit pass, figures.far_to_near(valley, between_ticks), setting)
+    pass.draw_quads(
+      heaps,
+      :premultiplied,
+      heap => heap.fume_quad(),
+      (pixel, heap) => heap.fumes_at(pixel, setting),
     )
   })
+}
+
+fn Scene.survey(edit self, valley: Valley) {
+  @covers.cells = gpu.Buffer.of(cover.survey(valley))
+  ice_row = valley.ice_row()
+  @tufts.each((_, edit tuft) => tuft.grow(@covers, ice_row))
+  @surveyed_tick = valley.ticks
+}
+
+fn draw_figures(edit pass: RenderPass, all: [figures.Figure], setting: Setting) {
+  standing = gpu.Buffer.of(all)
+  pass.draw_quads(
+    standing,
+    :alpha,
+    figure => figure.shadow_quad(),
+    (pixel, _) => figures.shadow_at(pixel),
+  )
+  pass.draw_quads(
+    standing,
+    :premultiplied,
+    figure => figure.quad(),
+    (pixel, figure) => figure.color_at(pixel, setting),
+  )
 }

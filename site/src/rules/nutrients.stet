@@ -11,7 +11,7 @@ pub const lush = 100
 pub const roots = 18
 
 // A llama's stomach holds at most this much.
-pub const full = 1000
+pub const full = 1500
 
 pub data Plot { soil: Size = 0, plants: Size = 0, dung: Size = 0 }
 

@@ -6,7 +6,7 @@ import ./grid { Spot, plot_count }
 import ./nutrients { Ledger }
 import ./piles { HerdId, Piles }
 
-const bite_size = 30
+const bite_size = 45
 const growth_per_second = 2
 
 pub type Pasture { pub readonly ledger: Ledger, pub readonly piles: Piles }
@@ -116,10 +116,10 @@ fn rot_around(edit ledger: Ledger, pile: Spot, edit rng: Rng) {
 // A crumb passes over the scalded ground at the pile's foot, and stops at the first plot that isn't
 // rich yet. That's why a garden is a ring, and why it widens as the pile is fed.
 fn resting_place(ledger: Ledger, pile: Spot, edit rng: Rng) -> Spot {
-  (angle, rich) = (rng.float() * tau, rng.between(110, 220))
+  (angle, start, rich) = (rng.float() * tau, 2.9 + rng.float() * 1.6, rng.between(100, 200))
   var place = pile
-  for half_paces in 5..=20 {
-    distance = F64(half_paces) / 2.0
+  for hop in 0..12 {
+    distance = start + F64(hop) / 2.0
     x = pile.x + (angle.cos() * distance).round().to_int_clamped(-10, 10)
     y = pile.y + (angle.sin() * distance).round().to_int_clamped(-10, 10)
     place = Spot.of(x, y) else break

@@ -25,7 +25,7 @@ fn fed_llama(edit pasture: Pasture, row: Int) -> Size {
 fn feed_pile(edit pasture: Pasture) {
   for k in 0..6 {
     llama = fed_llama(edit pasture, meadow_row + k)
-    for _ in 0..4 { pasture.digest(llama, 250) }
+    for _ in 0..6 { pasture.digest(llama, 250) }
     expect pasture.relieve(llama, 0, pile)
   }
 }
@@ -37,19 +37,19 @@ fn plants_east(pasture: Pasture, paces: Int) -> Int {
 test "a pile on bare gravel grows a ring, with a bare middle" {
   var rng = random.new(1), pasture = pasture_with_meadow(edit rng)
   feed_pile(edit pasture)
-  expect pasture.ledger.at(pile).dung == 6000
+  expect pasture.ledger.at(pile).dung == 9000
 
   pass(edit pasture, 90, edit rng)
-  expect [-3, 3].all(paces => plants_east(pasture, paces) > 50)
-  expect [-8, -1, 0, 1, 8].all(paces => plants_east(pasture, paces) == 0)
+  expect [-4, 4].all(paces => plants_east(pasture, paces) > 50)
+  expect [-8, -2, 0, 2, 8].all(paces => plants_east(pasture, paces) == 0)
 }
 
 test "a starving llama eats the ring long before a fed one will" {
   var rng = random.new(1), pasture = pasture_with_meadow(edit rng)
   feed_pile(edit pasture)
   (starving, fed) = (pasture.add_animal(), fed_llama(edit pasture, 99))
-  pasture.digest(fed, 100)
-  ring = Spot { x: pile.x + 3, y: pile.y }
+  pasture.digest(fed, 150)
+  ring = Spot { x: pile.x + 4, y: pile.y }
 
   pass(edit pasture, 60, edit rng)
   expect pasture.graze(starving, ring) == :too_smelly

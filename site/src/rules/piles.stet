@@ -7,13 +7,13 @@ import ./grid { Spot }
 pub const reach = 17
 
 // From this close, a llama notices any pile, even a stranger's or one that has rotted away.
-pub const notice = 11
+pub const notice = 12
 
 // From this close, a llama is standing on the pile.
 pub const on_pile = 2
 
 // A pile's smell thins out to nothing at this distance.
-pub const smell_radius = 8
+pub const smell_radius = 9
 
 // Smells and scents lose one point a second, so these are also how long they last.
 pub const strongest_smell = 160

@@ -17,7 +17,7 @@ test "a llama walks 17 paces to its herd's pile, and starts another at 18" {
 
 test "a stranger only knows a pile from close by, until it has used it" {
   var piles = one_pile()
-  expect piles.choose(1, east(11)) == 0 and piles.choose(1, east(12)) is none
+  expect piles.choose(1, east(12)) == 0 and piles.choose(1, east(13)) is none
   expect piles.visit(1, east(2)) == first
   expect piles.choose(1, east(17)) == 0
 }
@@ -31,7 +31,7 @@ test "the familiar pile wins over the nearer one" {
 
 test "a smell thins with distance, and fades with time" {
   var piles = one_pile()
-  expect [0, 4, 7, 8].map(paces => piles.smell_at(east(paces))) == [60, 45, 14, 0]
+  expect [0, 4, 8, 9].map(paces => piles.smell_at(east(paces))) == [60, 48, 12, 0]
   for _ in 0..59 { piles.fade() }
   expect piles.smell_at(first) == 1
   piles.fade()
