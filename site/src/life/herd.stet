@@ -5,16 +5,22 @@ import shading { Vec2, vec2 }
 import ../rules/pasture { Hunger, Pasture, tolerance }
 import ../rules/piles { HerdId }
 import ./forage
+import ./salt { Licks }
 import ./terrain
 
 // A herd stops grazing when its llamas are this well fed on average, and starts again at `hungry`.
 const fed = 18
-const hungry = 62
+const half_fed = 45
+const hungry = 68
 
 // After this many seconds of poor grazing, a herd makes do with half a meal.
 const longest_meal = 60
 
-pub type Plan = grazing | resting
+// A herd that has been led somewhere stays for at least this many seconds, however hungry it is.
+const shortest_stay = 20
+
+// A herd is `led` while it's on its way to where the viewer sent it, and then `staying` there.
+pub type Plan = grazing | resting | salting | led | staying
 
 // `seconds` is how long it has had this plan.
 pub type Herd {
@@ -35,17 +41,34 @@ pub fn Herd.spread(self) -> F32 {
   if @plan == :grazing { 11 } else { 8 }
 }
 
-pub fn Herd.pass_second(edit self, outlook: Outlook, ground: Pasture, edit rng: Rng) {
+pub fn Herd.lead(edit self, site: Vec2) { @begin(:led, site) }
+
+pub fn Herd.pass_second(edit self, outlook: Outlook, ground: Pasture, licks: Licks, edit rng: Rng) {
   @seconds += 1
+  is_fed = outlook.hunger <= fed or (@seconds > longest_meal and outlook.hunger < half_fed)
   match @plan {
-    :grazing if outlook.hunger <= fed or (@seconds > longest_meal and outlook.hunger < 50) =>
-      @go_to_rest(outlook, edit rng)
-    :grazing => if @seconds % 8 == 0 { @find_grass(outlook, ground) }
-    :resting => if outlook.hunger >= hungry {
+    :grazing => if is_fed {
+      if not @go_to_salt(outlook, licks) { @go_to_rest(outlook, edit rng) }
+    } else if @seconds % 8 == 0 {
+      @find_grass(outlook, ground)
+    }
+    :led => if (outlook.center - @site).length() < @spread() { @begin(:staying, @site) }
+    :staying if @seconds < shortest_stay => {}
+    :resting | :salting | :staying if outlook.hunger >= hungry => {
       @begin(:grazing, @site)
       @find_grass(outlook, ground)
     }
+    :resting => if outlook.hunger < half_fed { _ = @go_to_salt(outlook, licks) }
+    :salting => if not licks.has(@site) { @begin(:resting, @site) }
+    :staying => {}
   }
+}
+
+// Returns false if there's no lick in range.
+fn Herd.go_to_salt(edit self, outlook: Outlook, licks: Licks) -> Bool {
+  lick = licks.choose(outlook.center, outlook.others) else return false
+  @begin(:salting, lick)
+  true
 }
 
 fn Herd.begin(edit self, plan: Plan, site: Vec2) { (@plan, @site, @seconds) = (plan, site, 0) }

@@ -1,11 +1,12 @@
 // One llama: what it's doing, and how it decides what to do next.
 import random { Rng }
-import shading { Vec2 }
+import shading { Vec2, vec2 }
 import ../rules/pasture { Pasture, tolerance }
 import ../rules/piles { HerdId }
 import ./forage
 import ./herd { Herd }
 import ./pose { Pose, Posture }
+import ./salt { Licks }
 import ./terrain
 
 // A llama looks for a pile once it has this much waste. On a journey, it holds on for longer.
@@ -15,9 +16,9 @@ const urge_on_journey = 900
 // It nibbles between meals once it's this hungry.
 const peckish = 35
 
-pub type Errand = grass | pile | herd | stroll
+pub type Errand = grass | pile | salt | herd | stroll
 
-pub type Activity = standing | walking(Errand) | grazing | recoiling | relieving | chewing
+pub type Activity = standing | walking(Errand) | grazing | recoiling | relieving | licking | chewing
 
 // `id` is its number in the ledger. `goal` is where it's walking to, and `ticks_left` is the
 // longest that it will go on with this activity.
@@ -41,15 +42,22 @@ pub fn Llama.new(id: Size, herd: HerdId, at: Vec2) -> Llama {
 pub fn Llama.pose_at(self, between_ticks: F32) -> Pose { @last_pose.mix(@pose, between_ticks) }
 
 table posture_of(activity: Activity) -> Posture {
-  :grazing         => :head_down
-  :walking(:grass) => :head_low
-  :chewing         => :lying
-  :relieving       => :squatting
-  :recoiling       => :recoiling
-  else             => :upright
+  :grazing or :licking => :head_down
+  :walking(:grass)     => :head_low
+  :chewing             => :lying
+  :relieving           => :squatting
+  :recoiling           => :recoiling
+  else                 => :upright
 }
 
-pub fn Llama.tick(edit self, edit ground: Pasture, family: Herd, ice_row: F32, edit rng: Rng) {
+pub fn Llama.tick(
+  edit self,
+  edit ground: Pasture,
+  edit licks: Licks,
+  family: Herd,
+  ice_row: F32,
+  edit rng: Rng,
+) {
   // Most of a meal is digested at rest, so that's where most of it ends up.
   ground.digest(@id, if @activity == :chewing { 7 } else { u8(rng.below(2)) })
   @ticks_left -= 1
@@ -57,6 +65,7 @@ pub fn Llama.tick(edit self, edit ground: Pasture, family: Herd, ice_row: F32, e
     :walking(errand) => @walk(errand, ice_row)
     :grazing => if @ticks_left % 4 == 0 { @bite(edit ground) }
     :relieving => if @ticks_left == 0 { _ = ground.relieve(@id, @herd, terrain.spot_under(@at)) }
+    :licking => if @ticks_left == 0 { licks.wear(family.site) }
     :standing | :recoiling | :chewing => {}
   }
 
@@ -65,16 +74,23 @@ pub fn Llama.tick(edit self, edit ground: Pasture, family: Herd, ice_row: F32, e
     @goal = terrain.nearest_footing(@goal, ice_row)
   }
 
-  (@last_pose, @pose) = (@pose, @pose.next(@at, @goal, posture_of(@activity)))
+  gaze = if @activity == :licking { family.site } else { @goal }
+  (@last_pose, @pose) = (@pose, @pose.next(@at, gaze, posture_of(@activity)))
 }
 
-// A llama shuffles away from one that's too close, unless it's on the move or at a pile.
+// A llama shuffles away from one that's too close, unless it's on the move, at a pile or at the
+// salt.
 pub fn Llama.make_room(edit self, other: Vec2, ice_row: F32) {
-  if @activity is :walking(_) | :relieving { return }
+  if @activity is :walking(_) | :relieving | :licking { return }
   apart = @at - other
   if apart.length_squared() < 9 {
     @at = terrain.nearest_footing(@at + apart.normalize_or_zero() * 0.05, ice_row)
   }
+}
+
+// It looks up from what it's doing, after a moment of its own, unless it has a pile to see to.
+pub fn Llama.call(edit self, edit rng: Rng) {
+  if @activity is not :relieving | :walking(:pile) { @begin(:standing, rng.between(1, 8)) }
 }
 
 fn Llama.begin(edit self, activity: Activity, ticks: Int) {
@@ -84,8 +100,8 @@ fn Llama.begin(edit self, activity: Activity, ticks: Int) {
 // ## Doing
 
 table paces_per_tick(errand: Errand) -> F32 {
-  :grass or :stroll => 0.17
-  :pile or :herd    => 0.3
+  :grass or :stroll       => 0.17
+  :pile or :salt or :herd => 0.3
 }
 
 fn Llama.walk(edit self, errand: Errand, ice_row: F32) {
@@ -97,6 +113,7 @@ fn Llama.walk(edit self, errand: Errand, ice_row: F32) {
 
   @at = @goal
   match errand {
+    :salt => @begin(:licking, 30)
     :grass => @begin(:grazing, 11)
     :pile => @begin(:relieving, 22)
     :herd | :stroll => @begin(:standing, 0)
@@ -164,7 +181,10 @@ fn Llama.pick_mouthful(self, ground: Pasture, family: Herd, edit rng: Rng) -> Ve
 }
 
 fn Llama.idle(edit self, family: Herd, edit rng: Rng) {
-  if family.plan != :grazing and terrain.from_water(@at) > 1 and rng.chance(0.6) {
+  if family.plan == :salting and @activity != :licking and rng.chance(0.35) {
+    side: F32 = if @at.x < family.site.x { -1 } else { 1 }
+    @set_off(:salt, family.site + vec2(side * 2.3, F32(rng.float()) * 2.4 - 1.2))
+  } else if family.plan != :grazing and terrain.from_water(@at) > 1 and rng.chance(0.6) {
     @begin(:chewing, rng.between(40, 80))
   } else if rng.chance(0.5) {
     @set_off(:stroll, forage.somewhere_near(family.site, family.spread() * 0.9, edit rng))

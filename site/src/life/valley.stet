@@ -7,6 +7,7 @@ import ../rules/piles { HerdId, herd_count }
 import ./forage
 import ./herd { Herd, Outlook }
 import ./llama { Llama }
+import ./salt { Licks }
 import ./terrain
 
 pub const ticks_per_second = 10
@@ -24,6 +25,7 @@ pub type Valley {
   pub readonly pasture: Pasture,
   pub readonly herds: List<Herd>,
   pub readonly llamas: List<Llama> = [],
+  pub readonly licks: Licks = Licks(),
   pub readonly ticks: Int = 0,
   rng: Rng,
 }
@@ -73,6 +75,21 @@ pub fn Valley.outlook(self, id: HerdId) -> Outlook {
   }
 }
 
+// ## What the viewer can do
+
+// Puts a lick down on the nearest footing, or picks up one that's there already.
+pub fn Valley.toggle_lick(edit self, at: Vec2) {
+  place = terrain.nearest_footing(at, @ice_row())
+  if not @licks.pick_up(place) { @licks.put_down(place) }
+}
+
+pub fn Valley.lead(edit self, id: HerdId, to: Vec2) {
+  @herds[id].lead(terrain.nearest_footing(to, @ice_row()))
+  for edit animal in @llamas {
+    if animal.herd == id { animal.call(edit @rng) }
+  }
+}
+
 // ## Time
 
 pub fn Valley.tick(edit self) {
@@ -86,7 +103,7 @@ pub fn Valley.tick(edit self) {
       if other != animal.id { animal.make_room(place, ice_row) }
     }
 
-    animal.tick(edit @pasture, @herds[animal.herd], ice_row, edit @rng)
+    animal.tick(edit @pasture, edit @licks, @herds[animal.herd], ice_row, edit @rng)
   }
 }
 
@@ -94,6 +111,6 @@ fn Valley.pass_second(edit self) {
   @pasture.pass_second(edit @rng)
   for id in 0..herd_count {
     outlook = @outlook(id)
-    @herds[id].pass_second(outlook, @pasture, edit @rng)
+    @herds[id].pass_second(outlook, @pasture, @licks, edit @rng)
   }
 }

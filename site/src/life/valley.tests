@@ -46,7 +46,7 @@ fn check_dropping(valley: Valley, earlier: [piles.Pile], herd: HerdId, spot: Spo
   used = valley.pasture.piles.all.find_where(pile => squared_paces(pile.spot, spot) <= 4)
     else panic("a llama left dung away from any pile")
   if used >= earlier.size {
-    expect not earlier.any(pile => pile.scents[herd] > 0 and squared_paces(pile.spot, spot) <= 289)
+    expect not earlier.any(pile => pile.scents[herd] > 0 and squared_paces(pile.spot, spot) <= 225)
   }
 }
 
@@ -78,4 +78,58 @@ test "the ice draws back, and then holds" {
   var valley = Valley.new(1)
   rows = [0, 7500, 15_000, 1_000_000].map(ticks => Valley { ..valley, ticks }.ice_row())
   expect rows == [16, 12.5, 9, 9]
+}
+
+fn plants_around(valley: Valley, at: Vec2) -> Int {
+  List
+    .filled_by(grid.plot_count, index => Spot.from_index(index))
+    .filter(spot => (terrain.center_of(spot) - at).length() < 14)
+    .sum(spot => valley.pasture.ledger.at(spot).plants)
+}
+
+test "a lick on bare gravel draws a herd, which leaves a garden and wears the lick away" {
+  var valley = Valley.new(each(1, 2, 3))
+  lick = vec2(36, 60)
+  valley.toggle_lick(lick)
+  _ = run_watched(edit valley, 300)
+  expect plants_around(valley, lick) > 3000
+  expect valley.licks.all.is_empty()
+}
+
+test "a lick that's too far from any grass draws nobody" {
+  var valley = Valley.new(1)
+  valley.toggle_lick(vec2(40, 22))
+  run(edit valley, 200)
+  expect valley.licks.all.map(lick => lick.salt) == [salt.whole_lick]
+}
+
+test "a herd goes where it's led, stays a while, and goes back to grass when it's hungry" {
+  var valley = Valley.new(1)
+  run(edit valley, 30)
+  far_shore = vec2(76, 18)
+  valley.lead(1, far_shore)
+  run(edit valley, 38)
+  expect valley.herds[1].plan == :staying
+  expect (valley.outlook(1).center - far_shore).length() < 12
+  expect valley.outlook(0).center.y > 60
+
+  run(edit valley, 70)
+  expect valley.outlook(1).center.y > 60
+}
+
+type Meddling = lick(i8, i8) | lead(HerdId, i8, i8) | wait
+
+test "the rules hold whatever the viewer does" (seed: u8, deeds: [Meddling; 6]) {
+  set_time_limit(3m)
+  var valley = Valley.new(seed)
+  run(edit valley, 25)
+  for deed in deeds {
+    match deed {
+      :lick(x, y) => valley.toggle_lick(vec2(F32(x), F32(y)))
+      :lead(id, x, y) => valley.lead(id, vec2(F32(x), F32(y)))
+      :wait => {}
+    }
+
+    _ = run_watched(edit valley, 15)
+  }
 }

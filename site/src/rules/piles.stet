@@ -4,7 +4,7 @@
 import ./grid { Spot }
 
 // A llama will walk this many paces to a pile that it knows.
-pub const reach = 17
+pub const reach = 15
 
 // From this close, a llama notices any pile, even a stranger's or one that has rotted away.
 pub const notice = 12

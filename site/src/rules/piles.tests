@@ -8,10 +8,10 @@ fn one_pile() -> Piles {
   piles
 }
 
-test "a llama walks 17 paces to its herd's pile, and starts another at 18" {
+test "a llama walks 15 paces to its herd's pile, and starts another at 16" {
   var piles = one_pile()
-  expect piles.visit(0, east(17)) is none and piles.choose(0, east(17)) == 0
-  expect piles.visit(0, east(18)) == east(18)
+  expect piles.visit(0, east(15)) is none and piles.choose(0, east(15)) == 0
+  expect piles.visit(0, east(16)) == east(16)
   expect piles.all.size == 2
 }
 
@@ -19,14 +19,14 @@ test "a stranger only knows a pile from close by, until it has used it" {
   var piles = one_pile()
   expect piles.choose(1, east(12)) == 0 and piles.choose(1, east(13)) is none
   expect piles.visit(1, east(2)) == first
-  expect piles.choose(1, east(17)) == 0
+  expect piles.choose(1, east(15)) == 0
 }
 
 test "the familiar pile wins over the nearer one" {
   var piles = one_pile()
   _ = piles.visit(0, first)
   _ = piles.visit(0, east(20))
-  expect piles.choose(0, east(15)) == 0
+  expect piles.choose(0, east(14)) == 0
 }
 
 test "a smell thins with distance, and fades with time" {

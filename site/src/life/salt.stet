@@ -1,0 +1,46 @@
+// Salt licks, which the viewer puts down. Salt isn't a nutrient, so it's no part of the ledger.
+import shading { Vec2 }
+
+pub const most_licks = 4
+
+// A new lick lasts for this many turns at it.
+pub const whole_lick = 24
+
+// A herd that has eaten will walk this many paces to a lick.
+pub const lure: F32 = 38
+
+pub data Lick { at: Vec2, salt: Int = whole_lick }
+
+// They're in order from oldest to newest.
+pub type Licks { pub readonly all: List<Lick> = [] }
+  claim @all.size <= most_licks
+
+pub fn Licks.new() -> Licks { Licks {} }
+
+// If they're all out already, the oldest is fetched back.
+pub fn Licks.put_down(edit self, at: Vec2) {
+  if @all.size == most_licks { _ = @all.remove(0) }
+  @all.push(Lick { at })
+}
+
+// Returns false if there's no lick at this place.
+pub fn Licks.pick_up(edit self, at: Vec2) -> Bool {
+  index = @all.find_where(lick => (lick.at - at).length() < 3) else return false
+  _ = @all.remove(index)
+  true
+}
+
+pub fn Licks.has(self, at: Vec2) -> Bool { @all.any(lick => lick.at == at) }
+
+// A llama has had a turn at the lick that's here, unless it has just gone.
+pub fn Licks.wear(edit self, at: Vec2) {
+  index = @all.find_where(lick => lick.at == at) else return
+  @all[index].salt -= 1
+  if @all[index].salt == 0 { _ = @all.remove(index) }
+}
+
+// Of the licks in range, a herd prefers one that no other herd has, and then the newest.
+pub fn Licks.choose(self, from: Vec2, taken: [Vec2]) -> Vec2? {
+  in_range = @all.filter(lick => (lick.at - from).length() <= lure).map(lick => lick.at)
+  in_range.last_where(at => not taken.has(at)) else in_range.last()
+}
