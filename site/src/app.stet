@@ -1,9 +1,22 @@
-// The page.
+// The page: the picture, with its panels over it.
+import widgets/shortcuts
+import widgets/tooltips
 import ./stage { Stage }
+import ./toolbar { Toolbar }
 
 view Page() {
-  <main>
+  var keys = shortcuts.Listener()
+
+  <main
+    class="dark"
+    on.keydown={if @keys.press(event, toolbar.commands) is some(order) { toolbar.obey(order) }}
+  >
     <Stage/>
-    if stage.has_gpu == false { <p class="notice">"This page needs WebGPU."</p> }
+    if stage.has_gpu == false {
+      <p class="notice panel">"This page needs WebGPU."</p>
+    } else {
+      <Toolbar/>
+    }
+    <tooltips.Tooltips/>
   </main>
 }

@@ -71,3 +71,14 @@ pub table is_yarn(herd: HerdId, color: TestColor) -> Bool {
   1 | _ => color.r > 230 and 160 < color.g < 210 and color.b < 90
   _ | _ => color.b > 190 and color.r < 110 and color.g < 160
 }
+
+pub fn point_at_ground(tab: BrowserTab, ground: Vec2) {
+  (x, y) = in_window(perspective.to_picture(ground))
+  tab.point_at(css("canvas"), x, y)
+}
+
+pub fn tap_ground(tab: BrowserTab, ground: Vec2) {
+  point_at_ground(tab, ground)
+  tab.pointer_down()
+  tab.pointer_up()
+}

@@ -38,8 +38,19 @@ task play {
     last_frame = now
     graphics.resize_to_display(canvas)
     @lookout.resize(F32(canvas.client_width), F32(canvas.client_height))
-    picture.draw(canvas, session.world, F32(session.between_ticks), @lookout.camera())
+    picture.draw(
+      canvas,
+      session.world,
+      F32(session.between_ticks),
+      @lookout.camera(),
+      session.attention(),
+    )
   }
+}
+
+fn move(event: PointerEvent) {
+  if @pointers.move(event) is some(motion) { @lookout.follow(motion) }
+  session.hover(if event.touch { none } else { @lookout.point_under(event.x, event.y) })
 }
 
 fn move_by_key(event: KeyEvent) {
@@ -56,8 +67,9 @@ pub view Stage() {
     tabindex="0"
     on.mount={@screen = element}
     on.pointerdown={if event.button == 0 { @pointers.press(event) }}
-    on.pointermove={if @pointers.move(event) is some(motion) { @lookout.follow(motion) }}
-    on.pointerup={@pointers.lift(event)}
+    on.pointermove={move(event)}
+    on.pointerleave={session.hover(none)}
+    on.pointerup={if @pointers.lift(event) { session.tap(@lookout.point_under(event.x, event.y)) }}
     on.pointercancel={@pointers.cancel(event)}
     on.wheel.prevent={@lookout.follow(gestures.wheel(event, always_zooms: true))}
     on.keydown={move_by_key(event)}

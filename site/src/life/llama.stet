@@ -81,10 +81,10 @@ pub fn Llama.tick(
 // A llama shuffles away from one that's too close, unless it's on the move, at a pile or at the
 // salt.
 pub fn Llama.make_room(edit self, other: Vec2, ice_row: F32) {
-  if @activity is :walking(_) | :relieving | :licking { return }
+  if @activity is :walking(:pile) | :walking(:salt) | :relieving | :licking { return }
   apart = @at - other
   if apart.length_squared() < 9 {
-    @at = terrain.nearest_footing(@at + apart.normalize_or_zero() * 0.05, ice_row)
+    @at = terrain.nearest_footing(@at + apart.normalize_or_zero() * 0.04, ice_row)
   }
 }
 
@@ -105,7 +105,8 @@ table paces_per_tick(errand: Errand) -> F32 {
 }
 
 fn Llama.walk(edit self, errand: Errand, ice_row: F32) {
-  stride = paces_per_tick(errand)
+  // Each llama has its own pace, so a herd strings out on a long walk.
+  stride = paces_per_tick(errand) * (0.85 + F32(@id * 7 % 10) * 0.035)
   if (@goal - @at).length() > stride {
     @at = terrain.nearest_footing(@at + terrain.heading(@at, @goal) * stride, ice_row)
     return

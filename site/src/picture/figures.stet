@@ -1,13 +1,15 @@
 // The things that stand on the ground. They share one list, so that the nearer of any two covers
 // the farther.
 import graphics { Fragment }
-import shading { Quad, Rgba, Vec2, rgb, smoothstep, vec2 }
+import shading { Quad, Rgb, Rgba, Vec2, rgb, smoothstep, vec2 }
 import ../life/valley { Valley }
-import ./llamas { Look }
+import ./llamas { Look, herd_colors }
+import ./props
+import ../life/salt
 import ./perspective
 import ./setting { Setting }
 
-pub type Kind = llama(Look)
+pub type Kind = llama(Look) | lick(left: F32) | pennant(yarn: Rgb)
 
 // `at` is where it stands. It's drawn `scale` times its usual size.
 pub data Figure { at: Vec2, scale: F32 = 1, kind: Kind }
@@ -21,6 +23,20 @@ pub fn far_to_near(valley: Valley, between_ticks: F32) -> List<Figure> {
   for animal in valley.llamas {
     look = Look.of(animal, between_ticks)
     all.push(Figure { at: look.pose.at(), kind: :llama(look) })
+  }
+
+  for lick in valley.licks.all {
+    all.push(Figure {
+      at: lick.at,
+      scale: 1.25,
+      kind: :lick(F32(lick.salt) / F32(salt.whole_lick)),
+    })
+  }
+
+  for herd in valley.herds {
+    if herd.plan is :led | :staying {
+      all.push(Figure { at: herd.site, scale: 1.2, kind: :pennant(herd_colors[herd.id]) })
+    }
   }
 
   all.sorted_by(figure => figure.at.y)
@@ -39,13 +55,16 @@ pub fn Figure.color_at(self, pixel: Fragment, setting: Setting) -> Rgba {
   blur = setting.pixel / @pace()
   color = match @kind {
     :llama(look) => look.color_at(place, blur, setting.time)
+    :lick(left) => props.lick_at(place, left, blur, setting.time)
+    :pennant(yarn) => props.pennant_at(place, yarn, blur, setting.time)
   }
 
   setting.light(color.rgb(), 1).with_alpha(color.a)
 }
 
 pub fn Figure.shadow_quad(self) -> Quad {
-  Quad.rectangle(perspective.to_picture(@at), vec2(3.4, 1.1) * @pace(), 0)
+  width: F32 = if @kind is :pennant(_) { 1 } else { 3.4 }
+  Quad.rectangle(perspective.to_picture(@at), vec2(1, 0.32) * (width * @pace()), 0)
 }
 
 pub fn shadow_at(pixel: Fragment) -> Rgba {

@@ -10,6 +10,7 @@ import ./dung
 import ./figures
 import ./grass { Tuft }
 import ./landscape
+import ./marks { Attention }
 import ./setting { Setting }
 
 // What stays on the GPU from frame to frame. All of it can be made again from the valley, and was
@@ -26,6 +27,7 @@ pub fn Scene.draw(
   valley: Valley,
   between_ticks: F32,
   camera: Camera2d,
+  attention: Attention,
 ) {
   if @surveyed_tick != valley.ticks { @survey(valley) }
 
@@ -51,6 +53,12 @@ pub fn Scene.draw(
       :premultiplied,
       tuft => tuft.quad(setting.time),
       (pixel, tuft) => tuft.color_at(pixel, setting),
+    )
+    pass.draw_quads(
+      gpu.Buffer.of(marks.circles(valley, attention, between_ticks)),
+      :alpha,
+      circle => circle.quad(),
+      (pixel, circle) => circle.color_at(pixel, setting),
     )
     draw_figures(edit pass, figures.far_to_near(valley, between_ticks), setting)
     pass.draw_quads(

@@ -1,0 +1,58 @@
+// Circles on the ground, which show the viewer what a tap would do.
+import graphics { Fragment }
+import shading { Quad, Rgb, Rgba, Vec2, abs, sin, smoothstep, srgb, white }
+import ../life/terrain
+import ../life/valley { Valley }
+import ../rules/piles { HerdId }
+import ./llamas { herd_colors }
+import ./paint { coverage }
+import ./perspective
+import ./setting { Setting }
+
+const salt_color = srgb(0xffc9d4)
+
+// What the viewer is attending to. `pointer` is a place on the ground, and `herd` is the one that a
+// tap would lead there.
+pub data Attention { pointer: Vec2? = none, herd: HerdId? = none }
+
+// `radius` is in paces. A solid circle has no `dashes`.
+pub data Circle { center: Vec2, radius: F32, color: Rgba, dashes: F32 = 0 }
+
+pub fn circles(valley: Valley, attention: Attention, between_ticks: F32) -> List<Circle> {
+  var all = List<Circle>()
+  for animal in valley.llamas {
+    if attention.herd != animal.herd { continue }
+    center = animal.pose_at(between_ticks).at()
+    all.push(Circle { center, radius: 1.7, color: herd_colors[animal.herd].opaque() })
+  }
+
+  pointer = attention.pointer else return all
+  color = attention.herd.map(id => herd_colors[id]) else salt_color
+  all.push(Circle { center: pointer, radius: 2.2, color: color.opaque() })
+
+  // Llamas that rest inside one of these go on using its pile, and outside it they start another.
+  for pile in valley.pasture.piles.all {
+    center = terrain.center_of(pile.spot)
+    radius = F32(if pile.scents.any(scent => scent > 0) { piles.reach } else { piles.notice })
+    nearness = smoothstep(radius + 10, radius + 3, (center - pointer).length())
+    if nearness > 0 {
+      all.push(Circle { center, radius, color: white.with_alpha(nearness * 0.6), dashes: 44 })
+    }
+  }
+
+  all
+}
+
+// The quad has room to spare, since a large circle is wider on its near side.
+pub fn Circle.quad(self) -> Quad { perspective.on_ground(@center, @radius * 1.1 + 0.5) }
+
+pub fn Circle.color_at(self, pixel: Fragment, setting: Setting) -> Rgba {
+  at = perspective.to_ground(pixel.position_2d())
+  offset = at - @center
+  blur = setting.pixel / perspective.pace_at(at.y) * 1.5
+  line = coverage(abs(offset.length() - @radius) - 0.07 - blur * 0.4, blur)
+  dash = smoothstep(-0.3, 0, sin(offset.y.atan2(offset.x) * @dashes))
+  on_floor =
+    smoothstep(1, 0, max(terrain.past_edge(at), terrain.ice_front(at.x, setting.ice_row) - at.y))
+  @color.rgb().with_alpha(@color.a * line * dash * on_floor)
+}

@@ -1,0 +1,106 @@
+// The controls along the bottom of the window, and the keys that do the same.
+import icons { Icon }
+import widgets/shortcuts { Command }
+import ./life/herd { Plan }
+import ./life/salt
+import ./rules/piles { HerdId, herd_count }
+import ./session
+
+pub table herd_name(herd: HerdId) -> Literal {
+  0    => "red"
+  1    => "gold"
+  else => "blue"
+}
+
+table describe(plan: Plan) -> Str {
+  :grazing => "grazing"
+  :resting => "resting"
+  :salting => "drawn to salt"
+  :led     => "on its way"
+  :staying => "settled"
+}
+
+pub type Order = take_salt | take_herd(HerdId) | pause | speed
+
+pub const commands: List<Command<Order>> = [
+  Command { id: :take_salt, label: "Take the salt", keys: "s" },
+  Command { id: :take_herd(0), label: "Lead the red herd", keys: "1" },
+  Command { id: :take_herd(1), label: "Lead the gold herd", keys: "2" },
+  Command { id: :take_herd(2), label: "Lead the blue herd", keys: "3" },
+  Command { id: :pause, label: "Pause", keys: "p" },
+  Command { id: :speed, label: "Fast forward", keys: "f" },
+]
+
+pub fn obey(order: Order) {
+  match order {
+    :take_salt => session.take_in_hand(none)
+    :take_herd(id) => session.take_in_hand(if session.herd_in_hand == id { none } else { id })
+    :pause => session.toggle_pause()
+    :speed => session.toggle_speed()
+  }
+}
+
+fn hint() -> Text {
+  if session.herd_in_hand is some(id) {
+    return "Tap the ground to lead the {herd_name(id)} herd there. Full bellies make the best gardens."
+  }
+
+  if session.world.licks.all.is_empty() {
+    "Tap the gravel to put down a salt lick, or tap a llama to lead its herd."
+  } else {
+    "A herd comes to salt once it has eaten. Tap a lick to pick it up."
+  }
+}
+
+pub view Toolbar() {
+  <footer class="controls">
+    <p class="hint" role="status">{hint()}</p>
+    <div class="toolbar panel">
+      <button
+        class="tool salt"
+        aria-label="Salt lick"
+        aria-pressed={session.herd_in_hand is none}
+        on.click={obey(:take_salt)}
+      >
+        <b>"Salt"<span class="wide-only">" lick"</span></b>
+        <small>"{session.world.licks.all.size} of {salt.most_licks} out"</small>
+      </button>
+      for id in 0..herd_count { <HerdButton id={id}/> }
+      <button
+        class="ghost icon"
+        aria-label="Pause"
+        data-tip="Pause"
+        aria-pressed={session.is_paused}
+        on.click={obey(:pause)}
+      >
+        <Icon name={icons.pause}/>
+      </button>
+      <button
+        class="ghost icon"
+        aria-label="Fast forward"
+        data-tip="Fast forward"
+        aria-pressed={session.is_fast}
+        on.click={obey(:speed)}
+      >
+        <Icon name={icons.fast_forward}/>
+      </button>
+    </div>
+  </footer>
+}
+
+view HerdButton(id: HerdId) {
+  live fullness = 100 - session.world.outlook(id).hunger
+
+  <button
+    class="tool {herd_name(id)}"
+    aria-label="Lead the {herd_name(id)} herd"
+    aria-pressed={session.herd_in_hand == id}
+    on.click={obey(:take_herd(id))}
+  >
+    <b>{herd_name(id)}<span class="wide-only">" herd"</span></b>
+    <small>{describe(session.world.herds[id].plan)}</small>
+    <span class="belly" title="How full their bellies are">
+      <span style.width="{@fullness}%"></span>
+    </span>
+  </button>
+}

@@ -1,0 +1,55 @@
+import shading { vec2 }
+import test_tabs { TestColor, becomes_true, css, role, wait }
+import ./life/valley { Valley }
+import ./looking { is_yarn, look, open_valley, point_at_ground, shows_above, tap_ground }
+
+with test_tabs
+
+fn is_salt(color: TestColor) -> Bool { color.r > 235 and color.r > color.g + 15 and color.b > 150 }
+
+test "a tap puts down a lick, a herd comes to it, and another tap picks it up" {
+  set_time_limit(4m)
+  tab = open_valley()
+  (place, elsewhere) = (vec2(36, 62), vec2(70, 40))
+  expect tab.has_text(role(:status), "Tap the gravel to put down a salt lick")
+  tap_ground(tab, place)
+  point_at_ground(tab, elsewhere)
+  look(tab)
+  expect tab.texts(css(".salt")) == ["Salt lick 1 of 4 out"]
+  expect shows_above(tab, place, 0.7, is_salt)
+
+  expect becomes_true(60s, () => tab.has_text(css(".toolbar"), "drawn to salt"))
+  tap_ground(tab, place)
+  point_at_ground(tab, elsewhere)
+  look(tab)
+  expect tab.texts(css(".salt")) == ["Salt lick 0 of 4 out"]
+  expect not shows_above(tab, place, 0.7, is_salt)
+}
+
+test "a tap on a llama takes its herd in hand, and the next tap leads it to a pennant" {
+  set_time_limit(4m)
+  tab = open_valley()
+  tab.press("p")
+  blue = Valley.new(1).llamas[2]
+  tap_ground(tab, blue.at - vec2(0, 2.7))
+  expect tab.attribute("Lead the blue herd", "aria-pressed") == "true"
+  expect tab.has_text(role(:status), "lead the blue herd there")
+
+  // The pointer's circle is in the herd's color.
+  place = vec2(76, 45)
+  point_at_ground(tab, place)
+  look(tab)
+  expect shows_above(tab, place + vec2(2.2, 0.5), 0.3, color => color.b > color.r + 60)
+
+  tap_ground(tab, place)
+  look(tab)
+  expect tab.texts(css(".tool small")) == ["0 of 4 out", "grazing", "grazing", "on its way"]
+  expect shows_above(tab, place - vec2(-0.6, 6), 0.6, color => is_yarn(2, color))
+
+  // Nothing moves during a pause, and the walk takes a fifth as long at fast forward.
+  wait(30s)
+  expect tab.has_text(css(".blue"), "on its way")
+  tab.click("Fast forward")
+  wait(4s)
+  expect tab.has_text(css(".blue"), "settled")
+}
