@@ -13,6 +13,24 @@ canvas { position: fixed; inset: 0; width: 100%; height: 100%; touch-action: non
 .panel { color: #f4f1e8; background: rgb(22 27 38 / 0.8); border-radius: 14px; backdrop-filter: blur(8px); }
 .notice { position: fixed; top: 40%; left: 50%; translate: -50%; padding: 1rem 1.5rem; }
 
+.toasts { --toasts-inset: auto 1rem 6rem auto; }
+
+/* The almanac */
+.almanac { position: fixed; top: 0.6rem; left: 0.6rem; display: grid; gap: 0.35rem; width: 17.5rem; padding: 0.7rem 0.85rem; }
+.almanac h1 { margin: 0; font-size: 1.2rem; font-weight: 400; }
+.almanac p { margin: 0; font-size: 0.85rem; line-height: 1.35; }
+.almanac .total { font-size: 0.72rem; color: #cfd3dc; }
+
+.in-soil { --store: #b98f63; }
+.in-plants { --store: #8fcf5a; }
+.in-llamas { --store: #f6eedc; }
+.in-dung { --store: #e8c455; }
+.shares { display: flex; height: 6px; margin-top: 0.2rem; overflow: hidden; border-radius: 3px; }
+.shares > span { background: var(--store); }
+.stores { display: grid; grid-template-columns: repeat(4, 1fr); gap: 0; margin: 0; font-size: 0.78rem; line-height: 1.25; }
+.stores dt { color: var(--store); }
+.stores dd { margin: 0; font-variant-numeric: tabular-nums; }
+
 /* The toolbar */
 .controls { position: fixed; inset: auto 0.5rem 0.5rem; display: grid; justify-items: center; gap: 0.3rem; pointer-events: none; }
 .hint { margin: 0; padding: 0.1rem 0.7rem; border-radius: 1rem; text-align: center; font-size: 0.85rem; color: white; background: rgb(22 27 38 / 0.6); }
@@ -38,5 +56,6 @@ canvas { position: fixed; inset: 0; width: 100%; height: 100%; touch-action: non
 }
 
 @media (max-width: 40rem) {
+  .almanac { right: 0.6rem; width: auto; }
   .tool { width: calc(25% - 0.2rem); padding-inline: 0.4rem; }
 }

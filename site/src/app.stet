@@ -1,6 +1,8 @@
 // The page: the picture, with its panels over it.
 import widgets/shortcuts
+import widgets/toasts
 import widgets/tooltips
+import ./almanac { Almanac }
 import ./stage { Stage }
 import ./toolbar { Toolbar }
 
@@ -15,8 +17,10 @@ view Page() {
     if stage.has_gpu == false {
       <p class="notice panel">"This page needs WebGPU."</p>
     } else {
+      <Almanac/>
       <Toolbar/>
     }
+    <toasts.ToastList/>
     <tooltips.Tooltips/>
   </main>
 }

@@ -30,15 +30,20 @@ test "a glacier fills the head of the valley, between rock walls and under the s
   expect sky.b > 200 and sky.b > sky.r + 40
 }
 
+fn elbow_room(valley: Valley, at: Vec2) -> F32 {
+  valley.llamas.map(other => (other.at - at).length()).sorted()[1]
+}
+
 test "each llama is drawn where it is, in its herd's colors" {
   set_time_limit(3m)
-  tab = open_valley()
+  tab = open_valley(is_paused: true)
 
-  // The same seed gives the same valley.
-  var twin = Valley.new(1)
-  for _ in 0..3 { twin.tick() }
+  // The same steps give the same valley.
+  twin = Valley.opening()
   for herd in 0..3 {
-    nearest = twin.llamas.filter(animal => animal.herd == herd).max_by(animal => animal.at.y)
+    nearest = twin.llamas
+        .filter(animal => animal.herd == herd)
+        .max_by(animal => elbow_room(twin, animal.at))
       else panic("no herd")
     expect shows_above(tab, nearest.at, 1, color => is_yarn(herd, color))
     expect not shows_above(tab, nearest.at, 1, color => is_yarn((herd + 1) % 3, color))
@@ -62,9 +67,14 @@ fn deserted_garden(valley: Valley) -> Vec2? {
 test "a pile is drawn with its fumes, and a ring of grass and flowers grows around it" {
   set_time_limit(3m)
   tab = open_valley()
-  var twin = Valley.new(1)
-  while deserted_garden(twin) is none { twin.tick() }
-  wait(100ms * twin.ticks - 500ms)
+  var twin = Valley.opening()
+  var ticks = 0
+  while ticks < 10 or deserted_garden(twin) is none {
+    twin.tick()
+    ticks += 1
+  }
+
+  wait(100ms * (ticks - 8))
   look(tab)
   center = deserted_garden(twin) else panic("the loop ended on one")
   expect shows_above(

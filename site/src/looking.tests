@@ -8,13 +8,14 @@ const width = 800
 const height = 500
 
 // Drawing in software is slow, so the tab only draws when it's asked to `look`.
-pub fn open_valley() -> BrowserTab {
+pub fn open_valley(is_paused: Bool = false) -> BrowserTab {
   tab = open_blank_tab()
   tab.add_gpu()
   tab.resize(width, height)
   tab.set_frame_rate(4)
   tab.set_gpu_drawing(false)
   tab.visit("/")
+  if is_paused { tab.press("p") }
   look(tab)
   tab
 }

@@ -7,7 +7,7 @@ import ./picture/marks { Attention }
 import ./picture/perspective
 import ./rules/piles { HerdId }
 
-pub var world = Valley.new(1)
+pub var world = Valley.opening()
 
 // ## Time
 
@@ -37,6 +37,8 @@ pub fn advance(seconds: F64) {
 // A tap leads this herd. If there's none, it puts down salt.
 pub var herd_in_hand: HerdId? = none
 
+pub var has_put_down_salt = false
+
 // The point of the picture that the mouse is over.
 var hovered: Vec2? = none
 
@@ -52,6 +54,7 @@ pub fn tap(point: Vec2) {
     @herd_in_hand = none
   } else {
     @world.toggle_lick(perspective.to_ground(point))
+    @has_put_down_salt = true
   }
 }
 

@@ -45,7 +45,7 @@ fn hint() -> Text {
     return "Tap the ground to lead the {herd_name(id)} herd there. Full bellies make the best gardens."
   }
 
-  if session.world.licks.all.is_empty() {
+  if not session.has_put_down_salt {
     "Tap the gravel to put down a salt lick, or tap a llama to lead its herd."
   } else {
     "A herd comes to salt once it has eaten. Tap a lick to pick it up."

@@ -10,27 +10,26 @@ fn is_salt(color: TestColor) -> Bool { color.r > 235 and color.r > color.g + 15 
 test "a tap puts down a lick, a herd comes to it, and another tap picks it up" {
   set_time_limit(4m)
   tab = open_valley()
-  (place, elsewhere) = (vec2(36, 62), vec2(70, 40))
+  (place, elsewhere) = (vec2(36, 58), vec2(70, 40))
   expect tab.has_text(role(:status), "Tap the gravel to put down a salt lick")
   tap_ground(tab, place)
   point_at_ground(tab, elsewhere)
   look(tab)
-  expect tab.texts(css(".salt")) == ["Salt lick 1 of 4 out"]
+  expect tab.texts(css(".salt")) == ["Salt lick 2 of 4 out"]
   expect shows_above(tab, place, 0.7, is_salt)
 
   expect becomes_true(60s, () => tab.has_text(css(".toolbar"), "drawn to salt"))
   tap_ground(tab, place)
   point_at_ground(tab, elsewhere)
   look(tab)
-  expect tab.texts(css(".salt")) == ["Salt lick 0 of 4 out"]
+  expect tab.texts(css(".salt")) == ["Salt lick 1 of 4 out"]
   expect not shows_above(tab, place, 0.7, is_salt)
 }
 
 test "a tap on a llama takes its herd in hand, and the next tap leads it to a pennant" {
   set_time_limit(4m)
-  tab = open_valley()
-  tab.press("p")
-  blue = Valley.new(1).llamas[2]
+  tab = open_valley(is_paused: true)
+  blue = Valley.opening().llamas[2]
   tap_ground(tab, blue.at - vec2(0, 2.7))
   expect tab.attribute("Lead the blue herd", "aria-pressed") == "true"
   expect tab.has_text(role(:status), "lead the blue herd there")
@@ -43,7 +42,7 @@ test "a tap on a llama takes its herd in hand, and the next tap leads it to a pe
 
   tap_ground(tab, place)
   look(tab)
-  expect tab.texts(css(".tool small")) == ["0 of 4 out", "grazing", "grazing", "on its way"]
+  expect tab.texts(css(".tool small")) == ["1 of 4 out", "grazing", "grazing", "on its way"]
   expect shows_above(tab, place - vec2(-0.6, 6), 0.6, color => is_yarn(2, color))
 
   // Nothing moves during a pause, and the walk takes a fifth as long at fast forward.

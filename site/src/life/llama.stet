@@ -9,8 +9,9 @@ import ./pose { Pose, Posture }
 import ./salt { Licks }
 import ./terrain
 
-// A llama looks for a pile once it has this much waste. On a journey, it holds on for longer.
-const urge = 420
+// A llama looks for a pile once it has this much waste. It holds on for longer while it's busy.
+const urge_at_rest = 300
+const urge_at_meal = 650
 const urge_on_journey = 900
 
 // It nibbles between meals once it's this hungry.
@@ -78,8 +79,7 @@ pub fn Llama.tick(
   (@last_pose, @pose) = (@pose, @pose.next(@at, gaze, posture_of(@activity)))
 }
 
-// A llama shuffles away from one that's too close, unless it's on the move, at a pile or at the
-// salt.
+// A llama shuffles away from one that's too close, unless it wants a turn at a pile or the salt.
 pub fn Llama.make_room(edit self, other: Vec2, ice_row: F32) {
   if @activity is :walking(:pile) | :walking(:salt) | :relieving | :licking { return }
   apart = @at - other
@@ -133,7 +133,15 @@ fn Llama.bite(edit self, edit ground: Pasture) {
 
 fn Llama.decide(edit self, ground: Pasture, family: Herd, edit rng: Rng) {
   is_away = (family.site - @at).length() > family.spread()
-  if ground.ledger.bellies[@id].waste >= (if is_away { urge_on_journey } else { urge }) {
+  urge = if is_away {
+    urge_on_journey
+  } else if family.plan == :grazing {
+    urge_at_meal
+  } else {
+    urge_at_rest
+  }
+
+  if ground.ledger.bellies[@id].waste >= urge {
     @seek_pile(ground, edit rng)
   } else if is_away {
     @follow(family, edit rng)

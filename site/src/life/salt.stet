@@ -4,10 +4,10 @@ import shading { Vec2 }
 pub const most_licks = 4
 
 // A new lick lasts for this many turns at it.
-pub const whole_lick = 24
+pub const whole_lick = 18
 
 // A herd that has eaten will walk this many paces to a lick.
-pub const lure: F32 = 38
+pub const lure: F32 = 45
 
 pub data Lick { at: Vec2, salt: Int = whole_lick }
 
@@ -39,8 +39,7 @@ pub fn Licks.wear(edit self, at: Vec2) {
   if @all[index].salt == 0 { _ = @all.remove(index) }
 }
 
-// Of the licks in range, a herd prefers one that no other herd has, and then the newest.
+// A herd goes to the newest lick in range that no other herd has.
 pub fn Licks.choose(self, from: Vec2, taken: [Vec2]) -> Vec2? {
-  in_range = @all.filter(lick => (lick.at - from).length() <= lure).map(lick => lick.at)
-  in_range.last_where(at => not taken.has(at)) else in_range.last()
+  @all.map(lick => lick.at).last_where(at => (at - from).length() <= lure and not taken.has(at))
 }

@@ -6,14 +6,14 @@ test "a fifth lick takes the place of the oldest" {
   expect licks.all.map(lick => lick.at.x) == [10, 20, 30, 40]
 }
 
-test "a herd picks the newest lick in range that's free, or else shares one" {
-  (older, newer, far) = (vec2(40, 60), vec2(50, 60), vec2(50, 41))
+test "a herd picks the newest lick in range that's free" {
+  (older, newer, far) = (vec2(40, 60), vec2(50, 60), vec2(50, 34))
   var licks = Licks()
   expect licks.choose(vec2(50, 80), []) is none
   for at in [older, newer, far] { licks.put_down(at) }
   expect licks.choose(vec2(50, 80), []) == newer
   expect licks.choose(vec2(50, 80), [newer]) == older
-  expect licks.choose(vec2(50, 80), [newer, older]) == newer
+  expect licks.choose(vec2(50, 80), [newer, older]) is none
   expect licks.choose(vec2(50, 79), []) == far
 }
 

@@ -4,6 +4,7 @@ import shading { Vec2, vec2 }
 import ../rules/grid { Spot }
 import ../rules/pasture { Hunger, Pasture }
 import ../rules/piles { HerdId, herd_count }
+import ./chain { Chain }
 import ./forage
 import ./herd { Herd, Outlook }
 import ./llama { Llama }
@@ -26,6 +27,7 @@ pub type Valley {
   pub readonly herds: List<Herd>,
   pub readonly llamas: List<Llama> = [],
   pub readonly licks: Licks = Licks(),
+  pub readonly chain: Chain = Chain {},
   pub readonly ticks: Int = 0,
   rng: Rng,
 }
@@ -44,6 +46,15 @@ pub fn Valley.new(seed: Int) -> Valley {
     valley.add_llama(k % herd_count, first_sites[k % herd_count])
   }
 
+  valley
+}
+
+// The valley as the viewer first sees it. Somebody left a lick out a while ago, so that there's one
+// garden to show the way.
+pub fn Valley.opening() -> Valley {
+  var valley = Valley.new(1)
+  valley.toggle_lick(vec2(44, 74))
+  for _ in 0..170 * ticks_per_second { valley.tick() }
   valley
 }
 
@@ -109,6 +120,7 @@ pub fn Valley.tick(edit self) {
 
 fn Valley.pass_second(edit self) {
   @pasture.pass_second(edit @rng)
+  @chain = Chain.of(@pasture, @ice_row())
   for id in 0..herd_count {
     outlook = @outlook(id)
     @herds[id].pass_second(outlook, @pasture, @licks, edit @rng)

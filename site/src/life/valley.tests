@@ -133,3 +133,31 @@ test "the rules hold whatever the viewer does" (seed: u8, deeds: [Meddling; 6]) 
     _ = run_watched(edit valley, 15)
   }
 }
+
+// A patient viewer, who keeps one lick a little above the top of the chain, and leads a fed herd
+// there if it settles down anywhere else.
+pub fn coax(edit valley: Valley) {
+  top = valley.chain.path.last()?.at else vec2(40, 86)
+  if valley.licks.all.all(lick => lick.at.y > min(top.y, 88) - 10) {
+    valley.toggle_lick(vec2(42, min(top.y, 88) - 17))
+  }
+
+  lick = valley.licks.all.last() else return
+  for id in 0..herd_count {
+    if valley.herds[id].plan == :resting and valley.outlook(id).hunger < 40 {
+      valley.lead(id, lick.at)
+    }
+  }
+}
+
+test "salt, herding and patience bring the chain to the ice, but not quickly" {
+  set_time_limit(3m)
+  var valley = Valley.new(each(1, 2, 3))
+  while not valley.chain.has_reached_ice() {
+    expect valley.seconds() < 3600
+    coax(edit valley)
+    run(edit valley, 10)
+  }
+
+  expect valley.seconds() > 240 and valley.chain.path.size >= 4
+}

@@ -1,6 +1,7 @@
-// Circles on the ground, which show the viewer what a tap would do.
+// Circles on the ground, which show the viewer the chain and what a tap would do.
 import graphics { Fragment }
 import shading { Quad, Rgb, Rgba, Vec2, abs, sin, smoothstep, srgb, white }
+import ../life/chain { Garden }
 import ../life/terrain
 import ../life/valley { Valley }
 import ../rules/piles { HerdId }
@@ -9,6 +10,7 @@ import ./paint { coverage }
 import ./perspective
 import ./setting { Setting }
 
+const chain_color = srgb(0xeaffb0)
 const salt_color = srgb(0xffc9d4)
 
 // What the viewer is attending to. `pointer` is a place on the ground, and `herd` is the one that a
@@ -19,7 +21,7 @@ pub data Attention { pointer: Vec2? = none, herd: HerdId? = none }
 pub data Circle { center: Vec2, radius: F32, color: Rgba, dashes: F32 = 0 }
 
 pub fn circles(valley: Valley, attention: Attention, between_ticks: F32) -> List<Circle> {
-  var all = List<Circle>()
+  var all = dots_along(valley.chain.path)
   for animal in valley.llamas {
     if attention.herd != animal.herd { continue }
     center = animal.pose_at(between_ticks).at()
@@ -41,6 +43,22 @@ pub fn circles(valley: Valley, attention: Attention, between_ticks: F32) -> List
   }
 
   all
+}
+
+// A line of dots joins each garden of the chain to the next, and stops short of their rings.
+fn dots_along(path: [Garden]) -> List<Circle> {
+  var dots = List<Circle>()
+  for k in 1..path.size {
+    (lower, upper) = (path[k - 1], path[k])
+    way = upper.at - lower.at
+    gap = way.length() - lower.radius - upper.radius
+    for step in 0..(gap / 1.5).to_int_clamped(0, 9) {
+      center = lower.at + way.normalize_or_zero() * (lower.radius + 1 + F32(step) * 1.5)
+      dots.push(Circle { center, radius: 0.14, color: chain_color.opaque() })
+    }
+  }
+
+  dots
 }
 
 // The quad has room to spare, since a large circle is wider on its near side.

@@ -1,0 +1,68 @@
+// The panel in the corner, which says how the chain is getting on and where the nutrients are.
+import widgets/toasts
+import ./life/chain { Chain }
+import ./rules/nutrients { supply }
+import ./session
+
+live totals = session.world.pasture.ledger.totals()
+live has_reached_ice = session.world.chain.has_reached_ice()
+
+fn progress(reached: Chain) -> Text {
+  rings = reached.rings.with_noun("ring", "rings")
+  paces =
+    reached.paces_to_ice else return "{rings} on the gravel. No chain has left the meadow yet."
+  if reached.has_reached_ice() {
+    return "{rings} on the gravel. The chain has reached the ice."
+  }
+
+  "{rings} on the gravel. The chain is {paces} paces from the ice."
+}
+
+task celebrate {
+  run while @has_reached_ice
+
+  toasts.show(
+    "The gardens have reached the ice! There's a whole valley left to green.",
+    kind: :success,
+    duration: 12s,
+  )
+}
+
+table Store | label: Str {
+  soil      | "Soil"
+  plants    | "Plants"
+  llamas    | "Llamas"
+  dung      | "Dung"
+}
+
+fn amount_in(store: Store) -> Int {
+  match store {
+    :soil => @totals.soil
+    :plants => @totals.plants
+    :llamas => @totals.animals
+    :dung => @totals.dung
+  }
+}
+
+pub view Almanac() {
+  <header class="almanac panel">
+    <h1>"Gardens the Llamas Leave"</h1>
+    <p class="progress">{progress(session.world.chain)}</p>
+    <div class="shares">
+      for store in Store.all {
+        <span
+          class="in-{store.name}"
+          style.width="{F64(amount_in(store)) * 100.0 / F64(supply)}%"
+        ></span>
+      }
+    </div>
+    <dl class="stores">
+      for store in Store.all {
+        <div class="in-{store.name}">
+          <dt>{store.label}</dt><dd>{amount_in(store).with_commas()}</dd>
+        </div>
+      }
+    </dl>
+    <p class="total">"{Store.all.sum(amount_in).with_commas()} nutrients in all"</p>
+  </header>
+}

@@ -1,0 +1,47 @@
+import shading { vec2 }
+import test_tabs { BrowserTab, css, wait }
+import ./life/valley { Valley }
+import ./looking { open_valley, tap_ground }
+
+with test_tabs
+
+test "the almanac says where the nutrients are, and how far the chain has got" {
+  set_time_limit(4m)
+  tab = open_valley(is_paused: true)
+  ledger = Valley.opening().pasture.ledger
+  expect tab.texts(css(".stores div")) == [
+    "Soil {ledger.plots.sum(plot => plot.soil).with_commas()}",
+    "Plants {ledger.plots.sum(plot => plot.plants).with_commas()}",
+    "Llamas {ledger.bellies.sum(belly => belly.food + belly.waste).with_commas()}",
+    "Dung {ledger.plots.sum(plot => plot.dung).with_commas()}",
+  ]
+  expect tab.texts(css(".total")) == ["600,000 nutrients in all"]
+  expect tab.texts(css(".progress"))
+    == ["2 rings on the gravel. The chain is 57 paces from the ice."]
+}
+
+fn paces_shown(tab: BrowserTab) -> Int? {
+  (_, rest) = tab.texts(css(".progress"))[0].cut_text("The chain is ")
+  (try rest).cut(' ').0.to_int()
+}
+
+test "a viewer who leads fed herds up the valley reaches the ice, and is told so" {
+  set_time_limit(10m)
+  tab = open_valley()
+  tab.click("Fast forward")
+  for _ in 0..400 {
+    paces = paces_shown(tab) else break
+    for id, herd in [".red", ".gold", ".blue"] {
+      if not tab.has_text(css(herd), "resting") { continue }
+      tab.press("{id + 1}")
+      tap_ground(tab, vec2(44, F32(paces) + 4))
+      tab.press("s")
+    }
+
+    wait(1s)
+  }
+
+  expect tab.has_text(css(".progress"), "The chain has reached the ice.")
+  expect tab.has_text(css(".toast"), "The gardens have reached the ice!")
+  expect tab.texts(css(".total")) == ["600,000 nutrients in all"]
+}

@@ -1,0 +1,83 @@
+// The chain of gardens that leads up from the old meadow, and how far it has got toward the ice.
+import math { tau }
+import shading { Vec2, direction }
+import ../rules/grid
+import ../rules/nutrients { Ledger }
+import ../rules/pasture { Pasture }
+import ./terrain
+
+// A garden is linked to another, to the meadow or to the ice across at most this many paces of
+// gravel. A gap that's too wide is closed by feeding the gardens, or by starting one between them.
+pub const widest_gap = 9
+
+// `radius` is the paces from its pile to the edge of its green.
+pub data Garden { at: Vec2, radius: F32 }
+
+// `rings` counts the gardens that were made on bare gravel, linked or not. `path` leads from the
+// meadow to the linked garden that's nearest the ice, and is empty if there's none.
+pub data Chain { rings: Int = 0, path: List<Garden> = [], paces_to_ice: Int? = none }
+
+pub fn Chain.has_reached_ice(self) -> Bool { @paces_to_ice is some(paces) and paces <= widest_gap }
+
+pub fn Chain.of(ground: Pasture, ice_row: F32) -> Chain {
+  gardens =
+    ground.piles.all.filter_map(pile => garden_around(terrain.center_of(pile.spot), ground.ledger))
+  Chain.through(gardens, ice_row)
+}
+
+fn Chain.through(gardens: [Garden], ice_row: F32) -> Chain {
+  rings = gardens.count(garden => not is_meadow(garden.at))
+  path = paths_from_meadow(gardens).min_by(links => links[links.size - 1].paces_to_ice(ice_row))
+    else return Chain { rings }
+  Chain { rings, path, paces_to_ice: path[path.size - 1].paces_to_ice(ice_row) }
+}
+
+fn circle(center: Vec2, radius: F32) -> List<Vec2> {
+  List.filled_by(16, k => center + direction(F32(k) * tau / 16) * radius)
+}
+
+// A garden reaches as far out as most of the ground has taken root.
+fn garden_around(pile: Vec2, ledger: Ledger) -> Garden? {
+  var garden: Garden? = none
+  for paces in 4..=10 {
+    rooted = circle(pile, F32(paces))
+      .count(at => ledger.at(terrain.spot_under(at)).plants >= nutrients.roots)
+    if rooted < 11 { break }
+    garden = Garden { at: pile, radius: F32(paces) }
+  }
+
+  garden
+}
+
+// The shortest path to each garden that can be reached, found breadth first.
+fn paths_from_meadow(gardens: [Garden]) -> List<List<Garden>> {
+  var paths = List<List<Garden>>(), unreached = List<Garden>(), done = 0
+  for garden in gardens {
+    if garden.is_by_meadow() { paths.push([garden]) } else { unreached.push(garden) }
+  }
+
+  while done < paths.size {
+    path = copy paths[done]
+    end = path[path.size - 1]
+    for garden in unreached {
+      if end.is_linked_to(garden) { paths.push(path + [garden]) }
+    }
+
+    unreached.retain(garden => not end.is_linked_to(garden))
+    done += 1
+  }
+
+  paths
+}
+
+fn is_meadow(at: Vec2) -> Bool { terrain.richness(terrain.spot_under(at)) > 0 }
+
+fn Garden.is_by_meadow(self) -> Bool { circle(@at, @radius + F32(widest_gap)).any(is_meadow) }
+
+fn Garden.is_linked_to(self, other: Garden) -> Bool {
+  (@at - other.at).length() - @radius - other.radius <= F32(widest_gap)
+}
+
+fn Garden.paces_to_ice(self, ice_row: F32) -> Int {
+  (@at.y - @radius - terrain.ice_front(@at.x, ice_row)).round().to_int_clamped(0, grid.rows)
+}
