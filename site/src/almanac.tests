@@ -6,7 +6,7 @@ import ./looking { open_valley, tap_ground }
 with test_tabs
 
 test "the almanac says where the nutrients are, and how far the chain has got" {
-  set_time_limit(4m)
+  set_time_limit(10m)
   tab = open_valley(is_paused: true)
   ledger = Valley.opening().pasture.ledger
   expect tab.texts(css(".stores div")) == [

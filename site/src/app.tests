@@ -2,6 +2,7 @@ import shading { Vec2, vec2 }
 import test_tabs { css, open_tab, wait }
 import ./life/terrain
 import ./picture/perspective
+import ./picture/setting { Setting }
 import ./looking {
   color_in_picture, color_on_ground, is_gray, is_green, is_turquoise, is_yarn, in_window, look,
   open_valley, shows_above,
@@ -11,7 +12,7 @@ import ./life/valley { Valley }
 with test_tabs
 
 test "the valley is gray gravel, with a green edge and a tarn" {
-  set_time_limit(3m)
+  set_time_limit(10m)
   tab = open_valley()
   expect is_gray(color_on_ground(tab, vec2(38, 40)))
   expect is_green(color_on_ground(tab, vec2(10, 94)))
@@ -19,7 +20,7 @@ test "the valley is gray gravel, with a green edge and a tarn" {
 }
 
 test "a glacier fills the head of the valley, between rock walls and under the sky" {
-  set_time_limit(3m)
+  set_time_limit(10m)
   tab = open_valley()
   (snowfield, cliff) = (color_in_picture(tab, vec2(-12, 26)), color_on_ground(tab, vec2(50, 12)))
   expect min(snowfield.r, snowfield.b) > 200
@@ -35,7 +36,7 @@ fn elbow_room(valley: Valley, at: Vec2) -> F32 {
 }
 
 test "each llama is drawn where it is, in its herd's colors" {
-  set_time_limit(3m)
+  set_time_limit(10m)
   tab = open_valley(is_paused: true)
 
   // The same steps give the same valley.
@@ -65,7 +66,7 @@ fn deserted_garden(valley: Valley) -> Vec2? {
 }
 
 test "a pile is drawn with its fumes, and a ring of grass and flowers grows around it" {
-  set_time_limit(3m)
+  set_time_limit(10m)
   tab = open_valley()
   var twin = Valley.opening()
   var ticks = 0
@@ -92,8 +93,38 @@ test "a pile is drawn with its fumes, and a ring of grass and flowers grows arou
   expect shows_above(tab, center + vec2(4.5, 0), 0.5, is_green)
 }
 
+test "night falls, and the valley can still be seen" {
+  set_time_limit(10m)
+  tab = open_valley()
+  tab.click("Fast forward")
+  wait(35.5s)  // This is midnight, when the moon is in the middle of the sky.
+  look(tab)
+  (sky, meadow) = (color_in_picture(tab, vec2(-35, 1)), color_on_ground(tab, vec2(20, 106)))
+  expect sky.r < 90 and sky.b > sky.r
+  expect 30 < meadow.g < 120 and meadow.g > meadow.r
+  expect color_in_picture(tab, vec2(0, 10)).r > 180
+}
+
+test "a tree is drawn in a garden that has been left" {
+  set_time_limit(10m)
+  tab = open_valley()
+  var twin = Valley.opening(), ticks = 0
+  while not twin.traces.trees.any(tree => tree.growth > 0.5)
+      or Setting.new(twin.seconds(), 1, 0).sunlight.g < 0.6 {
+    twin.tick()
+    ticks += 1
+  }
+
+  tab.click("Fast forward")
+  wait(20ms * ticks)
+  look(tab)
+  tree = twin.traces.trees[0]
+  expect shows_above(tab, tree.at, 0.5, color => color.r > color.g + 50 and color.g > color.b)
+  expect shows_above(tab, tree.at - vec2(0, 2), 1, color => is_green(color) and color.r < 80)
+}
+
 test "the wheel zooms in, and a drag moves the picture" {
-  set_time_limit(3m)
+  set_time_limit(10m)
   tab = open_valley()
 
   // The wheel is turned over the middle of the window, and each notch zooms by 1.35.

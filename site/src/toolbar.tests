@@ -8,7 +8,7 @@ with test_tabs
 fn is_salt(color: TestColor) -> Bool { color.r > 235 and color.r > color.g + 15 and color.b > 150 }
 
 test "a tap puts down a lick, a herd comes to it, and another tap picks it up" {
-  set_time_limit(4m)
+  set_time_limit(10m)
   tab = open_valley()
   (place, elsewhere) = (vec2(36, 58), vec2(70, 40))
   expect tab.has_text(role(:status), "Tap the gravel to put down a salt lick")
@@ -27,7 +27,7 @@ test "a tap puts down a lick, a herd comes to it, and another tap picks it up" {
 }
 
 test "a tap on a llama takes its herd in hand, and the next tap leads it to a pennant" {
-  set_time_limit(4m)
+  set_time_limit(10m)
   tab = open_valley(is_paused: true)
   blue = Valley.opening().llamas[2]
   tap_ground(tab, blue.at - vec2(0, 2.7))

@@ -6,6 +6,9 @@ import ../rules/grid
 import ../rules/pasture { Pasture }
 import ./terrain
 
+// A garden's young grass is this many times as tempting as the old meadow's, once its smell allows.
+const garden_relish = 4
+
 // Any place within `radius` of `center`.
 pub fn somewhere_near(center: Vec2, radius: F32, edit rng: Rng) -> Vec2 {
   center + direction(F32(rng.float() * tau)) * (F32(rng.float().sqrt()) * radius)
@@ -39,8 +42,10 @@ pub fn best_patch(ground: Pasture, from: Vec2, tolerance: Int, taken: [Vec2]) ->
     for x in 3..grid.columns - 2 by 3 {
       at = vec2(F32(x), F32(y))
       crowding = taken.count(other => (other - at).length() < 13)
-      worth = F32(edible_around(ground, at, tolerance))
-        / ((14 + (at - from).length()) * F32(1 + 2 * crowding))
+      amount = edible_around(ground, at, tolerance)
+      if amount == 0 { continue }
+      relish = if terrain.richness(terrain.spot_under(at)) == 0 { garden_relish } else { 1 }
+      worth = F32(amount * relish) / ((14 + (at - from).length()) * F32(1 + 2 * crowding))
       if worth > best_worth { (best, best_worth) = (at, worth) }
     }
   }

@@ -16,6 +16,9 @@ const hungry = 68
 // After this many seconds of poor grazing, a herd makes do with half a meal.
 const longest_meal = 60
 
+// Llamas that rest by grass nibble it and never get hungry, so a rest also ends after this long.
+const longest_rest = 70
+
 // A herd that has been led somewhere stays for at least this many seconds, however hungry it is.
 const shortest_stay = 20
 
@@ -54,7 +57,7 @@ pub fn Herd.pass_second(edit self, outlook: Outlook, ground: Pasture, licks: Lic
     }
     :led => if (outlook.center - @site).length() < @spread() { @begin(:staying, @site) }
     :staying if @seconds < shortest_stay => {}
-    :resting | :salting | :staying if outlook.hunger >= hungry => {
+    :resting | :salting | :staying if outlook.hunger >= hungry or @seconds > longest_rest => {
       @begin(:grazing, @site)
       @find_grass(outlook, ground)
     }

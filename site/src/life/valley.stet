@@ -10,6 +10,7 @@ import ./herd { Herd, Outlook }
 import ./llama { Llama }
 import ./salt { Licks }
 import ./terrain
+import ./traces { Traces }
 
 pub const ticks_per_second = 10
 
@@ -28,6 +29,7 @@ pub type Valley {
   pub readonly llamas: List<Llama> = [],
   pub readonly licks: Licks = Licks(),
   pub readonly chain: Chain = Chain {},
+  pub readonly traces: Traces = Traces(),
   pub readonly ticks: Int = 0,
   rng: Rng,
 }
@@ -115,11 +117,13 @@ pub fn Valley.tick(edit self) {
     }
 
     animal.tick(edit @pasture, edit @licks, @herds[animal.herd], ice_row, edit @rng)
+    if animal.activity == :walking(:herd) { @traces.tread(animal.at) }
   }
 }
 
 fn Valley.pass_second(edit self) {
   @pasture.pass_second(edit @rng)
+  @traces.pass_second(@pasture, @ticks / ticks_per_second)
   @chain = Chain.of(@pasture, @ice_row())
   for id in 0..herd_count {
     outlook = @outlook(id)

@@ -93,6 +93,9 @@ test "a lick on bare gravel draws a herd, which leaves a garden and wears the li
   valley.toggle_lick(lick)
   _ = run_watched(edit valley, 300)
   expect plants_around(valley, lick) > 3000
+
+  // How soon it's gone depends on how often a herd happens to finish a meal in range.
+  run(edit valley, 600)
   expect valley.licks.all.is_empty()
 }
 
@@ -160,4 +163,51 @@ test "salt, herding and patience bring the chain to the ice, but not quickly" {
   }
 
   expect valley.seconds() > 240 and valley.chain.path.size >= 4
+}
+
+test "a garden that the llamas leave grows trees, and the way to it is worn" {
+  var valley = Valley.new(1)
+  valley.toggle_lick(vec2(36, 60))
+  run(edit valley, 120)
+  expect valley.traces.trees.is_empty()
+  expect valley.traces.wear[..70 * grid.columns].any(worn => worn > 0.2)
+  expect valley.traces.wear[..45 * grid.columns].all(worn => worn == 0)
+
+  // The herds would come back to eat it, so they're kept on the far side of the valley.
+  for _ in 0..60 {
+    for id in 0..herd_count { valley.lead(id, vec2(90, 92)) }
+    run(edit valley, 10)
+  }
+
+  expect valley.traces.trees.any(
+    tree => (tree.at - vec2(36, 60)).length() < 15 and tree.growth > 0.5
+  )
+}
+
+test "a herd comes back to eat an island, once its smell has faded" {
+  var valley = Valley.new(each(1, 2, 3)), has_come_back = false
+  island = vec2(36, 60)
+  valley.toggle_lick(island)
+  run(edit valley, 120)
+  for _ in 0..1200 {
+    before = plants_around(valley, island)
+    run(edit valley, 1)
+    is_grazed =
+      valley.herds.any(family => family.plan == :grazing and (family.site - island).length() < 12)
+    if is_grazed and plants_around(valley, island) < before - 100 { has_come_back = true }
+  }
+
+  expect has_come_back
+}
+
+test "no herd settles in one place for good" {
+  var valley = Valley.new(1), seconds_idle = [0, 0, 0]
+  valley.toggle_lick(vec2(36, 60))
+  for _ in 0..900 {
+    run(edit valley, 1)
+    for id, family in valley.herds {
+      seconds_idle[id] = if family.plan == :grazing { 0 } else { seconds_idle[id] + 1 }
+      expect seconds_idle[id] < 240
+    }
+  }
 }

@@ -8,7 +8,7 @@ import ../rules/piles { Pile, smell_radius }
 
 // `plants` is 1 where they're lush, and `soil` is 1 where it could make them so. `garden` is the
 // number of the pile that the plot lies around, counted from 1, or 0 if there's none.
-pub data Cover { plants: F32 = 0, soil: F32 = 0, smell: F32 = 0, garden: F32 = 0 }
+pub data Cover { plants: F32 = 0, soil: F32 = 0, smell: F32 = 0, wear: F32 = 0, garden: F32 = 0 }
 pub Cover is vector
 
 pub fn survey(valley: Valley) -> List<Cover> {
@@ -18,6 +18,7 @@ pub fn survey(valley: Valley) -> List<Cover> {
     soil: F32(plot.soil) / lush,
   })
 
+  for index, wear in valley.traces.wear { cells[index].wear = wear }
   for index, pile in valley.pasture.piles.all { mark_around(edit cells, pile, index + 1) }
   cells
 }

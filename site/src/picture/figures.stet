@@ -1,15 +1,22 @@
 // The things that stand on the ground. They share one list, so that the nearer of any two covers
 // the farther.
 import graphics { Fragment }
-import shading { Quad, Rgb, Rgba, Vec2, rgb, smoothstep, vec2 }
+import shading { Quad, Rgb, Rgba, Vec2, random, rgb, smoothstep, vec2 }
+import ../life/salt
+import ../life/terrain
 import ../life/valley { Valley }
 import ./llamas { Look, herd_colors }
 import ./props
-import ../life/salt
+
 import ./perspective
 import ./setting { Setting }
 
-pub type Kind = llama(Look) | lick(left: F32) | pennant(yarn: Rgb)
+pub type Kind =
+  | llama(Look)
+  | lick(left: F32)
+  | pennant(yarn: Rgb)
+  | boulder(seed: F32)
+  | tree(seed: F32)
 
 // `at` is where it stands. It's drawn `scale` times its usual size.
 pub data Figure { at: Vec2, scale: F32 = 1, kind: Kind }
@@ -18,8 +25,36 @@ pub data Figure { at: Vec2, scale: F32 = 1, kind: Kind }
 const frame: F32 = 5
 const footing: F32 = 0.6
 
+// Large rocks lie along the walls, out of the llamas' way, and small ones anywhere.
+const boulders = scatter_boulders()
+
+fn scatter_boulders() -> List<Figure> {
+  all = List.filled_by(110, k => {
+    (y, size) = (4 + random(k * 3) * 100, random(k * 3 + 1))
+    (across, scale) = if k < 56 {
+      (F32(k % 2 * 2 - 1) * (0.99 + size * 0.05), 0.4 + size.powi(3) * 1.2)
+    } else {
+      (random(k * 3 + 2) * 1.9 - 0.95, 0.2 + size.powi(4) * 0.4)
+    }
+
+    Figure {
+      at: vec2(terrain.middle(y) + across * terrain.half_width(y), y),
+      scale,
+      kind: :boulder(random(k + 900)),
+    }
+  })
+
+  all.filter(rock => terrain.from_tarn(rock.at) > 0)
+}
+
 pub fn far_to_near(valley: Valley, between_ticks: F32) -> List<Figure> {
-  var all = List<Figure>()
+  var all =
+    boulders.filter(rock => rock.at.y > terrain.ice_front(rock.at.x, valley.ice_row()) + 0.5)
+  for index, tree in valley.traces.trees {
+    scale = 0.1 + tree.growth * (1 + random(index) * 0.4)
+    all.push(Figure { at: tree.at, scale, kind: :tree(random(index + 500)) })
+  }
+
   for animal in valley.llamas {
     look = Look.of(animal, between_ticks)
     all.push(Figure { at: look.pose.at(), kind: :llama(look) })
@@ -55,11 +90,21 @@ pub fn Figure.color_at(self, pixel: Fragment, setting: Setting) -> Rgba {
   blur = setting.pixel / @pace()
   color = match @kind {
     :llama(look) => look.color_at(place, blur, setting.time)
+    :boulder(seed) => props.boulder_at(place, seed, blur)
+    :tree(seed) => props.tree_at(place, seed, blur, setting.time)
     :lick(left) => props.lick_at(place, left, blur, setting.time)
     :pennant(yarn) => props.pennant_at(place, yarn, blur, setting.time)
   }
 
-  setting.light(color.rgb(), 1).with_alpha(color.a)
+  // Scenery is lit as the ground is. The rest get more of the moon, so that they can be followed at
+  // night.
+  sunshine = if @kind is :boulder(_) | :tree(_) {
+    setting.sunshine_at(pixel.position_2d())
+  } else {
+    1 + setting.night * 1.5
+  }
+
+  setting.light(color.rgb(), sunshine).with_alpha(color.a)
 }
 
 pub fn Figure.shadow_quad(self) -> Quad {

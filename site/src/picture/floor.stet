@@ -9,6 +9,7 @@ import ./setting { Setting }
 
 const cool_gravel = srgb(0x8a8f9b)
 const warm_gravel = srgb(0xa9a7a6)
+const dust = srgb(0xc7b69c)
 const humus = srgb(0x5f4c38)
 const turf = srgb(0x93a04e)
 const meadow = srgb(0x64853f)
@@ -25,8 +26,12 @@ pub fn color_at(at: Vec2, covers: Grid<Cover>, setting: Setting) -> Rgb {
   here = cover_at(covers, at + wobble * 0.9)
   from_water = terrain.from_water(at) + (noise(at * 0.5) - 0.5) * 0.9
   damp = smoothstep(1.6, 0, from_water)
-  land = overgrown(gravel(at, blur), at, here) * (1 - damp * 0.3)
-  setting.light(land.mix(water(at, from_water, setting.time), coverage(from_water, blur)), 1)
+  trodden = gravel(at, blur).mix(dust, smoothstep(0.04, 0.5, here.wear) * 0.55)
+  land = overgrown(trodden, at, here) * (1 - damp * 0.3)
+  setting.light(
+    land.mix(water(at, from_water, setting.time), coverage(from_water, blur)),
+    setting.sunshine_at(perspective.to_picture(at)),
+  )
 }
 
 // The glacier left its gravel in low curved ridges, one for each time that it paused.

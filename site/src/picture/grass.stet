@@ -98,5 +98,5 @@ pub fn Tuft.color_at(self, pixel: Fragment, setting: Setting) -> Rgba {
     )
   }
 
-  setting.light(ink.color.rgb(), 1).with_alpha(ink.color.a)
+  setting.light(ink.color.rgb(), setting.sunshine_at(pixel.position_2d())).with_alpha(ink.color.a)
 }

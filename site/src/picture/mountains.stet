@@ -28,7 +28,7 @@ fn crests(at: Vec2) -> F32 {
 pub fn peaks(point: Vec2, range: F32, setting: Setting) -> Rgba {
   // Each summit has a ridge that wanders down from it, and parts its sunny face from its shaded
   // one.
-  wander = (rough(point * vec2(0.1, 0.3) + range * 9) - 0.5) * 7
+  wander = (noise(vec2(point.x * 0.05, point.y * 0.35) + range * 9) - 0.5) * 5
   along = point.x / (37 - range * 8) + 0.2 + range * 0.93
   summit = mix(5, 12, range) + noise(vec2(along * 0.9, range * 5 + 2)) * 7
   skyline = summit + zigzag(along) * 11 + rough(vec2(point.x * 0.3, range)) * 3 - 1.5
@@ -40,7 +40,10 @@ pub fn peaks(point: Vec2, range: F32, setting: Setting) -> Rgba {
   relief = crests(gullies)
   rock = smoothstep(0.44, 0.4, relief + 0.02 - (point.y - skyline) * 0.02)
   sunshine = saturate(face * 0.75 + 0.1 + (crests(gullies + vec2(0.08, 0)) - relief) * 3)
-  setting.light(snow.mix(far_rock, rock).mix(haze, 0.4 - range * 0.25), sunshine).with_alpha(alpha)
+  setting.light(
+    snow.mix(far_rock, rock).mix(haze, 0.4 - range * 0.25),
+    sunshine * (1 + setting.twilight * 0.7),
+  ).with_alpha(alpha)
 }
 
 // A spur runs down to the floor on each side of the valley, and its toe is in this row.
@@ -91,5 +94,5 @@ fn slope(point: Vec2, below_top: F32, row: F32, behind_next: F32, setting: Setti
     + sign(point.x) * 0.14
     + mix(facing * 4, smoothstep(-0.01, 0.01, facing) * 0.7 - 0.35, crag)
   mist = smoothstep(70, -10, row) * 0.22 + smoothstep(9, 0, behind_next) * 0.1
-  setting.light(color.mix(haze, mist), saturate(sunshine))
+  setting.light(color.mix(haze, mist), saturate(sunshine) * setting.sunshine_at(point))
 }

@@ -32,11 +32,8 @@ pub fn Scene.draw(
   if @surveyed_tick != valley.ticks { @survey(valley) }
 
   frame = Frame.new(canvas)
-  setting = Setting {
-    time: valley.seconds() + between_ticks / F32(ticks_per_second),
-    pixel: camera.size.y / F32(frame.height),
-    ice_row: valley.ice_row(),
-  }
+  time = valley.seconds() + between_ticks / F32(ticks_per_second)
+  setting = Setting.new(time, camera.size.y / F32(frame.height), valley.ice_row())
 
   heaps = gpu.Buffer.of(dung.heaps(valley))
   frame.render_to_screen(black, (edit pass) => {
