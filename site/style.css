@@ -13,7 +13,7 @@ canvas { position: fixed; inset: 0; width: 100%; height: 100%; touch-action: non
 .panel { color: #f4f1e8; background: rgb(22 27 38 / 0.8); border-radius: 14px; backdrop-filter: blur(8px); }
 .notice { position: fixed; top: 40%; left: 50%; translate: -50%; padding: 1rem 1.5rem; }
 
-.toasts { --toasts-inset: auto 1rem 6rem auto; }
+.toasts { --toasts-inset: 3rem 0.6rem auto auto; }
 
 /* The almanac */
 .almanac { position: fixed; top: 0.6rem; left: 0.6rem; display: grid; gap: 0.35rem; width: 17.5rem; padding: 0.7rem 0.85rem; }

@@ -3,8 +3,10 @@ import widgets/toasts
 import ./life/chain { Chain }
 import ./rules/nutrients { supply }
 import ./session
+import ./toolbar { herd_name }
 
 live totals = session.world.pasture.ledger.totals()
+live llama_count = session.world.llamas.size
 live has_reached_ice = session.world.chain.has_reached_ice()
 
 fn progress(reached: Chain) -> Text {
@@ -16,6 +18,17 @@ fn progress(reached: Chain) -> Text {
   }
 
   "{rings} on the gravel. The chain is {paces} paces from the ice."
+}
+
+task announce_birth {
+  restart on @llama_count
+
+  newest = session.world.llamas.last() else return
+  if newest.growth < 1 {
+    toasts.show(
+      "The new grass has brought a cria. {newest.name()} is born to the {herd_name(newest.herd)} herd."
+    )
+  }
 }
 
 task celebrate {

@@ -20,6 +20,14 @@ test "the almanac says where the nutrients are, and how far the chain has got" {
     == ["2 rings on the gravel. The chain is 57 paces from the ice."]
 }
 
+test "a birth is announced" {
+  set_time_limit(10m)
+  tab = open_valley()
+  expect tab.count(css(".toast")) == 0
+  wait(11s)
+  expect tab.has_text(css(".toast"), "Ch'iti is born to the red herd.")
+}
+
 fn paces_shown(tab: BrowserTab) -> Int? {
   (_, rest) = tab.texts(css(".progress"))[0].cut_text("The chain is ")
   (try rest).cut(' ').0.to_int()

@@ -1,6 +1,8 @@
 import shading { Vec2, vec2 }
 import test_tabs { css, open_tab, wait }
 import ./life/terrain
+import ./picture/figures
+import ./picture/wings
 import ./picture/perspective
 import ./picture/setting { Setting }
 import ./looking {
@@ -121,6 +123,31 @@ test "a tree is drawn in a garden that has been left" {
   tree = twin.traces.trees[0]
   expect shows_above(tab, tree.at, 0.5, color => color.r > color.g + 50 and color.g > color.b)
   expect shows_above(tab, tree.at - vec2(0, 2), 1, color => is_green(color) and color.r < 80)
+}
+
+test "a condor, a butterfly and a boulder are drawn where they are" {
+  set_time_limit(10m)
+  tab = open_valley(is_paused: true)
+  twin = Valley.opening()
+  fliers = wings.fliers(twin, Setting.new(twin.seconds(), 1, 16))
+  condor = fliers.last() else panic("it's day")
+  expect color_in_picture(tab, condor.at).b < 70
+
+  butterfly = fliers
+      .filter(flier => flier.color.r < 0.5 and not flier.is_condor)
+      .max_by(flier => flier.beat)
+    else panic("no blue one")
+  expect color_in_picture(
+    tab,
+    butterfly.at + shading.direction(butterfly.tilt - 0.5) * (butterfly.size * 0.5),
+  ).b > 170
+
+  // This one stands in the meadow, so it's the only gray thing there.
+  boulder = figures.far_to_near(twin, 0)
+      .filter(figure => figure.kind is :boulder(_) and figure.at.y > 90)
+      .max_by(figure => figure.scale)
+    else panic("no boulder")
+  expect is_gray(color_on_ground(tab, boulder.at - vec2(0, 1)))
 }
 
 test "the wheel zooms in, and a drag moves the picture" {

@@ -17,27 +17,40 @@ const urge_on_journey = 900
 // It nibbles between meals once it's this hungry.
 const peckish = 35
 
+const ticks_to_grow_up: F32 = 6000
+
 pub type Errand = grass | pile | salt | herd | stroll
 
 pub type Activity = standing | walking(Errand) | grazing | recoiling | relieving | licking | chewing
 
 // `id` is its number in the ledger. `goal` is where it's walking to, and `ticks_left` is the
-// longest that it will go on with this activity.
+// longest that it will go on with this activity. `growth` is 0 for a newborn cria, and 1 for an
+// adult.
 pub type Llama {
   pub readonly id: Size,
   pub readonly herd: HerdId,
   pub readonly at: Vec2,
   pub readonly activity: Activity = :standing,
   pub readonly goal: Vec2,
+  pub readonly growth: F32,
   ticks_left: Int = 0,
   pose: Pose,
   last_pose: Pose,
 }
 
-pub fn Llama.new(id: Size, herd: HerdId, at: Vec2) -> Llama {
+pub fn Llama.new(id: Size, herd: HerdId, at: Vec2, growth: F32) -> Llama {
   standing = Pose { x: at.x, y: at.y }
-  Llama { id, herd, at, goal: at, pose: standing, last_pose: standing }
+  Llama { id, herd, at, goal: at, growth, pose: standing, last_pose: standing }
 }
+
+const names: List<Text> = [
+  "Inti", "Killa", "Wayra", "Sisa", "Rumi", "Chaska", "Nina", "Yaku", "Urpi", "Tika", "Kusi",
+  "Sumaq", "Puyu", "Qori", "Illari", "Misk'i", "Rit'i", "Amaru", "Sara", "Kantu", "Para",
+  "Ch'iti", "Muna", "Kinwa", "Oca", "Tarwi", "Chuño", "Pukllay", "Sami", "Yuraq", "Wara", "Ayni",
+  "Suyay",
+]
+
+pub fn Llama.name(self) -> Text { names[@id % names.size] }
 
 // Its pose at a moment between the last two ticks, so that it moves smoothly at any frame rate.
 pub fn Llama.pose_at(self, between_ticks: F32) -> Pose { @last_pose.mix(@pose, between_ticks) }
@@ -61,6 +74,7 @@ pub fn Llama.tick(
 ) {
   // Most of a meal is digested at rest, so that's where most of it ends up.
   ground.digest(@id, if @activity == :chewing { 7 } else { u8(rng.below(2)) })
+  @growth = min(@growth + 1 / ticks_to_grow_up, 1)
   @ticks_left -= 1
   match @activity {
     :walking(errand) => @walk(errand, ice_row)

@@ -22,6 +22,11 @@ const retreat_seconds: F32 = 1500
 const first_sites: [Vec2; herd_count] = [vec2(16, 84), vec2(46, 93), vec2(86, 86)]
 const first_herd_size = 7
 
+// A cria is born for every so many rings on the gravel, until there are this many llamas.
+const rings_per_cria = 2
+const seconds_between_births = 180
+const most_llamas = 33
+
 // A llama's place in `llamas` is its id.
 pub type Valley {
   pub readonly pasture: Pasture,
@@ -45,7 +50,7 @@ pub fn Valley.new(seed: Int) -> Valley {
   // The meadow is fully grown before the llamas come.
   for _ in 0..50 { valley.pasture.pass_second(edit valley.rng) }
   for k in 0..herd_count * first_herd_size {
-    valley.add_llama(k % herd_count, first_sites[k % herd_count])
+    valley.add_llama(k % herd_count, first_sites[k % herd_count], 1)
   }
 
   valley
@@ -60,9 +65,9 @@ pub fn Valley.opening() -> Valley {
   valley
 }
 
-fn Valley.add_llama(edit self, herd: HerdId, near: Vec2) {
+fn Valley.add_llama(edit self, herd: HerdId, near: Vec2, growth: F32) {
   at = terrain.nearest_footing(forage.somewhere_near(near, 4, edit @rng), @ice_row())
-  @llamas.push(Llama(@pasture.add_animal(), herd, at))
+  @llamas.push(Llama(@pasture.add_animal(), herd, at, growth))
 }
 
 pub fn Valley.seconds(self) -> F32 { F32(@ticks) / F32(ticks_per_second) }
@@ -129,4 +134,14 @@ fn Valley.pass_second(edit self) {
     outlook = @outlook(id)
     @herds[id].pass_second(outlook, @pasture, @licks, edit @rng)
   }
+
+  if @ticks % (seconds_between_births * ticks_per_second) == 0 { @maybe_give_birth() }
+}
+
+// The herds take turns. A cria's belly starts empty, so it adds nothing to the ledger.
+fn Valley.maybe_give_birth(edit self) {
+  born = @llamas.size - herd_count * first_herd_size
+  if @llamas.size == most_llamas or born >= @chain.rings / rings_per_cria { return }
+  mother = @llamas[born]
+  @add_llama(mother.herd, mother.at, 0)
 }

@@ -211,3 +211,17 @@ test "no herd settles in one place for good" {
     }
   }
 }
+
+test "a cria is born for every two rings, with an empty belly, and grows up" {
+  var valley = Valley.opening()
+  expect valley.chain.rings == 2 and valley.llamas.size == 21
+  run(edit valley, 10)
+  cria = valley.llamas[21]
+  expect cria.growth < 0.01
+    and valley.pasture.hunger(cria.id) == 100
+    and plain_total(valley) == 600_000
+
+  _ = run_watched(edit valley, 610)
+  expect valley.llamas[21].growth == 1
+  expect valley.llamas.size <= 21 + valley.chain.rings / 2
+}

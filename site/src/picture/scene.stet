@@ -12,6 +12,7 @@ import ./grass { Tuft }
 import ./landscape
 import ./marks { Attention }
 import ./setting { Setting }
+import ./wings
 
 // What stays on the GPU from frame to frame. All of it can be made again from the valley, and was
 // last brought up to date at `surveyed_tick`.
@@ -63,6 +64,12 @@ pub fn Scene.draw(
       :premultiplied,
       heap => heap.fume_quad(),
       (pixel, heap) => heap.fumes_at(pixel, setting),
+    )
+    pass.draw_quads(
+      gpu.Buffer.of(wings.fliers(valley, setting)),
+      :premultiplied,
+      flier => flier.quad(),
+      (pixel, flier) => flier.color_at(pixel, setting),
     )
   })
 }
