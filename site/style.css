@@ -16,7 +16,8 @@ canvas { position: fixed; inset: 0; width: 100%; height: 100%; touch-action: non
 .toasts { --toasts-inset: 3rem 0.6rem auto auto; }
 
 /* The almanac */
-.almanac { position: fixed; top: 0.6rem; left: 0.6rem; display: grid; gap: 0.35rem; width: 17.5rem; padding: 0.7rem 0.85rem; }
+.corner { position: fixed; top: 0.6rem; left: 0.6rem; display: grid; gap: 0.4rem; width: 17.5rem; }
+.almanac { display: grid; gap: 0.35rem; padding: 0.7rem 0.85rem; }
 .almanac h1 { margin: 0; font-size: 1.2rem; font-weight: 400; }
 .almanac p { margin: 0; font-size: 0.85rem; line-height: 1.35; }
 .almanac .total { font-size: 0.72rem; color: #cfd3dc; }
@@ -30,6 +31,19 @@ canvas { position: fixed; inset: 0; width: 100%; height: 100%; touch-action: non
 .stores { display: grid; grid-template-columns: repeat(4, 1fr); gap: 0; margin: 0; font-size: 0.78rem; line-height: 1.25; }
 .stores dt { color: var(--store); }
 .stores dd { margin: 0; font-variant-numeric: tabular-nums; }
+
+/* A llama's card */
+.portrait { position: relative; padding: 0.6rem 0.85rem; border: 0; }
+.portrait h2 { margin: 0; font-size: 1.1rem; font-weight: 400; color: var(--yarn); }
+.portrait p { margin: 0 0 0.3rem; font-size: 0.85rem; }
+.portrait button { position: absolute; top: 0.4rem; right: 0.4rem; }
+.figures { display: flex; justify-content: space-between; margin: 0; font-size: 0.78rem; line-height: 1.25; }
+.figures dt { color: #cfd3dc; }
+.figures dd { margin: 0; font-variant-numeric: tabular-nums; }
+
+.help { width: 36rem; }
+.help ul { padding-left: 1.2rem; }
+.help dl { display: grid; grid-template-columns: 1fr 1fr; gap: 0.2rem 2rem; }
 
 /* The toolbar */
 .controls { position: fixed; inset: auto 0.5rem 0.5rem; display: grid; justify-items: center; gap: 0.3rem; pointer-events: none; }
@@ -56,6 +70,6 @@ canvas { position: fixed; inset: 0; width: 100%; height: 100%; touch-action: non
 }
 
 @media (max-width: 40rem) {
-  .almanac { right: 0.6rem; width: auto; }
+  .corner { right: 0.6rem; width: auto; }
   .tool { width: calc(25% - 0.2rem); padding-inline: 0.4rem; }
 }

@@ -3,6 +3,8 @@ import widgets/shortcuts
 import widgets/toasts
 import widgets/tooltips
 import ./almanac { Almanac }
+import ./portrait { Portrait }
+import ./session
 import ./stage { Stage }
 import ./toolbar { Toolbar }
 
@@ -17,7 +19,10 @@ view Page() {
     if stage.has_gpu == false {
       <p class="notice panel">"This page needs WebGPU."</p>
     } else {
-      <Almanac/>
+      <div class="corner">
+        <Almanac/>
+        if session.watched is some(id) { <Portrait id={id}/> }
+      </div>
       <Toolbar/>
     }
     <toasts.ToastList/>

@@ -37,6 +37,10 @@ pub fn advance(seconds: F64) {
 // A tap leads this herd. If there's none, it puts down salt.
 pub var herd_in_hand: HerdId? = none
 
+// The llama that was last tapped.
+pub var watched: Size? = none
+
+pub var shows_smell = false
 pub var has_put_down_salt = false
 
 // The point of the picture that the mouse is over.
@@ -44,11 +48,15 @@ var hovered: Vec2? = none
 
 pub fn take_in_hand(herd: HerdId?) { @herd_in_hand = herd }
 
+pub fn let_go() { (@watched, @herd_in_hand) = (none, none) }
+
+pub fn toggle_smell() { @shows_smell = not @shows_smell }
+
 pub fn hover(point: Vec2?) { @hovered = point }
 
 pub fn tap(point: Vec2) {
   if llama_under(point) is some(id) {
-    @herd_in_hand = @world.llamas[id].herd
+    (@watched, @herd_in_hand) = (id, @world.llamas[id].herd)
   } else if @herd_in_hand is some(herd) {
     @world.lead(herd, perspective.to_ground(point))
     @herd_in_hand = none
@@ -70,5 +78,5 @@ fn paces_from_body(feet: Vec2, point: Vec2) -> F32 {
 pub fn attention() -> Attention {
   pointer =
     @hovered.map(point => terrain.nearest_footing(perspective.to_ground(point), @world.ice_row()))
-  Attention { pointer, herd: @herd_in_hand }
+  Attention { pointer, herd: @herd_in_hand, watched: @watched, shows_smell: @shows_smell }
 }

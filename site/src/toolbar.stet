@@ -1,6 +1,7 @@
 // The controls along the bottom of the window, and the keys that do the same.
 import icons { Icon }
 import widgets/shortcuts { Command }
+import ./help { Help }
 import ./life/herd { Plan }
 import ./life/salt
 import ./rules/piles { HerdId, herd_count }
@@ -20,7 +21,7 @@ table describe(plan: Plan) -> Str {
   :staying => "settled"
 }
 
-pub type Order = take_salt | take_herd(HerdId) | pause | speed
+pub type Order = take_salt | take_herd(HerdId) | pause | speed | smell | help
 
 pub const commands: List<Command<Order>> = [
   Command { id: :take_salt, label: "Take the salt", keys: "s" },
@@ -29,7 +30,11 @@ pub const commands: List<Command<Order>> = [
   Command { id: :take_herd(2), label: "Lead the blue herd", keys: "3" },
   Command { id: :pause, label: "Pause", keys: "p" },
   Command { id: :speed, label: "Fast forward", keys: "f" },
+  Command { id: :smell, label: "Show the smell", keys: "m" },
+  Command { id: :help, label: "How the valley works", keys: "?" },
 ]
+
+var is_helping = false
 
 pub fn obey(order: Order) {
   match order {
@@ -37,6 +42,8 @@ pub fn obey(order: Order) {
     :take_herd(id) => session.take_in_hand(if session.herd_in_hand == id { none } else { id })
     :pause => session.toggle_pause()
     :speed => session.toggle_speed()
+    :smell => session.toggle_smell()
+    :help => @is_helping = not @is_helping
   }
 }
 
@@ -45,7 +52,11 @@ fn hint() -> Text {
     return "Tap the ground to lead the {herd_name(id)} herd there. Full bellies make the best gardens."
   }
 
-  if not session.has_put_down_salt {
+  if session.shows_smell {
+    "No llama will graze in the orange, and only a hungry one will in the yellow."
+  } else if session.world.has_unnoticed_lick() {
+    "A lick is too far from the herds to draw them. Try leading a fed herd to it."
+  } else if not session.has_put_down_salt {
     "Tap the gravel to put down a salt lick, or tap a llama to lead its herd."
   } else {
     "A herd comes to salt once it has eaten. Tap a lick to pick it up."
@@ -66,26 +77,35 @@ pub view Toolbar() {
         <small>"{session.world.licks.all.size} of {salt.most_licks} out"</small>
       </button>
       for id in 0..herd_count { <HerdButton id={id}/> }
-      <button
-        class="ghost icon"
-        aria-label="Pause"
-        data-tip="Pause"
-        aria-pressed={session.is_paused}
-        on.click={obey(:pause)}
-      >
-        <Icon name={icons.pause}/>
-      </button>
-      <button
-        class="ghost icon"
-        aria-label="Fast forward"
-        data-tip="Fast forward"
-        aria-pressed={session.is_fast}
-        on.click={obey(:speed)}
-      >
-        <Icon name={icons.fast_forward}/>
-      </button>
+      <Switch label="Pause" icon={icons.pause} is_on={session.is_paused} order={:pause}/>
+      <Switch
+        label="Fast forward"
+        icon={icons.fast_forward}
+        is_on={session.is_fast}
+        order={:speed}
+      />
+      <Switch label="Show the smell" icon={icons.wind} is_on={session.shows_smell} order={:smell}/>
+      <Switch
+        label="How the valley works"
+        icon={icons.circle_question_mark}
+        is_on={@is_helping}
+        order={:help}
+      />
     </div>
   </footer>
+  if @is_helping { <Help on.close={@is_helping = false}/> }
+}
+
+view Switch(label: Str, icon: icons.Drawing, is_on: Bool, order: Order) {
+  <button
+    class="ghost icon"
+    aria-label={label}
+    data-tip={label}
+    aria-pressed={is_on}
+    on.click={obey(order)}
+  >
+    <Icon name={icon}/>
+  </button>
 }
 
 view HerdButton(id: HerdId) {

@@ -1,7 +1,9 @@
 import shading { vec2 }
 import test_tabs { TestColor, becomes_true, css, role, wait }
 import ./life/valley { Valley }
-import ./looking { is_yarn, look, open_valley, point_at_ground, shows_above, tap_ground }
+import ./looking {
+  color_on_ground, is_gray, is_yarn, look, open_valley, point_at_ground, shows_above, tap_ground,
+}
 
 with test_tabs
 
@@ -51,4 +53,32 @@ test "a tap on a llama takes its herd in hand, and the next tap leads it to a pe
   tab.click("Fast forward")
   wait(4s)
   expect tab.has_text(css(".blue"), "settled")
+}
+
+test "the smell map is orange by a fresh pile, yellow at its fringe, and clear beyond" {
+  set_time_limit(10m)
+  tab = open_valley(is_paused: true)
+  pile = Valley.opening().chain.path.last() else panic("the valley opens with a chain")
+  (near, fringe, far) = (pile.at - vec2(-2, 6), pile.at - vec2(-2, 7.8), pile.at - vec2(-2, 12))
+  expect is_gray(color_on_ground(tab, fringe))
+
+  tab.click("Show the smell")
+  look(tab)
+  (orange, yellow) = (color_on_ground(tab, near), color_on_ground(tab, fringe))
+  expect orange.r > orange.g + 45
+  expect yellow.g > yellow.b + 20 and yellow.r < yellow.g + 45
+  expect is_gray(color_on_ground(tab, far))
+  expect tab.has_text(role(:status), "No llama will graze in the orange")
+}
+
+test "a lick that no herd can notice is pointed out, and the help opens and closes" {
+  set_time_limit(10m)
+  tab = open_valley(is_paused: true)
+  tap_ground(tab, vec2(40, 20))
+  expect tab.has_text(role(:status), "A lick is too far from the herds")
+
+  tab.press("?")
+  expect tab.has_text(role(:dialog), "A llama walks up to 15 paces")
+  tab.click("Back to the valley")
+  expect tab.count(role(:dialog)) == 0
 }

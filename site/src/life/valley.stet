@@ -93,6 +93,14 @@ pub fn Valley.outlook(self, id: HerdId) -> Outlook {
   }
 }
 
+// Whether a lick that nobody has touched is out of every herd's range.
+pub fn Valley.has_unnoticed_lick(self) -> Bool {
+  @licks.all.any(
+    lick => lick.salt == salt.whole_lick
+      and @herds.all(family => (family.site - lick.at).length() > salt.lure)
+  )
+}
+
 // ## What the viewer can do
 
 // Puts a lick down on the nearest footing, or picks up one that's there already.

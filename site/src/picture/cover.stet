@@ -1,6 +1,6 @@
 // What covers each plot, in the form that the shaders read.
 import graphics { Grid }
-import shading { Vec2, vec2 }
+import shading { Vec2, smoothstep, vec2 }
 import ../life/valley { Valley }
 import ../rules/grid { Spot }
 import ../rules/nutrients
@@ -34,6 +34,9 @@ fn mark_around(edit cells: List<Cover>, pile: Pile, number: Int) {
   }
 }
 
+// The picture goes on past the last row. That ground is scenery, and is always meadow.
 pub fn cover_at(covers: Grid<Cover>, at: Vec2) -> Cover {
-  covers.sample(at / vec2(F32(grid.columns), F32(grid.rows)), (a, b, t) => a + (b - a) * t)
+  cover = covers.sample(at / vec2(F32(grid.columns), F32(grid.rows)), (a, b, t) => a + (b - a) * t)
+  beyond = smoothstep(0, 4, at.y - F32(grid.rows))
+  cover + (Cover { plants: 1, soil: 1 } - cover) * beyond
 }

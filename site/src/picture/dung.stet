@@ -1,9 +1,11 @@
 // Dung piles, and the smell that rises from them.
-import graphics { Fragment }
+import graphics { Fragment, Grid }
 import shading { Quad, Rgba, Vec2, abs, direction, fract, noise, sin, smoothstep, srgb, vec2 }
 import ../life/terrain
 import ../life/valley { Valley }
+import ../rules/pasture { tolerance }
 import ../rules/piles { strongest_smell }
+import ./cover { Cover, cover_at }
 import ./paint { Ink, speckle }
 import ./perspective
 import ./setting { Setting }
@@ -11,6 +13,8 @@ import ./setting { Setting }
 const fresh_dung = srgb(0x3d2a1a)
 const old_dung = srgb(0x8a7458)
 const fumes = srgb(0xf0d878)
+const doubtful_smell = srgb(0xffc83a)
+const refused_smell = srgb(0xe2561e)
 
 // `radius` is in paces, and `smell` goes from 0 to 1.
 pub data Heap { at: Vec2, radius: F32, smell: F32 }
@@ -72,4 +76,15 @@ pub fn Heap.fumes_at(self, pixel: Fragment, setting: Setting) -> Rgba {
   }
 
   setting.light(ink.color.rgb(), 1).with_alpha(ink.color.a)
+}
+
+// A map of the smell. It's deep where even a starving llama won't eat, and fades out toward where a
+// full one would.
+pub fn smell_map_at(pixel: Fragment, covers: Grid<Cover>) -> Rgba {
+  smell = cover_at(covers, perspective.to_ground(pixel.position_2d())).smell
+  (fussy, starving) = (F32(tolerance(0)), F32(tolerance(100)))
+  doubtful =
+    smoothstep(fussy - 1, fussy + 1, smell) * (0.22 + smoothstep(fussy, starving, smell) * 0.2)
+  refused = smoothstep(starving - 1, starving + 1, smell)
+  doubtful_smell.mix(refused_smell, refused).with_alpha(doubtful + refused * 0.15)
 }

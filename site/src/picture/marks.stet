@@ -14,8 +14,13 @@ const chain_color = srgb(0xeaffb0)
 const salt_color = srgb(0xffc9d4)
 
 // What the viewer is attending to. `pointer` is a place on the ground, and `herd` is the one that a
-// tap would lead there.
-pub data Attention { pointer: Vec2? = none, herd: HerdId? = none }
+// tap would lead there. `watched` is a llama.
+pub data Attention {
+  pointer: Vec2? = none,
+  herd: HerdId? = none,
+  watched: Size? = none,
+  shows_smell: Bool = false,
+}
 
 // `radius` is in paces. A solid circle has no `dashes`.
 pub data Circle { center: Vec2, radius: F32, color: Rgba, dashes: F32 = 0 }
@@ -23,9 +28,14 @@ pub data Circle { center: Vec2, radius: F32, color: Rgba, dashes: F32 = 0 }
 pub fn circles(valley: Valley, attention: Attention, between_ticks: F32) -> List<Circle> {
   var all = dots_along(valley.chain.path)
   for animal in valley.llamas {
-    if attention.herd != animal.herd { continue }
     center = animal.pose_at(between_ticks).at()
-    all.push(Circle { center, radius: 1.7, color: herd_colors[animal.herd].opaque() })
+    if attention.watched == animal.id {
+      all.push(Circle { center, radius: 2.2, color: white.opaque() })
+    }
+
+    if attention.herd == animal.herd {
+      all.push(Circle { center, radius: 1.7, color: herd_colors[animal.herd].opaque() })
+    }
   }
 
   pointer = attention.pointer else return all

@@ -1,0 +1,33 @@
+// The dialog that explains the valley.
+import widgets/dialog
+import widgets/shortcuts
+import ./life/chain { widest_gap }
+import ./rules/piles { reach }
+import ./toolbar
+
+pub view Help(on.close) {
+  <dialog.Dialog class="help" aria-label="How the valley works" on.close={on.close()}>
+    <h2>"How the valley works"</h2>
+    <p>
+      "Nothing grows on the gravel until llamas carry nutrients to it. They eat in one place and rest in "
+      "another, and there they share a dung pile. A ring of grass grows around it."
+    </p>
+    <ul>
+      <li>
+        "A llama walks up to {reach} paces to a pile that it knows. To start a new one, have a herd rest well outside the dashed circles."
+      </li>
+      <li>
+        "Nobody grazes by a fresh pile. The hungriest come back first as its smell fades, and an old garden is a good base for going higher."
+      </li>
+      <li>
+        "Salt draws one fed herd at a time, and only from about half the valley away. Beyond that, lead them."
+      </li>
+      <li>
+        "Gardens link up across {widest_gap} paces of gravel, and widen as they're fed. Link them from the meadow to the ice."
+      </li>
+    </ul>
+    <p>"Drag to look around, and scroll or pinch to zoom."</p>
+    <shortcuts.Sheet class="wide-only" commands={toolbar.commands}/>
+    <button class="primary" on.click={on.close()}>"Back to the valley"</button>
+  </dialog.Dialog>
+}
