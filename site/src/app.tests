@@ -7,7 +7,7 @@ import ./picture/perspective
 import ./picture/setting { Setting }
 import ./looking {
   color_in_picture, color_on_ground, is_gray, is_green, is_turquoise, is_yarn, in_window, look,
-  open_valley, shows_above,
+  open_valley, shows_above, tap_ground,
 }
 import ./life/valley { Valley }
 
@@ -168,6 +168,30 @@ test "the wheel zooms in, and a drag moves the picture" {
   tab.pointer_up()
   look(tab)
   expect is_turquoise(tab.color_at(css("canvas"), zoomed_x - 200.0, zoomed_y + 150.0))
+}
+
+test "on a phone, the panels fit the window and leave the llamas in sight" {
+  set_time_limit(10m)
+  tab = open_valley(is_paused: true)
+  tab.resize(390, 800)
+  look(tab)
+  for panel in [".almanac", ".toolbar", ".hint"] {
+    box = tab.bounding_box(css(panel))
+    expect box.x >= 0 and box.x + box.width <= 390 and box.y + box.height <= 800
+  }
+
+  expect is_green(tab.color_at(css("canvas"), 120.0, tab.bounding_box(css(".hint")).y - 4.0))
+}
+
+test "the valley outlasts a GPU that's lost" {
+  set_time_limit(10m)
+  tab = open_valley(is_paused: true)
+  tap_ground(tab, vec2(36, 50))
+  tab.lose_gpu()
+  wait(10s)
+  look(tab)
+  expect tab.texts(css(".salt")) == ["Salt lick 2 of 4 out"]
+  expect is_green(color_on_ground(tab, vec2(20, 106)))
 }
 
 test "a browser with no GPU is told so" {

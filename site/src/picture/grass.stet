@@ -21,7 +21,7 @@ const petals: [Rgb; _] = [
 ]
 
 // The tufts go on past the last row, to the foot of the picture.
-const tuft_rows = grid.rows + 14
+const tuft_rows = grid.rows + 32
 const tufts_per_row = 150
 
 // `height` is in paces, and `seed`, `bloom` and `dryness` go from 0 to 1.

@@ -1,4 +1,4 @@
-// The picture looks up the valley from above its foot. It's 200 units wide, with x = 0 in the
+// The picture looks up the valley from above its foot. It's 240 units wide, with x = 0 in the
 // middle and y = 100 at the valley's last row. Things shrink toward the ice, but a circle on the
 // ground is the same shape of ellipse wherever it lies.
 import shading { Quad, Vec2, exp, ln, vec2 }
