@@ -29,13 +29,20 @@ pub proof fn hunger_lowers_standards(less: Hunger, more: Hunger) {
   claim tolerance(more) < piles.smell_per_visit
 }
 
-pub fn Pasture.add_animal(edit self) -> Size { @ledger.add_animal() }
+pub fn Pasture.add_animal(edit self) -> Size {
+  claim @ledger.plots == old @ledger.plots and @piles == old @piles
+
+  @ledger.add_animal()
+}
 
 pub fn Pasture.hunger(self, animal: Size) -> Hunger {
+  claim if @ledger.bellies[animal].food == 0 { result == 100 }
+  claim if @ledger.bellies[animal].food == nutrients.full { result == 0 }
+
   100 - @ledger.bellies[animal].food * 100 / nutrients.full
 }
 
-pub fn Pasture.is_put_off(self, animal: Size, spot: Spot) -> Bool {
+fn Pasture.is_put_off(self, animal: Size, spot: Spot) -> Bool {
   @piles.smell_at(spot) > tolerance(@hunger(animal))
 }
 
@@ -52,12 +59,18 @@ pub fn Pasture.graze(edit self, animal: Size, spot: Spot) -> Bite {
     == (is_bearable and old @ledger.at(spot).plants > nutrients.roots and food < nutrients.full)
   claim (result == :taken) == (@ledger.bellies[animal].food > food)
 
+  // However hungry it is, it leaves the ring around a pile that's in regular use.
+  claim every pile in old @piles.all {
+    if pile.smell >= 90 and pile.spot.is_within(5, spot) { result == :too_smelly }
+  }
+
   // Grazing touches no other plot, and never takes a garden back to gravel.
   claim every i in 0..plot_count {
     i == spot.index() or @ledger.plots[i] == (old @ledger.plots)[i]
   }
 
   claim @ledger.at(spot).plants >= min(old @ledger.at(spot).plants, nutrients.roots)
+  claim @piles == old @piles
 
   if @is_put_off(animal, spot) { return :too_smelly }
   if @ledger.eat(animal, spot, bite_size) > 0 { :taken } else { :nothing }
@@ -84,6 +97,8 @@ pub fn Pasture.relieve(edit self, animal: Size, herd: HerdId, spot: Spot) -> Boo
       pile.spot.index() == i and pile.spot.is_within(piles.on_pile, spot)
     }
   }
+
+  claim every i in 0..plot_count { @ledger.plots[i].plants == (old @ledger.plots)[i].plants }
 
   used = @piles.visit(herd, spot) else return false
   @ledger.drop_dung(animal, used)

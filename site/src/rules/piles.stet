@@ -47,12 +47,17 @@ pub fn Pile.smell_at(self, spot: Spot) -> Size {
 }
 
 // Where two piles' smells meet, they add up.
-pub fn Piles.smell_at(self, spot: Spot) -> Int { @all.sum(pile => pile.smell_at(spot)) }
+pub fn Piles.smell_at(self, spot: Spot) -> Int {
+  claim every pile in @all { result >= pile.smell_at(spot) }
+
+  @all.sum(pile => pile.smell_at(spot))
+}
 
 // Whether a llama of this herd, standing here, knows of the pile and has it within reach.
 pub fn Pile.serves(self, herd: HerdId, spot: Spot) -> Bool {
   claim if result { @spot.is_within(reach, spot) }
   claim if @scents[herd] > 0 { result == @spot.is_within(reach, spot) }
+  claim if @spot.is_within(notice, spot) { result }
 
   @spot.is_within(if @scents[herd] > 0 { reach } else { notice }, spot)
 }
