@@ -10,14 +10,16 @@ live llama_count = session.world.llamas.size
 live has_reached_ice = session.world.chain.has_reached_ice()
 
 fn progress(reached: Chain) -> Text {
-  rings = reached.rings.with_noun("ring", "rings")
-  paces =
-    reached.paces_to_ice else return "{rings} on the gravel. No chain has left the meadow yet."
-  if reached.has_reached_ice() {
-    return "{rings} on the gravel. The chain has reached the ice."
+  made = "{reached.rings.with_noun("ring", "rings")} on the gravel"
+  rings = if reached.cut_off.is_empty() {
+    made
+  } else {
+    "{made}, with {reached.cut_off.size} not yet linked"
   }
 
-  "{rings} on the gravel. The chain is {paces} paces from the ice."
+  paces = reached.paces_to_ice else return "{rings}. No chain has left the meadow yet."
+  if reached.has_reached_ice() { return "{rings}. The chain has reached the ice." }
+  "{rings}. The chain is {paces} paces from the ice."
 }
 
 task announce_birth {

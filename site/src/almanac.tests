@@ -17,7 +17,13 @@ test "the almanac says where the nutrients are, and how far the chain has got" {
   ]
   expect tab.texts(css(".total")) == ["600,000 nutrients in all"]
   expect tab.texts(css(".progress"))
-    == ["2 rings on the gravel. The chain is 57 paces from the ice."]
+    == ["2 rings on the gravel. The chain is 60 paces from the ice."]
+}
+
+test "the almanac counts the rings that are cut off" {
+  cut_off = [chain.Garden { at: vec2(50, 30), radius: 5 }]
+  expect progress(Chain { rings: 1, cut_off })
+    == "1 ring on the gravel, with 1 not yet linked. No chain has left the meadow yet."
 }
 
 test "a birth is announced" {

@@ -10,6 +10,10 @@ import ./session
 // A hidden tab gets no frames, so the time that one frame can cover is limited.
 const longest_frame_ms = 250.0
 
+// The landscape is worked out afresh for each pixel, which is too much for a laptop on a huge
+// screen.
+const most_pixels = 2_600_000
+
 var screen: HTMLCanvasElement? = none
 pub var has_gpu: Bool? = none
 var lookout = Lookout()
@@ -36,7 +40,7 @@ task play {
     now = await Window.next_frame()
     session.advance(min(now - last_frame, longest_frame_ms) / 1000.0)
     last_frame = now
-    graphics.resize_to_display(canvas)
+    graphics.resize_to_display(canvas, most_pixels: most_pixels)
     @lookout.resize(F32(canvas.client_width), F32(canvas.client_height))
     picture.draw(
       canvas,

@@ -14,8 +14,14 @@ pub const widest_gap = 9
 pub data Garden { at: Vec2, radius: F32 }
 
 // `rings` counts the gardens that were made on bare gravel, linked or not. `path` leads from the
-// meadow to the linked garden that's nearest the ice, and is empty if there's none.
-pub data Chain { rings: Int = 0, path: List<Garden> = [], paces_to_ice: Int? = none }
+// meadow to the linked garden that's nearest the ice, and is empty if there's none. `cut_off` has
+// the gardens that no path reaches.
+pub data Chain {
+  rings: Int = 0,
+  path: List<Garden> = [],
+  cut_off: List<Garden> = [],
+  paces_to_ice: Int? = none,
+}
 
 pub fn Chain.has_reached_ice(self) -> Bool { @paces_to_ice is some(paces) and paces <= widest_gap }
 
@@ -27,9 +33,11 @@ pub fn Chain.of(ground: Pasture, ice_row: F32) -> Chain {
 
 fn Chain.through(gardens: [Garden], ice_row: F32) -> Chain {
   rings = gardens.count(garden => not is_meadow(garden.at))
-  path = paths_from_meadow(gardens).min_by(links => links[links.size - 1].paces_to_ice(ice_row))
-    else return Chain { rings }
-  Chain { rings, path, paces_to_ice: path[path.size - 1].paces_to_ice(ice_row) }
+  paths = paths_from_meadow(gardens)
+  cut_off = gardens.filter(garden => not paths.any(links => links.last() == garden))
+  path = paths.min_by(links => links[links.size - 1].paces_to_ice(ice_row))
+    else return Chain { rings, cut_off }
+  Chain { rings, path, cut_off, paces_to_ice: path[path.size - 1].paces_to_ice(ice_row) }
 }
 
 fn circle(center: Vec2, radius: F32) -> List<Vec2> {

@@ -15,6 +15,7 @@ test "the chain follows links from the meadow, in whatever order the gardens wer
 
 test "a garden by the ice doesn't count until every gap below it is closed" {
   expect up_the_middle([80, 61, 24]).paces_to_ice == 40
+  expect up_the_middle([80, 61, 24]).cut_off.map(garden => garden.at.y) == [24]
   expect up_the_middle([61, 42, 24]).paces_to_ice is none
   expect up_the_middle([80, 61, 42, 24]).has_reached_ice()
 }

@@ -48,14 +48,17 @@ pub fn Herd.lead(edit self, site: Vec2) { @begin(:led, site) }
 
 pub fn Herd.pass_second(edit self, outlook: Outlook, ground: Pasture, licks: Licks, edit rng: Rng) {
   @seconds += 1
+
+  // A herd only thinks again once it has got there, or it would dither between two patches.
+  has_arrived = (outlook.center - @site).length() < @spread()
   is_fed = outlook.hunger <= fed or (@seconds > longest_meal and outlook.hunger < half_fed)
   match @plan {
     :grazing => if is_fed {
       if not @go_to_salt(outlook, licks) { @go_to_rest(outlook, edit rng) }
-    } else if @seconds % 8 == 0 {
+    } else if has_arrived and @seconds % 12 == 0 {
       @find_grass(outlook, ground)
     }
-    :led => if (outlook.center - @site).length() < @spread() { @begin(:staying, @site) }
+    :led => if has_arrived { @begin(:staying, @site) }
     :staying if @seconds < shortest_stay => {}
     :resting | :salting | :staying if outlook.hunger >= hungry or @seconds > longest_rest => {
       @begin(:grazing, @site)
@@ -77,7 +80,7 @@ fn Herd.go_to_salt(edit self, outlook: Outlook, licks: Licks) -> Bool {
 fn Herd.begin(edit self, plan: Plan, site: Vec2) { (@plan, @site, @seconds) = (plan, site, 0) }
 
 fn Herd.find_grass(edit self, outlook: Outlook, ground: Pasture) {
-  patch = forage.best_patch(ground, outlook.center, tolerance(outlook.hunger), outlook.others)
+  patch = forage.best_patch(ground, outlook)
   @site = terrain.nearest_footing(patch else @site, outlook.ice_row)
 }
 

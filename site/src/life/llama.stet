@@ -85,7 +85,7 @@ pub fn Llama.tick(
   }
 
   if @ticks_left <= 0 {
-    @decide(ground, family, edit rng)
+    @decide(ground, family, ice_row, edit rng)
     @goal = terrain.nearest_footing(@goal, ice_row)
   }
 
@@ -145,7 +145,7 @@ fn Llama.bite(edit self, edit ground: Pasture) {
 
 // ## Deciding
 
-fn Llama.decide(edit self, ground: Pasture, family: Herd, edit rng: Rng) {
+fn Llama.decide(edit self, ground: Pasture, family: Herd, ice_row: F32, edit rng: Rng) {
   is_away = (family.site - @at).length() > family.spread()
   urge = if is_away {
     urge_on_journey
@@ -159,7 +159,7 @@ fn Llama.decide(edit self, ground: Pasture, family: Herd, edit rng: Rng) {
     @seek_pile(ground, edit rng)
   } else if is_away {
     @follow(family, edit rng)
-  } else if @pick_mouthful(ground, family, edit rng) is some(mouthful) {
+  } else if @pick_mouthful(ground, family, ice_row, edit rng) is some(mouthful) {
     @set_off(:grass, mouthful)
   } else {
     @idle(family, edit rng)
@@ -189,18 +189,14 @@ fn Llama.follow(edit self, family: Herd, edit rng: Rng) {
   @set_off(:herd, if way.length() > 14 { @at + way.normalize_or_zero() * 9 } else { @at + way })
 }
 
-fn Llama.pick_mouthful(self, ground: Pasture, family: Herd, edit rng: Rng) -> Vec2? {
+fn Llama.pick_mouthful(self, ground: Pasture, family: Herd, ice_row: F32, edit rng: Rng) -> Vec2? {
   hunger = ground.hunger(@id)
   if hunger < (if family.plan == :grazing { 6 } else { peckish }) { return none }
 
   // Now and then its eyes get the better of its nose, and it only finds out when it's there.
   is_tempted = @activity != :recoiling and rng.chance(0.2)
-  forage.next_mouthful(
-    ground,
-    @at,
-    if is_tempted { Int.max_value() } else { tolerance(hunger) },
-    edit rng,
-  )
+  bearable = if is_tempted { Int.max_value() } else { tolerance(hunger) }
+  forage.next_mouthful(ground, @at, bearable, ice_row, edit rng)
 }
 
 fn Llama.idle(edit self, family: Herd, edit rng: Rng) {

@@ -59,7 +59,7 @@ pub fn Valley.new(seed: Int) -> Valley {
 // The valley as the viewer first sees it. Somebody left a lick out a while ago, so that there's one
 // garden to show the way.
 pub fn Valley.opening() -> Valley {
-  var valley = Valley.new(1)
+  var valley = Valley.new(4)
   valley.toggle_lick(vec2(44, 74))
   for _ in 0..170 * ticks_per_second { valley.tick() }
   valley

@@ -137,12 +137,14 @@ test "the rules hold whatever the viewer does" (seed: u8, deeds: [Meddling; 6]) 
   }
 }
 
-// A patient viewer, who keeps one lick a little above the top of the chain, and leads a fed herd
-// there if it settles down anywhere else.
+// A patient viewer, who keeps a lick a little above the top of the chain, or below a garden that's
+// cut off, and leads a fed herd there if it settles down anywhere else.
 pub fn coax(edit valley: Valley) {
-  top = valley.chain.path.last()?.at else vec2(40, 86)
-  if valley.licks.all.all(lick => lick.at.y > min(top.y, 88) - 10) {
-    valley.toggle_lick(vec2(42, min(top.y, 88) - 17))
+  top = valley.chain.path.last()?.at.y else 88
+  lowest_cut_off = valley.chain.cut_off.map(garden => garden.at.y).max()
+  row = lowest_cut_off.map(y => y + 14) else (min(top, 88) - 17)
+  if valley.licks.all.last().map(lick => (lick.at.y - row).abs() > 5) else true {
+    valley.toggle_lick(vec2(42, row))
   }
 
   lick = valley.licks.all.last() else return
@@ -224,4 +226,27 @@ test "a cria is born for every two rings, with an empty belly, and grows up" {
   _ = run_watched(edit valley, 610)
   expect valley.llamas[21].growth == 1
   expect valley.llamas.size <= 21 + valley.chain.rings / 2
+}
+
+// Herds used to wait for ever by stubble that was too short to bite, or by grass under the ice.
+// Some hunger is real, since after two hours the old meadow is spent and the best grass is by fresh
+// piles.
+test "in three hours, no herd stays starving for ten minutes" {
+  set_time_limit(10m)
+  var valley = Valley.new(each(1, 2, 3)), seconds_starving = [0, 0, 0]
+  for round in 0..1080 {
+    if round < 150 { coax(edit valley) }
+    run(edit valley, 10)
+    for id in 0..herd_count {
+      seconds_starving[id] = if valley.outlook(id).hunger > 80 {
+        seconds_starving[id] + 10
+      } else {
+        0
+      }
+
+      expect seconds_starving[id] < 600
+    }
+  }
+
+  expect plain_total(valley) == 600_000
 }
