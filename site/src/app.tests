@@ -1,15 +1,18 @@
 import shading { Vec2, vec2 }
 import test_tabs { css, open_tab, wait }
 import ./life/terrain
-import ./picture/figures
-import ./picture/wings
-import ./picture/perspective
-import ./picture/setting { Setting }
+import ./life/valley { Valley }
+
 import ./looking {
   color_in_picture, color_on_ground, is_gray, is_green, is_turquoise, is_yarn, in_window, look,
   open_valley, shows_above, tap_ground,
 }
-import ./life/valley { Valley }
+import ./picture/figures
+import ./picture/marks
+import ./picture/perspective
+import ./picture/setting { Setting }
+import ./picture/wings
+import ./rules/grid { Spot }
 
 with test_tabs
 
@@ -67,7 +70,7 @@ fn deserted_garden(valley: Valley) -> Vec2? {
   terrain.center_of(pile.spot)
 }
 
-test "a pile is drawn with its fumes, and a ring of grass and flowers grows around it" {
+test "a pile is drawn with its fumes, and a ring of grass grows around it" {
   set_time_limit(10m)
   tab = open_valley()
   var twin = Valley.opening()
@@ -148,6 +151,47 @@ test "a condor, a butterfly and a boulder are drawn where they are" {
       .max_by(figure => figure.scale)
     else panic("no boulder")
   expect is_gray(color_on_ground(tab, boulder.at - vec2(0, 1)))
+}
+
+test "a garden has flowers, and the way to it is worn pale" {
+  set_time_limit(10m)
+  tab = open_valley(is_paused: true)
+  twin = Valley.opening()
+
+  // The second pile is in the meadow, where the grass is tall, and its flowers are pink.
+  center = terrain.center_of(twin.pasture.piles.all[1].spot)
+  expect shows_above(
+    tab,
+    center + vec2(4, 3),
+    1.5,
+    color => color.r > color.g + 60 and color.b > 100,
+  )
+
+  trodden = List
+      .filled_by(grid.plot_count, index => Spot.from_index(index))
+      .filter(spot => spot.x > 50 and twin.pasture.ledger.at(spot).soil == 0)
+      .max_by(spot => twin.traces.wear[spot.index()])
+    else panic("no gravel")
+  path = color_on_ground(tab, terrain.center_of(trodden))
+  expect path.r > path.b + 12
+}
+
+test "dots join the gardens of the chain" {
+  set_time_limit(10m)
+  tab = open_valley()
+  var twin = Valley.opening(), ticks = 0
+  while marks.circles(twin, marks.Attention {}, 0).size < 3 {
+    twin.tick()
+    ticks += 1
+  }
+
+  tab.click("Fast forward")
+  wait(20ms * ticks)
+  look(tab)
+  expect marks.circles(twin, marks.Attention {}, 0).any(dot => {
+    color = color_on_ground(tab, dot.center)
+    color.g > 215 and color.g > color.b + 25
+  })
 }
 
 test "the wheel zooms in, and a drag moves the picture" {
