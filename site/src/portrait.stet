@@ -6,18 +6,20 @@ import ./rules/pasture { tolerance }
 import ./session
 import ./toolbar { herd_name }
 
-table describe(activity: Activity) -> Str {
-  :standing         => "Looking around"
-  :walking(:grass)  => "Looking for a mouthful"
-  :walking(:pile)   => "Walking to a familiar pile"
-  :walking(:salt)   => "Going to the salt"
-  :walking(:herd)   => "Keeping up with the herd"
-  :walking(:stroll) => "Strolling"
-  :grazing          => "Grazing"
-  :recoiling        => "Turning down smelly grass"
-  :relieving        => "Adding to a dung pile"
-  :licking          => "Licking salt"
-  :chewing          => "Chewing the cud"
+// A llama has its head down for a moment before it finds that the grass is too smelly to bite.
+table describe(activity: Activity, is_put_off: Bool) -> Str {
+  :standing         | _    => "Looking around"
+  :walking(:grass)  | _    => "Looking for a mouthful"
+  :walking(:pile)   | _    => "Walking to a familiar pile"
+  :walking(:salt)   | _    => "Going to the salt"
+  :walking(:herd)   | _    => "Keeping up with the herd"
+  :walking(:stroll) | _    => "Strolling"
+  :grazing          | true => "Sniffing the grass"
+  :grazing          | _    => "Grazing"
+  :recoiling        | _    => "Turning down smelly grass"
+  :relieving        | _    => "Adding to a dung pile"
+  :licking          | _    => "Licking salt"
+  :chewing          | _    => "Chewing the cud"
 }
 
 pub view Portrait(id: Size) {
@@ -32,7 +34,7 @@ pub view Portrait(id: Size) {
     <button class="ghost icon small" aria-label="Close" on.click={session.let_go()}>
       <Icon name={icons.x}/>
     </button>
-    <p>{describe(@animal.activity)}</p>
+    <p>{describe(@animal.activity, @smell > tolerance(@hunger))}</p>
     <dl class="figures">
       <div><dt>"Hunger"</dt><dd>"{@hunger}%"</dd></div>
       <div><dt>"Smell here"</dt><dd>{@smell}</dd></div>

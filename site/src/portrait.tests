@@ -16,7 +16,8 @@ test "a tapped llama's card gives its name, its hunger, and the smell against it
 
   tap_ground(tab, animal.at - vec2(0, 2.75))
   expect tab.texts(css(".portrait h2")) == [animal.name()]
-  expect tab.texts(css(".portrait p")) == [describe(animal.activity)]
+  expect tab.texts(css(".portrait p"))
+    == [describe(animal.activity, smell_under[animal.id] > 8 + hunger / 2)]
   expect tab.texts(css(".figures div"))
     == ["Hunger {hunger}%", "Smell here {smell_under[animal.id]}", "Tolerance {8 + hunger / 2}"]
 

@@ -2,7 +2,7 @@
 // please themselves.
 import random { Rng }
 import shading { Vec2, vec2 }
-import ../rules/pasture { Hunger, Pasture, tolerance }
+import ../rules/pasture { Hunger, Pasture }
 import ../rules/piles { HerdId }
 import ./forage
 import ./salt { Licks }

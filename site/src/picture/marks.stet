@@ -46,7 +46,7 @@ pub fn circles(valley: Valley, attention: Attention, between_ticks: F32) -> List
   for pile in valley.pasture.piles.all {
     center = terrain.center_of(pile.spot)
     radius = F32(if pile.scents.any(scent => scent > 0) { piles.reach } else { piles.notice })
-    nearness = smoothstep(radius + 10, radius + 3, (center - pointer).length())
+    nearness = smoothstep(radius + 5, radius, (center - pointer).length())
     if nearness > 0 {
       all.push(Circle { center, radius, color: white.with_alpha(nearness * 0.6), dashes: 44 })
     }
