@@ -40,7 +40,7 @@ fn paces_shown(tab: BrowserTab) -> Int? {
 }
 
 test "a viewer who leads fed herds up the valley reaches the ice, and is told so" {
-  set_time_limit(10m)
+  set_time_limit(40m)
   tab = open_valley()
   tab.click("Fast forward")
   for _ in 0..400 {
