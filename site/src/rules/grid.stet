@@ -21,13 +21,23 @@ pub fn Spot.from_index(index: PlotIndex) -> Spot {
 
 pub fn Spot.index(self) -> PlotIndex { @y * columns + @x }
 
+// Every rule about reach and smell is worded with these two, so they have claims of their own.
 pub fn Spot.distance_squared(self, other: Spot) -> Size {
+  claim result == (@x - other.x) * (@x - other.x) + (@y - other.y) * (@y - other.y)
+
   (across, along) = (@x - other.x, @y - other.y)
   across * across + along * along
 }
 
 pub fn Spot.is_within(self, paces: u8, other: Spot) -> Bool {
+  claim result == (@distance_squared(other) <= paces * paces)
+
   @distance_squared(other) <= Int(paces) * paces
+}
+
+// No two spots share a plot of the ledger.
+pub proof fn spots_have_their_own_plots(one: Spot, other: Spot) {
+  claim (one.index() == other.index()) == (one == other)
 }
 
 expect Spot { x: 10, y: 10 }.is_within(5, Spot { x: 13, y: 6 })

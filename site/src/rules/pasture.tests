@@ -60,6 +60,19 @@ test "a starving llama eats the ring long before a fed one will" {
   expect pasture.graze(fed, ring) == :taken
 }
 
+test "a llama turns down a smell that it would bear from either of two piles alone" {
+  var rng = random.new(1), pasture = pasture_with_meadow(edit rng)
+  (west, between, east) = (Spot { x: 40, y: 95 }, Spot { x: 46, y: 95 }, Spot { x: 53, y: 95 })
+  llama = pasture.add_animal()
+  for _ in 0..2 { expect pasture.relieve(llama, 1, east) }
+  var beside_one = copy pasture
+  expect beside_one.graze(llama, between) == :taken
+
+  // An empty llama bears 58. The pile to the east gives 47, and this one gives 33.
+  expect pasture.relieve(llama, 0, west)
+  expect pasture.graze(llama, between) == :too_smelly
+}
+
 test "hunger runs from a full stomach to an empty one, and raises the tolerance" {
   var rng = random.new(1), pasture = pasture_with_meadow(edit rng)
   (fed, starving) = (fed_llama(edit pasture, meadow_row), pasture.add_animal())

@@ -1,6 +1,8 @@
 // The communal dung piles: how far each one smells, who knows it, and which one a llama goes to.
 // The dung itself is in the ledger. A pile that's left alone rots to nothing, but its place is
 // kept.
+//
+// The claims spell out the README's figures, so that they don't follow a constant that's changed.
 import ./grid { Spot }
 
 // A llama will walk this many paces to a pile that it knows.
@@ -33,14 +35,20 @@ pub data Pile { spot: Spot, smell: Smell = 0, scents: [Scent; herd_count] = [0; 
 pub type Piles { pub readonly all: List<Pile> }
   // No pile is ever started on the doorstep of another.
   claim every later in 0..@all.size {
-    every earlier in 0..later { not @all[earlier].spot.is_within(notice, @all[later].spot) }
+    every earlier in 0..later { not @all[earlier].spot.is_within(12, @all[later].spot) }
   }
 
 pub fn Piles.new() -> Piles { Piles { all: [] } }
 
+// A smell thins with the square of the distance, to nothing at 9 paces.
+spec fn smell_from(pile: Pile, spot: Spot) -> Int {
+  pile.smell * max(81 - pile.spot.distance_squared(spot), 0) / 81
+}
+
 pub fn Pile.smell_at(self, spot: Spot) -> Size {
   claim if spot == @spot { result == @smell }
-  claim if not @spot.is_within(smell_radius, spot) { result == 0 }
+  claim result == smell_from(self, spot)
+  claim if not @spot.is_within(9, spot) { result == 0 }
 
   limit = smell_radius * smell_radius
   @smell * max(limit - @spot.distance_squared(spot), 0) / limit
@@ -48,6 +56,7 @@ pub fn Pile.smell_at(self, spot: Spot) -> Size {
 
 // Where two piles' smells meet, they add up.
 pub fn Piles.smell_at(self, spot: Spot) -> Int {
+  claim result == @all.sum(pile => smell_from(pile, spot))
   claim every pile in @all { result >= pile.smell_at(spot) }
 
   @all.sum(pile => pile.smell_at(spot))
@@ -55,9 +64,9 @@ pub fn Piles.smell_at(self, spot: Spot) -> Int {
 
 // Whether a llama of this herd, standing here, knows of the pile and has it within reach.
 pub fn Pile.serves(self, herd: HerdId, spot: Spot) -> Bool {
-  claim if result { @spot.is_within(reach, spot) }
-  claim if @scents[herd] > 0 { result == @spot.is_within(reach, spot) }
-  claim if @spot.is_within(notice, spot) { result }
+  claim if result { @spot.is_within(15, spot) }
+  claim if @scents[herd] > 0 { result == @spot.is_within(15, spot) }
+  claim if @scents[herd] == 0 { result == @spot.is_within(12, spot) }
 
   @spot.is_within(if @scents[herd] > 0 { reach } else { notice }, spot)
 }

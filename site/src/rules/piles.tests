@@ -38,6 +38,14 @@ test "a smell thins with distance, and fades with time" {
   expect piles.smell_at(first) == 0
 }
 
+test "where two piles' smells meet, they add up" {
+  var piles = one_pile()
+  _ = piles.visit(1, east(13))
+
+  // Six paces from one leaves 45/81 of its 60, and seven from the other leaves 32/81.
+  expect piles.smell_at(east(6)) == 33 + 23
+}
+
 test "a herd forgets a pile that it has stopped using" {
   var piles = one_pile()
   for _ in 0..89 { piles.fade() }
