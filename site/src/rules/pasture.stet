@@ -10,6 +10,7 @@ const bite_size = 45
 const growth_per_second = 2
 
 pub type Pasture { pub readonly ledger: Ledger, pub readonly piles: Piles }
+  claim every method { piles.stay_put(old @piles.all, @piles.all) }
 
 pub fn Pasture.new(richness: [u8]) -> Pasture {
   Pasture { ledger: Ledger.new(richness), piles: Piles() }
@@ -86,16 +87,20 @@ pub fn Pasture.digest(edit self, animal: Size, most: u8) {
 pub fn Pasture.relieve(edit self, animal: Size, herd: HerdId, spot: Spot) -> Bool {
   require animal < @ledger.bellies.size
   spec is_served = (old @piles.all).any(pile => pile.serves(herd, spot))
+  spec is_on_pile = (old @piles.all).any(pile => pile.spot.is_within(2, spot))
 
   // A new pile is started exactly when the llama knows of none within reach.
   claim @piles.all.size == (old @piles.all).size + (if is_served { 0 } else { 1 })
+  claim piles.are_visited(old @piles.all, @piles.all, herd, spot)
+
+  // It's only turned away if it knows of a pile, and isn't there yet.
+  claim result == (is_on_pile or not is_served)
   claim if result { @ledger.bellies[animal].waste == 0 } else { identical(self, old self) }
 
   // Dung only ever lands on a pile that the llama is standing on.
   claim every i in 0..plot_count {
-    @ledger.plots[i] == (old @ledger.plots)[i] or any pile in @piles.all {
-      pile.spot.index() == i and pile.spot.is_within(piles.on_pile, spot)
-    }
+    @ledger.plots[i] == (old @ledger.plots)[i]
+      or any pile in @piles.all { pile.spot.index() == i and pile.spot.is_within(2, spot) }
   }
 
   claim every i in 0..plot_count { @ledger.plots[i].plants == (old @ledger.plots)[i].plants }
@@ -109,7 +114,8 @@ pub fn Pasture.relieve(edit self, animal: Size, herd: HerdId, spot: Spot) -> Boo
 
 // Plants grow, dung rots and smells fade.
 pub fn Pasture.pass_second(edit self, edit rng: Rng) {
-  claim @piles.all.size == (old @piles.all).size and @ledger.bellies == old @ledger.bellies
+  claim piles.are_faded(old @piles.all, @piles.all)
+  claim @ledger.bellies == old @ledger.bellies
   claim every i in 0..plot_count { @ledger.plots[i].plants >= (old @ledger.plots)[i].plants }
 
   grow_everywhere(edit @ledger)

@@ -37,6 +37,12 @@ pub type Piles { pub readonly all: List<Pile> }
   claim every later in 0..@all.size {
     every earlier in 0..later { not @all[earlier].spot.is_within(12, @all[later].spot) }
   }
+  // A pile never moves, and is never forgotten.
+  claim every method { stay_put(old @all, @all) }
+
+pub spec fn stay_put(was: [Pile], now: [Pile]) -> Bool {
+  was.size <= now.size and every i in 0..was.size { now[i].spot == was[i].spot }
+}
 
 pub fn Piles.new() -> Piles { Piles { all: [] } }
 
@@ -97,32 +103,84 @@ pub fn Piles.choose(self, herd: HerdId, spot: Spot) -> Size? {
   best
 }
 
+// A visit adds to the smell and to the visitor's own scent, and takes nothing away.
+spec fn is_freshened(was: Pile, now: Pile, herd: HerdId) -> Bool {
+  now.spot == was.spot and now.smell == min(was.smell + 60, 160) and every id in 0..herd_count {
+    now.scents[id] == if id == herd { min(was.scents[id] + 90, 300) } else { was.scents[id] }
+  }
+}
+
+// All that a llama of this herd does to the piles, when it stands here. It starts one if none
+// serves it, freshens the one that it's on, and leaves the rest as they were.
+pub spec fn are_visited(was: [Pile], now: [Pile], herd: HerdId, spot: Spot) -> Bool {
+  is_founded = if was.any(pile => pile.serves(herd, spot)) {
+    now.size == was.size
+  } else {
+    now.size == was.size + 1 and is_freshened(Pile { spot }, now[was.size], herd)
+  }
+
+  is_founded and every i in 0..was.size {
+    if was[i].spot.is_within(2, spot) {
+      is_freshened(was[i], now[i], herd)
+    } else {
+      now[i] == was[i]
+    }
+  }
+}
+
+// No piles are this close, so a llama never stands on two.
+proof fn piles_underfoot_are_close(one: Spot, other: Spot, llama: Spot) {
+  claim if one.is_within(2, llama) and other.is_within(2, llama) {
+    one.is_within(12, other) and other.is_within(12, one)
+  }
+
+  if one.is_within(2, llama) and other.is_within(2, llama) {
+    prove -2 <= one.x - llama.x <= 2 and -2 <= one.y - llama.y <= 2
+    prove -2 <= other.x - llama.x <= 2 and -2 <= other.y - llama.y <= 2
+    prove (one.x - other.x) * (one.x - other.x) <= 16
+    prove (one.y - other.y) * (one.y - other.y) <= 16
+  }
+}
+
 // A llama uses the pile that it's standing on, or starts one if none serves it. Returns where that
 // pile is, or none if the llama has to walk to one first.
 pub fn Piles.visit(edit self, herd: HerdId, spot: Spot) -> Spot? {
   spec is_served = (old @all).any(pile => pile.serves(herd, spot))
-  spec is_on_pile = (old @all).any(pile => pile.spot.is_within(on_pile, spot))
+  spec is_on_pile = (old @all).any(pile => pile.spot.is_within(2, spot))
 
+  claim are_visited(old @all, @all, herd, spot)
   claim @all.size == (old @all).size + (if is_served { 0 } else { 1 })
   claim (result is none) == (is_served and not is_on_pile)
   claim if result is none { identical(self, old self) }
   claim if result is some(used) {
-    used.is_within(on_pile, spot) and any pile in @all {
+    used.is_within(2, spot) and any pile in @all {
       pile.spot == used and pile.smell > 0 and pile.scents[herd] > 0
     }
   }
 
   if @choose(herd, spot) is none { @all.push(Pile { spot }) }
   index = try @all.find_where(pile => pile.spot.is_within(on_pile, spot))
+  prove every i in 0..@all.size { i == index or not @all[i].spot.is_within(2, spot) } by {
+    piles_underfoot_are_close(@all[i].spot, @all[index].spot, spot)
+  }
+
   edit used = @all[index]
   used.smell = min(used.smell + smell_per_visit, strongest_smell)
   used.scents[herd] = min(used.scents[herd] + scent_per_visit, strongest_scent)
   used.spot
 }
 
+// Every smell and scent has lost one point, if it had any.
+pub spec fn are_faded(was: [Pile], now: [Pile]) -> Bool {
+  now.size == was.size and every i in 0..was.size {
+    now[i].smell == max(was[i].smell - 1, 0)
+      and every id in 0..herd_count { now[i].scents[id] == max(was[i].scents[id] - 1, 0) }
+  }
+}
+
 // One second passes.
 pub fn Piles.fade(edit self) {
-  claim @all.size == (old @all).size
+  claim are_faded(old @all, @all)
 
   for edit pile in @all {
     pile.smell = max(pile.smell - 1, 0)
