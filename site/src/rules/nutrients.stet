@@ -21,7 +21,7 @@ pub data Belly { food: Size = 0, waste: Size = 0 } where food <= full
 pub type Ledger { pub readonly plots: List<Plot>, pub readonly bellies: List<Belly> }
   where plots.size == plot_count
   // Nutrients in soil, plants, dung and animals always add up to the supply.
-  claim @plots.sum(in_plot) + @bellies.sum(in_belly) == supply
+  claim @plots.sum(in_plot) + @bellies.sum(in_belly) == 600_000
 
 fn in_plot(plot: Plot) -> Int { plot.soil + plot.plants + plot.dung }
 
@@ -56,6 +56,7 @@ pub fn Plot.forage(self) -> Size { max(@plants - roots, 0) }
 pub fn Ledger.grow(edit self, spot: Spot, most: u8) {
   claim @bellies == old @bellies
   claim every i in 0..plot_count { @plots[i].plants >= (old @plots)[i].plants }
+  claim every i in 0..plot_count { @plots[i].dung == (old @plots)[i].dung }
 
   plot = @at(spot)
   amount = min(Int(most), min(lush - plot.plants, (plot.soil - plot.plants) / 2))
@@ -67,6 +68,7 @@ pub fn Ledger.grow(edit self, spot: Spot, most: u8) {
 pub fn Ledger.rot(edit self, from: Spot, to: Spot, most: u8) {
   claim @bellies == old @bellies
   claim every i in 0..plot_count { @plots[i].plants == (old @plots)[i].plants }
+  claim every i in 0..plot_count { @plots[i].dung <= (old @plots)[i].dung }
 
   amount = min(Int(most), @at(from).dung)
   @plots[from.index()].dung -= amount
@@ -108,7 +110,8 @@ pub fn Ledger.drop_dung(edit self, animal: Size, spot: Spot) {
 
 // An animal arrives empty, so that it brings no nutrients into the valley. Returns its number.
 pub fn Ledger.add_animal(edit self) -> Size {
-  claim @plots == old @plots and @bellies == old @bellies + [Belly {}]
+  claim @plots == old @plots and @bellies == old @bellies + [Belly { food: 0, waste: 0 }]
+  claim result == (old @bellies).size
 
   @bellies.push(Belly {})
   @bellies.size - 1
@@ -117,7 +120,11 @@ pub fn Ledger.add_animal(edit self) -> Size {
 pub data Totals { soil: Int, plants: Int, animals: Int, dung: Int }
 
 pub fn Ledger.totals(self) -> Totals {
-  claim result.soil + result.plants + result.animals + result.dung == supply
+  claim result.soil + result.plants + result.animals + result.dung == 600_000
+  claim result.soil == @plots.sum(plot => plot.soil)
+  claim result.plants == @plots.sum(plot => plot.plants)
+  claim result.dung == @plots.sum(plot => plot.dung)
+  claim result.animals == @bellies.sum(belly => belly.food + belly.waste)
 
   var soil = 0, plants = 0, dung = 0
   for at, plot in @plots {

@@ -3,7 +3,7 @@
 import math { tau }
 import random { Rng }
 import ./grid { Spot, plot_count }
-import ./nutrients { Ledger }
+import ./nutrients { Belly, Ledger }
 import ./piles { HerdId, Piles }
 
 const bite_size = 45
@@ -11,6 +11,26 @@ const growth_per_second = 2
 
 pub type Pasture { pub readonly ledger: Ledger, pub readonly piles: Piles }
   claim every method { piles.stay_put(old @piles.all, @piles.all) }
+  // Plants are only lost to grazing, and never their roots.
+  claim every method except [graze] {
+    every i in 0..plot_count { @ledger.plots[i].plants >= (old @ledger.plots)[i].plants }
+  }
+  claim every method { keeps_roots(old @ledger, @ledger) }
+  // There's no other way to eat, to start a pile or to leave dung, so no method can go around the
+  // rules of those two.
+  claim every method except [graze] {
+    every i, before in old @ledger.bellies { @ledger.bellies[i].food <= before.food }
+  }
+  claim every method except [relieve] {
+    @piles.all.size == (old @piles.all).size
+      and every i in 0..plot_count { @ledger.plots[i].dung <= (old @ledger.plots)[i].dung }
+  }
+  claim every method except [add_animal] { @ledger.bellies.size == (old @ledger.bellies).size }
+
+// No plot that has taken root goes back to gravel.
+pub spec fn keeps_roots(was: Ledger, now: Ledger) -> Bool {
+  every i in 0..plot_count { now.plots[i].plants >= min(was.plots[i].plants, 18) }
+}
 
 pub fn Pasture.new(richness: [u8]) -> Pasture {
   Pasture { ledger: Ledger.new(richness), piles: Piles() }
@@ -28,19 +48,31 @@ pub fn tolerance(hunger: Hunger) -> Size { 8 + hunger / 2 }
 pub proof fn hunger_lowers_standards(less: Hunger, more: Hunger) {
   claim if less <= more { tolerance(less) <= tolerance(more) }
   claim tolerance(more) < piles.smell_per_visit
+  claim tolerance(0) == 8 and tolerance(100) == 58
 }
 
 pub fn Pasture.add_animal(edit self) -> Size {
   claim @ledger.plots == old @ledger.plots and @piles == old @piles
+  claim result == (old @ledger.bellies).size
+  claim @ledger.bellies == old @ledger.bellies + [Belly { food: 0, waste: 0 }]
 
   @ledger.add_animal()
 }
 
 pub fn Pasture.hunger(self, animal: Size) -> Hunger {
+  require animal < @ledger.bellies.size
   claim if @ledger.bellies[animal].food == 0 { result == 100 }
   claim if @ledger.bellies[animal].food == nutrients.full { result == 0 }
 
   100 - @ledger.bellies[animal].food * 100 / nutrients.full
+}
+
+// The same, from the stomach: less food never means less tolerance.
+pub proof fn emptier_bellies_bear_more(ground: Pasture, fuller: Size, emptier: Size) {
+  require fuller < ground.ledger.bellies.size and emptier < ground.ledger.bellies.size
+  claim if ground.ledger.bellies[emptier].food <= ground.ledger.bellies[fuller].food {
+    tolerance(ground.hunger(fuller)) <= tolerance(ground.hunger(emptier))
+  }
 }
 
 fn Pasture.is_put_off(self, animal: Size, spot: Spot) -> Bool {
@@ -71,6 +103,7 @@ pub fn Pasture.graze(edit self, animal: Size, spot: Spot) -> Bite {
   }
 
   claim @ledger.at(spot).plants >= min(old @ledger.at(spot).plants, nutrients.roots)
+  claim every i, before in old @ledger.bellies { i == animal or @ledger.bellies[i] == before }
   claim @piles == old @piles
 
   if @is_put_off(animal, spot) { return :too_smelly }
@@ -103,6 +136,16 @@ pub fn Pasture.relieve(edit self, animal: Size, herd: HerdId, spot: Spot) -> Boo
       or any pile in @piles.all { pile.spot.index() == i and pile.spot.is_within(2, spot) }
   }
 
+  // All of it lands there as dung, and it comes from this llama alone.
+  claim if result {
+    any pile in @piles.all {
+      pile.spot.is_within(2, spot)
+        and @ledger.at(pile.spot).dung
+          == (old @ledger).at(pile.spot).dung + old @ledger.bellies[animal].waste
+    }
+  }
+
+  claim every i, before in old @ledger.bellies { i == animal or @ledger.bellies[i] == before }
   claim every i in 0..plot_count { @ledger.plots[i].plants == (old @ledger.plots)[i].plants }
 
   used = @piles.visit(herd, spot) else return false
