@@ -3,10 +3,16 @@ import widgets/shortcuts
 import widgets/toasts
 import widgets/tooltips
 import ./almanac { Almanac }
+import ./life/llama { Llama }
 import ./portrait { Portrait }
+import ./rules/pasture { Pasture }
 import ./session
 import ./stage { Stage }
 import ./toolbar { Toolbar }
+
+// Only a llama eats or leaves dung, so what's claimed of llamas covers every bite and dropping.
+claim never uses Pasture.graze except [Llama.tick]
+claim never uses Pasture.relieve except [Llama.tick]
 
 view Page() {
   var keys = shortcuts.Listener()

@@ -37,6 +37,18 @@ pub type Llama {
   pose: Pose,
   last_pose: Pose,
 }
+  claim every method { @id == old @id and @herd == old @herd }
+  // The pasture's rules go by what it's told. A llama tells it who it is and where it stands.
+  claim every pub method {
+    before Pasture.graze(_, animal, spot) {
+      animal == old @id and spot == terrain.spot_under(old @at)
+    }
+  }
+  claim every pub method {
+    before Pasture.relieve(_, animal, herd, spot) {
+      animal == old @id and herd == old @herd and spot == terrain.spot_under(old @at)
+    }
+  }
 
 pub fn Llama.new(id: Size, herd: HerdId, at: Vec2, growth: F32) -> Llama {
   standing = Pose { x: at.x, y: at.y }
@@ -72,6 +84,8 @@ pub fn Llama.tick(
   ice_row: F32,
   edit rng: Rng,
 ) {
+  claim if Pasture.graze called or Pasture.relieve called { identical(@at, old @at) }
+
   // Most of a meal is digested at rest, so that's where most of it ends up.
   ground.digest(@id, if @activity == :chewing { 7 } else { u8(rng.below(2)) })
   @growth = min(@growth + 1 / ticks_to_grow_up, 1)

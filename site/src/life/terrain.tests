@@ -29,3 +29,14 @@ test "a walk to the far side of the tarn goes around it" {
 
   expect (goal - at).length() <= 0.3
 }
+
+// The claims about where a llama stands go by `spot_under`, whose rounding isn't proved.
+test "every plot is the one under its own middle and corners" {
+  corners = [vec2(0, 0), vec2(0.999, 0), vec2(0, 0.999), vec2(0.999, 0.999)]
+  for index in 0..grid.plot_count {
+    spot = Spot.from_index(index)
+    expect center_of(spot) == vec2(F32(spot.x), F32(spot.y)) + 0.5
+    expect spot_under(center_of(spot)) == spot
+    expect corners.all(corner => spot_under(vec2(F32(spot.x), F32(spot.y)) + corner) == spot)
+  }
+}
