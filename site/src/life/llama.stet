@@ -1,6 +1,7 @@
 // One llama: what it's doing, and how it decides what to do next.
 import random { Rng }
 import shading { Vec2, vec2 }
+import ../rules/grid { Spot }
 import ../rules/pasture { Pasture, tolerance }
 import ../rules/piles { HerdId }
 import ./forage
@@ -85,6 +86,15 @@ pub fn Llama.tick(
   edit rng: Rng,
 ) {
   claim if Pasture.graze called or Pasture.relieve called { identical(@at, old @at) }
+
+  // A llama that's walking to a pile is either keeping to its way, or has just picked the best one.
+  claim if @activity == :walking(:pile) {
+    (old @activity == :walking(:pile) and identical(@goal, old @goal))
+      or any pile in ground.piles.all {
+        ground.piles.is_most_familiar(pile, @herd, terrain.spot_under(@at))
+          and identical(@goal, terrain.nearest_footing(foot_of(pile.spot, @at), ice_row))
+      }
+  }
 
   // Most of a meal is digested at rest, so that's where most of it ends up.
   ground.digest(@id, if @activity == :chewing { 7 } else { u8(rng.below(2)) })
@@ -186,15 +196,23 @@ fn Llama.set_off(edit self, errand: Errand, goal: Vec2) {
 }
 
 fn Llama.seek_pile(edit self, ground: Pasture, edit rng: Rng) {
+  spec here = terrain.spot_under(old @at)
+  claim (@activity == :walking(:pile)) == ground.piles.all.any(pile => pile.serves(@herd, here))
+
   if ground.piles.choose(@herd, terrain.spot_under(@at)) is some(index) {
-    center = terrain.center_of(ground.piles.all[index].spot)
-    @set_off(:pile, center + (@at - center).normalize_or_zero() * 1.3)
+    @set_off(:pile, foot_of(ground.piles.all[index].spot, @at))
   } else if terrain.from_water(@at) < 2.5 {
     // A new pile has to be clear of the water.
     @set_off(:stroll, forage.somewhere_near(@at, 5, edit rng))
   } else {
     @begin(:relieving, 22)
   }
+}
+
+// Where a llama stands to use a pile, on the side that it comes from.
+fn foot_of(pile: Spot, from: Vec2) -> Vec2 {
+  center = terrain.center_of(pile)
+  center + (from - center).normalize_or_zero() * 1.3
 }
 
 // A long way is walked in short legs, so the herd straggles and each llama can change its mind.

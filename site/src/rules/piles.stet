@@ -77,13 +77,18 @@ pub fn Pile.serves(self, herd: HerdId, spot: Spot) -> Bool {
   @spot.is_within(if @scents[herd] > 0 { reach } else { notice }, spot)
 }
 
-// The pile that a llama heads for, which is the most familiar of those that serve it.
+// The pile serves this llama, and none that does has more of its herd's scent.
+pub spec fn Piles.is_most_familiar(self, pile: Pile, herd: HerdId, spot: Spot) -> Bool {
+  pile.serves(herd, spot) and every other in @all {
+    not other.serves(herd, spot) or other.scents[herd] <= pile.scents[herd]
+  }
+}
+
+// The pile that a llama heads for.
 pub fn Piles.choose(self, herd: HerdId, spot: Spot) -> Size? {
   claim (result is none) == (not @all.any(pile => pile.serves(herd, spot)))
   claim if result is some(chosen) {
-    chosen < @all.size and @all[chosen].serves(herd, spot) and every pile in @all {
-      not pile.serves(herd, spot) or pile.scents[herd] <= @all[chosen].scents[herd]
-    }
+    chosen < @all.size and @is_most_familiar(@all[chosen], herd, spot)
   }
 
   var best: Size? = none
