@@ -27,7 +27,6 @@ const rings_per_cria = 2
 const seconds_between_births = 180
 const most_llamas = 33
 
-// A llama's place in `llamas` is its id.
 pub type Valley {
   pub readonly pasture: Pasture,
   pub readonly herds: List<Herd>,
@@ -38,6 +37,22 @@ pub type Valley {
   pub readonly ticks: Int = 0,
   rng: Rng,
 }
+  // A llama's place in `llamas` is its id, so each has a belly of its own. So it is with herds.
+  claim @llamas.size == @pasture.ledger.bellies.size
+  claim every place, animal in @llamas { animal.id == place }
+  claim @herds.size == herd_count and every place, family in @herds { family.id == place }
+  // Neither time nor the viewer takes a garden back to gravel, moves a pile, or takes a llama from
+  // its herd.
+  claim every method { pasture.keeps_roots(old @pasture.ledger, @pasture.ledger) }
+  claim every method { piles.stay_put(old @pasture.piles.all, @pasture.piles.all) }
+  claim every method {
+    @llamas.size >= (old @llamas).size
+      and every id, animal in old @llamas { @llamas[id].herd == animal.herd }
+  }
+  // All that the viewer does to the pasture is done through the llamas, as time passes.
+  claim every pub method except [tick] {
+    identical(@pasture, old @pasture) and @ticks == old @ticks
+  }
 
 pub fn Valley.new(seed: Int) -> Valley {
   richness = List.filled_by(grid.plot_count, index => terrain.richness(Spot.from_index(index)))
@@ -119,6 +134,9 @@ pub fn Valley.lead(edit self, id: HerdId, to: Vec2) {
 // ## Time
 
 pub fn Valley.tick(edit self) {
+  claim @ticks == old @ticks + 1
+  claim before Llama.tick(animal, _, _, family, _, _) { family.id == animal.herd }
+
   @ticks += 1
   if @ticks % ticks_per_second == 0 { @pass_second() }
 
