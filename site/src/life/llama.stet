@@ -86,6 +86,9 @@ pub fn Llama.tick(
   edit rng: Rng,
 ) {
   claim if Pasture.graze called or Pasture.relieve called { identical(@at, old @at) }
+  claim pasture.keeps_roots(old ground.ledger, ground.ledger)
+  claim piles.stay_put(old ground.piles.all, ground.piles.all)
+  claim ground.ledger.bellies.size == (old ground.ledger.bellies).size
 
   // A llama that's walking to a pile is either keeping to its way, or has just picked the best one.
   claim if @activity == :walking(:pile) {

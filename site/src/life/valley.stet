@@ -11,6 +11,7 @@ import ./llama { Llama }
 import ./salt { Licks }
 import ./terrain
 import ./traces { Traces }
+import ../rules/nutrients { Belly }
 
 pub const ticks_per_second = 10
 
@@ -49,12 +50,20 @@ pub type Valley {
     @llamas.size >= (old @llamas).size
       and every id, animal in old @llamas { @llamas[id].herd == animal.herd }
   }
+  // A cria only comes by itself, on the stroke of every third minute.
+  claim every pub method {
+    @llamas.size == (old @llamas).size
+      or (@llamas.size == (old @llamas).size + 1 and @ticks > old @ticks and @ticks % 1800 == 0)
+  }
+  claim @llamas.size <= 33
   // All that the viewer does to the pasture is done through the llamas, as time passes.
   claim every pub method except [tick] {
     identical(@pasture, old @pasture) and @ticks == old @ticks
   }
 
 pub fn Valley.new(seed: Int) -> Valley {
+  claim result.llamas.size == 21 and result.ticks == 0
+
   richness = List.filled_by(grid.plot_count, index => terrain.richness(Spot.from_index(index)))
   var valley = Valley {
     pasture: Pasture.new(richness),
@@ -81,6 +90,9 @@ pub fn Valley.opening() -> Valley {
 }
 
 fn Valley.add_llama(edit self, herd: HerdId, near: Vec2, growth: F32) {
+  require @llamas.size < most_llamas
+  claim @pasture.ledger.bellies == old @pasture.ledger.bellies + [Belly { food: 0, waste: 0 }]
+
   at = terrain.nearest_footing(forage.somewhere_near(near, 4, edit @rng), @ice_row())
   @llamas.push(Llama(@pasture.add_animal(), herd, at, growth))
 }
@@ -135,14 +147,24 @@ pub fn Valley.lead(edit self, id: HerdId, to: Vec2) {
 
 pub fn Valley.tick(edit self) {
   claim @ticks == old @ticks + 1
-  claim before Llama.tick(animal, _, _, family, _, _) { family.id == animal.herd }
+  claim @llamas.size == (old @llamas).size + crias_due((old @llamas).size, @ticks, @chain.rings)
 
   @ticks += 1
   if @ticks % ticks_per_second == 0 { @pass_second() }
+  @move_llamas()
+}
+
+fn Valley.move_llamas(edit self) {
+  claim before Llama.tick(animal, _, _, family, _, _) { family.id == animal.herd }
+  claim @llamas.size == (old @llamas).size and @ticks == old @ticks
+  claim @chain.rings == old @chain.rings
 
   ice_row = @ice_row()
   places = @llamas.map(animal => animal.at)
   for edit animal in @llamas {
+    invariant pasture.keeps_roots(old @pasture.ledger, @pasture.ledger)
+    invariant piles.stay_put(old @pasture.piles.all, @pasture.piles.all)
+
     for other, place in places {
       if other != animal.id { animal.make_room(place, ice_row) }
     }
@@ -153,6 +175,9 @@ pub fn Valley.tick(edit self) {
 }
 
 fn Valley.pass_second(edit self) {
+  claim @llamas.size == (old @llamas).size + crias_due((old @llamas).size, @ticks, @chain.rings)
+  claim @ticks == old @ticks
+
   @pasture.pass_second(edit @rng)
   @traces.pass_second(@pasture, @ticks / ticks_per_second)
   @chain = Chain.of(@pasture, @ice_row())
@@ -162,6 +187,11 @@ fn Valley.pass_second(edit self) {
   }
 
   if @ticks % (seconds_between_births * ticks_per_second) == 0 { @maybe_give_birth() }
+}
+
+// The valley starts with 21 llamas. Every third minute, it gains one if it has two rings to spare.
+spec fn crias_due(llamas: Int, ticks: Int, rings: Int) -> Int {
+  if ticks % 1800 == 0 and llamas < 33 and (llamas - 21) + 1 <= rings / 2 { 1 } else { 0 }
 }
 
 // The herds take turns. A cria's belly starts empty, so it adds nothing to the ledger.

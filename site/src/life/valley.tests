@@ -250,3 +250,28 @@ test "in three hours, no herd stays starving for ten minutes" {
 
   expect plain_total(valley) == 600_000
 }
+
+// The llamas carry a meal each to this spot, in no time at all.
+fn plant_ring(edit valley: Valley, spot: Spot) {
+  for id in 0..6 {
+    for index in 0..grid.plot_count { _ = valley.pasture.graze(id, Spot.from_index(index)) }
+    for _ in 0..6 { valley.pasture.digest(id, 250) }
+    expect valley.pasture.relieve(id, 0, spot)
+  }
+}
+
+test "with rings to spare, crias still come three minutes apart, and to each herd in turn" {
+  var valley = Valley.new(1), births = List<(Int, HerdId)>()
+  for k in 0..6 {
+    plant_ring(edit valley, Spot { x: 32 + k % 2 * 18, y: 30 + k / 2 * 16 })
+  }
+
+  for second in 1..=560 {
+    count = valley.llamas.size
+    run(edit valley, 1)
+    if second == 59 { expect valley.chain.rings == 6 }
+    for cria in valley.llamas[count..] { births.push((second, cria.herd)) }
+  }
+
+  expect births == [(180, 0), (360, 1), (540, 2)]
+}
