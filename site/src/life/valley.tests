@@ -15,39 +15,66 @@ fn plain_total(valley: Valley) -> Int {
     + ledger.bellies.sum(belly => belly.food + belly.waste)
 }
 
-// Runs the valley, and checks each bite and each new pile against where the llama really stands.
-// Returns how many bites there were.
+fn plain_knows(pile: piles.Pile, herd: HerdId, spot: Spot) -> Bool {
+  squared_paces(pile.spot, spot) <= (if pile.scents[herd] > 0 { 225 } else { 144 })
+}
+
+fn plain_fade(edit model: List<piles.Pile>) {
+  for edit pile in model {
+    if pile.smell > 0 { pile.smell -= 1 }
+    for herd in 0..3 {
+      if pile.scents[herd] > 0 { pile.scents[herd] -= 1 }
+    }
+  }
+}
+
+fn plain_drop(edit model: List<piles.Pile>, herd: HerdId, spot: Spot) {
+  if not model.any(pile => plain_knows(pile, herd, spot)) { model.push(piles.Pile { spot }) }
+  used = model.find_where(pile => squared_paces(pile.spot, spot) <= 4)
+    else panic("a llama left dung away from any pile")
+  model[used].smell = min(model[used].smell + 60, 160)
+  model[used].scents[herd] = min(model[used].scents[herd] + 90, 300)
+}
+
+fn is_sent_to_most_familiar(model: [piles.Pile], animal: Llama) -> Bool {
+  known = model.filter(pile => plain_knows(pile, animal.herd, terrain.spot_under(animal.at)))
+  target = known.first_where(pile => (terrain.center_of(pile.spot) - animal.goal).length() < 3)
+    else return false
+  known.all(pile => pile.scents[animal.herd] <= target.scents[animal.herd])
+}
+
+// Runs the valley beside a plain model of its piles, which goes by each llama's real herd and
+// place. It checks every bite, dropping and walk to a pile, and returns how many bites there were.
 pub fn run_watched(edit valley: Valley, seconds: Int) -> Int {
-  var bites = 0
+  var bites = 0, model = copy valley.pasture.piles.all
   for _ in 0..seconds * ticks_per_second {
-    (bellies, known) = (copy valley.pasture.ledger.bellies, copy valley.pasture.piles)
+    bellies = copy valley.pasture.ledger.bellies
+    activities = valley.llamas.map(animal => animal.activity)
     valley.tick()
-    var faded = known
-    if valley.ticks % ticks_per_second == 0 { faded.fade() }
+    if valley.ticks % ticks_per_second == 0 { plain_fade(edit model) }
     for id, before in bellies {
       (animal, after) = (valley.llamas[id], valley.pasture.ledger.bellies[id])
       spot = terrain.spot_under(animal.at)
       expect terrain.past_edge(animal.at) < 0 and terrain.from_tarn(animal.at) > 0
+      expect animal.at.y > terrain.ice_front(animal.at.x, valley.ice_row())
+      expect (animal.pose_at(1).at() - animal.at).length() < 0.001
       if after.food + after.waste > before.food + before.waste {
         bites += 1
         food_at_bite = before.food - (after.waste - before.waste)
-        expect plain_smell(faded.all, spot) <= 8 + (100 - food_at_bite / 15) / 2
+        expect plain_smell(model, spot) <= 8 + (100 - food_at_bite / 15) / 2
       }
 
-      if after.waste < before.waste { check_dropping(valley, faded.all, animal.herd, spot) }
+      if after.waste < before.waste { plain_drop(edit model, animal.herd, spot) }
+      if animal.activity == :walking(:pile) and activities[id] != :walking(:pile) {
+        expect is_sent_to_most_familiar(model, animal)
+      }
     }
+
+    expect valley.pasture.piles.all == model
   }
 
   expect plain_total(valley) == 600_000
   bites
-}
-
-fn check_dropping(valley: Valley, earlier: [piles.Pile], herd: HerdId, spot: Spot) {
-  used = valley.pasture.piles.all.find_where(pile => squared_paces(pile.spot, spot) <= 4)
-    else panic("a llama left dung away from any pile")
-  if used >= earlier.size {
-    expect not earlier.any(pile => pile.scents[herd] > 0 and squared_paces(pile.spot, spot) <= 225)
-  }
 }
 
 test "living llamas keep the rules, wherever they stand" {
