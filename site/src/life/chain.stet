@@ -25,7 +25,19 @@ pub data Chain {
 
 pub fn Chain.has_reached_ice(self) -> Bool { @paces_to_ice is some(paces) and paces <= widest_gap }
 
+// The path starts by the meadow, and each of its gardens is linked to the next.
+spec fn is_unbroken(path: [Garden]) -> Bool {
+  path.size > 0
+    and path[0].is_by_meadow()
+    and every k in 1..path.size { path[k - 1].is_linked_to(path[k]) }
+}
+
 pub fn Chain.of(ground: Pasture, ice_row: F32) -> Chain {
+  claim result.path.is_empty() or is_unbroken(result.path)
+  claim if result.has_reached_ice() {
+    result.path.last() is some(top) and top.paces_to_ice(ice_row) <= 9
+  }
+
   gardens =
     ground.piles.all.filter_map(pile => garden_around(terrain.center_of(pile.spot), ground.ledger))
   Chain.through(gardens, ice_row)
@@ -59,6 +71,8 @@ fn garden_around(pile: Vec2, ledger: Ledger) -> Garden? {
 
 // The shortest path to each garden that can be reached, found breadth first.
 fn paths_from_meadow(gardens: [Garden]) -> List<List<Garden>> {
+  claim every path in result { is_unbroken(path) }
+
   var paths = List<List<Garden>>(), unreached = List<Garden>(), done = 0
   for garden in gardens {
     if garden.is_by_meadow() { paths.push([garden]) } else { unreached.push(garden) }
@@ -83,6 +97,8 @@ fn is_meadow(at: Vec2) -> Bool { terrain.richness(terrain.spot_under(at)) > 0 }
 fn Garden.is_by_meadow(self) -> Bool { circle(@at, @radius + F32(widest_gap)).any(is_meadow) }
 
 fn Garden.is_linked_to(self, other: Garden) -> Bool {
+  claim if result { (@at - other.at).length() - @radius - other.radius <= 9 }
+
   (@at - other.at).length() - @radius - other.radius <= F32(widest_gap)
 }
 

@@ -24,3 +24,78 @@ test "gardens that are too far apart are linked once they've grown" {
   expect up_the_middle([80, 60]).path.size == 1
   expect up_the_middle([80, 60], radius: 6).path.size == 2
 }
+
+test "the gap to the ice is counted to the nearest pace, and has to be 9 or less" {
+  expect up_the_middle([80, 61, 42, 30]).paces_to_ice == 9
+  expect up_the_middle([80, 61, 42, 30]).has_reached_ice()
+  expect not up_the_middle([80, 61, 42, 31]).has_reached_ice()
+}
+
+// The meadow is looked for at 16 points, so a narrow tongue of it can be missed.
+test "no garden is linked to the meadow across more than 9 paces, and all are across 5" {
+  plots = List.filled_by(grid.plot_count, index => grid.Spot.from_index(index))
+  meadow = plots.filter(spot => terrain.richness(spot) > 0).map(terrain.center_of)
+  for at in plots.map(terrain.center_of) {
+    if at.y < 40 or terrain.past_edge(at) > -1 or at.y > 99 { continue }
+    to_middle = meadow.map(green => (green - at).length()).min() else panic("no meadow")
+    for radius in 4..=10 {
+      // A plot's corner is 0.71 paces from its middle.
+      (gap, is_linked) =
+        (to_middle - F32(radius), Garden { at, radius: F32(radius) }.is_by_meadow())
+      if gap > 9.71 { expect not is_linked }
+      if gap <= 5 { expect is_linked }
+    }
+  }
+}
+
+// Gardens stand on a coarse lattice, so that they're often just in or just out of each other's
+// reach.
+data Planting {
+  column: Int where 0 <= it < 4,
+  row: Int where 0 <= it < 9,
+  radius: Int where 4 <= it <= 10,
+}
+
+fn plain_is_linked(one: Garden, other: Garden) -> Bool {
+  (across, along) = (one.at.x - other.at.x, one.at.y - other.at.y)
+  across * across + along * along <= (one.radius + other.radius + 9).powi(2)
+}
+
+test "the chain agrees with spreading out from the meadow until nothing changes" (
+  plantings: List<Planting>,
+) {
+  gardens = plantings.map(planting => Garden {
+    at: vec2(F32(30 + planting.column * 12), F32(86 - planting.row * 8)),
+    radius: F32(planting.radius),
+  })
+
+  var reached = gardens.filter(garden => garden.is_by_meadow())
+  for _ in gardens {
+    reached = gardens.filter(garden => reached.any(other => plain_is_linked(garden, other)))
+  }
+
+  chain = Chain.through(gardens, 16)
+  expect chain.cut_off == gardens.filter(garden => not reached.has(garden))
+  expect chain.paces_to_ice == reached.map(garden => garden.paces_to_ice(16)).min()
+  expect chain.path.last()?.paces_to_ice(16) == chain.paces_to_ice
+}
+
+// Plants have taken root wherever this says, as an offset from the pile.
+fn garden_rooted(is_rooted: fn(Vec2) -> Bool) -> Garden? {
+  pile = vec2(40.5, 50.5)
+  spots = List.filled_by(grid.plot_count, index => grid.Spot.from_index(index))
+  var ledger =
+    Ledger.new(spots.map(spot => if is_rooted(terrain.center_of(spot) - pile) { u8(1) } else { 0 }))
+  for spot in spots { ledger.grow(spot, 18) }
+  garden_around(pile, ledger)
+}
+
+test "a garden reaches as far as most of its ring has taken root" {
+  expect garden_rooted(offset => 3 < offset.length() < 6.5)?.radius == 6
+  expect garden_rooted(offset => offset.length() < 20)?.radius == 10
+  expect garden_rooted(offset => offset.length() < 3) is none
+  expect garden_rooted(offset => offset.length() < 7 and offset.x >= 0) is none
+
+  // The green beyond a bare band is somebody else's.
+  expect garden_rooted(offset => not (5.5 < offset.length() < 7.5))?.radius == 5
+}
