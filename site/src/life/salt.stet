@@ -13,12 +13,16 @@ pub data Lick { at: Vec2, salt: Int = whole_lick }
 
 // They're in order from oldest to newest.
 pub type Licks { pub readonly all: List<Lick> = [] }
-  claim @all.size <= most_licks
+  claim @all.size <= 4
+  // A lick that has worn away is gone.
+  claim every lick in @all { 0 < lick.salt <= whole_lick }
 
 pub fn Licks.new() -> Licks { Licks {} }
 
 // If they're all out already, the oldest is fetched back.
 pub fn Licks.put_down(edit self, at: Vec2) {
+  claim @all.size == min((old @all).size + 1, 4)
+
   if @all.size == most_licks { _ = @all.remove(0) }
   @all.push(Lick { at })
 }
@@ -34,6 +38,9 @@ pub fn Licks.has(self, at: Vec2) -> Bool { @all.any(lick => lick.at == at) }
 
 // A llama has had a turn at the lick that's here, unless it has just gone.
 pub fn Licks.wear(edit self, at: Vec2) {
+  claim @all.sum(lick => lick.salt)
+    == (old @all).sum(lick => lick.salt) - (if old @has(at) { 1 } else { 0 })
+
   index = @all.find_where(lick => lick.at == at) else return
   @all[index].salt -= 1
   if @all[index].salt == 0 { _ = @all.remove(index) }

@@ -40,3 +40,16 @@ test "every plot is the one under its own middle and corners" {
     expect corners.all(corner => spot_under(vec2(F32(spot.x), F32(spot.y)) + corner) == spot)
   }
 }
+
+// A tap on the sky or on a mountain is hundreds of paces from the floor.
+test "there's footing for every half pace of the valley, and for places far outside it" {
+  ice_row: F32 = each(16, 12.5, 9)
+  steps = List.filled_by(241, k => F32(k) / 2 - 10) + [-8000, -700, 700, 8000]
+  for y in steps {
+    for x in steps {
+      at = nearest_footing(vec2(x, y), ice_row)
+      expect past_edge(at) < 0 and from_tarn(at) > 0
+      expect ice_front(at.x, ice_row) < at.y < F32(grid.rows) and 0 <= at.x < F32(grid.columns)
+    }
+  }
+}

@@ -147,6 +147,38 @@ test "a herd goes where it's led, stays a while, and goes back to grass when it'
   expect valley.outlook(1).center.y > 60
 }
 
+// Most of these are by the tarn, where there's little room between the water and the ice.
+test "herds get to wherever they're led, from wherever they are" {
+  places = [
+    vec2(64, 23),
+    vec2(64, 0),
+    vec2(64, 31),
+    vec2(50, 22),
+    vec2(78, 22),
+    vec2(-500, -500),
+    vec2(500, 500),
+  ]
+  var valley = Valley.new(1)
+  stride = each(1, 2, 3)
+  for leg in 0..places.size {
+    for id in 0..herd_count {
+      valley.lead(id, places[(leg * stride + id * 2) % places.size])
+    }
+
+    for _ in 0..60 {
+      led = valley.herds.filter(family => family.plan == :led)
+      _ = run_watched(edit valley, 1)
+      for was in led {
+        if valley.herds[was.id].plan == :led { continue }
+        expect valley.herds[was.id].plan == :staying
+        expect (valley.outlook(was.id).center - was.site).length() < 8.5
+      }
+    }
+
+    expect valley.herds.all(family => family.plan != :led)
+  }
+}
+
 type Meddling = lick(i8, i8) | lead(HerdId, i8, i8) | wait
 
 test "the rules hold whatever the viewer does" (seed: u8, deeds: [Meddling; 6]) {
