@@ -16,6 +16,19 @@ test "the almanac says where the nutrients are, and how far the chain has got" {
     "Dung {ledger.plots.sum(plot => plot.dung).with_commas()}",
   ]
   expect tab.texts(css(".total")) == ["600,000 nutrients in all"]
+
+  // The bar is divided in the same way.
+  (bar, amounts) = (tab.bounding_box(css(".shares")), ledger.totals())
+  for (store, amount) in [
+    (Store.soil, amounts.soil),
+    (Store.plants, amounts.plants),
+    (Store.llamas, amounts.animals),
+    (Store.dung, amounts.dung),
+  ] {
+    share = tab.bounding_box(css(".shares .in-{store.name}"))
+    expect share.width.is_near(bar.width * F64(amount) / 600_000.0, 1.0)
+  }
+
   expect tab.texts(css(".progress"))
     == ["2 rings on the gravel. The chain is 60 paces from the ice."]
 }

@@ -71,6 +71,19 @@ test "the smell map is orange by a fresh pile, yellow at its fringe, and clear b
   expect tab.has_text(role(:status), "No llama will graze in the orange")
 }
 
+test "each herd's button shows how full its own llamas are" {
+  set_time_limit(10m)
+  tab = open_valley(is_paused: true)
+  twin = Valley.opening()
+  for id, herd in [".red", ".gold", ".blue"] {
+    members = twin.llamas.filter(animal => animal.herd == id)
+    food = members.sum(animal => twin.pasture.ledger.bellies[animal.id].food)
+    (whole, full) = (css("{herd} .belly"), css("{herd} .belly span"))
+    shown = tab.bounding_box(full).width / tab.bounding_box(whole).width
+    expect shown.is_near(F64(food) / F64(members.size * 1500), 0.02)
+  }
+}
+
 test "a lick that no herd can notice is pointed out, and the help opens and closes" {
   set_time_limit(10m)
   tab = open_valley(is_paused: true)
