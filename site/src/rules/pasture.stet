@@ -10,7 +10,9 @@ const bite_size = 45
 const growth_per_second = 2
 
 pub type Pasture { pub readonly ledger: Ledger, pub readonly piles: Piles }
+  // Piles never move, and only droppings and time change their smells and scents.
   claim every method { piles.stay_put(old @piles.all, @piles.all) }
+  claim every method except [relieve, pass_second] { @piles == old @piles }
   // Plants are only lost to grazing, and never their roots.
   claim every method except [graze] {
     every i in 0..plot_count { @ledger.plots[i].plants >= (old @ledger.plots)[i].plants }
