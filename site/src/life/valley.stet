@@ -162,6 +162,7 @@ fn Valley.move_llamas(edit self) {
   ice_row = @ice_row()
   places = @llamas.map(animal => animal.at)
   for edit animal in @llamas {
+    // What one llama's tick keeps, the whole round of them keeps.
     invariant pasture.keeps_roots(old @pasture.ledger, @pasture.ledger)
     invariant piles.stay_put(old @pasture.piles.all, @pasture.piles.all)
 

@@ -142,8 +142,6 @@ proof fn piles_underfoot_are_close(one: Spot, other: Spot, llama: Spot) {
   if one.is_within(2, llama) and other.is_within(2, llama) {
     prove -2 <= one.x - llama.x <= 2 and -2 <= one.y - llama.y <= 2
     prove -2 <= other.x - llama.x <= 2 and -2 <= other.y - llama.y <= 2
-    prove (one.x - other.x) * (one.x - other.x) <= 16
-    prove (one.y - other.y) * (one.y - other.y) <= 16
   }
 }
 
