@@ -20,38 +20,70 @@ Nothing is saved, so a reload begins again from the same morning.
 
 ## The rules
 
-These are proved, of the code in site/src/rules. Nothing else can write the nutrients or the piles.
+### Proved
 
-- **Nutrients in soil, plants, llamas and dung always add up to 600,000,** and so do the four totals
-  that are worked out for the page.
+Only the code in site/src/rules can write the nutrients or the piles, and only a llama can ask it for
+a bite or leave dung. Each llama gives it its own belly, its own herd and the plot that it stands on.
+
+- **Nutrients in soil, plants, llamas and dung always add up to 600,000.** Each of the four totals
+  that are worked out for the page is the true sum of its kind.
 - **A llama uses a known pile within reach before founding one.** It knows a pile that carries its
-  herd's scent, whose reach is 15 paces, and any pile within 12 paces. It starts a pile exactly when
-  there's no such pile, and otherwise its dung only lands on one that it's standing on. The pile
-  that it's sent to has the most of its herd's scent. No two piles are within 12 paces.
-- **A llama never grazes where the smell exceeds its tolerance,** which never falls as it gets
-  hungrier. Where the smell allows, a llama with room does eat whatever stands above the roots.
-  However hungry it is, it eats nothing within 5 paces of a pile whose smell is 90 or more, out of a
-  possible 160.
-- **Plants are only lost to grazing, which leaves their roots,** so a garden never goes back to
-  gravel.
+  herd's scent, whose reach is 15 paces, and any pile within 12 paces. When it relieves itself, it
+  starts a pile exactly when there's no such pile. Otherwise all of its dung lands on the pile that
+  it's standing on, and it's only turned away if it isn't within 2 paces of one. When it sets off for
+  a pile, no other that it knows within reach has more of its herd's scent.
+- **Piles never move or vanish,** and no two are within 12 paces. A dropping adds 60 to that pile's
+  smell, up to 160, and 90 to its own herd's scent there, up to 300. A second takes 1 from each.
+  Nothing else changes them.
+- **A llama never grazes where the smell exceeds its tolerance.** A pile's smell thins to nothing at
+  9 paces, and where several meet they add up. Tolerance goes from 8 on a full stomach to 58 on an
+  empty one, and never falls as the stomach empties. Where the smell allows, a llama with room gets
+  something from any bite at plants that stand above their roots. However hungry it is, it eats
+  nothing within 5 paces of a pile whose smell is 90 or more.
+- **Plants are only lost to grazing, which leaves their roots,** so neither time nor the viewer takes
+  a garden back to gravel.
+- **A cria is born on every third minute that there are two rings to spare for it,** and at no other
+  time, until the 21 llamas have become 33. It starts with an empty belly. No llama dies or changes
+  its herd.
+- **The chain has no gaps.** It starts with a garden that's linked to the meadow, each garden's edge
+  is within 9 paces of the next one's, and it has only reached the ice if the last gap is 9 or less.
+- At most four licks are out, and one that has worn away is gone.
 
-The proofs take a llama's place and herd as they're given. That a living llama gives its true ones is
-only tested, by checking every bite and dropping in runs of the whole valley, some with a viewer who
-taps at random.
+### Where the proofs stop
 
-These are only tested too:
+Each of these is only tested.
 
-- Dung rots into a ring, smells and scents fade, and herds come back to eat an old garden.
-- Herds come to salt, go where they're led, and keep off the walls and out of the tarn.
-- Gardens link across at most 9 paces of gravel, and a patient viewer can link them to the ice.
-- A cria is born for every two rings, at most one every three minutes. It starts with an empty belly.
+- The proofs say what happens when a llama bites or drops, and not that it ever does. Runs of the
+  whole valley, some with a viewer who taps at random, check every bite, dropping and walk to a pile
+  against a plain model. They also show that smells fade once in each second.
+- The proofs count time in ticks. That the page runs ten of them a second is tested.
+- Turning a llama's place into a plot is tested for every plot. That the place it's sent to is on its
+  pile is tested for piles all over the valley. By a wall or the shore, it can take a second try.
+- Births and the chain go by the gardens that were found. Finding them, measuring them and counting
+  the rings are tested, and so is that the chain is the one that gets nearest the ice.
+- So are the chain's two ends. The gap to the ice is measured straight up the valley, to the nearest
+  pace. The meadow is looked for at 16 points, which never link a garden across more than 9 paces,
+  but can miss a narrow tongue of grass that's over 5 away.
+
+The proofs are about calls that return, so they don't rule out a panic. Indexes, sums and ranges
+that aren't proved safe are checked at run time. The proofs also trust Stet's page runtime not to call
+the rules by itself.
+
+### Only tested
+
+- Dung rots into a ring, and herds come back to eat an old garden.
+- Herds come to salt and wear it away, and go where they're led. They keep off the walls and the ice,
+  and out of the tarn.
+- A patient viewer can link the gardens to the ice.
+- Crias go to each herd in turn, and grow up.
 - No herd starves for ten minutes on end, in three runs of three hours.
-- The picture shows each kind of thing where it is, and the panels say what's so. The tests use a GPU
-  that's drawn in software, so the frame rate on a real one hasn't been measured.
+- The picture shows each kind of thing where it is, the smell map has the smell that llamas go by,
+  and the panels say what's so. The tests use a GPU that's drawn in software, so the frame rate on a
+  real one hasn't been measured.
 
 Salt, trees, paths, butterflies, the condor and the grass beyond the valley's last row hold no
-nutrients. Llamas don't die. After a couple of hours the old meadow is spent, and they live on the
-gardens and are often hungry.
+nutrients. After a couple of hours the old meadow is spent, and the llamas live on the gardens and
+are often hungry.
 
 ## The code
 
