@@ -28,6 +28,19 @@ test "a tap puts down a lick, a herd comes to it, and another tap picks it up" {
   expect not shows_above(tab, place, 0.7, is_salt)
 }
 
+test "a tap on the top of a lick picks it up" {
+  set_time_limit(10m)
+  tab = open_valley(is_paused: true)
+  (place, top) = (vec2(36, 50), vec2(36, 46.7))
+  tap_ground(tab, place)
+  point_at_ground(tab, vec2(70, 40))
+  look(tab)
+  expect is_salt(color_on_ground(tab, top))
+
+  tap_ground(tab, top)
+  expect tab.texts(css(".salt")) == ["Salt lick 1 of 4 out"]
+}
+
 test "a tap on a llama takes its herd in hand, and the next tap leads it to a pennant" {
   set_time_limit(10m)
   tab = open_valley(is_paused: true)
