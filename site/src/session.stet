@@ -1,11 +1,12 @@
 // The valley that's on the page, its clock, and what the viewer has in hand. It's kept apart from
 // the GPU, so it outlasts one that's lost.
-import shading { Vec2, vec2 }
+import shading { Vec2 }
 import ./life/terrain
 import ./life/valley { Valley, ticks_per_second }
 import ./picture/marks { Attention }
 import ./picture/perspective
 import ./rules/piles { HerdId }
+import ./target { Target }
 
 pub var world = Valley.opening()
 
@@ -55,24 +56,16 @@ pub fn toggle_smell() { @shows_smell = not @shows_smell }
 pub fn hover(point: Vec2?) { @hovered = point }
 
 pub fn tap(point: Vec2) {
-  if llama_under(point) is some(id) {
-    (@watched, @herd_in_hand) = (id, @world.llamas[id].herd)
-  } else if @herd_in_hand is some(herd) {
-    @world.lead(herd, perspective.to_ground(point))
-    @herd_in_hand = none
-  } else {
-    @world.toggle_lick(perspective.to_ground(point))
-    @has_put_down_salt = true
+  match Target.under(point, @world, F32(@between_ticks)) {
+    :llama(id) => (@watched, @herd_in_hand) = (id, @world.llamas[id].herd)
+    :ground(at) => if @herd_in_hand is some(herd) {
+      @world.lead(herd, at)
+      @herd_in_hand = none
+    } else {
+      @world.toggle_lick(at)
+      @has_put_down_salt = true
+    }
   }
-}
-
-fn llama_under(point: Vec2) -> Size? {
-  nearest = try @world.llamas.min_by(animal => paces_from_body(animal.at, point))
-  if paces_from_body(nearest.at, point) < 1.8 { nearest.id } else { none }
-}
-
-fn paces_from_body(feet: Vec2, point: Vec2) -> F32 {
-  ((point - perspective.to_picture(feet)) / perspective.pace_at(feet.y) + vec2(0, 1.5)).length()
 }
 
 pub fn attention() -> Attention {

@@ -84,17 +84,21 @@ pub fn Figure.quad(self) -> Quad {
   Quad.square(center, frame / 2 * @pace())
 }
 
+// `uv` is a place in its quad, and `blur` is a pixel's size in the figure's own paces.
+pub fn Figure.unlit_color_at(self, uv: Vec2, blur: F32, time: F32) -> Rgba {
+  place = vec2(uv.x - 0.5, 1 - uv.y) * frame - vec2(0, footing)
+  match @kind {
+    :llama(look) => look.color_at(place, blur, time)
+    :boulder(seed) => props.boulder_at(place, seed, blur)
+    :tree(seed) => props.tree_at(place, seed, blur, time)
+    :lick(left) => props.lick_at(place, left, blur, time)
+    :pennant(yarn) => props.pennant_at(place, yarn, blur, time)
+  }
+}
+
 // The color is premultiplied.
 pub fn Figure.color_at(self, pixel: Fragment, setting: Setting) -> Rgba {
-  place = vec2(pixel.uv.x - 0.5, 1 - pixel.uv.y) * frame - vec2(0, footing)
-  blur = setting.pixel / @pace()
-  color = match @kind {
-    :llama(look) => look.color_at(place, blur, setting.time)
-    :boulder(seed) => props.boulder_at(place, seed, blur)
-    :tree(seed) => props.tree_at(place, seed, blur, setting.time)
-    :lick(left) => props.lick_at(place, left, blur, setting.time)
-    :pennant(yarn) => props.pennant_at(place, yarn, blur, setting.time)
-  }
+  color = @unlit_color_at(pixel.uv, setting.pixel / @pace(), setting.time)
 
   // Scenery is lit as the ground is. The rest get more of the moon, so that they can be followed at
   // night.

@@ -1,0 +1,21 @@
+// What a tap on a point of the picture is meant for.
+import shading { Vec2, vec2 }
+import ./life/valley { Valley }
+import ./picture/perspective
+
+pub type Target = llama(id: Size) | ground(at: Vec2)
+
+pub fn Target.under(point: Vec2, valley: Valley, between_ticks: F32) -> Target {
+  if llama_near(point, valley, between_ticks) is some(id) { return :llama(id) }
+  :ground(perspective.to_ground(point))
+}
+
+fn llama_near(point: Vec2, valley: Valley, between_ticks: F32) -> Size? {
+  paces = valley.llamas.map(animal => paces_from_body(animal.pose_at(between_ticks).at(), point))
+  nearest = try valley.llamas.min_by(animal => paces[animal.id])
+  if paces[nearest.id] < 1.8 { nearest.id } else { none }
+}
+
+fn paces_from_body(feet: Vec2, point: Vec2) -> F32 {
+  ((point - perspective.to_picture(feet)) / perspective.pace_at(feet.y) + vec2(0, 1.5)).length()
+}
