@@ -11,7 +11,7 @@ fn paint(world: Valley, between_ticks: F32) -> Map<(Int, Int), Figure> {
   var shown = Map<(Int, Int), Figure>()
   time = world.seconds() + between_ticks / 10
   for figure in figures.far_to_near(world, between_ticks) {
-    if figure.kind is not :llama(_) | :lick(_) { continue }
+    if figure.kind is not :llama(_, _) | :lick(_) { continue }
     quad = figure.quad()
     (corner, size) = (quad.center - quad.across - quad.down, (quad.across + quad.down) * 2)
     for y in samples(corner.y, size.y) {
@@ -32,7 +32,8 @@ fn paint(world: Valley, between_ticks: F32) -> Map<(Int, Int), Figure> {
 
 fn samples(from: F32, size: F32) -> List<Int> {
   first = (from * sharpness).ceil().to_int() else panic("a figure is somewhere")
-  List.filled_by((size * sharpness).to_int_clamped(0, 999), k => first + k)
+  last = ((from + size) * sharpness).floor().to_int() else panic("it has a size")
+  List.filled_by(last - first + 1, k => first + k)
 }
 
 // Taps every point that shows a llama or a lick.
@@ -66,4 +67,14 @@ test "a tap on any part of a llama or a lick that shows is for that one" {
     check_taps(world, F32(round) / 6)
     run(edit world, 20)
   }
+}
+
+test "a tap just off a llama's back is for the llama, and one on open gravel is for the ground" {
+  world = Valley.opening()
+  highest = world.llamas.min_by(animal => animal.at.y) else panic("no llamas")
+  above = perspective.to_picture(highest.at) - vec2(0, 3.2) * perspective.pace_at(highest.at.y)
+  expect Target.under(above, world, 1) == :llama(highest.id)
+
+  :ground(at) = Target.under(perspective.to_picture(vec2(36, 50)), world, 1) else panic("a llama")
+  expect (at - vec2(36, 50)).length() < 0.01
 }

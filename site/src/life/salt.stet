@@ -27,10 +27,16 @@ pub fn Licks.put_down(edit self, at: Vec2) {
   @all.push(Lick { at })
 }
 
+// Where the nearest lick is, if it's within this many paces.
+pub fn Licks.nearest(self, at: Vec2, paces: F32) -> Vec2? {
+  place = try @all.map(lick => lick.at).min_by(other => (other - at).length())
+  if (place - at).length() < paces { place } else { none }
+}
+
 // Returns false if there's no lick at this place.
 pub fn Licks.pick_up(edit self, at: Vec2) -> Bool {
-  index = @all.find_where(lick => (lick.at - at).length() < 3) else return false
-  _ = @all.remove(index)
+  place = @nearest(at, 3) else return false
+  @all.retain(lick => lick.at != place)
   true
 }
 

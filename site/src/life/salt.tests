@@ -27,3 +27,10 @@ test "a lick wears away, and can be picked up before that" {
   expect not licks.pick_up(vec2(40, 60)) and licks.pick_up(vec2(61, 61))
   expect licks.all.is_empty()
 }
+
+test "a tap between two licks picks up the nearer, and not the older" {
+  var licks = Licks()
+  for x in [40, 44] { licks.put_down(vec2(F32(x), 60)) }
+  expect licks.pick_up(vec2(42.8, 60))
+  expect licks.all.map(lick => lick.at.x) == [40]
+}

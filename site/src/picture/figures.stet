@@ -12,7 +12,7 @@ import ./perspective
 import ./setting { Setting }
 
 pub type Kind =
-  | llama(Look)
+  | llama(id: u32, look: Look)
   | lick(left: F32)
   | pennant(yarn: Rgb)
   | boulder(seed: F32)
@@ -57,7 +57,7 @@ pub fn far_to_near(valley: Valley, between_ticks: F32) -> List<Figure> {
 
   for animal in valley.llamas {
     look = Look.of(animal, between_ticks)
-    all.push(Figure { at: look.pose.at(), scale: 0.55 + animal.growth * 0.45, kind: :llama(look) })
+    all.push(Figure { at: look.pose.at(), scale: 0.55 + animal.growth * 0.45, kind: :llama(u32(animal.id), look) })
   }
 
   for lick in valley.licks.all {
@@ -88,12 +88,18 @@ pub fn Figure.quad(self) -> Quad {
 pub fn Figure.unlit_color_at(self, uv: Vec2, blur: F32, time: F32) -> Rgba {
   place = vec2(uv.x - 0.5, 1 - uv.y) * frame - vec2(0, footing)
   match @kind {
-    :llama(look) => look.color_at(place, blur, time)
+    :llama(_, look) => look.color_at(place, blur, time)
     :boulder(seed) => props.boulder_at(place, seed, blur)
     :tree(seed) => props.tree_at(place, seed, blur, time)
     :lick(left) => props.lick_at(place, left, blur, time)
     :pennant(yarn) => props.pennant_at(place, yarn, blur, time)
   }
+}
+
+// Whether it's drawn at this point of the picture.
+pub fn Figure.covers(self, point: Vec2, time: F32) -> Bool {
+  uv = (point - @quad().center) / (frame * @pace()) + 0.5
+  0 <= uv.x <= 1 and 0 <= uv.y <= 1 and @unlit_color_at(uv, 0.05, time).a > 0.5
 }
 
 // The color is premultiplied.
