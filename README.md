@@ -14,6 +14,7 @@ takes some ten minutes, and in time the gardens that the llamas leave grow trees
 - **Tap a llama,** or its herd's button, and then tap the ground to lead that herd there. The llama's
   card shows its hunger, and the smell where it stands against its tolerance.
 - **Drag** to look around, and scroll or pinch to zoom.
+- **With a keyboard,** tab to the valley. The arrows aim, Enter taps, and + and - zoom.
 - The other buttons pause, run five times as fast, map the smell, and list the keys.
 
 Nothing is saved, so a reload begins again from the same morning.

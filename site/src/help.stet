@@ -27,6 +27,9 @@ pub view Help(on.close) {
       </li>
     </ul>
     <p>"Drag to look around, and scroll or pinch to zoom."</p>
+    <p class="wide-only">
+      "With a keyboard, tab to the valley. The arrows aim, Enter taps, and + and - zoom."
+    </p>
     <shortcuts.Sheet class="wide-only" commands={toolbar.commands}/>
     <button class="primary" on.click={on.close()}>"Back to the valley"</button>
   </dialog.Dialog>

@@ -1,5 +1,5 @@
 // The part of the picture that the window shows. Sizes and places in the window are in CSS pixels.
-import shading { Camera2d, Vec2, vec2 }
+import shading { Camera2d, Vec2, sign, vec2 }
 import extra/gestures { Motion }
 
 const picture_width: F32 = 240
@@ -14,8 +14,17 @@ const narrow_foreground: F32 = 18
 
 const most_zoom: F32 = 5
 
-// At a `zoom` of 1 it shows all that it can. `center` is a point of the picture.
-pub type Lookout { window: Vec2 = vec2(1280, 800), center: Vec2 = vec2(0, 99), zoom: F32 = 1 }
+// An arrow key moves the aim by this much at a zoom of 1, which is too little to miss a llama.
+const aim_step: F32 = 2
+
+// At a `zoom` of 1 it shows all that it can. `center` is a point of the picture, and so is
+// `aimed`, which is where the keys have moved the aim since the last drag or zoom by hand.
+pub type Lookout {
+  window: Vec2 = vec2(1280, 800),
+  center: Vec2 = vec2(0, 99),
+  zoom: F32 = 1,
+  aimed: Vec2? = none,
+}
 
 pub fn Lookout.new() -> Lookout { Lookout {} }
 
@@ -31,12 +40,18 @@ fn Lookout.widest(self) -> Vec2 {
   @window / max(@window.x / picture_width, min(@window.y / @bottom(), @window.x / least_width))
 }
 
+// The nearest place to this one where a box of this size can have its top left corner, and be
+// inside the picture.
+fn Lookout.inside(self, corner: Vec2, size: Vec2) -> Vec2 {
+  least = vec2(picture_width / -2, min(@bottom() - @widest().y, 0))
+  most = vec2(picture_width / 2, @bottom()) - size
+  corner.max(least).min(most)
+}
+
 // The camera never leaves the picture, wherever its center has been put.
 pub fn Lookout.camera(self) -> Camera2d {
   size = @widest() / @zoom
-  least = vec2(picture_width / -2, min(@bottom() - @widest().y, 0))
-  most = vec2(picture_width / 2, @bottom()) - size
-  Camera2d { top_left: (@center - size / 2).max(least).min(most), size }
+  Camera2d { top_left: @inside(@center - size / 2, size), size }
 }
 
 pub fn Lookout.point_under(self, x: F64, y: F64) -> Vec2 {
@@ -49,4 +64,17 @@ pub fn Lookout.follow(edit self, motion: Motion) {
   held = @point_under(motion.x - motion.dx, motion.y - motion.dy)
   @zoom = (@zoom * F32(motion.scale)).clamp(1, most_zoom)
   @center = held - (vec2(F32(motion.x), F32(motion.y)) / @window - 0.5) * (@widest() / @zoom)
+  @aimed = none
+}
+
+// The point of the picture that the keyboard would tap. It starts in the middle of the window.
+pub fn Lookout.aim(self) -> Vec2 { @aimed else (@camera().top_left + @camera().size / 2) }
+
+// A key's motion moves the aim or zooms on it, and the camera keeps it in sight. An arrow drags the
+// picture the other way, so the aim goes against the motion.
+pub fn Lookout.steer(edit self, motion: Motion) {
+  step = vec2(F32(motion.dx), F32(motion.dy)).map(sign) * (aim_step / @zoom)
+  @center = @inside(@aim() - step, Vec2.zero())
+  @aimed = @center
+  @zoom = (@zoom * F32(motion.scale)).clamp(1, most_zoom)
 }

@@ -28,3 +28,50 @@ test "no gestures in any window leave the picture" (
     expect far_corner.y < (if width <= 640 { 128.01 } else { 110.01 }) + camera.size.y * 0.00001
   }
 }
+
+fn is_in_sight(lookout: Lookout, point: Vec2) -> Bool {
+  camera = lookout.camera()
+  place = (point - camera.top_left) / camera.size
+  -0.001 < min(place.x, place.y) and max(place.x, place.y) < 1.001
+}
+
+data Errand {
+  width: Int where 200 <= it <= 4000,
+  height: Int where 200 <= it <= 4000,
+  zoom: Int where 1 <= it <= 5,
+  x: Int where -120 <= it <= 120,
+  y: Int where 0 <= it <= 110,
+}
+
+test "in any window and at any zoom, the keys can aim anywhere, and the aim stays in sight" (
+  errand: Errand,
+) {
+  var lookout = Lookout()
+  lookout.resize(F32(errand.width), F32(errand.height))
+  lookout.steer(Motion { x: 0.0, y: 0.0, scale: F64(errand.zoom) })
+  wanted = vec2(F32(errand.x), F32(errand.y))
+  for _ in 0..9000 {
+    way = wanted - lookout.aim()
+    if way.x.abs() > 1.01 {
+      lookout.steer(Motion { x: 0.0, y: 0.0, dx: F64(-way.x) })
+    } else if way.y.abs() > 1.01 {
+      lookout.steer(Motion { x: 0.0, y: 0.0, dy: F64(-way.y) })
+    } else {
+      break
+    }
+
+    expect is_in_sight(lookout, lookout.aim())
+  }
+
+  expect (wanted - lookout.aim()).length() < 1.5
+}
+
+test "zooming by key keeps the aim, and a drag brings it back to the middle of the window" {
+  var lookout = Lookout()
+  for _ in 0..30 { lookout.steer(Motion { x: 0.0, y: 0.0, dx: 128.0 }) }
+  lookout.steer(Motion { x: 640.0, y: 400.0, scale: 5.0 })
+  expect (lookout.aim() - vec2(-60, 55)).length() < 0.01 and is_in_sight(lookout, lookout.aim())
+
+  lookout.follow(Motion { x: 1000.0, y: 400.0, dx: -900.0 })
+  expect (lookout.aim() - lookout.point_under(640.0, 400.0)).length() < 0.01
+}

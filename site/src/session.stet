@@ -44,7 +44,7 @@ pub var watched: Size? = none
 pub var shows_smell = false
 pub var has_put_down_salt = false
 
-// The point of the picture that the mouse is over.
+// The point of the picture that the mouse is over, or that the keys are aiming at.
 var hovered: Vec2? = none
 
 pub fn take_in_hand(herd: HerdId?) { @herd_in_hand = herd }

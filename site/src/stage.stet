@@ -61,7 +61,15 @@ fn move_by_key(event: KeyEvent) {
   canvas = @screen else return
   motion = gestures.key(event, F64(canvas.client_width), F64(canvas.client_height)) else return
   event.prevent_default()
-  @lookout.follow(motion)
+  @lookout.steer(motion)
+  session.hover(@lookout.aim())
+}
+
+// A key that's held down would put a lick down and pick it up over and over.
+fn tap_by_key(event: KeyEvent) {
+  if event.repeat { return }
+  session.tap(@lookout.aim())
+  session.hover(@lookout.aim())
 }
 
 pub view Stage() {
@@ -76,6 +84,7 @@ pub view Stage() {
     on.pointerup={if @pointers.lift(event) { session.tap(@lookout.point_under(event.x, event.y)) }}
     on.pointercancel={@pointers.cancel(event)}
     on.wheel.prevent={@lookout.follow(gestures.wheel(event, always_zooms: true))}
-    on.keydown={move_by_key(event)}
+    on.keydown={if event.key == "Enter" { tap_by_key(event) } else { move_by_key(event) }}
+    on.blur={session.hover(none)}
   ></canvas>
 }

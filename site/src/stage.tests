@@ -31,6 +31,9 @@ fn aim_at(tab: BrowserTab, edit aim: Vec2, ground: Vec2) {
   }
 }
 
+// The camera follows the aim from side to side, so it shows where this ground did at the opening.
+fn in_view(aim: Vec2) -> Vec2 { perspective.to_ground(vec2(0, aim.y)) }
+
 test "all that a tap does can be done with the keyboard alone" {
   set_time_limit(10m)
   tab = open_valley(is_paused: true)
@@ -40,7 +43,7 @@ test "all that a tap does can be done with the keyboard alone" {
   var aim = vec2(0, 55)
   aim_at(tab, edit aim, vec2(40, 50))
   look(tab)
-  ring = perspective.to_ground(aim) + vec2(2.2, 0.5)
+  ring = in_view(aim) + vec2(2.2, 0.5)
   expect shows_above(tab, ring, 0.3, color => color.r > color.g + 25)
   for count in [2, 1] {
     tab.press("enter")
@@ -57,6 +60,6 @@ test "all that a tap does can be done with the keyboard alone" {
   tab.press("enter")
   look(tab)
   expect tab.has_text(css(".tool.blue"), "on its way")
-  pennant = perspective.to_ground(aim) - vec2(-0.6, 6)
+  pennant = in_view(aim) - vec2(-0.6, 6)
   expect shows_above(tab, pennant, 0.6, color => is_yarn(2, color))
 }
