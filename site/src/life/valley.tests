@@ -133,6 +133,20 @@ test "a lick that's too far from any grass draws nobody" {
   expect valley.licks.all.map(lick => lick.salt) == [salt.whole_lick]
 }
 
+// This is what the page's hint advises.
+test "a fed herd that's led to a lick that was too far to draw it uses that lick" {
+  var valley = Valley.opening()
+  lick = vec2(40, 22)
+  valley.toggle_lick(lick)
+  while valley.outlook(2).hunger > 25 { run(edit valley, 1) }
+  expect valley.has_unnoticed_lick()
+
+  valley.lead(2, lick)
+  run(edit valley, 120)
+  expect valley.licks.all.all(left => left.salt < salt.whole_lick)
+  expect not valley.has_unnoticed_lick()
+}
+
 test "a herd goes where it's led, stays a while, and goes back to grass when it's hungry" {
   var valley = Valley.new(1)
   run(edit valley, 30)
