@@ -147,6 +147,36 @@ test "a fed herd that's led to a lick that was too far to draw it uses that lick
   expect not valley.has_unnoticed_lick()
 }
 
+// A herd is led near the ice, which is out of the other herds' range. A lick is put down a little
+// way off, before or after it arrives.
+data Outing {
+  herd: HerdId,
+  x: Int where 20 <= it <= 90,
+  y: Int where 5 <= it <= 25,
+  across: Int where -5 <= it <= 5,
+  along: Int where -5 <= it <= 5,
+  is_lick_late: Bool,
+}
+
+test "a herd that's kept by a lick uses it, if it's within 8 paces" (seed: u8, outing: Outing) {
+  set_time_limit(3m)
+  var valley = Valley.new(seed)
+  run(edit valley, 25)
+  valley.lead(outing.herd, vec2(F32(outing.x), F32(outing.y)))
+  site = valley.herds[outing.herd].site
+  lick = terrain.nearest_footing(site + vec2(F32(outing.across), F32(outing.along)), 16)
+  for round in 0..6 {
+    if round == (if outing.is_lick_late { 3 } else { 0 }) { valley.toggle_lick(lick) }
+    valley.lead(outing.herd, site)
+    run(edit valley, 19)
+  }
+
+  // The shore can push a lick farther off than it was put.
+  if (lick - site).length() < 7.9 {
+    expect valley.licks.all.all(left => left.salt < salt.whole_lick)
+  }
+}
+
 test "a herd goes where it's led, stays a while, and goes back to grass when it's hungry" {
   var valley = Valley.new(1)
   run(edit valley, 30)
