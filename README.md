@@ -10,7 +10,8 @@ takes some ten minutes, and in time the gardens that the llamas leave grow trees
     stet test    # runs the tests, which takes a few minutes and needs Chromium
 
 - **Tap the ground** to put down a salt lick, and tap the lick to pick it up. A herd that has eaten
-  comes to rest by it. Four can be out at once, and they wear away.
+  comes to rest by it, and one that's led there uses it too. Licks wear away. Four can be out at
+  once, and a fifth takes the place of the oldest.
 - **Tap a llama,** or its herd's button, and then tap the ground to lead that herd there. The llama's
   card shows its hunger, and the smell where it stands against its tolerance.
 - **Drag** to look around, and scroll or pinch to zoom.

@@ -44,6 +44,15 @@ pub fn Herd.spread(self) -> F32 {
   if @plan == :grazing { 11 } else { 8 }
 }
 
+// The lick that its llamas take turns at: the one that drew it, or one by where it was led.
+pub fn Herd.lick(self, licks: Licks) -> Vec2? {
+  match @plan {
+    :salting => @site
+    :staying => licks.nearest(@site, @spread())
+    :grazing | :resting | :led => none
+  }
+}
+
 pub fn Herd.lead(edit self, site: Vec2) { @begin(:led, site) }
 
 pub fn Herd.pass_second(edit self, outlook: Outlook, ground: Pasture, licks: Licks, edit rng: Rng) {

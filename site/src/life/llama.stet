@@ -103,20 +103,21 @@ pub fn Llama.tick(
   ground.digest(@id, if @activity == :chewing { 7 } else { u8(rng.below(2)) })
   @growth = min(@growth + 1 / ticks_to_grow_up, 1)
   @ticks_left -= 1
+  lick = family.lick(licks)
   match @activity {
     :walking(errand) => @walk(errand, ice_row)
     :grazing => if @ticks_left % 4 == 0 { @bite(edit ground) }
     :relieving => if @ticks_left == 0 { _ = ground.relieve(@id, @herd, terrain.spot_under(@at)) }
-    :licking => if @ticks_left == 0 { licks.wear(family.site) }
+    :licking => if @ticks_left == 0 and lick is some(at) { licks.wear(at) }
     :standing | :recoiling | :chewing => {}
   }
 
   if @ticks_left <= 0 {
-    @decide(ground, family, ice_row, edit rng)
+    @decide(ground, family, lick, ice_row, edit rng)
     @goal = terrain.nearest_footing(@goal, ice_row)
   }
 
-  gaze = if @activity == :licking { family.site } else { @goal }
+  gaze = if @activity == :licking { lick else @goal } else { @goal }
   (@last_pose, @pose) = (@pose, @pose.next(@at, gaze, posture_of(@activity)))
 }
 
@@ -172,7 +173,14 @@ fn Llama.bite(edit self, edit ground: Pasture) {
 
 // ## Deciding
 
-fn Llama.decide(edit self, ground: Pasture, family: Herd, ice_row: F32, edit rng: Rng) {
+fn Llama.decide(
+  edit self,
+  ground: Pasture,
+  family: Herd,
+  lick: Vec2?,
+  ice_row: F32,
+  edit rng: Rng,
+) {
   is_away = (family.site - @at).length() > family.spread()
   urge = if is_away {
     urge_on_journey
@@ -189,7 +197,7 @@ fn Llama.decide(edit self, ground: Pasture, family: Herd, ice_row: F32, edit rng
   } else if @pick_mouthful(ground, family, ice_row, edit rng) is some(mouthful) {
     @set_off(:grass, mouthful)
   } else {
-    @idle(family, edit rng)
+    @idle(family, lick, edit rng)
   }
 }
 
@@ -234,10 +242,10 @@ fn Llama.pick_mouthful(self, ground: Pasture, family: Herd, ice_row: F32, edit r
   forage.next_mouthful(ground, @at, bearable, ice_row, edit rng)
 }
 
-fn Llama.idle(edit self, family: Herd, edit rng: Rng) {
-  if family.plan == :salting and @activity != :licking and rng.chance(0.35) {
-    side: F32 = if @at.x < family.site.x { -1 } else { 1 }
-    @set_off(:salt, family.site + vec2(side * 2.3, F32(rng.float()) * 2.4 - 1.2))
+fn Llama.idle(edit self, family: Herd, lick: Vec2?, edit rng: Rng) {
+  if lick is some(block) and @activity != :licking and rng.chance(0.35) {
+    side: F32 = if @at.x < block.x { -1 } else { 1 }
+    @set_off(:salt, block + vec2(side * 2.3, F32(rng.float()) * 2.4 - 1.2))
   } else if family.plan != :grazing and terrain.from_water(@at) > 1 and rng.chance(0.6) {
     @begin(:chewing, rng.between(40, 80))
   } else if rng.chance(0.5) {
