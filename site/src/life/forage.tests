@@ -24,3 +24,17 @@ test "a starving herd leaves the lush row that it can't step onto, for grass tha
   patch = best_patch(ground, starving_at(vec2(33, 94), 9)) else panic("there's grass")
   expect (patch - vec2(36, 60)).length() < 4
 }
+
+// How many of 16 places, spread evenly over the plot, are dry footing.
+fn standing_room(spot: Spot, ice_row: F32) -> Int {
+  List
+    .filled_by(16, k => vec2(F32(spot.x), F32(spot.y)) + (vec2(F32(k % 4), F32(k / 4)) + 0.5) / 4)
+    .count(at => terrain.nearest_footing(at, ice_row) == at and terrain.from_water(at) >= 0)
+}
+
+test "no herd is drawn to grass that's out of reach, by any wall, shore or edge of the valley" {
+  ice_row: F32 = each(16, 14.3, 12.5, 10.8, 9)
+  outlook = starving_at(vec2(50, 60), ice_row)
+  expect best_patch(grass_where(spot => standing_room(spot, ice_row) < 4), outlook) is none
+  expect best_patch(grass_where(spot => standing_room(spot, ice_row) < 16), outlook) is not none
+}
