@@ -30,7 +30,7 @@ test "the almanac says where the nutrients are, and how far the chain has got" {
   }
 
   expect tab.texts(css(".progress"))
-    == ["2 rings on the gravel. The chain is 60 paces from the ice."]
+    == ["2 rings on the gravel. The chain is 54 paces from the ice."]
 }
 
 test "the almanac counts the rings that are cut off" {

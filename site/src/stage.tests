@@ -55,6 +55,8 @@ test "all that a tap does can be done with the keyboard alone" {
   tab.press("enter")
   expect tab.texts(css(".portrait h2")) == [animal.name()]
 
+  // That took its herd in hand, and a herd's key lets go of one that's in hand already.
+  tab.press("s")
   tab.press("3")
   aim_at(tab, edit aim, vec2(30, 62))
   tab.press("enter")

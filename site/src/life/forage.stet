@@ -73,11 +73,13 @@ pub fn best_patch(ground: Pasture, outlook: Outlook) -> Vec2? {
   best
 }
 
-// Nine plots stand for the patch.
+// Nine plots stand for the patch. Each is judged at its middle, since its corner may be the only
+// part that a llama can stand on.
 fn edible_around(ground: Pasture, center: Vec2, tolerance: Int, ice_row: F32) -> Int {
   var total = 0
   for k in 0..9 {
-    total += edible(ground, center + vec2(F32(k % 3 - 1), F32(k / 3 - 1)) * 2, tolerance, ice_row)
+    spot = terrain.spot_under(center + vec2(F32(k % 3 - 1), F32(k / 3 - 1)) * 2)
+    total += edible(ground, terrain.center_of(spot), tolerance, ice_row)
   }
 
   total

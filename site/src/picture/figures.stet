@@ -57,7 +57,11 @@ pub fn far_to_near(valley: Valley, between_ticks: F32) -> List<Figure> {
 
   for animal in valley.llamas {
     look = Look.of(animal, between_ticks)
-    all.push(Figure { at: look.pose.at(), scale: 0.55 + animal.growth * 0.45, kind: :llama(u32(animal.id), look) })
+    all.push(Figure {
+      at: look.pose.at(),
+      scale: 0.55 + animal.growth * 0.45,
+      kind: :llama(u32(animal.id), look),
+    })
   }
 
   for lick in valley.licks.all {
