@@ -31,6 +31,16 @@ test "the gap to the ice is counted to the nearest pace, and has to be 9 or less
   expect not up_the_middle([80, 61, 42, 31]).has_reached_ice()
 }
 
+test "a garden by a tongue of the meadow stays linked to it as it grows" {
+  garden = Garden { at: vec2(86.5, 59.5), radius: F32(each(4, 5)) }
+  expect Chain.through([garden], 16).path == [garden]
+}
+
+// The snout is 8.5 paces from this garden's edge, and the ice that's straight above it is 9.8.
+test "a garden beside the glacier's snout is measured to the nearest ice" {
+  expect Garden { at: vec2(28.5, 25.5), radius: 6 }.paces_to_ice(16) == 9
+}
+
 // The meadow is looked for at 16 points, so a narrow tongue of it can be missed.
 test "no garden is linked to the meadow across more than 9 paces, and all are across 5" {
   plots = List.filled_by(grid.plot_count, index => grid.Spot.from_index(index))
