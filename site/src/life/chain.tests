@@ -41,19 +41,41 @@ test "a garden beside the glacier's snout is measured to the nearest ice" {
   expect Garden { at: vec2(28.5, 25.5), radius: 6 }.paces_to_ice(16) == 9
 }
 
-// The meadow is looked for at 16 points, so a narrow tongue of it can be missed.
-test "no garden is linked to the meadow across more than 9 paces, and all are across 5" {
-  plots = List.filled_by(grid.plot_count, index => grid.Spot.from_index(index))
-  meadow = plots.filter(spot => terrain.richness(spot) > 0).map(terrain.center_of)
-  for at in plots.map(terrain.center_of) {
-    if at.y < 40 or terrain.past_edge(at) > -1 or at.y > 99 { continue }
-    to_middle = meadow.map(green => (green - at).length()).min() else panic("no meadow")
+// The middle of every plot that a pile could be on.
+fn floor_plots() -> List<Vec2> {
+  List
+    .filled_by(grid.plot_count, index => terrain.center_of(grid.Spot.from_index(index)))
+    .filter(at => terrain.past_edge(at) < -1 and at.y < 99)
+}
+
+test "a garden is linked to the meadow exactly when a plot of it is within 9 paces" {
+  set_time_limit(2m)
+  meadow = List
+    .filled_by(grid.plot_count, index => grid.Spot.from_index(index))
+    .filter(spot => terrain.richness(spot) > 0)
+    .map(spot => vec2(F32(spot.x), F32(spot.y)))
+  for at in floor_plots() {
+    nearest = meadow.map(corner => (at.max(corner).min(corner + 1) - at).length()).min()
+      else panic("no meadow")
     for radius in 4..=10 {
-      // A plot's corner is 0.71 paces from its middle.
-      (gap, is_linked) =
-        (to_middle - F32(radius), Garden { at, radius: F32(radius) }.is_by_meadow())
-      if gap > 9.71 { expect not is_linked }
-      if gap <= 5 { expect is_linked }
+      expect Garden { at, radius: F32(radius) }.is_by_meadow() == (nearest <= F32(radius + 9))
+    }
+  }
+}
+
+test "the gap to the ice is the shortest way there, rounded up to a whole pace" {
+  set_time_limit(2m)
+  ice_row: F32 = each(16, 12.5, 9)
+  front = List.filled_by(1040, k => vec2(F32(k) / 10, terrain.ice_front(F32(k) / 10, ice_row)))
+  for at in floor_plots() {
+    if at.y < terrain.ice_front(at.x, ice_row) + 1 { continue }
+    nearest = front.map(ice => (ice - at).length()).min() else panic("no ice")
+    for radius in [4, 7, 10] {
+      gap = max(nearest - F32(radius), 0)
+      paces = F32(Garden { at, radius: F32(radius) }.paces_to_ice(ice_row))
+
+      // The chain only looks at the ice once in each pace, which can add a twentieth of one.
+      expect gap <= paces < gap + 1.05
     }
   }
 }
