@@ -63,9 +63,8 @@ Each of these is only tested.
   pile is tested for piles all over the valley. By a wall or the shore, it can take a second try.
 - Births and the chain go by the gardens that were found. Finding them, measuring them and counting
   the rings are tested, and so is that the chain is the one that gets nearest the ice.
-- So are the chain's two ends. The gap to the ice is measured straight up the valley, to the nearest
-  pace. The meadow is looked for at 16 points, which never link a garden across more than 9 paces,
-  but can miss a narrow tongue of grass that's over 5 away.
+- So are the chain's two ends. The gaps to the nearest meadow and the nearest ice are checked from
+  every plot of the floor. The gap to the ice is rounded up to a whole pace.
 
 The proofs are about calls that return, so they don't rule out a panic. Indexes, sums and ranges
 that aren't proved safe are checked at run time. The proofs also trust Stet's page runtime not to call

@@ -1,7 +1,7 @@
 // The chain of gardens that leads up from the old meadow, and how far it has got toward the ice.
 import math { tau }
-import shading { Vec2, direction }
-import ../rules/grid
+import shading { Vec2, direction, vec2 }
+import ../rules/grid { Spot }
 import ../rules/nutrients { Ledger }
 import ../rules/pasture { Pasture }
 import ./terrain
@@ -94,7 +94,23 @@ fn paths_from_meadow(gardens: [Garden]) -> List<List<Garden>> {
 
 fn is_meadow(at: Vec2) -> Bool { terrain.richness(terrain.spot_under(at)) > 0 }
 
-fn Garden.is_by_meadow(self) -> Bool { circle(@at, @radius + F32(widest_gap)).any(is_meadow) }
+// The middle of each plot of the meadow that has gravel beside it.
+const meadow_edge = find_meadow_edge()
+
+fn find_meadow_edge() -> List<Vec2> {
+  sides = [vec2(-1, 0), vec2(1, 0), vec2(0, -1), vec2(0, 1)]
+  List
+    .filled_by(grid.plot_count, index => terrain.center_of(Spot.from_index(index)))
+    .filter(at => is_meadow(at) and not sides.all(side => is_meadow(at + side)))
+}
+
+// The gap ends at a plot's side, which is half a pace short of its middle.
+fn Garden.is_by_meadow(self) -> Bool {
+  is_meadow(@at)
+    or meadow_edge.any(
+      plot => ((plot - @at).abs() - 0.5).max(Vec2.zero()).length() <= @radius + F32(widest_gap)
+    )
+}
 
 fn Garden.is_linked_to(self, other: Garden) -> Bool {
   claim if result { (@at - other.at).length() - @radius - other.radius <= 9 }
@@ -102,6 +118,13 @@ fn Garden.is_linked_to(self, other: Garden) -> Bool {
   (@at - other.at).length() - @radius - other.radius <= F32(widest_gap)
 }
 
+// The snout is rounded, so the nearest ice needn't be straight up the valley.
 fn Garden.paces_to_ice(self, ice_row: F32) -> Int {
-  (@at.y - @radius - terrain.ice_front(@at.x, ice_row)).round().to_int_clamped(0, grid.rows)
+  distances = List.filled_by(grid.columns, column => {
+    x = F32(column) + 0.5
+    (vec2(x, terrain.ice_front(x, ice_row)) - @at).length()
+  })
+
+  nearest = distances.min() else panic("the valley has columns")
+  (nearest - @radius).ceil().to_int_clamped(0, grid.rows)
 }

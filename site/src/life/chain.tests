@@ -25,7 +25,7 @@ test "gardens that are too far apart are linked once they've grown" {
   expect up_the_middle([80, 60], radius: 6).path.size == 2
 }
 
-test "the gap to the ice is counted to the nearest pace, and has to be 9 or less" {
+test "the gap to the ice has to be 9 paces or less" {
   expect up_the_middle([80, 61, 42, 30]).paces_to_ice == 9
   expect up_the_middle([80, 61, 42, 30]).has_reached_ice()
   expect not up_the_middle([80, 61, 42, 31]).has_reached_ice()
