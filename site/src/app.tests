@@ -227,6 +227,14 @@ test "on a phone, the panels fit the window and leave the llamas in sight" {
   expect is_green(tab.color_at(css("canvas"), 120.0, tab.bounding_box(css(".hint")).y - 4.0))
 }
 
+test "on a phone that's held sideways, the meadow shows above the controls" {
+  set_time_limit(10m)
+  tab = open_valley(is_paused: true)
+  tab.resize(844, 390)
+  look(tab)
+  expect is_green(tab.color_at(css("canvas"), 480.0, tab.bounding_box(css(".hint")).y - 4.0))
+}
+
 test "the valley outlasts a GPU that's lost" {
   set_time_limit(10m)
   tab = open_valley(is_paused: true)
