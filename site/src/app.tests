@@ -7,6 +7,7 @@ import ./looking {
   color_in_picture, color_on_ground, is_gray, is_green, is_turquoise, is_yarn, in_window, look,
   open_valley, shows_above, tap_ground,
 }
+import ./lookout { Lookout }
 import ./picture/figures
 import ./picture/marks
 import ./picture/perspective
@@ -233,6 +234,24 @@ test "on a phone that's held sideways, the meadow shows above the controls" {
   tab.resize(844, 390)
   look(tab)
   expect is_green(tab.color_at(css("canvas"), 480.0, tab.bounding_box(css(".hint")).y - 4.0))
+}
+
+test "on phones, tablets and laptops, either way up, the controls leave the herds in sight" {
+  set_time_limit(10m)
+  tab = open_valley(is_paused: true)
+  for (short, long) in [(320, 568), (360, 640), (375, 667), (390, 844), (768, 1024), (650, 1366)] {
+    for (width, height) in [(long, short), (short, long)] {
+      tab.resize(width, height)
+      var twin = Lookout()
+      twin.resize(F32(width), F32(height))
+      (almanac, controls) = (tab.bounding_box(css(".almanac")), tab.bounding_box(css(".controls")))
+
+      // The herds graze from about row 85 down, and the ice is at row 16.
+      expect perspective.to_ground(twin.point_under(0.0, controls.y)).y > 88
+      expect almanac.x + almanac.width < F64(width) * 0.6
+        or perspective.to_ground(twin.point_under(0.0, almanac.y + almanac.height)).y < 20
+    }
+  }
 }
 
 test "the valley outlasts a GPU that's lost" {
