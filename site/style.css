@@ -73,3 +73,9 @@ canvas { position: fixed; inset: 0; width: 100%; height: 100%; touch-action: non
   .corner { right: 0.6rem; width: auto; }
   .tool { width: calc(25% - 0.2rem); padding-inline: 0.4rem; }
 }
+
+/* A small phone that's held sideways has no height to spare for a second row. */
+@media (max-width: 40rem) and (max-height: 30rem) and (orientation: landscape) {
+  .corner { right: auto; width: 17.5rem; }
+  .tool { width: 5.2rem; }
+}

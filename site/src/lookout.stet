@@ -8,9 +8,11 @@ const picture_height: F32 = 110
 // A tall window shows at least this much across, and makes up its height with sky.
 const least_width: F32 = 80
 
-// In a narrow window the controls are taller, so there's this much more meadow for them to cover.
+// The controls take up more of a narrow or a short window, so there's this much more meadow for
+// them to cover.
 const narrow_window: F32 = 640
-const narrow_foreground: F32 = 18
+const short_window: F32 = 480
+const extra_foreground: F32 = 18
 
 const most_zoom: F32 = 5
 
@@ -33,7 +35,8 @@ pub fn Lookout.resize(edit self, width: F32, height: F32) {
 }
 
 fn Lookout.bottom(self) -> F32 {
-  picture_height + (if @window.x <= narrow_window { narrow_foreground } else { 0 })
+  is_small = @window.x <= narrow_window or @window.y <= short_window
+  picture_height + (if is_small { extra_foreground } else { 0 })
 }
 
 fn Lookout.widest(self) -> Vec2 {

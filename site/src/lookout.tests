@@ -25,7 +25,8 @@ test "no gestures in any window leave the picture" (
     camera = lookout.camera()
     far_corner = camera.top_left + camera.size
     expect camera.top_left.x > -120.01 and far_corner.x < 120.01
-    expect far_corner.y < (if width <= 640 { 128.01 } else { 110.01 }) + camera.size.y * 0.00001
+    bottom: F32 = if width <= 640 or height <= 480 { 128.01 } else { 110.01 }
+    expect far_corner.y < bottom + camera.size.y * 0.00001
   }
 }
 
