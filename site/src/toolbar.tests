@@ -108,3 +108,11 @@ test "a lick that no herd can notice is pointed out, and the help opens and clos
   tab.click("Back to the valley")
   expect tab.count(role(:dialog)) == 0
 }
+
+test "the help opens at its beginning, in a window that's too short for all of it" {
+  set_time_limit(10m)
+  tab = open_valley(is_paused: true)
+  tab.resize(844, 390)
+  tab.press("?")
+  expect tab.bounding_box(css(".help h2")).y > tab.bounding_box(role(:dialog)).y
+}
