@@ -42,6 +42,7 @@ canvas { position: fixed; inset: 0; width: 100%; height: 100%; touch-action: non
 .figures dd { margin: 0; font-variant-numeric: tabular-nums; }
 
 .help { width: 36rem; }
+.help h2 { outline: none; }
 .help ul { padding-left: 1.2rem; }
 .help dl { display: grid; grid-template-columns: 1fr 1fr; gap: 0.2rem 2rem; }
 

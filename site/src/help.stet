@@ -7,7 +7,7 @@ import ./toolbar
 
 pub view Help(on.close) {
   <dialog.Dialog class="help" aria-label="How the valley works" on.close={on.close()}>
-    <h2>"How the valley works"</h2>
+    <h2 tabindex="-1" autofocus>"How the valley works"</h2>
     <p>
       "Nothing grows on the gravel until llamas carry nutrients to it. They eat in one place and rest in "
       "another, and there they share a dung pile. A ring of grass grows around it."
