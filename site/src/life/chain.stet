@@ -26,7 +26,7 @@ pub data Chain {
 pub fn Chain.has_reached_ice(self) -> Bool { @paces_to_ice is some(paces) and paces <= widest_gap }
 
 // The path starts by the meadow, and each of its gardens is linked to the next.
-spec fn is_unbroken(path: [Garden]) -> Bool {
+pub spec fn is_unbroken(path: [Garden]) -> Bool {
   path.size > 0
     and path[0].is_by_meadow()
     and every k in 1..path.size { path[k - 1].is_linked_to(path[k]) }
@@ -43,7 +43,16 @@ pub fn Chain.of(ground: Pasture, ice_row: F32) -> Chain {
   Chain.through(gardens, ice_row)
 }
 
+// No gap is closed by a garden that isn't there.
+spec fn is_among(path: [Garden], gardens: [Garden]) -> Bool {
+  every link in path {
+    any garden in gardens { identical(link, garden) }
+  }
+}
+
 fn Chain.through(gardens: [Garden], ice_row: F32) -> Chain {
+  claim is_among(result.path, gardens)
+
   rings = gardens.count(garden => not is_meadow(garden.at))
   paths = paths_from_meadow(gardens)
   cut_off = gardens.filter(garden => not paths.any(links => links.last() == garden))
@@ -72,16 +81,23 @@ fn garden_around(pile: Vec2, ledger: Ledger) -> Garden? {
 // The shortest path to each garden that can be reached, found breadth first.
 fn paths_from_meadow(gardens: [Garden]) -> List<List<Garden>> {
   claim every path in result { is_unbroken(path) }
+  claim every path in result { is_among(path, gardens) }
 
   var paths = List<List<Garden>>(), unreached = List<Garden>(), done = 0
   for garden in gardens {
+    invariant is_among(unreached, gardens) and every found in paths { is_among(found, gardens) }
+
     if garden.is_by_meadow() { paths.push([garden]) } else { unreached.push(garden) }
   }
 
   while done < paths.size {
+    invariant is_among(unreached, gardens) and every found in paths { is_among(found, gardens) }
+
     path = copy paths[done]
     end = path[path.size - 1]
     for garden in unreached {
+      invariant every found in paths { is_among(found, gardens) }
+
       if end.is_linked_to(garden) { paths.push(path + [garden]) }
     }
 

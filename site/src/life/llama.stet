@@ -50,6 +50,9 @@ pub type Llama {
       animal == old @id and herd == old @herd and spot == terrain.spot_under(old @at)
     }
   }
+  claim every pub method {
+    before Pasture.digest(_, animal, _) { animal == old @id }
+  }
 
 pub fn Llama.new(id: Size, herd: HerdId, at: Vec2, growth: F32) -> Llama {
   standing = Pose { x: at.x, y: at.y }

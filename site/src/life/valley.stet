@@ -56,6 +56,8 @@ pub type Valley {
       or (@llamas.size == (old @llamas).size + 1 and @ticks > old @ticks and @ticks % 1800 == 0)
   }
   claim @llamas.size <= 33
+  // The chain that the page shows has no gaps, whatever sets it.
+  claim @chain.path.is_empty() or chain.is_unbroken(@chain.path)
   // All that the viewer does to the pasture is done through the llamas, as time passes.
   claim every pub method except [tick] {
     identical(@pasture, old @pasture) and @ticks == old @ticks
