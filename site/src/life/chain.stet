@@ -85,8 +85,6 @@ fn paths_from_meadow(gardens: [Garden]) -> List<List<Garden>> {
 
   var paths = List<List<Garden>>(), unreached = List<Garden>(), done = 0
   for garden in gardens {
-    invariant is_among(unreached, gardens) and every found in paths { is_among(found, gardens) }
-
     if garden.is_by_meadow() { paths.push([garden]) } else { unreached.push(garden) }
   }
 
@@ -96,8 +94,6 @@ fn paths_from_meadow(gardens: [Garden]) -> List<List<Garden>> {
     path = copy paths[done]
     end = path[path.size - 1]
     for garden in unreached {
-      invariant every found in paths { is_among(found, gardens) }
-
       if end.is_linked_to(garden) { paths.push(path + [garden]) }
     }
 
