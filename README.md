@@ -20,6 +20,19 @@ takes some ten minutes, and in time the gardens that the llamas leave grow trees
 
 Nothing is saved, so a reload begins again from the same morning.
 
+## Open questions
+
+The spec doesn't settle these.
+
+- **Should the valley run down?** Nutrients spread too thin to be worth a bite, or end up on the
+  walls and under water. In the third hour a herd can starve for ten minutes, and after some eight
+  hours the herds are hungry nearly all the time. None dies. Washing stranded nutrients back to the
+  floor would slow that.
+- **Should a win be kept?** The ice draws back for 25 minutes, so a chain that has only just reached
+  it can fall short again. The page then says so, and cheers again when the chain catches up.
+- **Should the herds be able to win alone?** With nobody watching, they reach the ice in about three
+  hours.
+
 ## The rules
 
 ### Proved
@@ -47,8 +60,9 @@ a bite or leave dung. Each llama gives it its own belly, its own herd and the pl
 - **A cria is born on every third minute that there are two rings to spare for it,** and at no other
   time, until the 21 llamas have become 33. It starts with an empty belly. No llama dies or changes
   its herd.
-- **The chain has no gaps.** It starts with a garden that's linked to the meadow, each garden's edge
-  is within 9 paces of the next one's, and it has only reached the ice if the last gap is 9 or less.
+- **The chain has no gaps.** It's made of gardens that were found, and starts with one that's linked
+  to the meadow. Each one's edge is within 9 paces of the next one's, and it has only reached the ice
+  if the last gap is 9 or less.
 - At most four licks are out, and one that has worn away is gone.
 
 ### Where the proofs stop
@@ -60,7 +74,8 @@ Each of these is only tested.
   against a plain model. They also show that smells fade once in each second.
 - The proofs count time in ticks. That the page runs ten of them a second is tested.
 - Turning a llama's place into a plot is tested for every plot. That the place it's sent to is on its
-  pile is tested for piles all over the valley. By a wall or the shore, it can take a second try.
+  pile is tested for piles all over the valley. By a wall or the shore, it can take a second try. So
+  it can if another llama starts a pile nearby while this one is squatting to start its own.
 - Births and the chain go by the gardens that were found. Finding them, measuring them and counting
   the rings are tested, and so is that the chain is the one that gets nearest the ice.
 - So are the chain's two ends. The gaps to the nearest meadow and the nearest ice are checked from
@@ -74,10 +89,11 @@ the rules by itself.
 
 - Dung rots into a ring, and herds come back to eat an old garden.
 - Herds come to salt and wear it away, and go where they're led. They keep off the walls and the ice,
-  and out of the tarn.
+  and out of the tarn, and aren't drawn to grass that they can't reach.
+- A tap is for the llama or lick that shows at that point, and the keyboard can do all that a tap does.
 - A patient viewer can link the gardens to the ice.
 - Crias go to each herd in turn, and grow up.
-- No herd starves for ten minutes on end, in three runs of three hours.
+- No herd starves for ten minutes on end, in three runs of three hours. Other runs can differ.
 - The picture shows each kind of thing where it is, the smell map has the smell that llamas go by,
   and the panels say what's so. The tests use a GPU that's drawn in software, so the frame rate on a
   real one hasn't been measured.
