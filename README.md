@@ -74,8 +74,8 @@ Each of these is only tested.
   against a plain model. They also show that smells fade once in each second.
 - The proofs count time in ticks. That the page runs ten of them a second is tested.
 - Turning a llama's place into a plot is tested for every plot. That the place it's sent to is on its
-  pile is tested for piles all over the valley. By a wall or the shore, it can take a second try. So
-  it can if another llama starts a pile nearby while this one is squatting to start its own.
+  pile is tested for piles all over the valley. It can take a second try by a wall or the shore, or
+  when another llama has just started a pile nearby.
 - Births and the chain go by the gardens that were found. Finding them, measuring them and counting
   the rings are tested, and so is that the chain is the one that gets nearest the ice.
 - So are the chain's two ends. The gaps to the nearest meadow and the nearest ice are checked from
