@@ -177,6 +177,21 @@ test "a herd that's kept by a lick uses it, if it's within 8 paces" (seed: u8, o
   }
 }
 
+test "a herd that's kept between the tarn and the ice starts a pile, and uses a lick there" {
+  var valley = Valley.new(54)
+  run(edit valley, 25)
+  shore = terrain.nearest_footing(vec2(62, 5), valley.ice_row())
+  valley.lead(0, shore)
+  for round in 0..6 {
+    if round == 3 { valley.toggle_lick(shore) }
+    valley.lead(0, shore)
+    _ = run_watched(edit valley, 19)
+  }
+
+  expect valley.pasture.piles.all.any(pile => pile.spot.y < 32)
+  expect valley.licks.all.all(left => left.salt < salt.whole_lick)
+}
+
 test "a herd goes where it's led, stays a while, and goes back to grass when it's hungry" {
   var valley = Valley.new(1)
   run(edit valley, 30)
