@@ -53,6 +53,30 @@ test "a llama starts a pile where it stands, if the walk to its herd's is a pace
   expect let_relieve_itself(edit animal, edit ground, edit rng) == [Spot { x: 30, y: used_row }]
 }
 
+test "a llama that's resting by any water soon starts a pile, and on dry ground" {
+  set_time_limit(2m)
+  ice: F32 = each(16, 9)
+  var rng = random.new(1), start = meadow(edit rng), licks = Licks()
+  id = start.add_animal()
+  for x in 0..grid.columns { _ = start.graze(id, Spot { x, y: 99 }) }
+  for _ in 0..2 { start.digest(id, 200) }
+
+  // That's enough to send a resting llama to a pile, but not one that's on its way back to the
+  // herd.
+  expect 300 <= start.ledger.bellies[id].waste < 650
+  for index in 0..grid.plot_count {
+    at = terrain.center_of(Spot.from_index(index))
+    if terrain.from_water(at) > 2.5 or terrain.nearest_footing(at, ice) != at { continue }
+    var ground = copy start, animal = Llama(id, 0, at, 1), family = Herd(0, at)
+    family.lead(at)
+    for _ in 0..250 {
+      if ground.piles.all.is_empty() { animal.tick(edit ground, edit licks, family, ice, edit rng) }
+    }
+
+    expect ground.piles.all.size == 1 and terrain.from_water(animal.at) >= 2.5
+  }
+}
+
 fn arrival(pile: Spot, from: Vec2, ice: F32) -> Vec2 {
   terrain.nearest_footing(foot_of(pile, from), ice)
 }
