@@ -11,6 +11,7 @@ table describe(activity: Activity, is_put_off: Bool) -> Str {
   :standing         | _    => "Looking around"
   :walking(:grass)  | _    => "Looking for a mouthful"
   :walking(:pile)   | _    => "Walking to a familiar pile"
+  :walking(:dry_ground) | _ => "Looking for dry ground"
   :walking(:salt)   | _    => "Going to the salt"
   :walking(:herd)   | _    => "Keeping up with the herd"
   :walking(:stroll) | _    => "Strolling"

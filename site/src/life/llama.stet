@@ -18,9 +18,12 @@ const urge_on_journey = 900
 // It nibbles between meals once it's this hungry.
 const peckish = 35
 
+// A new pile is at least this many paces from any water.
+const clear_of_water: F32 = 2.5
+
 const ticks_to_grow_up: F32 = 6000
 
-pub type Errand = grass | pile | salt | herd | stroll
+pub type Errand = grass | pile | dry_ground | salt | herd | stroll
 
 pub type Activity = standing | walking(Errand) | grazing | recoiling | relieving | licking | chewing
 
@@ -135,7 +138,9 @@ pub fn Llama.make_room(edit self, other: Vec2, ice_row: F32) {
 
 // It looks up from what it's doing, after a moment of its own, unless it has a pile to see to.
 pub fn Llama.call(edit self, edit rng: Rng) {
-  if @activity is not :relieving | :walking(:pile) { @begin(:standing, rng.between(1, 8)) }
+  if @activity is not :relieving | :walking(:pile) | :walking(:dry_ground) {
+    @begin(:standing, rng.between(1, 8))
+  }
 }
 
 fn Llama.begin(edit self, activity: Activity, ticks: Int) {
@@ -145,8 +150,8 @@ fn Llama.begin(edit self, activity: Activity, ticks: Int) {
 // ## Doing
 
 table paces_per_tick(errand: Errand) -> F32 {
-  :grass or :stroll       => 0.17
-  :pile or :salt or :herd => 0.3
+  :grass or :stroll                      => 0.17
+  :pile or :dry_ground or :salt or :herd => 0.3
 }
 
 fn Llama.walk(edit self, errand: Errand, ice_row: F32) {
@@ -162,6 +167,7 @@ fn Llama.walk(edit self, errand: Errand, ice_row: F32) {
     :salt => @begin(:licking, 30)
     :grass => @begin(:grazing, 11)
     :pile => @begin(:relieving, 22)
+    :dry_ground => @ticks_left = 0
     :herd | :stroll => @begin(:standing, 0)
   }
 }
@@ -193,8 +199,9 @@ fn Llama.decide(
     urge_at_rest
   }
 
-  if ground.ledger.bellies[@id].waste >= urge {
-    @seek_pile(ground, edit rng)
+  // Dry ground may be outside the herd's spread, so one that has gone for it keeps to its errand.
+  if ground.ledger.bellies[@id].waste >= urge or @activity == :walking(:dry_ground) {
+    @seek_pile(ground, ice_row, edit rng)
   } else if is_away {
     @follow(family, edit rng)
   } else if @pick_mouthful(ground, family, ice_row, edit rng) is some(mouthful) {
@@ -209,18 +216,27 @@ fn Llama.set_off(edit self, errand: Errand, goal: Vec2) {
   @begin(:walking(errand), 120)
 }
 
-fn Llama.seek_pile(edit self, ground: Pasture, edit rng: Rng) {
+fn Llama.seek_pile(edit self, ground: Pasture, ice_row: F32, edit rng: Rng) {
   spec here = terrain.spot_under(old @at)
   claim (@activity == :walking(:pile)) == ground.piles.all.any(pile => pile.serves(@herd, here))
 
   if ground.piles.choose(@herd, terrain.spot_under(@at)) is some(index) {
     @set_off(:pile, foot_of(ground.piles.all[index].spot, @at))
-  } else if terrain.from_water(@at) < 2.5 {
-    // A new pile has to be clear of the water.
-    @set_off(:stroll, forage.somewhere_near(@at, 5, edit rng))
+  } else if terrain.from_water(@at) < clear_of_water {
+    @set_off(:dry_ground, dry_ground_near(@at, ice_row, edit rng) else @at)
   } else {
     @begin(:relieving, 22)
   }
+}
+
+// It glances farther and farther around. If it sees none, it looks again in a moment.
+fn dry_ground_near(from: Vec2, ice_row: F32, edit rng: Rng) -> Vec2? {
+  for paces in 3..24 {
+    at = terrain.nearest_footing(forage.somewhere_near(from, F32(paces), edit rng), ice_row)
+    if terrain.from_water(at) >= clear_of_water { return at }
+  }
+
+  none
 }
 
 // Where a llama stands to use a pile, on the side that it comes from.
