@@ -25,13 +25,13 @@ Nothing is saved, so a reload begins again from the same morning.
 The spec doesn't settle these.
 
 - **Should the valley run down?** Nutrients spread too thin to be worth a bite, or end up on the
-  walls and under water. In the third hour a herd can starve for ten minutes, and after some eight
-  hours the herds are hungry nearly all the time. None dies. Washing stranded nutrients back to the
-  floor would slow that.
+  walls and under water. In the third hour a herd can starve for over ten minutes, and after some
+  eight hours the herds are hungry nearly all the time. None dies. Washing stranded nutrients back
+  to the floor would slow that.
 - **Should a win be kept?** The ice draws back for 25 minutes, so a chain that has only just reached
   it can fall short again. The page then says so, and cheers again when the chain catches up.
-- **Should the herds be able to win alone?** With nobody watching, they reach the ice in about three
-  hours.
+- **Should the herds be able to win alone?** With nobody watching, they reach the ice in two or
+  three hours.
 
 ## The rules
 
@@ -87,6 +87,7 @@ the rules by itself.
 
 ### Only tested
 
+- A llama by the water walks to dry ground to start a pile.
 - Dung rots into a ring, and herds come back to eat an old garden.
 - Herds come to salt and wear it away, and go where they're led. They keep off the walls and the ice,
   and out of the tarn, and aren't drawn to grass that they can't reach.
