@@ -8,19 +8,19 @@ import ./toolbar { herd_name }
 
 // A llama has its head down for a moment before it finds that the grass is too smelly to bite.
 table describe(activity: Activity, is_put_off: Bool) -> Str {
-  :standing         | _    => "Looking around"
-  :walking(:grass)  | _    => "Looking for a mouthful"
-  :walking(:pile)   | _    => "Walking to a familiar pile"
-  :walking(:dry_ground) | _ => "Looking for dry ground"
-  :walking(:salt)   | _    => "Going to the salt"
-  :walking(:herd)   | _    => "Keeping up with the herd"
-  :walking(:stroll) | _    => "Strolling"
-  :grazing          | true => "Sniffing the grass"
-  :grazing          | _    => "Grazing"
-  :recoiling        | _    => "Turning down smelly grass"
-  :relieving        | _    => "Adding to a dung pile"
-  :licking          | _    => "Licking salt"
-  :chewing          | _    => "Chewing the cud"
+  :standing             | _    => "Looking around"
+  :walking(:grass)      | _    => "Looking for a mouthful"
+  :walking(:pile)       | _    => "Walking to a familiar pile"
+  :walking(:dry_ground) | _    => "Looking for dry ground"
+  :walking(:salt)       | _    => "Going to the salt"
+  :walking(:herd)       | _    => "Keeping up with the herd"
+  :walking(:stroll)     | _    => "Strolling"
+  :grazing              | true => "Sniffing the grass"
+  :grazing              | _    => "Grazing"
+  :recoiling            | _    => "Turning down smelly grass"
+  :relieving            | _    => "Adding to a dung pile"
+  :licking              | _    => "Licking salt"
+  :chewing              | _    => "Chewing the cud"
 }
 
 pub view Portrait(id: Size) {
