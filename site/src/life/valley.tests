@@ -369,6 +369,65 @@ test "in three hours, no herd stays starving for ten minutes" {
   expect plain_total(valley) == 600_000
 }
 
+const hour = 3600
+
+// The seconds that each herd has starved for, on end and in all.
+data Famine { on_end: [Int; herd_count] = [0; 3], in_all: [Int; herd_count] = [0; 3] }
+
+// Runs the valley for a second, by the end of which no herd may have starved for ten minutes.
+fn Famine.watch_second(edit self, edit valley: Valley) {
+  run(edit valley, 1)
+  for id in 0..herd_count {
+    members = valley.llamas.filter(animal => animal.herd == id)
+    if members.sum(animal => valley.pasture.hunger(animal.id)) > 80 * members.size {
+      @on_end[id] += 1
+      @in_all[id] += 1
+    } else {
+      @on_end[id] = 0
+    }
+
+    expect @on_end[id] < 600
+  }
+}
+
+test "left alone for eight hours, the page's valley still feeds its herds" {
+  set_time_limit(20m)
+  var valley = Valley.opening(), famine = Famine {}
+  for _ in 0..7 * hour { famine.watch_second(edit valley) }
+  famine.in_all.fill(0)
+  for _ in 0..hour { famine.watch_second(edit valley) }
+  expect famine.in_all.all(seconds => seconds < hour / 10)
+  expect plain_total(valley) == 600_000
+}
+
+fn somewhere_on_floor(edit rng: Rng) -> Vec2 {
+  loop {
+    at = vec2(F32(rng.float()) * F32(grid.columns), F32(rng.float()) * F32(grid.rows))
+    if terrain.past_edge(at) < 0 { return at }
+  }
+}
+
+test "herds that are led all over the floor after a win are still fed in the eighth hour" {
+  set_time_limit(40m)
+  seed = each(1, 2, 3)
+  var valley = Valley.new(seed), whim = random.new(seed), famine = Famine {}
+  while not valley.chain.has_reached_ice() {
+    expect valley.seconds() < 3600
+    coax(edit valley)
+    for _ in 0..10 { famine.watch_second(edit valley) }
+  }
+
+  for _ in 0..8 * hour / 5 {
+    for id in 0..herd_count {
+      if valley.herds[id].plan == :resting { valley.lead(id, somewhere_on_floor(edit whim)) }
+    }
+
+    for _ in 0..5 { famine.watch_second(edit valley) }
+  }
+
+  expect plain_total(valley) == 600_000
+}
+
 // The llamas carry a meal each to this spot, in no time at all.
 fn plant_ring(edit valley: Valley, spot: Spot) {
   for id in 0..6 {
