@@ -428,6 +428,74 @@ test "herds that are led all over the floor after a win are still fed in the eig
   expect plain_total(valley) == 600_000
 }
 
+// Time passes with no llama eating or dropping.
+fn stand_still(edit valley: Valley, seconds: Int) {
+  for _ in 0..seconds {
+    valley.ticks += ticks_per_second
+    valley.pass_second()
+  }
+}
+
+// Whether a llama could stand with dry feet at any of 441 places, from one corner of the plot to
+// the other.
+fn plain_can_be_grazed(spot: Spot, ice_row: F32) -> Bool {
+  for k in 0..441 {
+    at = vec2(F32(spot.x), F32(spot.y)) + 0.001 + vec2(F32(k % 21), F32(k / 21)) * 0.0499
+    if terrain.nearest_footing(at, ice_row) == at and terrain.from_water(at) >= 0 { return true }
+  }
+
+  false
+}
+
+// What a plot has gained, counting its soil and plants together.
+fn gain(was: Valley, now: Valley, spot: Spot) -> Int {
+  (before, after) = (was.pasture.ledger.at(spot), now.pasture.ledger.at(spot))
+  after.soil + after.plants - before.soil - before.plants
+}
+
+fn all_spots() -> List<Spot> {
+  List.filled_by(grid.plot_count, index => Spot.from_index(index))
+}
+
+test "in ten still minutes, the grazed meadow gains just what the plots out of reach lose" {
+  start = Valley.new(1)
+  var valley = copy start, lost = 0, gained = 0
+  stand_still(edit valley, 600)
+  expect valley.pasture.piles.all.is_empty()
+  for spot in all_spots() {
+    expect valley.pasture.ledger.at(spot).plants >= start.pasture.ledger.at(spot).plants
+    if terrain.richness(spot) == 0 {
+      expect valley.pasture.ledger.at(spot) == nutrients.Plot {}
+    } else if plain_can_be_grazed(spot, 16) {
+      gained += gain(start, valley, spot)
+    } else {
+      lost -= gain(start, valley, spot)
+    }
+  }
+
+  expect lost > 0 and gained == lost
+}
+
+test "soil washes from every plot that's out of reach, and from no other, wherever the ice is" {
+  set_time_limit(2m)
+  var start = Valley.new(1)
+  start.ticks = each(0, 3750, 7500, 11_250, 15_000)
+  start.pasture = Pasture.new(List.filled(grid.plot_count, u8(1)))
+  for _ in start.llamas { _ = start.pasture.add_animal() }
+  var valley = copy start
+  stand_still(edit valley, 10)
+
+  // The ice draws back a little meanwhile, and a plot that it uncovers may have washed or not.
+  for spot in all_spots() {
+    gained = gain(start, valley, spot)
+    if not plain_can_be_grazed(spot, valley.ice_row()) {
+      expect gained < 0
+    } else if plain_can_be_grazed(spot, start.ice_row()) {
+      expect if terrain.richness(spot) == 0 { gained == 0 } else { gained >= 0 }
+    }
+  }
+}
+
 // The llamas carry a meal each to this spot, in no time at all.
 fn plant_ring(edit valley: Valley, spot: Spot) {
   for id in 0..6 {
