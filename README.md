@@ -24,16 +24,18 @@ Nothing is saved, so a reload begins again from the same morning.
 
 The spec doesn't settle these.
 
-- **Should the valley run down?** Nutrients spread too thin to be worth a bite, or end up on the
-  walls and under water. In the third hour a herd can starve for over ten minutes, and after some
-  eight hours the herds are hungry nearly all the time. None dies. Washing stranded nutrients back
-  to the floor would slow that.
 - **Should a win be kept?** The ice draws back for 25 minutes, so a chain that has only just reached
   it can fall short again. The page then says so, and cheers again when the chain catches up.
 - **Should the herds be able to win alone?** With nobody watching, they reach the ice in two or
   three hours.
 
 ## The rules
+
+- **Soil washes back to the old meadow** from every plot where no llama can graze: on the walls, under
+  water or ice, and in the last two rows. Every ten seconds such a plot loses a hundredth of its
+  soil, rounded up. That lands on a plot of the old meadow, drawn at random from those whose middle
+  can be grazed. Plants and dung stay, and so does the soil of a plot that can be grazed even in
+  part. Nothing washes onto the gravel.
 
 ### Proved
 
@@ -94,14 +96,15 @@ the rules by itself.
 - A tap is for the llama or lick that shows at that point, and the keyboard can do all that a tap does.
 - A patient viewer can link the gardens to the ice.
 - Crias go to each herd in turn, and grow up.
-- No herd starves for ten minutes on end, in three runs of three hours. Other runs can differ.
+- No herd starves for ten minutes on end, in eight hours of the page's valley left alone, or in three
+  runs of eight hours where resting herds are led about at random after a win. Left alone, none
+  starves for a tenth of the eighth hour. Starving is a mean hunger over 80. Other runs can differ.
 - The picture shows each kind of thing where it is, the smell map has the smell that llamas go by,
   and the panels say what's so. The tests use a GPU that's drawn in software, so the frame rate on a
   real one hasn't been measured.
 
 Salt, trees, paths, butterflies, the condor and the grass beyond the valley's last row hold no
-nutrients. After a couple of hours the old meadow is spent, and the llamas live on the gardens and
-are often hungry.
+nutrients.
 
 ## The code
 

@@ -159,7 +159,7 @@ test "a garden has flowers, and the way to it is worn pale" {
   tab = open_valley(is_paused: true)
   twin = Valley.opening()
 
-  // The second pile is in the meadow, where the grass is tall, and its flowers are pink.
+  // The second pile's flowers are pink.
   center = terrain.center_of(twin.pasture.piles.all[1].spot)
   expect shows_above(
     tab,
@@ -225,7 +225,7 @@ test "on a phone, the panels fit the window and leave the llamas in sight" {
     expect box.x >= 0 and box.x + box.width <= 390 and box.y + box.height <= 800
   }
 
-  expect is_green(tab.color_at(css("canvas"), 120.0, tab.bounding_box(css(".hint")).y - 4.0))
+  expect is_green(tab.color_at(css("canvas"), 290.0, tab.bounding_box(css(".hint")).y - 4.0))
 }
 
 test "on a phone that's held sideways, the meadow shows above the controls" {

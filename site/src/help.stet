@@ -25,6 +25,9 @@ pub view Help(on.close) {
       <li>
         "Gardens link up across {widest_gap} paces of gravel, and widen as they're fed. Link them from the meadow to the ice."
       </li>
+      <li>
+        "Soil slowly washes back to the old meadow from wherever no llama can graze, such as the walls, the water and the ice. None washes onto the gravel."
+      </li>
     </ul>
     <p>"Drag to look around, and scroll or pinch to zoom."</p>
     <p class="wide-only">

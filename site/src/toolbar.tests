@@ -57,7 +57,7 @@ test "a tap on a llama takes its herd in hand, and the next tap leads it to a pe
 
   tap_ground(tab, place)
   look(tab)
-  expect tab.texts(css(".tool small")) == ["1 of 4 out", "grazing", "resting", "on its way"]
+  expect tab.texts(css(".tool small")) == ["1 of 4 out", "grazing", "grazing", "on its way"]
   expect shows_above(tab, place - vec2(-0.6, 6), 0.6, color => is_yarn(2, color))
 
   // Nothing moves during a pause, and the walk takes a fifth as long at fast forward.
@@ -105,6 +105,7 @@ test "a lick that no herd can notice is pointed out, and the help opens and clos
 
   tab.press("?")
   expect tab.has_text(role(:dialog), "A llama walks up to 15 paces")
+  expect tab.has_text(role(:dialog), "Soil slowly washes back to the old meadow")
   tab.click("Back to the valley")
   expect tab.count(role(:dialog)) == 0
 }

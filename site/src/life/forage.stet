@@ -26,7 +26,7 @@ fn edible(ground: Pasture, at: Vec2, tolerance: Int, ice_row: F32) -> Int {
   spot = terrain.spot_under(at)
   amount = ground.ledger.at(spot).forage()
   if amount < least_mouthful { return 0 }
-  if terrain.nearest_footing(at, ice_row) != at or terrain.from_water(at) < 0 { return 0 }
+  if not terrain.is_dry_footing(at, ice_row) { return 0 }
   if ground.piles.smell_at(spot) > tolerance { 0 } else { amount }
 }
 

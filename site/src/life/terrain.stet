@@ -56,6 +56,11 @@ pub fn nearest_footing(at: Vec2, ice_row: F32) -> Vec2 {
   tarn_center + outward * tarn_radii * 1.1
 }
 
+// Whether a llama can stand here, out of the stream, which is where it will graze.
+pub fn is_dry_footing(at: Vec2, ice_row: F32) -> Bool {
+  nearest_footing(at, ice_row) == at and from_water(at) >= 0
+}
+
 // The way to walk from one place toward another, which follows the shore if the tarn is in between.
 pub fn heading(from: Vec2, to: Vec2) -> Vec2 {
   straight = (to - from).normalize_or_zero()

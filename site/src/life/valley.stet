@@ -8,6 +8,7 @@ import ./chain { Chain }
 import ./forage
 import ./herd { Herd, Outlook }
 import ./llama { Llama }
+import ./runoff
 import ./salt { Licks }
 import ./terrain
 import ./traces { Traces }
@@ -85,7 +86,7 @@ pub fn Valley.new(seed: Int) -> Valley {
 // The valley as the viewer first sees it. Somebody left a lick out a while ago, so that there's one
 // garden to show the way.
 pub fn Valley.opening() -> Valley {
-  var valley = Valley.new(4)
+  var valley = Valley.new(92)
   valley.toggle_lick(vec2(44, 74))
   for _ in 0..170 * ticks_per_second { valley.tick() }
   valley
@@ -182,6 +183,7 @@ fn Valley.pass_second(edit self) {
   claim @ticks == old @ticks
 
   @pasture.pass_second(edit @rng)
+  runoff.wash(edit @pasture, @ice_row(), @ticks / ticks_per_second, edit @rng)
   @traces.pass_second(@pasture, @ticks / ticks_per_second)
   @chain = Chain.of(@pasture, @ice_row())
   for id in 0..herd_count {

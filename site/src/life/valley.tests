@@ -347,8 +347,7 @@ test "a cria is born for every two rings, with an empty belly, and grows up" {
 }
 
 // Herds used to wait for ever by stubble that was too short to bite, or by grass under the ice.
-// Some hunger is real, since after two hours the old meadow is spent and the best grass is by fresh
-// piles.
+// Some hunger is real, since the best grass is often by fresh piles.
 test "in three hours, no herd stays starving for ten minutes" {
   set_time_limit(10m)
   var valley = Valley.new(each(1, 2, 3)), seconds_starving = [0, 0, 0]

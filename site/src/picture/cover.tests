@@ -1,11 +1,17 @@
 import shading { vec2 }
 import ../life/valley
 
+fn have_smells_met(world: Valley) -> Bool {
+  fresh = world.pasture.piles.all.filter(pile => pile.smell > 50)
+  fresh.any(one => fresh.any(other => other != one and other.spot.is_within(15, one.spot)))
+}
+
 // The map adds the smells up by itself, so it could disagree with what the llamas go by.
 test "the picture is given each plot's own plants, and the smell that a llama would find there" {
   var world = Valley.new(1)
   world.toggle_lick(vec2(36, 60))
   valley.run(edit world, 200)
+  while not have_smells_met(world) { valley.run(edit world, 10) }
   (covers, ground) = (survey(world), world.pasture)
   var has_overlap = false
   for index, cover in covers {

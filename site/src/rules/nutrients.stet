@@ -75,6 +75,13 @@ pub fn Ledger.rot(edit self, from: Spot, to: Spot, most: u8) {
   @plots[to.index()].soil += amount
 }
 
+// Some of the soil at `from` becomes soil at `to`.
+pub fn Ledger.wash(edit self, from: Spot, to: Spot, most: Size) {
+  amount = min(most, @at(from).soil)
+  @plots[from.index()].soil -= amount
+  @plots[to.index()].soil += amount
+}
+
 // Returns how much was eaten.
 pub fn Ledger.eat(edit self, animal: Size, spot: Spot, most: u8) -> Size {
   require animal < @bellies.size

@@ -168,6 +168,9 @@ pub fn Pasture.pass_second(edit self, edit rng: Rng) {
   @piles.fade()
 }
 
+// The pasture doesn't know the lie of the land, so it's told where soil washes from and to.
+pub fn Pasture.wash(edit self, from: Spot, to: Spot, most: Size) { @ledger.wash(from, to, most) }
+
 fn grow_everywhere(edit ledger: Ledger) {
   for index in 0..plot_count { ledger.grow(Spot.from_index(index), growth_per_second) }
 }
