@@ -59,6 +59,10 @@ a bite or leave dung. Each llama gives it its own belly, its own herd and the pl
   nothing within 5 paces of a pile whose smell is 90 or more.
 - **Plants are only lost to grazing, which leaves their roots,** so neither time nor the viewer takes
   a garden back to gravel.
+- **Washing only moves soil, and never onto the gravel.** It only takes from plots that are judged out
+  of reach, and only gives to plots of the old meadow that aren't.
+- **A plot of gravel only gains nutrients when dung is dropped on a pile there,** or as a second
+  passes with dung on a pile within 10 rows and columns of it.
 - **A cria is born on every third minute that there are two rings to spare for it,** and at no other
   time, until the 21 llamas have become 33. It starts with an empty belly. No llama dies or changes
   its herd.
@@ -78,6 +82,8 @@ Each of these is only tested.
 - Turning a llama's place into a plot is tested for every plot. That the place it's sent to is on its
   pile is tested for piles all over the valley. It can take a second try by a wall or the shore, or
   when another llama has just started a pile nearby.
+- That soil does wash, and how fast, is tested. So is judging a plot's reach, which is done at 25
+  points, and checked at 441 for every plot with the ice in five places.
 - Births and the chain go by the gardens that were found. Finding them, measuring them and counting
   the rings are tested, and so is that the chain is the one that gets nearest the ice.
 - So are the chain's two ends. The gaps to the nearest meadow and the nearest ice are checked from

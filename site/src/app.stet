@@ -4,6 +4,7 @@ import widgets/toasts
 import widgets/tooltips
 import ./almanac { Almanac }
 import ./life/llama { Llama }
+import ./life/runoff
 import ./portrait { Portrait }
 import ./rules/pasture { Pasture }
 import ./session
@@ -13,6 +14,9 @@ import ./toolbar { Toolbar }
 // Only a llama eats or leaves dung, so what's claimed of llamas covers every bite and dropping.
 claim never uses Pasture.graze except [Llama.tick]
 claim never uses Pasture.relieve except [Llama.tick]
+
+// Likewise, what's claimed of the runoff covers all the soil that washes.
+claim never uses Pasture.wash except [runoff.wash]
 
 view Page() {
   var keys = shortcuts.Listener()

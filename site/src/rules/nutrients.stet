@@ -23,7 +23,7 @@ pub type Ledger { pub readonly plots: List<Plot>, pub readonly bellies: List<Bel
   // Nutrients in soil, plants, dung and animals always add up to the supply.
   claim @plots.sum(in_plot) + @bellies.sum(in_belly) == 600_000
 
-fn in_plot(plot: Plot) -> Int { plot.soil + plot.plants + plot.dung }
+pub fn in_plot(plot: Plot) -> Int { plot.soil + plot.plants + plot.dung }
 
 fn in_belly(belly: Belly) -> Int { belly.food + belly.waste }
 

@@ -3,7 +3,7 @@
 import math { tau }
 import random { Rng }
 import ./grid { Spot, plot_count }
-import ./nutrients { Belly, Ledger }
+import ./nutrients { Belly, Ledger, in_plot }
 import ./piles { HerdId, Piles }
 
 const bite_size = 45
@@ -28,6 +28,22 @@ pub type Pasture { pub readonly ledger: Ledger, pub readonly piles: Piles }
       and every i in 0..plot_count { @ledger.plots[i].dung <= (old @ledger.plots)[i].dung }
   }
   claim every method except [add_animal] { @ledger.bellies.size == (old @ledger.bellies).size }
+  // Apart from a dropping or the washing, a plot only gains nutrients as a pile rots beside it.
+  claim every method except [relieve, wash] {
+    only_gains_by_piles(old @ledger, @ledger, old @piles)
+  }
+
+// A plot that has gained is within 10 paces, each way, of a pile that had dung to give it.
+spec fn only_gains_by_piles(was: Ledger, now: Ledger, near: Piles) -> Bool {
+  every i in 0..plot_count {
+    in_plot(now.plots[i]) <= in_plot(was.plots[i])
+      or any pile in near.all { was.at(pile.spot).dung > 0 and is_around(pile.spot, i) }
+  }
+}
+
+spec fn is_around(pile: Spot, index: Int) -> Bool {
+  (index % grid.columns - pile.x).abs() <= 10 and (index / grid.columns - pile.y).abs() <= 10
+}
 
 // No plot that has taken root goes back to gravel.
 pub spec fn keeps_roots(was: Ledger, now: Ledger) -> Bool {
@@ -164,7 +180,12 @@ pub fn Pasture.pass_second(edit self, edit rng: Rng) {
   claim every i in 0..plot_count { @ledger.plots[i].plants >= (old @ledger.plots)[i].plants }
 
   grow_everywhere(edit @ledger)
-  for pile in @piles.all { rot_around(edit @ledger, pile.spot, edit rng) }
+  for pile in @piles.all {
+    invariant only_gains_by_piles(old @ledger, @ledger, old @piles)
+
+    rot_around(edit @ledger, pile.spot, edit rng)
+  }
+
   @piles.fade()
 }
 
@@ -172,11 +193,18 @@ pub fn Pasture.pass_second(edit self, edit rng: Rng) {
 pub fn Pasture.wash(edit self, from: Spot, to: Spot, most: Size) { @ledger.wash(from, to, most) }
 
 fn grow_everywhere(edit ledger: Ledger) {
+  claim every i in 0..plot_count { in_plot(ledger.plots[i]) == in_plot((old ledger).plots[i]) }
+
   for index in 0..plot_count { ledger.grow(Spot.from_index(index), growth_per_second) }
 }
 
 // Beetles and rain carry a pile away a crumb at a time, and a large one faster than a small one.
 fn rot_around(edit ledger: Ledger, pile: Spot, edit rng: Rng) {
+  claim every i in 0..plot_count {
+    in_plot(ledger.plots[i]) <= in_plot((old ledger).plots[i])
+      or ((old ledger).at(pile).dung > 0 and is_around(pile, i))
+  }
+
   for _ in 0..ledger.at(pile).dung.ceil_div(240) {
     ledger.rot(pile, resting_place(ledger, pile, edit rng), 12)
   }
@@ -185,6 +213,8 @@ fn rot_around(edit ledger: Ledger, pile: Spot, edit rng: Rng) {
 // A crumb passes over the scalded ground at the pile's foot, and stops at the first plot that isn't
 // rich yet. That's why a garden is a ring, and why it widens as the pile is fed.
 fn resting_place(ledger: Ledger, pile: Spot, edit rng: Rng) -> Spot {
+  claim is_around(pile, result.index())
+
   (angle, start, rich) = (rng.float() * tau, 2.9 + rng.float() * 1.6, rng.between(100, 200))
   var place = pile
   for hop in 0..12 {
