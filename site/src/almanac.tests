@@ -1,6 +1,6 @@
 import shading { vec2 }
 import test_tabs { BrowserTab, css, wait }
-import ./life/valley { Valley }
+import ./life/valley { Valley, grow_garden, one_pace_short, stand_still, top_pile }
 import ./looking { open_valley, tap_ground }
 
 with test_tabs
@@ -39,6 +39,25 @@ test "the almanac counts the rings that are cut off" {
     == "1 ring on the gravel, with 1 not yet linked. No chain has left the meadow yet."
 }
 
+fn progress_of(world: Valley) -> Text { progress(world.chain) }
+
+test "once the chain has reached the ice, the almanac says so, however far the ice draws back" {
+  reached = "7 rings on the gravel. The chain has reached the ice."
+  var world = one_pace_short()
+  expect progress_of(world) == "7 rings on the gravel. The chain is 10 paces from the ice."
+
+  grow_garden(edit world, top_pile, 5)
+  expect world.chain.paces_to_ice == 9 and progress_of(world) == reached
+
+  for gap in [10, 11] {
+    while world.chain.paces_to_ice != gap { stand_still(edit world, 1) }
+    expect progress_of(world) == "{reached} The ice has since drawn back, and is {gap} paces away."
+  }
+
+  grow_garden(edit world, top_pile, 7)
+  expect world.chain.paces_to_ice == 9 and progress_of(world) == reached
+}
+
 test "a birth is announced" {
   set_time_limit(10m)
   tab = open_valley()
@@ -52,23 +71,54 @@ fn paces_shown(tab: BrowserTab) -> Int? {
   (try rest).cut(' ').0.to_int()
 }
 
-test "a viewer who leads fed herds up the valley reaches the ice, and is told so" {
+// Leads each resting herd to this row, and lets five of the valley's seconds pass.
+fn lead_resting_herds(tab: BrowserTab, row: Int) {
+  for id, herd in [".red", ".gold", ".blue"] {
+    if not tab.has_text(css(herd), "resting") { continue }
+    tab.press("{id + 1}")
+    tap_ground(tab, vec2(44, F32(row)))
+    tab.press("s")
+  }
+
+  wait(1s)
+}
+
+fn cheers(tab: BrowserTab) -> Int {
+  tab.texts(css(".toast")).count(toast => toast.contains("The gardens have reached the ice!"))
+}
+
+fn has_drawn_back(tab: BrowserTab) -> Bool {
+  tab.has_text(css(".progress"), "The ice has since drawn back")
+}
+
+test "a viewer who leads fed herds up the valley reaches the ice, and is cheered just once" {
   set_time_limit(40m)
   tab = open_valley()
   tab.click("Fast forward")
   for _ in 0..400 {
     paces = paces_shown(tab) else break
-    for id, herd in [".red", ".gold", ".blue"] {
-      if not tab.has_text(css(herd), "resting") { continue }
-      tab.press("{id + 1}")
-      tap_ground(tab, vec2(44, F32(paces) + 4))
-      tab.press("s")
-    }
-
-    wait(1s)
+    expect cheers(tab) == 0
+    lead_resting_herds(tab, paces + 4)
   }
 
   expect tab.has_text(css(".progress"), "The chain has reached the ice.")
-  expect tab.has_text(css(".toast"), "The gardens have reached the ice!")
+  expect cheers(tab) == 1
   expect tab.texts(css(".total")) == ["600,000 nutrients in all"]
+
+  // The viewer sits back, while the cheer fades and the ice draws away from the chain.
+  wait(13s)
+  for _ in 0..200 {
+    expect cheers(tab) == 0 and tab.has_text(css(".progress"), "The chain has reached the ice.")
+    if has_drawn_back(tab) { break }
+    wait(1s)
+  }
+
+  expect tab.has_text(css(".progress"), "The ice has since drawn back, and is 10 paces away.")
+  for _ in 0..100 {
+    if not has_drawn_back(tab) { break }
+    lead_resting_herds(tab, 14)
+    expect cheers(tab) == 0
+  }
+
+  expect tab.texts(css(".progress"))[0].ends_with("The chain has reached the ice.")
 }

@@ -428,7 +428,7 @@ test "herds that are led all over the floor after a win are still fed in the eig
 }
 
 // Time passes with no llama eating or dropping.
-fn stand_still(edit valley: Valley, seconds: Int) {
+pub fn stand_still(edit valley: Valley, seconds: Int) {
   for _ in 0..seconds {
     valley.ticks += ticks_per_second
     valley.pass_second()
@@ -518,4 +518,31 @@ test "with rings to spare, crias still come three minutes apart, and to each her
   }
 
   expect births == [(180, 0), (360, 1), (540, 2)]
+}
+
+// A ring takes root out to this many paces from a pile, on soil that's borrowed from the meadow.
+pub fn grow_garden(edit valley: Valley, pile: Spot, radius: F32) {
+  expect valley.pasture.relieve(0, 0, pile)
+  spots = all_spots()
+  for spot in spots {
+    paces = (terrain.center_of(spot) - terrain.center_of(pile)).length()
+    if paces < 3 or paces > radius + 0.5 or valley.pasture.ledger.at(spot).plants > 0 { continue }
+    richest = spots.max_by(other => valley.pasture.ledger.at(other).soil) else panic("no plots")
+    valley.pasture.wash(richest, spot, 45)
+  }
+
+  stand_still(edit valley, 10)
+}
+
+pub const top_pile = Spot { x: 43, y: 28 }
+
+// Seven rings are linked, and the top one, whose radius is 4, is 10 paces from the ice.
+pub fn one_pace_short() -> Valley {
+  var valley = Valley.new(1)
+  for (x, y) in [(40, 76), (56, 76), (40, 60), (24, 60), (40, 44), (24, 44)] {
+    grow_garden(edit valley, Spot { x, y }, 4)
+  }
+
+  grow_garden(edit valley, top_pile, 4)
+  valley
 }
