@@ -7,7 +7,7 @@ import ./toolbar { herd_name }
 
 live totals = session.world.pasture.ledger.totals()
 live llama_count = session.world.llamas.size
-live has_reached_ice = session.world.chain.has_reached_ice()
+live is_won = session.world.is_won
 
 fn progress(reached: Chain) -> Text {
   made = "{reached.rings.with_noun("ring", "rings")} on the gravel"
@@ -34,7 +34,7 @@ task announce_birth {
 }
 
 task celebrate {
-  run while @has_reached_ice
+  run while @is_won
 
   toasts.show(
     "The gardens have reached the ice! There's a whole valley left to green.",

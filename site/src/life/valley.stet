@@ -35,6 +35,7 @@ pub type Valley {
   pub readonly llamas: List<Llama> = [],
   pub readonly licks: Licks = Licks(),
   pub readonly chain: Chain = Chain {},
+  pub readonly is_won: Bool = false,
   pub readonly traces: Traces = Traces(),
   pub readonly ticks: Int = 0,
   rng: Rng,
@@ -59,13 +60,16 @@ pub type Valley {
   claim @llamas.size <= 33
   // The chain that the page shows has no gaps, whatever sets it.
   claim @chain.path.is_empty() or chain.is_unbroken(@chain.path)
+  // A valley is won exactly when its chain has at some time reached the ice.
+  claim every method { @is_won == (old @is_won or @chain.has_reached_ice()) }
+  claim if @chain.has_reached_ice() { @is_won }
   // All that the viewer does to the pasture is done through the llamas, as time passes.
   claim every pub method except [tick] {
     identical(@pasture, old @pasture) and @ticks == old @ticks
   }
 
 pub fn Valley.new(seed: Int) -> Valley {
-  claim result.llamas.size == 21 and result.ticks == 0
+  claim result.llamas.size == 21 and result.ticks == 0 and not result.is_won
 
   richness = List.filled_by(grid.plot_count, index => terrain.richness(Spot.from_index(index)))
   var valley = Valley {
@@ -186,6 +190,7 @@ fn Valley.pass_second(edit self) {
   runoff.wash(edit @pasture, @ice_row(), @ticks / ticks_per_second, edit @rng)
   @traces.pass_second(@pasture, @ticks / ticks_per_second)
   @chain = Chain.of(@pasture, @ice_row())
+  @is_won = @chain.has_reached_ice()
   for id in 0..herd_count {
     outlook = @outlook(id)
     @herds[id].pass_second(outlook, @pasture, @licks, edit @rng)
