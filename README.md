@@ -20,15 +20,6 @@ takes some ten minutes, and in time the gardens that the llamas leave grow trees
 
 Nothing is saved, so a reload begins again from the same morning.
 
-## Open questions
-
-The spec doesn't settle these.
-
-- **Should a win be kept?** The ice draws back for 25 minutes, so a chain that has only just reached
-  it can fall short again. The page then says so, and cheers again when the chain catches up.
-- **Should the herds be able to win alone?** With nobody watching, they reach the ice in two or
-  three hours.
-
 ## The rules
 
 - **Soil washes back to the old meadow** from every plot where no llama can graze: on the walls, under
@@ -36,6 +27,11 @@ The spec doesn't settle these.
   soil, rounded up. That lands on a plot of the old meadow, drawn at random from those whose middle
   can be grazed. Plants and dung stay, and so does the soil of a plot that can be grazed even in
   part. Nothing washes onto the gravel.
+- **A win is kept.** The first second in which the chain is within 9 paces of the ice wins the valley,
+  and the page cheers then and never again. The ice draws back for 25 minutes, so the gap can widen
+  again. The almanac then gives it, after saying that the chain has reached the ice.
+- **The herds may win by themselves.** With nobody watching, that mostly takes two to four hours.
+- **Births stop at 33 llamas.**
 
 ### Proved
 
@@ -69,6 +65,8 @@ a bite or leave dung. Each llama gives it its own belly, its own herd and the pl
 - **The chain has no gaps.** It's made of gardens that were found, and starts with one that's linked
   to the meadow. Each one's edge is within 9 paces of the next one's, and it has only reached the ice
   if the last gap is 9 or less.
+- **A valley is won exactly when its chain has at some time reached the ice.** It doesn't start out
+  won, and nothing takes a win back.
 - At most four licks are out, and one that has worn away is gone.
 
 ### Where the proofs stop
@@ -100,7 +98,7 @@ the rules by itself.
 - Herds come to salt and wear it away, and go where they're led. They keep off the walls and the ice,
   and out of the tarn, and aren't drawn to grass that they can't reach.
 - A tap is for the llama or lick that shows at that point, and the keyboard can do all that a tap does.
-- A patient viewer can link the gardens to the ice.
+- A patient viewer can link the gardens to the ice, and the page cheers once.
 - Crias go to each herd in turn, and grow up.
 - No herd starves for ten minutes on end, in eight hours of the page's valley left alone, or in three
   runs of eight hours where resting herds are led about at random after a win. Left alone, none

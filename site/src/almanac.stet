@@ -1,6 +1,6 @@
 // The panel in the corner, which says how the chain is getting on and where the nutrients are.
 import widgets/toasts
-import ./life/chain { Chain }
+import ./life/chain { Chain, widest_gap }
 import ./rules/nutrients { supply }
 import ./session
 import ./toolbar { herd_name }
@@ -9,7 +9,7 @@ live totals = session.world.pasture.ledger.totals()
 live llama_count = session.world.llamas.size
 live is_won = session.world.is_won
 
-fn progress(reached: Chain) -> Text {
+fn progress(reached: Chain, has_won: Bool) -> Text {
   made = "{reached.rings.with_noun("ring", "rings")} on the gravel"
   rings = if reached.cut_off.is_empty() {
     made
@@ -17,8 +17,16 @@ fn progress(reached: Chain) -> Text {
     "{made}, with {reached.cut_off.size} not yet linked"
   }
 
+  if has_won {
+    won = "{rings}. The chain has reached the ice."
+    return if reached.paces_to_ice is some(gap) and gap > widest_gap {
+      "{won} The ice has since drawn back, and is {gap} paces away."
+    } else {
+      won
+    }
+  }
+
   paces = reached.paces_to_ice else return "{rings}. No chain has left the meadow yet."
-  if reached.has_reached_ice() { return "{rings}. The chain has reached the ice." }
   "{rings}. The chain is {paces} paces from the ice."
 }
 
@@ -33,6 +41,7 @@ task announce_birth {
   }
 }
 
+// A win is never taken back, so this runs once.
 task celebrate {
   run while @is_won
 
@@ -62,7 +71,7 @@ fn amount_in(store: Store) -> Int {
 pub view Almanac() {
   <header class="almanac panel">
     <h1>"Gardens the Llamas Leave"</h1>
-    <p class="progress">{progress(session.world.chain)}</p>
+    <p class="progress">{progress(session.world.chain, @is_won)}</p>
     <div class="shares">
       for store in Store.all {
         <span

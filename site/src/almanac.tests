@@ -35,11 +35,11 @@ test "the almanac says where the nutrients are, and how far the chain has got" {
 
 test "the almanac counts the rings that are cut off" {
   cut_off = [chain.Garden { at: vec2(50, 30), radius: 5 }]
-  expect progress(Chain { rings: 1, cut_off })
+  expect progress(Chain { rings: 1, cut_off }, false)
     == "1 ring on the gravel, with 1 not yet linked. No chain has left the meadow yet."
 }
 
-fn progress_of(world: Valley) -> Text { progress(world.chain) }
+fn progress_of(world: Valley) -> Text { progress(world.chain, world.is_won) }
 
 test "once the chain has reached the ice, the almanac says so, however far the ice draws back" {
   reached = "7 rings on the gravel. The chain has reached the ice."

@@ -190,7 +190,7 @@ fn Valley.pass_second(edit self) {
   runoff.wash(edit @pasture, @ice_row(), @ticks / ticks_per_second, edit @rng)
   @traces.pass_second(@pasture, @ticks / ticks_per_second)
   @chain = Chain.of(@pasture, @ice_row())
-  @is_won = @chain.has_reached_ice()
+  if @chain.has_reached_ice() { @is_won = true }
   for id in 0..herd_count {
     outlook = @outlook(id)
     @herds[id].pass_second(outlook, @pasture, @licks, edit @rng)
