@@ -65,6 +65,8 @@ a bite or leave dung. Each llama gives it its own belly, its own herd and the pl
 - **The chain has no gaps.** It's made of gardens that were found, and starts with one that's linked
   to the meadow. Each one's edge is within 9 paces of the next one's, and it has only reached the ice
   if the last gap is 9 or less.
+- **A garden counts however long the llamas leave it.** Every pile is looked at for one, whatever its
+  smell and scents, and each garden that's found on the gravel is counted as a ring.
 - **A valley is won exactly when its chain has at some time reached the ice.** It doesn't start out
   won, and nothing takes a win back.
 - At most four licks are out, and one that has worn away is gone.

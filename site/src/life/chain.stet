@@ -38,6 +38,15 @@ pub fn Chain.of(ground: Pasture, ice_row: F32) -> Chain {
     result.path.last() is some(top) and top.paces_to_ice(ice_row) <= 9
   }
 
+  // A garden counts for as long as it's green, whatever has become of its pile's smell and scents.
+  claim any Chain.through(gardens, _) returned found {
+    identical(result, found) and every pile in ground.piles.all {
+      if garden_around(terrain.center_of(pile.spot), ground.ledger) is some(garden) {
+        is_among([garden], gardens)
+      }
+    }
+  }
+
   gardens =
     ground.piles.all.filter_map(pile => garden_around(terrain.center_of(pile.spot), ground.ledger))
   Chain.through(gardens, ice_row)
@@ -52,6 +61,7 @@ spec fn is_among(path: [Garden], gardens: [Garden]) -> Bool {
 
 fn Chain.through(gardens: [Garden], ice_row: F32) -> Chain {
   claim is_among(result.path, gardens)
+  claim result.rings == gardens.count(garden => not is_meadow(garden.at))
 
   rings = gardens.count(garden => not is_meadow(garden.at))
   paths = paths_from_meadow(gardens)

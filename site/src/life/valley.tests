@@ -546,3 +546,17 @@ pub fn one_pace_short() -> Valley {
   grow_garden(edit valley, top_pile, 4)
   valley
 }
+
+test "a ring that the herds have left for six minutes is still counted, and still tops the chain" {
+  var valley = Valley.new(1)
+  for y in [76, 60] { grow_garden(edit valley, Spot { x: 40, y }, 4) }
+  for _ in 0..36 {
+    for id in 0..herd_count { valley.lead(id, vec2(90, 92)) }
+    run(edit valley, 10)
+  }
+
+  expect valley.pasture.piles.all[1]
+    == piles.Pile { spot: Spot { x: 40, y: 60 }, smell: 0, scents: [0, 0, 0] }
+  expect valley.chain.rings == 2 and valley.chain.cut_off.is_empty()
+  expect valley.chain.path.map(garden => garden.at) == [vec2(40.5, 76.5), vec2(40.5, 60.5)]
+}
