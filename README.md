@@ -67,6 +67,7 @@ a bite or leave dung. Each llama gives it its own belly, its own herd and the pl
   if the last gap is 9 or less.
 - **A garden counts however long the llamas leave it.** Every pile is looked at for one, whatever its
   smell and scents, and each garden that's found on the gravel is counted as a ring.
+- **The chain and the count of rings are worked out afresh in every second,** after a win too.
 - **A valley is won exactly when its chain has at some time reached the ice.** It doesn't start out
   won, and nothing takes a win back.
 - At most four licks are out, and one that has worn away is gone.

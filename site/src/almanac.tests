@@ -2,6 +2,7 @@ import shading { vec2 }
 import test_tabs { BrowserTab, css, wait }
 import ./life/valley { Valley, grow_garden, one_pace_short, stand_still, top_pile }
 import ./looking { open_valley, tap_ground }
+import ./rules/grid
 
 with test_tabs
 
@@ -56,6 +57,18 @@ test "once the chain has reached the ice, the almanac says so, however far the i
 
   grow_garden(edit world, top_pile, 7)
   expect world.chain.paces_to_ice == 9 and progress_of(world) == reached
+}
+
+test "after a win, a new ring is counted within a second, whether or not the ice has drawn back" {
+  var world = one_pace_short()
+  grow_garden(edit world, top_pile, 5)
+  has_waited = each(false, true)
+  if has_waited { stand_still(edit world, 300) }
+  expect world.is_won and world.chain.has_reached_ice() == not has_waited
+
+  grow_garden(edit world, grid.Spot { x: 74, y: 44 }, 4)
+  expect progress_of(world)
+    .starts_with("8 rings on the gravel, with 1 not yet linked. The chain has reached the ice.")
 }
 
 test "a birth is announced" {

@@ -155,6 +155,9 @@ pub fn Valley.lead(edit self, id: HerdId, to: Vec2) {
 pub fn Valley.tick(edit self) {
   claim @ticks == old @ticks + 1
   claim @llamas.size == (old @llamas).size + crias_due((old @llamas).size, @ticks, @chain.rings)
+  claim if @ticks % 10 == 0 {
+    any Chain.of(_, _) returned found { identical(@chain, found) }
+  }
 
   @ticks += 1
   if @ticks % ticks_per_second == 0 { @pass_second() }
@@ -185,6 +188,14 @@ fn Valley.move_llamas(edit self) {
 fn Valley.pass_second(edit self) {
   claim @llamas.size == (old @llamas).size + crias_due((old @llamas).size, @ticks, @chain.rings)
   claim @ticks == old @ticks
+
+  // Won or not, the chain is worked out afresh, from the gardens and the ice as they now are.
+  claim any Chain.of(ground, ice_row) returned found {
+    identical(@chain, found)
+      and ground.ledger.plots == @pasture.ledger.plots
+      and ground.piles == @pasture.piles
+      and identical(ice_row, @ice_row())
+  }
 
   @pasture.pass_second(edit @rng)
   runoff.wash(edit @pasture, @ice_row(), @ticks / ticks_per_second, edit @rng)

@@ -521,6 +521,7 @@ test "with rings to spare, crias still come three minutes apart, and to each her
 }
 
 // A ring takes root out to this many paces from a pile, on soil that's borrowed from the meadow.
+// The valley then has one second to notice.
 pub fn grow_garden(edit valley: Valley, pile: Spot, radius: F32) {
   expect valley.pasture.relieve(0, 0, pile)
   spots = all_spots()
@@ -531,7 +532,8 @@ pub fn grow_garden(edit valley: Valley, pile: Spot, radius: F32) {
     valley.pasture.wash(richest, spot, 45)
   }
 
-  stand_still(edit valley, 10)
+  for _ in 0..9 { valley.pasture.pass_second(edit valley.rng) }
+  run(edit valley, 1)
 }
 
 pub const top_pile = Spot { x: 43, y: 28 }
