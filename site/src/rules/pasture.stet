@@ -33,15 +33,22 @@ pub type Pasture { pub readonly ledger: Ledger, pub readonly piles: Piles }
     only_gains_by_piles(old @ledger, @ledger, old @piles)
   }
 
-// A plot that has gained is within 10 paces, each way, of a pile that had dung to give it.
 spec fn only_gains_by_piles(was: Ledger, now: Ledger, near: Piles) -> Bool {
   every i in 0..plot_count {
-    in_plot(now.plots[i]) <= in_plot(was.plots[i])
-      or any pile in near.all { was.at(pile.spot).dung > 0 and is_around(pile.spot, i) }
+    in_plot(now.plots[i]) <= in_plot(was.plots[i]) or is_fed(i, was, near)
+  }
+}
+
+// The plot is within 10 rows and columns of a pile that has dung to give it.
+spec fn is_fed(index: Int, ledger: Ledger, near: Piles) -> Bool {
+  any pile in near.all {
+    ledger.at(pile.spot).dung > 0 and is_around(pile.spot, index)
   }
 }
 
 spec fn is_around(pile: Spot, index: Int) -> Bool {
+  opaque
+
   (index % grid.columns - pile.x).abs() <= 10 and (index / grid.columns - pile.y).abs() <= 10
 }
 
@@ -180,12 +187,7 @@ pub fn Pasture.pass_second(edit self, edit rng: Rng) {
   claim every i in 0..plot_count { @ledger.plots[i].plants >= (old @ledger.plots)[i].plants }
 
   grow_everywhere(edit @ledger)
-  for pile in @piles.all {
-    invariant only_gains_by_piles(old @ledger, @ledger, old @piles)
-
-    rot_around(edit @ledger, pile.spot, edit rng)
-  }
-
+  for pile in @piles.all { rot_around(edit @ledger, pile.spot, edit rng) }
   @piles.fade()
 }
 
