@@ -7,7 +7,7 @@ takes some ten minutes, and in time the gardens that the llamas leave grow trees
 
     stet run     # serves it at http://127.0.0.1:8080, for a browser that has WebGPU
     stet prove   # proves the claims
-    stet test    # runs the tests, which takes a few minutes and needs Chromium
+    stet test    # runs the tests, which takes some ten minutes and needs Chromium
 
 - **Tap the ground** to put down a salt lick, and tap the lick to pick it up. A herd that has eaten
   comes to rest by it, and one that's led there uses it too. Licks wear away. Four can be out at
@@ -63,10 +63,10 @@ a bite or leave dung. Each llama gives it its own belly, its own herd and the pl
   time, until the 21 llamas have become 33. It starts with an empty belly. No llama dies or changes
   its herd.
 - **The chain has no gaps.** It's made of gardens that were found, and starts with one that's linked
-  to the meadow. Each one's edge is within 9 paces of the next one's, and it has only reached the ice
-  if the last gap is 9 or less.
-- **A garden counts however long the llamas leave it.** Every pile is looked at for one, whatever its
-  smell and scents, and each garden that's found on the gravel is counted as a ring.
+  to the meadow. Each one's edge is within 9 paces of the next one's, and it has reached the ice
+  exactly when the last gap is 9 or less.
+- **A ring is counted however long the llamas leave it.** A garden is looked for around every pile,
+  whatever its smell and scents, and each one that's found on the gravel is a ring.
 - **The chain and the count of rings are worked out afresh in every second,** after a win too.
 - **A valley is won exactly when its chain has at some time reached the ice.** It doesn't start out
   won, and nothing takes a win back.
@@ -85,8 +85,8 @@ Each of these is only tested.
   when another llama has just started a pile nearby.
 - That soil does wash, and how fast, is tested. So is judging a plot's reach, which is done at 25
   points, and checked at 441 for every plot with the ice in five places.
-- Births and the chain go by the gardens that were found. Finding them, measuring them and counting
-  the rings are tested, and so is that the chain is the one that gets nearest the ice.
+- Births and the chain go by the gardens that were found. Finding them and measuring them are tested,
+  and so is that the chain is the one that gets nearest the ice, however old its gardens are.
 - So are the chain's two ends. The gaps to the nearest meadow and the nearest ice are checked from
   every plot of the floor. The gap to the ice is rounded up to a whole pace.
 

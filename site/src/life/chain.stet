@@ -34,9 +34,8 @@ pub spec fn is_unbroken(path: [Garden]) -> Bool {
 
 pub fn Chain.of(ground: Pasture, ice_row: F32) -> Chain {
   claim result.path.is_empty() or is_unbroken(result.path)
-  claim if result.has_reached_ice() {
-    result.path.last() is some(top) and top.paces_to_ice(ice_row) <= 9
-  }
+  claim result.has_reached_ice()
+    == (result.path.last() is some(top) and top.paces_to_ice(ice_row) <= 9)
 
   // A garden counts for as long as it's green, whatever has become of its pile's smell and scents.
   claim any Chain.through(gardens, _) returned found {
