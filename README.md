@@ -16,9 +16,10 @@ takes some ten minutes, and in time the gardens that the llamas leave grow trees
   card shows its hunger, and the smell where it stands against its tolerance.
 - **Drag** to look around, and scroll or pinch to zoom.
 - **With a keyboard,** tab to the valley. The arrows aim, Enter taps, and + and - zoom.
+- **Valleys,** or the key v, shows a shelf with places for three valleys.
 - The other buttons pause, run five times as fast, map the smell, and list the keys.
 
-Nothing is saved, so a reload begins again from the same morning.
+The browser keeps the open valley, so a reload brings it back.
 
 ## The rules
 
@@ -32,6 +33,23 @@ Nothing is saved, so a reload begins again from the same morning.
   again. The almanac then gives it, after saying that the chain has reached the ice.
 - **The herds may win by themselves.** With nobody watching, that mostly takes two to four hours.
 - **Births stop at 33 llamas.**
+- **A garden that's not yet linked is circled in purple,** by day and by night.
+
+### Keeping valleys
+
+- **A valley that's brought back goes on as if it had never been left,** and no time passes in one
+  that isn't open. It's paused if it was paused. Old wins and births aren't announced again.
+- **The open valley is kept** at once when it's opened, put away, paused or won, or a lick is tapped or
+  a herd led, and otherwise at least every ten seconds. A first visit begins valley 92.
+- **A valley's number, from 1 to 9999, sets the herds' luck.** Each begins in the morning, unwon, and
+  with a ring. Its age, and the time of its win, count from then.
+- **A kept valley is only replaced by its own later self, and only Delete removes it.** One that fails
+  the checks is listed as "Can't be read" until then.
+- **No valley that breaks the rules is opened,** and no file can crash or hang the page.
+- **When the open valley isn't being kept,** play goes on and the almanac says so. It can be saved to
+  a file, and leaving it asks first.
+- **A valley plays in the tab that opened it last.** Any other stops, and can take it back as it was
+  last kept. If another tab deletes it, it plays on unkept.
 
 ### Proved
 
