@@ -7,7 +7,7 @@ import ./toolbar { herd_name }
 
 live totals = session.world.pasture.ledger.totals()
 live llama_count = session.world.llamas.size
-live is_won = session.world.is_won
+live is_won = session.world.is_won()
 
 fn progress(reached: Chain, has_won: Bool) -> Text {
   made = "{reached.rings.with_noun("ring", "rings")} on the gravel"

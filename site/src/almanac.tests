@@ -40,7 +40,7 @@ test "the almanac counts the rings that are cut off" {
     == "1 ring on the gravel, with 1 not yet linked. No chain has left the meadow yet."
 }
 
-fn progress_of(world: Valley) -> Text { progress(world.chain, world.is_won) }
+fn progress_of(world: Valley) -> Text { progress(world.chain, world.is_won()) }
 
 test "once the chain has reached the ice, the almanac says so, however far the ice draws back" {
   reached = "7 rings on the gravel. The chain has reached the ice."
@@ -64,7 +64,7 @@ test "after a win, a new ring is counted within a second, whether or not the ice
   grow_garden(edit world, top_pile, 5)
   has_waited = each(false, true)
   if has_waited { stand_still(edit world, 300) }
-  expect world.is_won and world.chain.has_reached_ice() == not has_waited
+  expect world.is_won() and world.chain.has_reached_ice() == not has_waited
 
   grow_garden(edit world, grid.Spot { x: 74, y: 44 }, 4)
   expect progress_of(world)

@@ -29,13 +29,17 @@ const rings_per_cria = 2
 const seconds_between_births = 180
 const most_llamas = 33
 
+// The viewer first sees a valley when it has run for this long.
+const opening_ticks = 170 * ticks_per_second
+
+// `won_at` is the tick in which the chain first reached the ice.
 pub type Valley {
   pub readonly pasture: Pasture,
   pub readonly herds: List<Herd>,
   pub readonly llamas: List<Llama> = [],
   pub readonly licks: Licks = Licks(),
   pub readonly chain: Chain = Chain {},
-  pub readonly is_won: Bool = false,
+  won_at: Int? = none,
   pub readonly traces: Traces = Traces(),
   pub readonly ticks: Int = 0,
   rng: Rng,
@@ -61,15 +65,19 @@ pub type Valley {
   // The chain that the page shows has no gaps, whatever sets it.
   claim @chain.path.is_empty() or chain.is_unbroken(@chain.path)
   // A valley is won exactly when its chain has at some time reached the ice.
-  claim every method { @is_won == (old @is_won or @chain.has_reached_ice()) }
-  claim if @chain.has_reached_ice() { @is_won }
+  claim every method { @is_won() == (old @is_won() or @chain.has_reached_ice()) }
+  claim if @chain.has_reached_ice() { @is_won() }
+  // The time of a win is set as it happens, and never changes.
+  claim every method {
+    @won_at == old @won_at or (old @won_at is none and @won_at == @ticks)
+  }
   // All that the viewer does to the pasture is done through the llamas, as time passes.
   claim every pub method except [tick] {
     identical(@pasture, old @pasture) and @ticks == old @ticks
   }
 
 pub fn Valley.new(seed: Int) -> Valley {
-  claim result.llamas.size == 21 and result.ticks == 0 and not result.is_won
+  claim result.llamas.size == 21 and result.ticks == 0 and not result.is_won()
 
   richness = List.filled_by(grid.plot_count, index => terrain.richness(Spot.from_index(index)))
   var valley = Valley {
@@ -92,7 +100,7 @@ pub fn Valley.new(seed: Int) -> Valley {
 pub fn Valley.opening() -> Valley {
   var valley = Valley.new(92)
   valley.toggle_lick(vec2(44, 74))
-  for _ in 0..170 * ticks_per_second { valley.tick() }
+  for _ in 0..opening_ticks { valley.tick() }
   valley
 }
 
@@ -105,6 +113,15 @@ fn Valley.add_llama(edit self, herd: HerdId, near: Vec2, growth: F32) {
 }
 
 pub fn Valley.seconds(self) -> F32 { F32(@ticks) / F32(ticks_per_second) }
+
+// The whole seconds since the viewer first saw it.
+pub fn Valley.age(self) -> Int { age_at(@ticks) }
+
+pub fn Valley.age_at_win(self) -> Int? { @won_at.map(age_at) }
+
+fn age_at(ticks: Int) -> Int { (ticks - opening_ticks) / ticks_per_second }
+
+pub fn Valley.is_won(self) -> Bool { @won_at is not none }
 
 pub fn Valley.ice_row(self) -> F32 {
   first_ice_row + (last_ice_row - first_ice_row) * min(@seconds() / retreat_seconds, 1)
@@ -201,7 +218,7 @@ fn Valley.pass_second(edit self) {
   runoff.wash(edit @pasture, @ice_row(), @ticks / ticks_per_second, edit @rng)
   @traces.pass_second(@pasture, @ticks / ticks_per_second)
   @chain = Chain.of(@pasture, @ice_row())
-  if @chain.has_reached_ice() { @is_won = true }
+  if @chain.has_reached_ice() and not @is_won() { @won_at = @ticks }
   for id in 0..herd_count {
     outlook = @outlook(id)
     @herds[id].pass_second(outlook, @pasture, @licks, edit @rng)

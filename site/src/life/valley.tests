@@ -562,3 +562,34 @@ test "a ring that the herds have left for six minutes is still counted, and stil
   expect valley.chain.rings == 2 and valley.chain.cut_off.is_empty()
   expect valley.chain.path.map(garden => garden.at) == [vec2(40.5, 76.5), vec2(40.5, 60.5)]
 }
+
+test "a valley's age counts from when it's first shown, and is rounded down" {
+  var valley = Valley.opening(), ages = List<Int>()
+  for _ in 0..21 {
+    ages.push(valley.age())
+    valley.tick()
+  }
+
+  expect ages == List.filled(10, 0) + List.filled(10, 1) + [2]
+}
+
+// A patient viewer has played until the second in which the chain reached the ice.
+pub fn just_won() -> Valley {
+  var valley = Valley.opening()
+  while not valley.chain.has_reached_ice() {
+    expect valley.age() < 3600 and valley.age_at_win() is none
+    if valley.age() % 10 == 0 { coax(edit valley) }
+    run(edit valley, 1)
+  }
+
+  valley
+}
+
+test "a valley remembers how old it was when it was won" {
+  var valley = just_won()
+  age = valley.age()
+  for _ in 0..1500 {
+    expect valley.age_at_win() == age
+    run(edit valley, 1)
+  }
+}
