@@ -9,7 +9,7 @@ with test_tabs
 test "the almanac says where the nutrients are, and how far the chain has got" {
   set_time_limit(10m)
   tab = open_valley(is_paused: true)
-  ledger = Valley.opening().pasture.ledger
+  ledger = Valley.opening(92).pasture.ledger
   expect tab.texts(css(".stores div")) == [
     "Soil {ledger.plots.sum(plot => plot.soil).with_commas()}",
     "Plants {ledger.plots.sum(plot => plot.plants).with_commas()}",

@@ -46,7 +46,7 @@ test "each llama is drawn where it is, in its herd's colors" {
   tab = open_valley(is_paused: true)
 
   // The same steps give the same valley.
-  twin = Valley.opening()
+  twin = Valley.opening(92)
   for herd in 0..3 {
     nearest = twin.llamas
         .filter(animal => animal.herd == herd)
@@ -74,7 +74,7 @@ fn deserted_garden(valley: Valley) -> Vec2? {
 test "a pile is drawn with its fumes, and a ring of grass grows around it" {
   set_time_limit(10m)
   tab = open_valley()
-  var twin = Valley.opening()
+  var twin = Valley.opening(92)
   var ticks = 0
   while ticks < 10 or deserted_garden(twin) is none {
     twin.tick()
@@ -114,7 +114,7 @@ test "night falls, and the valley can still be seen" {
 test "a tree is drawn in a garden that has been left" {
   set_time_limit(10m)
   tab = open_valley()
-  var twin = Valley.opening(), ticks = 0
+  var twin = Valley.opening(92), ticks = 0
   while not twin.traces.trees.any(tree => tree.growth > 0.5)
       or Setting.new(twin.seconds(), 1, 0).sunlight.g < 0.6 {
     twin.tick()
@@ -132,7 +132,7 @@ test "a tree is drawn in a garden that has been left" {
 test "a condor, a butterfly and a boulder are drawn where they are" {
   set_time_limit(10m)
   tab = open_valley(is_paused: true)
-  twin = Valley.opening()
+  twin = Valley.opening(92)
   fliers = wings.fliers(twin, Setting.new(twin.seconds(), 1, 16))
   condor = fliers.last() else panic("it's day")
   expect color_in_picture(tab, condor.at).b < 70
@@ -157,7 +157,7 @@ test "a condor, a butterfly and a boulder are drawn where they are" {
 test "a garden has flowers, and the way to it is worn pale" {
   set_time_limit(10m)
   tab = open_valley(is_paused: true)
-  twin = Valley.opening()
+  twin = Valley.opening(92)
 
   // The second pile's flowers are pink.
   center = terrain.center_of(twin.pasture.piles.all[1].spot)
@@ -180,7 +180,7 @@ test "a garden has flowers, and the way to it is worn pale" {
 test "dots join the gardens of the chain" {
   set_time_limit(10m)
   tab = open_valley()
-  var twin = Valley.opening(), ticks = 0
+  var twin = Valley.opening(92), ticks = 0
   while marks.circles(twin, marks.Attention {}, 0).size < 3 {
     twin.tick()
     ticks += 1

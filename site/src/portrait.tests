@@ -8,7 +8,7 @@ with test_tabs
 test "a tapped llama's card gives its name, its hunger, and the smell against its tolerance" {
   set_time_limit(10m)
   tab = open_valley(is_paused: true)
-  twin = Valley.opening()
+  twin = Valley.opening(92)
   smell_under =
     twin.llamas.map(animal => twin.pasture.piles.smell_at(terrain.spot_under(animal.at)))
   animal = twin.llamas.max_by(animal => smell_under[animal.id]) else panic("no llamas")

@@ -8,7 +8,7 @@ import ./picture/perspective
 import ./rules/piles { HerdId }
 import ./target { Target }
 
-pub var world = Valley.opening()
+pub var world = Valley.opening(92)
 
 // ## Time
 

@@ -50,7 +50,7 @@ test "all that a tap does can be done with the keyboard alone" {
     expect tab.texts(css(".salt")) == ["Salt lick {count} of 4 out"]
   }
 
-  animal = Valley.opening().llamas.min_by(other => other.at.y) else panic("no llamas")
+  animal = Valley.opening(92).llamas.min_by(other => other.at.y) else panic("no llamas")
   aim_at(tab, edit aim, animal.at - vec2(0, 2.75))
   tab.press("enter")
   expect tab.texts(css(".portrait h2")) == [animal.name()]

@@ -57,7 +57,7 @@ fn check_taps(world: Valley, between_ticks: F32) {
 // The licks are by the ice, on the shore, side by side, and in the midst of a herd.
 test "a tap on any part of a llama or a lick that shows is for that one" {
   set_time_limit(2m)
-  var world = Valley.opening()
+  var world = Valley.opening(92)
   for at in each([vec2(40, 0), vec2(64, 27)], [vec2(36, 62), vec2(37, 65)]) {
     world.toggle_lick(at)
   }
@@ -70,7 +70,7 @@ test "a tap on any part of a llama or a lick that shows is for that one" {
 }
 
 test "a tap just off a llama's back is for the llama, and one on open gravel is for the ground" {
-  world = Valley.opening()
+  world = Valley.opening(92)
   highest = world.llamas.min_by(animal => animal.at.y) else panic("no llamas")
   above = perspective.to_picture(highest.at) - vec2(0, 3.2) * perspective.pace_at(highest.at.y)
   expect Target.under(above, world, 1) == :llama(highest.id)

@@ -44,7 +44,7 @@ test "a tap on the top of a lick picks it up" {
 test "a tap on a llama takes its herd in hand, and the next tap leads it to a pennant" {
   set_time_limit(10m)
   tab = open_valley(is_paused: true)
-  blue = Valley.opening().llamas[2]
+  blue = Valley.opening(92).llamas[2]
   tap_ground(tab, blue.at - vec2(0, 2.7))
   expect tab.attribute("Lead the blue herd", "aria-pressed") == "true"
   expect tab.has_text(role(:status), "lead the blue herd there")
@@ -71,7 +71,7 @@ test "a tap on a llama takes its herd in hand, and the next tap leads it to a pe
 test "the smell map is orange by a fresh pile, yellow at its fringe, and clear beyond" {
   set_time_limit(10m)
   tab = open_valley(is_paused: true)
-  pile = Valley.opening().chain.path.last() else panic("the valley opens with a chain")
+  pile = Valley.opening(92).chain.path.last() else panic("the valley opens with a chain")
   (near, fringe, far) = (pile.at - vec2(-2, 6), pile.at - vec2(-2, 7.8), pile.at - vec2(-2, 12))
   expect is_gray(color_on_ground(tab, fringe))
 
@@ -87,7 +87,7 @@ test "the smell map is orange by a fresh pile, yellow at its fringe, and clear b
 test "each herd's button shows how full its own llamas are" {
   set_time_limit(10m)
   tab = open_valley(is_paused: true)
-  twin = Valley.opening()
+  twin = Valley.opening(92)
   for id, herd in [".red", ".gold", ".blue"] {
     members = twin.llamas.filter(animal => animal.herd == id)
     food = members.sum(animal => twin.pasture.ledger.bellies[animal.id].food)

@@ -1,5 +1,6 @@
 // A herd has one plan at a time, and a site for it. Its llamas keep near that site, and otherwise
 // please themselves.
+import json { Json }
 import random { Rng }
 import shading { Vec2, vec2 }
 import ../rules/pasture { Hunger, Pasture }
@@ -32,6 +33,8 @@ pub type Herd {
   pub readonly site: Vec2,
   seconds: Int = 0,
 }
+
+pub Herd is Json
 
 // What a herd goes by. `center` and `hunger` are its llamas' averages, and `others` has the other
 // herds' sites.

@@ -1,4 +1,5 @@
 // One llama: what it's doing, and how it decides what to do next.
+import json { Json }
 import random { Rng }
 import shading { Vec2, vec2 }
 import ../rules/grid { Spot }
@@ -56,6 +57,8 @@ pub type Llama {
   claim every pub method {
     before Pasture.digest(_, animal, _) { animal == old @id }
   }
+
+pub Llama is Json
 
 pub fn Llama.new(id: Size, herd: HerdId, at: Vec2, growth: F32) -> Llama {
   standing = Pose { x: at.x, y: at.y }

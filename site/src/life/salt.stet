@@ -1,4 +1,5 @@
 // Salt licks, which the viewer puts down. Salt isn't a nutrient, so it's no part of the ledger.
+import json { Json }
 import shading { Vec2 }
 
 pub const most_licks = 4
@@ -16,6 +17,8 @@ pub type Licks { pub readonly all: List<Lick> = [] }
   claim @all.size <= 4
   // A lick that has worn away is gone.
   claim every lick in @all { 0 < lick.salt <= whole_lick }
+
+pub Licks is Json
 
 pub fn Licks.new() -> Licks { Licks {} }
 

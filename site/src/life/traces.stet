@@ -1,5 +1,6 @@
 // What the llamas' comings and goings leave on the valley besides grass: paths, and in time trees.
 // These are scenery, and have no nutrients of their own and no effect on the llamas.
+import json { Json }
 import math { pi }
 import shading { Vec2, direction, random }
 import ../rules/grid
@@ -19,6 +20,7 @@ pub data Tree { at: Vec2, growth: F32 = 0 }
 
 // `wear` goes from 0 to 1 for each plot.
 pub type Traces { pub readonly wear: List<F32>, pub readonly trees: List<Tree> = [] }
+pub Traces is Json
 
 pub fn Traces.new() -> Traces { Traces { wear: List.filled(grid.plot_count, 0) } }
 

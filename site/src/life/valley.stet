@@ -1,4 +1,5 @@
 // The whole world, which moves on a tick at a time. It knows nothing of the page or the GPU.
+import json { Json }
 import random { Rng }
 import shading { Vec2, vec2 }
 import ../rules/grid { Spot }
@@ -76,6 +77,8 @@ pub type Valley {
     identical(@pasture, old @pasture) and @ticks == old @ticks
   }
 
+pub Valley is Json
+
 pub fn Valley.new(seed: Int) -> Valley {
   claim result.llamas.size == 21 and result.ticks == 0 and not result.is_won()
 
@@ -95,10 +98,26 @@ pub fn Valley.new(seed: Int) -> Valley {
   valley
 }
 
-// The valley as the viewer first sees it. Somebody left a lick out a while ago, so that there's one
-// garden to show the way.
-pub fn Valley.opening() -> Valley {
-  var valley = Valley.new(92)
+// A valley's number sets its herds' luck.
+pub const last_number = 9999
+pub type Number = Int where 1 <= it <= last_number
+
+// The valley as the viewer first sees it, with a ring to show the way. The few numbers whose own
+// luck leaves no ring try again, with seeds that are no other number's.
+pub fn Valley.opening(number: Number) -> Valley {
+  claim result.chain.rings >= 1 and not result.is_won() and result.ticks == 1700
+
+  var seed: Int = number
+  loop {
+    valley = Valley.after_first_lick(seed)
+    if valley.chain.rings >= 1 and not valley.is_won() { return valley }
+    seed += last_number
+  }
+}
+
+// Somebody left a lick out a while ago.
+fn Valley.after_first_lick(seed: Int) -> Valley {
+  var valley = Valley.new(seed)
   valley.toggle_lick(vec2(44, 74))
   for _ in 0..opening_ticks { valley.tick() }
   valley

@@ -135,7 +135,7 @@ test "a lick that's too far from any grass draws nobody" {
 
 // This is what the page's hint advises.
 test "a fed herd that's led to a lick that was too far to draw it uses that lick" {
-  var valley = Valley.opening()
+  var valley = Valley.opening(92)
   lick = vec2(40, 22)
   valley.toggle_lick(lick)
   while valley.outlook(2).hunger > 25 { run(edit valley, 1) }
@@ -333,7 +333,7 @@ test "no herd settles in one place for good" {
 }
 
 test "a cria is born for every two rings, with an empty belly, and grows up" {
-  var valley = Valley.opening()
+  var valley = Valley.opening(92)
   expect valley.chain.rings == 2 and valley.llamas.size == 21
   run(edit valley, 10)
   cria = valley.llamas[21]
@@ -391,7 +391,7 @@ fn Famine.watch_second(edit self, edit valley: Valley) {
 
 test "left alone for eight hours, the page's valley still feeds its herds" {
   set_time_limit(20m)
-  var valley = Valley.opening(), famine = Famine {}
+  var valley = Valley.opening(92), famine = Famine {}
   for _ in 0..7 * hour { famine.watch_second(edit valley) }
   famine.in_all.fill(0)
   for _ in 0..hour { famine.watch_second(edit valley) }
@@ -564,7 +564,7 @@ test "a ring that the herds have left for six minutes is still counted, and stil
 }
 
 test "a valley's age counts from when it's first shown, and is rounded down" {
-  var valley = Valley.opening(), ages = List<Int>()
+  var valley = Valley.opening(92), ages = List<Int>()
   for _ in 0..21 {
     ages.push(valley.age())
     valley.tick()
@@ -575,7 +575,7 @@ test "a valley's age counts from when it's first shown, and is rounded down" {
 
 // A patient viewer has played until the second in which the chain reached the ice.
 pub fn just_won() -> Valley {
-  var valley = Valley.opening()
+  var valley = Valley.opening(92)
   while not valley.chain.has_reached_ice() {
     expect valley.age() < 3600 and valley.age_at_win() is none
     if valley.age() % 10 == 0 { coax(edit valley) }
@@ -592,4 +592,28 @@ test "a valley remembers how old it was when it was won" {
     expect valley.age_at_win() == age
     run(edit valley, 1)
   }
+}
+
+test "valley 92 is as it has always been, when it's first shown and ten minutes later" {
+  var valley = Valley.opening(92)
+  expect valley.chain.rings == 2 and valley.llamas.size == 21
+  run(edit valley, 600)
+  expect valley.age() == 600 and valley.chain.rings == 3 and valley.llamas.size == 22
+  expect valley.pasture.ledger.totals()
+    == nutrients.Totals { soil: 400_285, plants: 173_654, animals: 23_430, dung: 2631 }
+}
+
+// Whether they're the same in every detail, down to their luck.
+pub fn are_alike(one: Valley, other: Valley) -> Bool {
+  Valley { pasture, herds, llamas, licks, chain, won_at, traces, ticks, rng } = one
+  (pasture, herds, llamas, licks) == (other.pasture, other.herds, other.llamas, other.licks)
+    and (chain, won_at, traces, ticks) == (other.chain, other.won_at, other.traces, other.ticks)
+    and rng.stand_in() == other.rng.stand_in()
+}
+
+test "each number begins in its own way, and the same way every time" {
+  number = Number(each(1, 7, 9999))
+  valley = Valley.opening(number)
+  expect valley.age() == 0 and valley.chain.rings >= 1 and not valley.is_won()
+  expect are_alike(valley, Valley.opening(number)) and valley.llamas != Valley.opening(92).llamas
 }

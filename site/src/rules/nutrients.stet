@@ -1,5 +1,6 @@
 // The valley's fixed supply of nutrients, and every way in which they can move. Other modules can
 // only change a Ledger through these methods, so the total holds whatever they do.
+import json { Json }
 import ./grid { Spot, plot_count }
 
 pub const supply = 600_000
@@ -14,6 +15,7 @@ pub const roots = 18
 pub const full = 1500
 
 pub data Plot { soil: Size = 0, plants: Size = 0, dung: Size = 0 }
+Plot is Json { omits_defaults = true }
 
 // `food` has been eaten, and `waste` has been digested and is waiting to be dropped.
 pub data Belly { food: Size = 0, waste: Size = 0 } where food <= full
@@ -22,6 +24,8 @@ pub type Ledger { pub readonly plots: List<Plot>, pub readonly bellies: List<Bel
   where plots.size == plot_count
   // Nutrients in soil, plants, dung and animals always add up to the supply.
   claim @plots.sum(in_plot) + @bellies.sum(in_belly) == 600_000
+
+pub Ledger is Json
 
 pub fn in_plot(plot: Plot) -> Int { plot.soil + plot.plants + plot.dung }
 

@@ -1,5 +1,6 @@
 // The ledger and the piles together. Whatever a llama decides to do, it can only eat through
 // `graze` and only leave dung through `relieve`, so their rules hold for every llama.
+import json { Json }
 import math { tau }
 import random { Rng }
 import ./grid { Spot, plot_count }
@@ -32,6 +33,8 @@ pub type Pasture { pub readonly ledger: Ledger, pub readonly piles: Piles }
   claim every method except [relieve, wash] {
     only_gains_by_piles(old @ledger, @ledger, old @piles)
   }
+
+pub Pasture is Json
 
 spec fn only_gains_by_piles(was: Ledger, now: Ledger, near: Piles) -> Bool {
   every i in 0..plot_count {

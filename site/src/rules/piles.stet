@@ -3,6 +3,7 @@
 // kept.
 //
 // The claims spell out the README's figures, so that they don't follow a constant that's changed.
+import json { Json }
 import ./grid { Spot }
 
 // A llama will walk this many paces to a pile that it knows.
@@ -39,6 +40,8 @@ pub type Piles { pub readonly all: List<Pile> }
   }
   // A pile never moves, and is never forgotten.
   claim every method { stay_put(old @all, @all) }
+
+pub Piles is Json
 
 pub spec fn stay_put(was: [Pile], now: [Pile]) -> Bool {
   was.size <= now.size and every i in 0..was.size { now[i].spot == was[i].spot }
