@@ -12,6 +12,12 @@ pub fn Snapshot.begin(number: Number) -> Snapshot {
 
 pub fn Snapshot.text(self) -> Text { json.encode(self) }
 
+pub fn Snapshot.is_sound(self) -> Bool { 0.0 <= @between_ticks < 1.0 and @valley.is_sound() }
+
+// Returns none if the text is damaged, or its valley breaks a rule.
 pub fn Snapshot.read(text: Str) -> Snapshot? {
-  json.decode_strict<Snapshot>(text) catch _ { return none }
+  claim if result is some(found) { found.is_sound() }
+
+  found = json.decode_saved<Snapshot>(text) catch _ { return none }
+  if found.is_sound() { found } else { none }
 }

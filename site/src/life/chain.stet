@@ -4,6 +4,7 @@ import shading { Vec2, direction, vec2 }
 import ../rules/grid { Spot }
 import ../rules/nutrients { Ledger }
 import ../rules/pasture { Pasture }
+import ../rules/piles { smell_per_visit }
 import ./terrain
 
 // A garden is linked to another, to the meadow or to the ice across at most this many paces of
@@ -46,9 +47,24 @@ pub fn Chain.of(ground: Pasture, ice_row: F32) -> Chain {
     }
   }
 
-  gardens =
-    ground.piles.all.filter_map(pile => garden_around(terrain.center_of(pile.spot), ground.ledger))
-  Chain.through(gardens, ice_row)
+  Chain.through(gardens_in(ground), ice_row)
+}
+
+// Whether this is what `Chain.of` gave as this second began. Since then no plot can have taken
+// root, but llamas may have started piles, whose smell is still fresh.
+pub fn Chain.was_found_in(self, ground: Pasture, ice_row: F32) -> Bool {
+  var gardens = gardens_in(ground)
+  for pile in reverse ground.piles.all {
+    if self == Chain.through(gardens, ice_row) { return true }
+    if pile.smell < smell_per_visit { return false }
+    gardens.retain(garden => garden.at != terrain.center_of(pile.spot))
+  }
+
+  self == Chain {}
+}
+
+fn gardens_in(ground: Pasture) -> List<Garden> {
+  ground.piles.all.filter_map(pile => garden_around(terrain.center_of(pile.spot), ground.ledger))
 }
 
 // No gap is closed by a garden that isn't there.

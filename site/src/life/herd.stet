@@ -42,6 +42,11 @@ pub data Outlook { center: Vec2, hunger: Hunger, others: List<Vec2>, ice_row: F3
 
 pub fn Herd.new(id: HerdId, site: Vec2) -> Herd { Herd { id, site } }
 
+// `seconds` is how long the valley has run.
+pub fn Herd.is_sound(self, ice_row: F32, seconds: Int) -> Bool {
+  terrain.is_on_floor(@site, ice_row) and 0 <= @seconds <= seconds
+}
+
 // How far a llama strays from the site before it goes back.
 pub fn Herd.spread(self) -> F32 {
   if @plan == :grazing { 11 } else { 8 }

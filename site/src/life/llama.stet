@@ -24,6 +24,10 @@ const clear_of_water: F32 = 2.5
 
 const ticks_to_grow_up: F32 = 6000
 
+// A llama thinks again after walking for this many ticks, and nothing else that it does takes as
+// long.
+const longest_walk = 120
+
 pub type Errand = grass | pile | dry_ground | salt | herd | stroll
 
 pub type Activity = standing | walking(Errand) | grazing | recoiling | relieving | licking | chewing
@@ -63,6 +67,15 @@ pub Llama is Json
 pub fn Llama.new(id: Size, herd: HerdId, at: Vec2, growth: F32) -> Llama {
   standing = Pose { x: at.x, y: at.y }
   Llama { id, herd, at, goal: at, growth, pose: standing, last_pose: standing }
+}
+
+pub fn Llama.is_sound(self, ice_row: F32) -> Bool {
+  terrain.is_on_floor(@at, ice_row)
+    and terrain.is_on_floor(@goal, ice_row)
+    and 0 <= @growth <= 1
+    and 0 <= @ticks_left <= longest_walk
+    and @pose.is_sound(ice_row)
+    and @last_pose.is_sound(ice_row)
 }
 
 const names: List<Text> = [
@@ -216,7 +229,7 @@ fn Llama.decide(
 
 fn Llama.set_off(edit self, errand: Errand, goal: Vec2) {
   @goal = goal
-  @begin(:walking(errand), 120)
+  @begin(:walking(errand), longest_walk)
 }
 
 fn Llama.seek_pile(edit self, ground: Pasture, ice_row: F32, edit rng: Rng) {

@@ -1,5 +1,6 @@
 // How a llama holds itself. It eases toward what the llama is doing, and never affects that.
 import shading { Vec2, mix, sign, vec2 }
+import ./terrain
 
 // `facing` is -1 for left and 1 for right, and `stride` is the angle that the legs have reached in
 // their cycle. The rest go from 0 to 1.
@@ -20,6 +21,13 @@ pub Pose is vector
 pub type Posture = upright | head_low | head_down | lying | squatting | recoiling
 
 pub fn Pose.at(self) -> Vec2 { vec2(@x, @y) }
+
+pub fn Pose.is_sound(self, ice_row: F32) -> Bool {
+  terrain.is_on_floor(@at(), ice_row)
+    and -1 <= @facing <= 1
+    and 0 <= @stride < F32.infinity()
+    and [@gait, @stoop, @lie, @squat, @recoil].all(share => 0 <= share <= 1)
+}
 
 pub fn Pose.mix(self, other: Pose, t: F32) -> Pose { self + (other - self) * t }
 

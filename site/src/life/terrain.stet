@@ -56,6 +56,11 @@ pub fn nearest_footing(at: Vec2, ice_row: F32) -> Vec2 {
   tarn_center + outward * tarn_radii * 1.1
 }
 
+// Whether a place is off the walls and the ice, and out of the tarn. Any footing is, by a margin.
+pub fn is_on_floor(at: Vec2, ice_row: F32) -> Bool {
+  ice_front(at.x, ice_row) < at.y < F32(grid.rows) and past_edge(at) < 0 and from_tarn(at) > 0
+}
+
 // Whether a llama can stand here, out of the stream, which is where it will graze.
 pub fn is_dry_footing(at: Vec2, ice_row: F32) -> Bool {
   nearest_footing(at, ice_row) == at and from_water(at) >= 0

@@ -9,6 +9,19 @@ test "wherever a llama is sent, it ends up on dry floor below the ice" (
   expect ice_front(at.x, ice_row) < at.y < F32(grid.rows)
 }
 
+// Otherwise a valley that had only been played could be refused when it's read back.
+test "every footing counts as the floor, and the walls, the ice and the tarn don't" {
+  ice_row: F32 = each(16, 12.5, 9)
+  for k in 0..500 * 500 {
+    at = vec2(F32(k % 500), F32(k / 500)) * 0.25 - 10
+    expect is_on_floor(nearest_footing(at, ice_row), ice_row)
+  }
+
+  for at in [vec2(1, 50), vec2(55, 8), vec2(64, 23), vec2(50, 100), vec2(F32.nan(), 50)] {
+    expect not is_on_floor(at, ice_row)
+  }
+}
+
 test "open gravel is footing already" { expect nearest_footing(vec2(40, 50), 16) == vec2(40, 50) }
 
 test "only the foot of the valley starts out fertile" {

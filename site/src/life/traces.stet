@@ -24,6 +24,14 @@ pub Traces is Json
 
 pub fn Traces.new() -> Traces { Traces { wear: List.filled(grid.plot_count, 0) } }
 
+pub fn Traces.is_sound(self) -> Bool {
+  for index, tree in @trees {
+    if not (0 <= tree.growth <= 1 and suits_tree(tree.at, @trees[..index])) { return false }
+  }
+
+  @wear.size == grid.plot_count and @wear.all(worn => 0 <= worn <= 1)
+}
+
 pub fn Traces.tread(edit self, at: Vec2) {
   edit worn = @wear[terrain.spot_under(at).index()]
   worn += (1 - worn) * wear_per_step
@@ -47,11 +55,13 @@ pub fn Traces.pass_second(edit self, ground: Pasture, second: Int) {
 }
 
 fn Traces.can_sprout(self, at: Vec2, ground: Pasture) -> Bool {
-  spot = terrain.spot_under(at)
-  terrain.richness(spot) == 0
-    and ground.ledger.at(spot).plants > nutrients.roots * 2
+  ground.ledger.at(terrain.spot_under(at)).plants > nutrients.roots * 2 and suits_tree(at, @trees)
+}
+
+fn suits_tree(at: Vec2, others: [Tree]) -> Bool {
+  terrain.richness(terrain.spot_under(at)) == 0
     and terrain.from_water(at) > 1
     and terrain.past_edge(at) < 0
     and at.y > 19
-    and @trees.all(tree => (tree.at - at).length() >= tree_spacing)
+    and others.all(tree => (tree.at - at).length() >= tree_spacing)
 }

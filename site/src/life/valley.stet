@@ -131,7 +131,9 @@ fn Valley.add_llama(edit self, herd: HerdId, near: Vec2, growth: F32) {
   @llamas.push(Llama(@pasture.add_animal(), herd, at, growth))
 }
 
-pub fn Valley.seconds(self) -> F32 { F32(@ticks) / F32(ticks_per_second) }
+pub fn Valley.seconds(self) -> F32 { seconds_at(@ticks) }
+
+fn seconds_at(ticks: Int) -> F32 { F32(ticks) / F32(ticks_per_second) }
 
 // The whole seconds since the viewer first saw it.
 pub fn Valley.age(self) -> Int { age_at(@ticks) }
@@ -142,8 +144,10 @@ fn age_at(ticks: Int) -> Int { (ticks - opening_ticks) / ticks_per_second }
 
 pub fn Valley.is_won(self) -> Bool { @won_at is not none }
 
-pub fn Valley.ice_row(self) -> F32 {
-  first_ice_row + (last_ice_row - first_ice_row) * min(@seconds() / retreat_seconds, 1)
+pub fn Valley.ice_row(self) -> F32 { ice_row_at(@ticks) }
+
+fn ice_row_at(ticks: Int) -> F32 {
+  first_ice_row + (last_ice_row - first_ice_row) * min(seconds_at(ticks) / retreat_seconds, 1)
 }
 
 pub fn Valley.outlook(self, id: HerdId) -> Outlook {
@@ -257,4 +261,53 @@ fn Valley.maybe_give_birth(edit self) {
   if @llamas.size == most_llamas or born >= @chain.rings / rings_per_cria { return }
   mother = @llamas[born]
   @add_llama(mother.herd, mother.at, 0)
+}
+
+// ## A valley from outside
+
+// This is some three thousand years, and leaves the clock far from overflowing.
+const most_ticks = 1_000_000_000_000
+
+// Reading a valley tests each `where` and claim of its types. These are the rules that the claims
+// leave out, which a valley that has only ever been played keeps too.
+pub fn Valley.is_sound(self) -> Bool {
+  if not (opening_ticks <= @ticks <= most_ticks) { return false }
+  (second, ice_row) = (@ticks / ticks_per_second, @ice_row())
+  @has_sound_ground()
+    and @chain.was_found_in(@pasture, ice_row_at(second * ticks_per_second))
+    and @has_sound_win()
+    and @has_sound_births()
+    and @llamas.all(animal => animal.herd == animal.id % herd_count and animal.is_sound(ice_row))
+    and @herds.all(family => family.is_sound(ice_row, second))
+    and @licks.all.all(lick => terrain.is_on_floor(lick.at, ice_row))
+    and @traces.is_sound()
+}
+
+fn Valley.has_sound_ground(self) -> Bool {
+  spots = @pasture.piles.all.map(pile => pile.spot)
+  if not spots.all(spot => terrain.is_on_floor(terrain.center_of(spot), @ice_row())) {
+    return false
+  }
+
+  for index, plot in @pasture.ledger.plots {
+    if nutrients.in_plot(plot) == 0 { continue }
+    spot = Spot.from_index(index)
+    if plot.plants > nutrients.lush or (plot.dung > 0 and not spots.has(spot)) { return false }
+    is_by_pile = spots.any(pile => max((pile.x - spot.x).abs(), (pile.y - spot.y).abs()) <= 10)
+    if not is_by_pile and terrain.richness(spot) == 0 { return false }
+  }
+
+  true
+}
+
+// Gardens never shrink, so they still reach to where the ice was at the win.
+fn Valley.has_sound_win(self) -> Bool {
+  won_at = @won_at else return true
+  opening_ticks < won_at <= @ticks and Chain.of(@pasture, ice_row_at(won_at)).has_reached_ice()
+}
+
+fn Valley.has_sound_births(self) -> Bool {
+  born = @llamas.size - herd_count * first_herd_size
+  0 <= born <= @chain.rings / rings_per_cria
+    and born <= @ticks / (seconds_between_births * ticks_per_second)
 }

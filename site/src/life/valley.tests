@@ -71,6 +71,7 @@ pub fn run_watched(edit valley: Valley, seconds: Int) -> Int {
     }
 
     expect valley.pasture.piles.all == model
+    expect valley.ticks < opening_ticks or valley.ticks % 37 != 0 or valley.is_sound()
   }
 
   expect plain_total(valley) == 600_000
@@ -376,6 +377,7 @@ data Famine { on_end: [Int; herd_count] = [0; 3], in_all: [Int; herd_count] = [0
 // Runs the valley for a second, by the end of which no herd may have starved for ten minutes.
 fn Famine.watch_second(edit self, edit valley: Valley) {
   run(edit valley, 1)
+  expect valley.age() < 0 or valley.age() % 60 != 0 or valley.is_sound()
   for id in 0..herd_count {
     members = valley.llamas.filter(animal => animal.herd == id)
     if members.sum(animal => valley.pasture.hunger(animal.id)) > 80 * members.size {
@@ -524,6 +526,10 @@ test "with rings to spare, crias still come three minutes apart, and to each her
 // The valley then has one second to notice.
 pub fn grow_garden(edit valley: Valley, pile: Spot, radius: F32) {
   expect valley.pasture.relieve(0, 0, pile)
+  take_root(edit valley, pile, radius)
+}
+
+fn take_root(edit valley: Valley, pile: Spot, radius: F32) {
   spots = all_spots()
   for spot in spots {
     paces = (terrain.center_of(spot) - terrain.center_of(pile)).length()
@@ -616,4 +622,14 @@ test "each number begins in its own way, and the same way every time" {
   valley = Valley.opening(number)
   expect valley.age() == 0 and valley.chain.rings >= 1 and not valley.is_won()
   expect are_alike(valley, Valley.opening(number)) and valley.llamas != Valley.opening(92).llamas
+}
+
+test "a valley is sound in the moment before its chain counts a pile that's started in the green" {
+  var valley = Valley.opening(92)
+  spot = Spot { x: 40, y: 40 }
+  take_root(edit valley, spot, 4)
+  for _ in 0..5 { valley.tick() }
+  expect valley.pasture.relieve(0, 0, spot)
+  expect valley.chain.rings == 2 and Chain.of(valley.pasture, valley.ice_row()).rings == 3
+  expect valley.is_sound()
 }

@@ -35,6 +35,7 @@ pub data Pile { spot: Spot, smell: Smell = 0, scents: [Scent; herd_count] = [0; 
 
 pub type Piles { pub readonly all: List<Pile> }
   // No pile is ever started on the doorstep of another.
+  // allow(slow-guard): under a hundred fit, and a reader stops at the first that doesn't.
   claim every later in 0..@all.size {
     every earlier in 0..later { not @all[earlier].spot.is_within(12, @all[later].spot) }
   }
