@@ -21,6 +21,7 @@ canvas { position: fixed; inset: 0; width: 100%; height: 100%; touch-action: non
 .almanac h1 { margin: 0; font-size: 1.2rem; font-weight: 400; }
 .almanac p { margin: 0; font-size: 0.85rem; line-height: 1.35; }
 .almanac .total { font-size: 0.72rem; color: #cfd3dc; }
+.almanac .unkept { color: #ffc46b; }
 
 .in-soil { --store: #b98f63; }
 .in-plants { --store: #8fcf5a; }

@@ -6,7 +6,6 @@ import ./session
 import ./toolbar { herd_name }
 
 live totals = session.world.pasture.ledger.totals()
-live llama_count = session.world.llamas.size
 live is_won = session.world.is_won()
 
 fn progress(reached: Chain, has_won: Bool) -> Text {
@@ -31,19 +30,18 @@ fn progress(reached: Chain, has_won: Bool) -> Text {
 }
 
 task announce_birth {
-  restart on @llama_count
+  restart on session.newborn
 
-  newest = session.world.llamas.last() else return
-  if newest.growth < 1 {
-    toasts.show(
-      "The new grass has brought a cria. {newest.name()} is born to the {herd_name(newest.herd)} herd."
-    )
-  }
+  id = session.newborn else return
+  cria = session.world.llamas[id]
+  toasts.show(
+    "The new grass has brought a cria. {cria.name()} is born to the {herd_name(cria.herd)} herd."
+  )
 }
 
-// A win is never taken back, so this runs once.
+// A win is never taken back, so this runs once for each valley.
 task celebrate {
-  run while @is_won
+  run while session.has_just_won
 
   toasts.show(
     "The gardens have reached the ice! There's a whole valley left to green.",
@@ -88,5 +86,8 @@ pub view Almanac() {
       }
     </dl>
     <p class="total">"{Store.all.sum(amount_in).with_commas()} nutrients in all"</p>
+    if session.is_unkept {
+      <p class="unkept" role="alert">"This valley isn't being kept."</p>
+    }
   </header>
 }

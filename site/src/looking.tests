@@ -8,12 +8,17 @@ const width = 800
 const height = 500
 
 // Drawing in software is slow, so the tab only draws when it's asked to `look`.
-pub fn open_valley(is_paused: Bool = false) -> BrowserTab {
-  tab = open_blank_tab()
+pub fn blank_tab(browser: Str = "tab") -> BrowserTab {
+  tab = open_blank_tab(browser: browser)
   tab.add_gpu()
   tab.resize(width, height)
   tab.set_frame_rate(4)
   tab.set_gpu_drawing(false)
+  tab
+}
+
+pub fn open_valley(is_paused: Bool = false) -> BrowserTab {
+  tab = blank_tab()
   tab.visit("/")
   if is_paused { tab.press("p") }
   look(tab)

@@ -2,34 +2,86 @@
 // the GPU, so it outlasts one that's lost.
 import shading { Vec2 }
 import ./life/terrain
-import ./life/valley { Valley, ticks_per_second }
+import ./life/valley { ticks_per_second }
 import ./picture/marks { Attention }
 import ./picture/perspective
 import ./rules/piles { HerdId }
+import ./shelf { Loan, Standing }
+import ./snapshot { Snapshot }
 import ./target { Target }
 
-pub var world = Valley.opening(92)
+var arrival = Loan.on_arrival()
+
+pub var world = @arrival.snapshot.valley
+var number = @arrival.snapshot.number
+
+// ## Keeping
+
+// A timer can be late, so this is well under the ten seconds that are promised.
+const time_between_keeps = 5s
+
+var hold = @arrival.hold
+pub var standing = Standing.placeless
+pub live is_unkept = @standing is :refused | :placeless
+
+pub fn snapshot() -> Snapshot {
+  Snapshot { number: @number, is_paused: @is_paused, between_ticks: @between_ticks, valley: @world }
+}
+
+fn keep() {
+  now = snapshot()
+  if edit @hold is some(held) {
+    @standing = held.keep(now)
+
+    // A tab that's left in the background doesn't count as the last to have a valley open.
+    if @standing == :kept and Window.is_visible() { shelf.note_last_open(held.place) }
+  }
+}
+
+task keep_regularly {
+  loop {
+    keep()
+    await sleep(time_between_keeps)
+  }
+}
 
 // ## Time
 
 pub const fast_forward = 5
 
-pub var is_paused = false
+pub var is_paused = @arrival.snapshot.is_paused
 pub var is_fast = false
 
 // How far time has gone from the last tick toward the next, from 0 to 1.
-pub var between_ticks = 0.0
+pub var between_ticks = @arrival.snapshot.between_ticks
 
-pub fn toggle_pause() { @is_paused = not @is_paused }
+// These are news, since they've happened while the valley has been open.
+pub var newborn: Size? = none
+pub var has_just_won = false
 
-pub fn toggle_speed() { (@is_fast, @is_paused) = (not @is_fast, false) }
+pub fn toggle_pause() {
+  @is_paused = not @is_paused
+  keep()
+}
+
+pub fn toggle_speed() {
+  @is_fast = not @is_fast
+  if @is_paused { toggle_pause() }
+}
 
 pub fn advance(seconds: F64) {
   if @is_paused { return }
+  (llama_count, was_won) = (@world.llamas.size, @world.is_won())
   @between_ticks += seconds * F64(ticks_per_second * (if @is_fast { fast_forward } else { 1 }))
   while @between_ticks >= 1.0 {
     @world.tick()
     @between_ticks -= 1.0
+  }
+
+  if @world.llamas.size > llama_count { @newborn = llama_count }
+  if @world.is_won() and not was_won {
+    @has_just_won = true
+    keep()
   }
 }
 
@@ -58,12 +110,16 @@ pub fn hover(point: Vec2?) { @hovered = point }
 pub fn tap(point: Vec2) {
   match Target.under(point, @world, F32(@between_ticks)) {
     :llama(id) => (@watched, @herd_in_hand) = (id, @world.llamas[id].herd)
-    :ground(at) => if @herd_in_hand is some(herd) {
-      @world.lead(herd, at)
-      @herd_in_hand = none
-    } else {
-      @world.toggle_lick(at)
-      @has_put_down_salt = true
+    :ground(at) => {
+      if @herd_in_hand is some(herd) {
+        @world.lead(herd, at)
+        @herd_in_hand = none
+      } else {
+        @world.toggle_lick(at)
+        @has_put_down_salt = true
+      }
+
+      keep()
     }
   }
 }

@@ -579,15 +579,21 @@ test "a valley's age counts from when it's first shown, and is rounded down" {
   expect ages == List.filled(10, 0) + List.filled(10, 1) + [2]
 }
 
-// A patient viewer has played until the second in which the chain reached the ice.
-pub fn just_won() -> Valley {
-  var valley = Valley.opening(92)
-  while not valley.chain.has_reached_ice() {
+// A patient viewer has played until the chain is a second from reaching the ice.
+pub fn about_to_win(number: Number) -> Valley {
+  var valley = Valley.opening(number)
+  loop {
     expect valley.age() < 3600 and valley.age_at_win() is none
     if valley.age() % 10 == 0 { coax(edit valley) }
+    before = copy valley
     run(edit valley, 1)
+    if valley.chain.has_reached_ice() { return before }
   }
+}
 
+pub fn just_won() -> Valley {
+  var valley = about_to_win(92)
+  run(edit valley, 1)
   valley
 }
 

@@ -1,0 +1,53 @@
+// Helpers for the tests of what the page keeps.
+import json
+import test_tabs { BrowserTab, css, wait }
+import ./looking { blank_tab, look }
+import ./shelf { Kept }
+import ./snapshot { Snapshot }
+
+pub const unkept = "This valley isn't being kept."
+
+pub fn stored_text(tab: BrowserTab, place: Int) -> Text? { tab.stored(:local, "valley/{place}") }
+
+pub fn kept_at(tab: BrowserTab, place: Int) -> Snapshot {
+  json.decode<Kept>(stored_text(tab, place) else panic("place {place} is empty")).snapshot
+}
+
+// Opens the page in a browser that has these on its shelf, with the first as the last one open.
+pub fn open_with(snapshots: [Snapshot]) -> BrowserTab {
+  tab = blank_tab()
+  for place, snapshot in snapshots {
+    kept = Kept { id: "valley {place}", opening: "yesterday", snapshot }
+    tab.store(:local, "valley/{place}", json.encode(kept))
+  }
+
+  tab.store(:local, "last-open", "0")
+  tab.visit("/")
+  look(tab)
+  tab
+}
+
+pub fn is_paused(tab: BrowserTab) -> Bool { tab.attribute("Pause", "aria-pressed") == "true" }
+
+pub fn figures(tab: BrowserTab) -> List<Text> { tab.texts(css(".stores div")) }
+
+// Plays the valley that's open in this place until it's exactly this many seconds old, and leaves
+// it paused. A frame is 2.5 ticks, or 12.5 at fast forward.
+pub fn play_until(tab: BrowserTab, place: Int, age: Int) {
+  if not is_paused(tab) { tab.press("p") }
+  loop {
+    ticks_left = 1700 + age * 10 - kept_at(tab, place).valley.ticks
+    expect ticks_left >= 0
+    if ticks_left == 0 { return }
+    if ticks_left >= 25 {
+      tab.press("f")
+      wait(500ms * (ticks_left / 25))
+      tab.press("f")
+    } else {
+      tab.press("p")
+      wait(250ms)
+    }
+
+    tab.press("p")
+  }
+}

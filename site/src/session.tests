@@ -1,0 +1,123 @@
+import shading { vec2 }
+import test_tabs { BrowserTab, TestColor, becomes_true, css, wait }
+import ./keeping { figures, is_paused, kept_at, open_with, play_until, stored_text, unkept }
+import ./life/valley { Valley, about_to_win, are_alike }
+import ./looking { blank_tab, look, open_valley, tap_ground }
+import ./snapshot { busy_snapshot }
+
+with test_tabs
+
+pub const figures_at_ten_minutes: List<Text> = [
+  "Soil 400,285", "Plants 173,654", "Llamas 23,430", "Dung 2,631",
+]
+
+test "a valley that's paused and reloaded at five minutes has the same figures at ten" {
+  set_time_limit(10m)
+  tab = open_valley()
+  play_until(tab, 0, 300)
+  tab.reload()
+  wait(20s)
+  expect is_paused(tab) and kept_at(tab, 0).valley.age() == 300
+
+  play_until(tab, 0, 600)
+  expect figures(tab) == figures_at_ten_minutes
+}
+
+test "the valley is kept at once when it's opened, tapped or paused, and else within ten seconds" {
+  set_time_limit(10m)
+  tab = open_valley()
+  expect kept_at(tab, 0).number == 92 and are_alike(kept_at(tab, 0).valley, Valley.opening(92))
+  expect stored_text(tab, 1) is none and stored_text(tab, 2) is none
+
+  for count in [2, 1] {
+    tap_ground(tab, vec2(36, 50))
+    expect kept_at(tab, 0).valley.licks.all.size == count
+  }
+
+  tab.press("3")
+  tap_ground(tab, vec2(36, 50))
+  expect kept_at(tab, 0).valley.herds[2].plan == :led
+
+  for key in ["p", "p", "p", "f"] {
+    tab.press(key)
+    expect kept_at(tab, 0).is_paused == is_paused(tab)
+  }
+
+  tab.press("f")
+  for second in 1..=30 {
+    wait(1s)
+    expect kept_at(tab, 0).valley.age() > second - 10
+  }
+
+  // The cria that was born meanwhile isn't announced again.
+  tab.reload()
+  wait(1s)
+  expect kept_at(tab, 0).valley.llamas.size == 22
+  expect not is_paused(tab) and tab.count(css(".toast")) == 0
+}
+
+pub fn picture(tab: BrowserTab) -> List<TestColor> {
+  tab.point_at(css("canvas"), 700.0, 100.0)
+  look(tab)
+  List.filled_by(
+    120,
+    k => tab.color_at(css("canvas"), 200.0 + F64(k % 12) * 35.0, 230.0 + F64(k / 12) * 22.0),
+  )
+}
+
+test "a day later a paused valley looks the same, and goes on like a twin that was never left" {
+  set_time_limit(10m)
+  tab = open_with([busy_snapshot()])
+  tap_ground(tab, vec2(70, 50))
+  tab.press("3")
+  tap_ground(tab, vec2(70, 40))
+  tab.press("p")
+  wait(750ms)
+  tab.press("p")
+  var twin = kept_at(tab, 0).valley
+  before = picture(tab)
+
+  tab.close()
+  wait(24h)
+  next_day = blank_tab()
+  next_day.visit("/")
+  expect picture(next_day) == before
+  expect is_paused(next_day) and next_day.has_text(css(".tool.blue"), "on its way")
+  expect are_alike(kept_at(next_day, 0).valley, twin)
+
+  play_until(next_day, 0, twin.age() + 600)
+  later = kept_at(next_day, 0).valley
+  while twin.ticks < later.ticks { twin.tick() }
+  expect are_alike(later, twin)
+}
+
+pub fn cheers(tab: BrowserTab) -> Int {
+  tab.texts(css(".toast")).count(toast => toast.contains("The gardens have reached the ice!"))
+}
+
+test "a win is kept at once, and isn't cheered again after a reload" {
+  set_time_limit(10m)
+  tab = open_with([Snapshot { ..Snapshot.begin(92), valley: about_to_win(92) }])
+  expect becomes_true(2s, () => cheers(tab) == 1)
+  tab.reload()
+  expect tab.has_text(css(".progress"), "The chain has reached the ice.")
+  wait(2s)
+  expect tab.count(css(".toast")) == 0
+}
+
+test "while storage refuses writes the almanac says so, and the last copy stays as it was" {
+  set_time_limit(10m)
+  tab = open_valley()
+  play_until(tab, 0, 300)
+  tab.press("p")
+  before = stored_text(tab, 0)
+  tab.set_storage_full(true)
+  expect not tab.is_visible(unkept)
+  expect becomes_true(10s, () => tab.is_visible(unkept))
+  wait(20s)
+  expect tab.is_visible(unkept) and stored_text(tab, 0) == before
+
+  tab.set_storage_full(false)
+  expect becomes_true(10s, () => not tab.is_visible(unkept))
+  expect kept_at(tab, 0).valley.age() > 320
+}
