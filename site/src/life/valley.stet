@@ -102,22 +102,10 @@ pub fn Valley.new(seed: Int) -> Valley {
 pub const last_number = 9999
 pub type Number = Int where 1 <= it <= last_number
 
-// The valley as the viewer first sees it, with a ring to show the way. The few numbers whose own
-// luck leaves no ring try again, with seeds that are no other number's.
+// The valley as the viewer first sees it. Somebody left a lick out a while ago, so that there's a
+// garden to show the way. slow/every_number.stet checks that there is, whatever the number.
 pub fn Valley.opening(number: Number) -> Valley {
-  claim result.chain.rings >= 1 and not result.is_won() and result.ticks == 1700
-
-  var seed: Int = number
-  loop {
-    valley = Valley.after_first_lick(seed)
-    if valley.chain.rings >= 1 and not valley.is_won() { return valley }
-    seed += last_number
-  }
-}
-
-// Somebody left a lick out a while ago.
-fn Valley.after_first_lick(seed: Int) -> Valley {
-  var valley = Valley.new(seed)
+  var valley = Valley.new(number)
   valley.toggle_lick(vec2(44, 74))
   for _ in 0..opening_ticks { valley.tick() }
   valley
