@@ -47,10 +47,21 @@ canvas { position: fixed; inset: 0; width: 100%; height: 100%; touch-action: non
 .help ul { padding-left: 1.2rem; }
 .help dl { display: grid; grid-template-columns: 1fr 1fr; gap: 0.2rem 2rem; }
 
+/* The shelf */
+.shelf { width: 34rem; }
+.shelf h2 { outline: none; }
+.shelf ol { display: grid; gap: 0.5rem; margin-block: 0.5rem; padding: 0; list-style: none; }
+.shelf .row { --gap: 0.4rem; }
+.shelf input { width: 4.6rem; }
+.place { display: grid; gap: 0.4rem; margin-block-end: 0; padding: 0.7rem 0.85rem; border: 1px solid rgb(255 255 255 / 0.16); border-radius: var(--radius); }
+.place.current { border-color: #8fcf5a; }
+.place p { margin: 0; }
+
 /* The toolbar */
 .controls { position: fixed; inset: auto 0.5rem 0.5rem; display: grid; justify-items: center; gap: 0.3rem; pointer-events: none; }
 .hint { margin: 0; padding: 0.1rem 0.7rem; border-radius: 1rem; text-align: center; font-size: 0.85rem; color: white; background: rgb(22 27 38 / 0.6); }
 .toolbar { display: flex; flex-wrap: wrap; justify-content: center; align-items: center; gap: 0.25rem; padding: 0.3rem; pointer-events: auto; }
+.toolbar .valleys { padding-inline: 0.35rem; }
 .toolbar .icon[aria-pressed=true] { color: #1c222e; background: #f4f1e8; }
 
 .salt { --yarn: #ffc0cd; }
@@ -71,6 +82,10 @@ canvas { position: fixed; inset: 0; width: 100%; height: 100%; touch-action: non
   .hint { position: fixed; top: 0.7rem; left: 50%; translate: -50%; font-size: 0.95rem; }
 }
 
+@media (max-width: 42rem) {
+  .tool { width: 6rem; }
+}
+
 @media (max-width: 40rem) {
   .corner { right: 0.6rem; width: auto; }
   .tool { width: calc(25% - 0.2rem); padding-inline: 0.4rem; }
@@ -79,5 +94,5 @@ canvas { position: fixed; inset: 0; width: 100%; height: 100%; touch-action: non
 /* A small phone that's held sideways has no height to spare for a second row. */
 @media (max-width: 40rem) and (max-height: 30rem) and (orientation: landscape) {
   .corner { right: auto; width: 17.5rem; }
-  .tool { width: 5.2rem; }
+  .tool { width: 5rem; }
 }

@@ -1,4 +1,5 @@
 // The page: the picture, with its panels over it.
+import widgets/dialog
 import widgets/shortcuts
 import widgets/toasts
 import widgets/tooltips
@@ -10,6 +11,7 @@ import ./rules/pasture { Pasture }
 import ./session
 import ./stage { Stage }
 import ./toolbar { Toolbar }
+import ./valleys { Shelf }
 
 // Only a llama eats or leaves dung, so what's claimed of llamas covers every bite and dropping.
 claim never uses Pasture.graze except [Llama.tick]
@@ -34,7 +36,9 @@ view Page() {
         if session.watched is some(id) { <Portrait id={id}/> }
       </div>
       <Toolbar/>
+      if session.shows_shelf { <Shelf/> }
     }
+    <dialog.ConfirmDialog/>
     <toasts.ToastList/>
     <tooltips.Tooltips/>
   </main>

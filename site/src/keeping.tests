@@ -51,3 +51,20 @@ pub fn play_until(tab: BrowserTab, place: Int, age: Int) {
     tab.press("p")
   }
 }
+
+// ## The shelf, which has to be showing
+
+pub fn lines(tab: BrowserTab) -> List<Text> { tab.texts(css(".shelf li .line")) }
+
+pub fn within(place: Int, selector: Str) -> Text { ".shelf li:nth-child({place + 1}) {selector}" }
+
+pub fn offers(tab: BrowserTab, place: Int) -> List<Text> { tab.texts(css(within(place, "button"))) }
+
+pub fn choose(tab: BrowserTab, place: Int, offer: Str) {
+  tab.click(css(within(place, "button"), text: offer))
+}
+
+pub fn begin_valley(tab: BrowserTab, place: Int, typed: Str) {
+  tab.type(css(within(place, "form input")), typed)
+  choose(tab, place, "Begin a valley")
+}

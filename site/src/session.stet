@@ -6,14 +6,14 @@ import ./life/valley { ticks_per_second }
 import ./picture/marks { Attention }
 import ./picture/perspective
 import ./rules/piles { HerdId }
-import ./shelf { Loan, Standing }
+import ./shelf { Loan, Place, Standing }
 import ./snapshot { Snapshot }
 import ./target { Target }
 
 var arrival = Loan.on_arrival()
 
 pub var world = @arrival.snapshot.valley
-var number = @arrival.snapshot.number
+pub var number = @arrival.snapshot.number
 
 // ## Keeping
 
@@ -24,11 +24,14 @@ var hold = @arrival.hold
 pub var standing = Standing.placeless
 pub live is_unkept = @standing is :refused | :placeless
 
+// Where the open valley is on the shelf.
+pub live place: Place? = if @standing == :placeless { none } else { @hold?.place }
+
 pub fn snapshot() -> Snapshot {
   Snapshot { number: @number, is_paused: @is_paused, between_ticks: @between_ticks, valley: @world }
 }
 
-fn keep() {
+pub fn keep() {
   now = snapshot()
   if edit @hold is some(held) {
     @standing = held.keep(now)
@@ -43,6 +46,31 @@ task keep_regularly {
     keep()
     await sleep(time_between_keeps)
   }
+}
+
+// ## Changing valleys
+
+pub var shows_shelf = @arrival.hold is none
+
+// How many times the valley has been changed.
+pub var openings = 0
+
+pub fn show_shelf() {
+  keep()
+  @shows_shelf = true
+}
+
+pub fn hide_shelf() { @shows_shelf = false }
+
+pub fn open(take loan: Loan) {
+  saved = loan.snapshot
+  (@world, @number) = (saved.valley, saved.number)
+  (@is_paused, @between_ticks) = (saved.is_paused, saved.between_ticks)
+  (@hold, @standing) = (loan.hold, :placeless)
+  (@newborn, @has_just_won, @shows_shelf) = (none, false, false)
+  @openings += 1
+  let_go()
+  keep()
 }
 
 // ## Time
@@ -70,7 +98,7 @@ pub fn toggle_speed() {
 }
 
 pub fn advance(seconds: F64) {
-  if @is_paused { return }
+  if @is_paused or @shows_shelf { return }
   (llama_count, was_won) = (@world.llamas.size, @world.is_won())
   @between_ticks += seconds * F64(ticks_per_second * (if @is_fast { fast_forward } else { 1 }))
   while @between_ticks >= 1.0 {

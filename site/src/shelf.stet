@@ -36,6 +36,16 @@ fn decode(text: Str) -> Kept? {
 
 pub fn Contents.is_empty(self) -> Bool { @text is none }
 
+// Reads the place again. Returns none unless it has the same valley, which may have been played
+// since, or the same text that can't be read.
+pub fn Contents.again(self) -> Contents? {
+  now = Contents.of(@place)
+  if now.text == @text or (@kept is some(kept) and now.kept?.id == kept.id) { now } else { none }
+}
+
+// Returns false if the browser refuses.
+pub fn Contents.remove(self) -> Bool { Storage.set(:local, key_of(@place), none) }
+
 // ## A tab's hold on its valley
 
 // A valley is `refused` while storage won't take it. It's `placeless` if it never had a place, or

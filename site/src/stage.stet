@@ -34,6 +34,7 @@ task find_gpu {
 
 task play {
   run while @has_gpu == true and @screen is some(canvas)
+  restart on session.openings  // A scene only follows one valley.
 
   var picture = Scene(), last_frame = await Window.next_frame()
   loop {

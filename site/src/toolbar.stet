@@ -21,7 +21,7 @@ table describe(plan: Plan) -> Str {
   :staying => "settled"
 }
 
-pub type Order = take_salt | take_herd(HerdId) | pause | speed | smell | help
+pub type Order = take_salt | take_herd(HerdId) | pause | speed | smell | shelf | help
 
 pub const commands: List<Command<Order>> = [
   Command { id: :take_salt, label: "Take the salt", keys: "s" },
@@ -31,6 +31,7 @@ pub const commands: List<Command<Order>> = [
   Command { id: :pause, label: "Pause", keys: "p" },
   Command { id: :speed, label: "Fast forward", keys: "f" },
   Command { id: :smell, label: "Show the smell", keys: "m" },
+  Command { id: :shelf, label: "Valleys", keys: "v" },
   Command { id: :help, label: "How the valley works", keys: "?" },
 ]
 
@@ -43,6 +44,7 @@ pub fn obey(order: Order) {
     :pause => session.toggle_pause()
     :speed => session.toggle_speed()
     :smell => session.toggle_smell()
+    :shelf => session.show_shelf()
     :help => @is_helping = not @is_helping
   }
 }
@@ -87,6 +89,7 @@ pub view Toolbar() {
         order={:speed}
       />
       <Switch label="Show the smell" icon={icons.wind} is_on={session.shows_smell} order={:smell}/>
+      <button class="ghost valleys" aria-haspopup="dialog" on.click={obey(:shelf)}>"Valleys"</button>
       <Switch
         label="How the valley works"
         icon={icons.circle_question_mark}
