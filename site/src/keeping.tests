@@ -68,3 +68,8 @@ pub fn begin_valley(tab: BrowserTab, place: Int, typed: Str) {
   tab.type(css(within(place, "form input")), typed)
   choose(tab, place, "Begin a valley")
 }
+
+pub fn open_file(tab: BrowserTab, place: Int, name: Str, contents: [u8]) {
+  tab.add_file(name, "application/json", contents)
+  tab.type(css(within(place, "input[type=file]")), name)
+}

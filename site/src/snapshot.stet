@@ -2,6 +2,9 @@
 import json { Json }
 import ./life/valley { Number, Valley }
 
+// No valley's text comes to a quarter of this, so a larger file is refused unread.
+pub const most_bytes = 2_000_000
+
 // `between_ticks` is how far time had gone from the last tick toward the next.
 pub data Snapshot { number: Number, is_paused: Bool, between_ticks: F64, valley: Valley }
 pub Snapshot is Json { is_saved = true }

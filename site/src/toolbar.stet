@@ -89,7 +89,9 @@ pub view Toolbar() {
         order={:speed}
       />
       <Switch label="Show the smell" icon={icons.wind} is_on={session.shows_smell} order={:smell}/>
-      <button class="ghost valleys" aria-haspopup="dialog" on.click={obey(:shelf)}>"Valleys"</button>
+      <button class="ghost valleys" aria-haspopup="dialog" on.click={obey(:shelf)}>
+        "Valleys"
+      </button>
       <Switch
         label="How the valley works"
         icon={icons.circle_question_mark}

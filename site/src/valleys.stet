@@ -1,5 +1,7 @@
-// The dialog that shows the shelf, where valleys are begun, opened and deleted.
+// The dialog that shows the shelf, where valleys are begun, opened, saved and deleted.
+import browser
 import storage
+import uploads
 import widgets/dialog
 import ./life/valley { Number, Valley, last_number }
 import ./session
@@ -72,6 +74,22 @@ action begin(place: Place, typed: Text) {
   await put(place, Snapshot.begin(number))
 }
 
+fn read_file(file: File) -> Snapshot? {
+  if Files.size(file) > snapshot.most_bytes { return none }
+  Snapshot.read(try await Files.read_text(file))
+}
+
+action open_file(place: Place, file: File) {
+  skip if running
+
+  found = await read_file(file) else return complain(place, "That file isn't a valley.")
+  await put(place, found)
+}
+
+fn save_file(saved: Snapshot) {
+  Files.download(Files.from_bytes("valley-{saved.number}.json", "application/json", saved.text()))
+}
+
 action delete(take listed: Contents) {
   skip if running
 
@@ -138,14 +156,16 @@ view OpenValley() {
   </small>
   <div class="row">
     <button on.click={session.hide_shelf()}>"Open"</button>
+    <button on.click={save_file(session.snapshot())}>"Save to a file"</button>
   </div>
 }
 
 view ShelvedValley(contents: Contents) {
   <p class="line">{line_of(contents)}</p>
   <div class="row">
-    if contents.kept is not none {
+    if contents.kept is some(kept) {
       <button on.click={open(contents)}>"Open"</button>
+      <button on.click={save_file(kept.snapshot)}>"Save to a file"</button>
     }
     <button on.click={delete(contents)}>"Delete"</button>
   </div>
@@ -160,5 +180,8 @@ view EmptyPlace(place: Place) {
       <input aria-label="The new valley's number" inputmode="numeric" value={edit @typed}/>
       <button>"Begin a valley"</button>
     </form>
+    <uploads.FileButton multiple={false} on.files={for file in value { open_file(place, file) }}>
+      "Open a file"
+    </uploads.FileButton>
   </div>
 }

@@ -1,12 +1,13 @@
 import shading { vec2 }
 import test_tabs { BrowserTab, becomes_true, css, role, wait }
 import ./keeping {
-  begin_valley, choose, figures, is_paused, kept_at, lines, offers, open_with, play_until,
-  stored_text, unkept,
+  begin_valley, choose, figures, is_paused, kept_at, lines, offers, open_file, open_with,
+  play_until, stored_text, unkept, within,
 }
 import ./life/valley { about_to_win, are_alike, run }
 import ./looking { blank_tab, open_valley, tap_ground }
 import ./session { cheers, figures_at_ten_minutes, picture }
+import ./snapshot { busy_snapshot, lawless_files }
 
 with test_tabs
 
@@ -40,6 +41,7 @@ test "a first visit has valley 92, which is the same at ten minutes if it was pu
   tab.visit("/")
   tab.click("Valleys")
   expect lines(tab) == [fresh_92, empty, empty]
+  expect offers(tab, 1) == ["Begin a valley", "Open a file"]
 
   // Time stands still while the shelf shows.
   wait(20s)
@@ -99,8 +101,8 @@ test "places are independent, a full shelf takes no more, and Delete asks first"
   tab.press("v")
   fresh_7 = "Valley 7, 0:00:00 old: 3 rings, 21 llamas."
   expect lines(tab)[..2] == [fresh_92, fresh_7] and lines(tab)[2].starts_with("Valley 7, 0:00:20")
-  expect offers(tab, 0) == ["Open", "Delete"] and offers(tab, 1) == offers(tab, 0)
-  expect offers(tab, 2) == ["Open"]
+  expect offers(tab, 0) == ["Open", "Save to a file", "Delete"] and offers(tab, 1) == offers(tab, 0)
+  expect offers(tab, 2) == ["Open", "Save to a file"]
 
   choose(tab, 1, "Delete")
   expect tab.has_text(css("dialog.confirm"), fresh_7)
@@ -212,7 +214,13 @@ test "leaving a valley that isn't being kept asks first, and a new one is kept o
   tab.click("Cancel")
   begin_valley(tab, 2, "5")
   tab.click("Cancel")
+  open_file(tab, 2, "busy.json", busy_snapshot().text())
+  tab.click("Cancel")
   expect tab.texts(css(".current .line")) == [aged] and lines(tab)[2] == empty
+
+  // The file has the valley as it is now, and not as it was last kept.
+  choose(tab, 0, "Save to a file")
+  expect Snapshot.read(tab.downloads()[0].text())?.valley.age() == 2
 
   begin_valley(tab, 2, "5")
   tab.click("Leave it")
@@ -221,4 +229,59 @@ test "leaving a valley that isn't being kept asks first, and a new one is kept o
   expect becomes_true(10s, () => not tab.is_visible(unkept))
   tab.press("v")
   expect lines(tab)[0] == fresh_92 and kept_at(tab, 2).number == 5
+}
+
+test "a valley that's saved at five minutes, and opened in another browser, is the same at ten" {
+  set_time_limit(10m)
+  tab = open_valley()
+  play_until(tab, 0, 300)
+  tab.press("v")
+  choose(tab, 0, "Save to a file")
+
+  // Once it's put away, its file is just the same.
+  begin_valley(tab, 1, "7")
+  tab.press("v")
+  choose(tab, 0, "Save to a file")
+  [file, from_shelf] = tab.downloads() else panic("two were saved")
+  expect file.name == "valley-92.json" and from_shelf == file
+  tab.close()
+
+  other = blank_tab(browser: "other")
+  other.visit("/")
+  other.press("v")
+  open_file(other, 2, file.name, file.body)
+  expect other.count(role(:dialog)) == 0 and other.count(css(".toast")) == 0
+  play_until(other, 2, 600)
+  expect figures(other) == figures_at_ten_minutes
+  other.press("v")
+  expect lines(other) == [fresh_92, empty, "Valley 92, 0:10:00 old: 3 rings, 22 llamas."]
+}
+
+test "a file that's damaged or breaks a rule is refused, and nothing changes" {
+  set_time_limit(10m)
+  tab = open_valley(is_paused: true)
+  tab.press("v")
+  (stored, shown) = (stored_text(tab, 0), figures(tab))
+  good = Snapshot.begin(7).text()
+  photograph: List<u8> =
+    concat([[0xff, 0xd8, 0xff, 0xe0, 0, 16], "JFIF", List.filled(5000, u8(0xa7))])
+  hostile = [
+    "[".repeat(1_900_000),
+    good.replace(`"bellies":[`, `"bellies":[` + "\{},".repeat(600_000)),
+    good.replace(`"between_ticks":0`, `"between_ticks":1e300`),
+    good + " ".repeat(2_000_000),
+  ]
+
+  texts = ["", "{good[..good.size / 2]}"] + lawless_files() + hostile
+  for k, contents in [photograph] + texts.map(text => text.into_bytes()) {
+    // The places take turns, so that each refusal shows afresh.
+    place = 1 + k % 2
+    open_file(tab, place, "bad-{k}.json", contents)
+    expect tab.texts(css(within(place, "[role=alert]"))) == ["That file isn't a valley."]
+    expect lines(tab) == [fresh_92, empty, empty] and figures(tab) == shown
+  }
+
+  expect stored_text(tab, 0) == stored and tab.stored_keys(:local) == ["last-open", "valley/0"]
+  open_file(tab, 1, "good.json", good)
+  expect kept_at(tab, 1).number == 7
 }
