@@ -12,6 +12,8 @@ canvas { position: fixed; inset: 0; width: 100%; height: 100%; touch-action: non
 
 .panel { color: #f4f1e8; background: rgb(22 27 38 / 0.8); border-radius: 14px; backdrop-filter: blur(8px); }
 .notice { position: fixed; top: 40%; left: 50%; translate: -50%; padding: 1rem 1.5rem; }
+.elsewhere { display: grid; justify-items: center; gap: 0.6rem; width: max-content; }
+.elsewhere p { margin: 0; }
 
 .toasts { --toasts-inset: 3rem 0.6rem auto auto; }
 

@@ -35,6 +35,12 @@ view Page() {
         <Almanac/>
         if session.watched is some(id) { <Portrait id={id}/> }
       </div>
+      if session.is_elsewhere {
+        <div class="notice panel elsewhere" role="alert">
+          <p>"This valley is open in another tab."</p>
+          <button class="primary" on.click={session.play_here()}>"Play here"</button>
+        </div>
+      }
       <Toolbar/>
       if session.shows_shelf { <Shelf/> }
     }

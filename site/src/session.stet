@@ -1,6 +1,7 @@
 // The valley that's on the page, its clock, and what the viewer has in hand. It's kept apart from
 // the GPU, so it outlasts one that's lost.
 import shading { Vec2 }
+import storage
 import ./life/terrain
 import ./life/valley { ticks_per_second }
 import ./picture/marks { Attention }
@@ -23,6 +24,7 @@ const time_between_keeps = 5s
 var hold = @arrival.hold
 pub var standing = Standing.placeless
 pub live is_unkept = @standing is :refused | :placeless
+pub live is_elsewhere = @standing == :elsewhere
 
 // Where the open valley is on the shelf.
 pub live place: Place? = if @standing == :placeless { none } else { @hold?.place }
@@ -46,6 +48,13 @@ task keep_regularly {
     keep()
     await sleep(time_between_keeps)
   }
+}
+
+// This only reads, or two tabs would set each other off for ever.
+live other_tabs = storage.watch(shelf.key_prefix, on.outside_change: notice_loss())
+
+fn notice_loss() {
+  if @hold?.loss() is some(lost) { @standing = lost }
 }
 
 // ## Changing valleys
@@ -73,6 +82,10 @@ pub fn open(take loan: Loan) {
   keep()
 }
 
+pub fn play_here() {
+  if @hold?.borrow_back() is some(loan) { open(loan) } else { notice_loss() }
+}
+
 // ## Time
 
 pub const fast_forward = 5
@@ -88,6 +101,7 @@ pub var newborn: Size? = none
 pub var has_just_won = false
 
 pub fn toggle_pause() {
+  if @is_elsewhere { return }
   @is_paused = not @is_paused
   keep()
 }
@@ -98,7 +112,7 @@ pub fn toggle_speed() {
 }
 
 pub fn advance(seconds: F64) {
-  if @is_paused or @shows_shelf { return }
+  if @is_paused or @shows_shelf or @is_elsewhere { return }
   (llama_count, was_won) = (@world.llamas.size, @world.is_won())
   @between_ticks += seconds * F64(ticks_per_second * (if @is_fast { fast_forward } else { 1 }))
   while @between_ticks >= 1.0 {
@@ -136,6 +150,7 @@ pub fn toggle_smell() { @shows_smell = not @shows_smell }
 pub fn hover(point: Vec2?) { @hovered = point }
 
 pub fn tap(point: Vec2) {
+  if @is_elsewhere { return }
   match Target.under(point, @world, F32(@between_ticks)) {
     :llama(id) => (@watched, @herd_in_hand) = (id, @world.llamas[id].herd)
     :ground(at) => {

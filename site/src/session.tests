@@ -1,6 +1,9 @@
 import shading { vec2 }
 import test_tabs { BrowserTab, TestColor, becomes_true, css, wait }
-import ./keeping { figures, is_paused, kept_at, open_with, play_until, stored_text, unkept }
+import ./keeping {
+  begin_valley, choose, figures, is_paused, kept_at, lines, offers, open_with, play_until,
+  stored_text, unkept,
+}
 import ./life/valley { Valley, about_to_win, are_alike }
 import ./looking { blank_tab, look, open_valley, tap_ground }
 import ./snapshot { busy_snapshot }
@@ -120,4 +123,115 @@ test "while storage refuses writes the almanac says so, and the last copy stays 
   tab.set_storage_full(false)
   expect becomes_true(10s, () => not tab.is_visible(unkept))
   expect kept_at(tab, 0).valley.age() > 320
+}
+
+// ## Several tabs
+
+const elsewhere = "This valley is open in another tab."
+
+fn second_tab() -> BrowserTab {
+  tab = blank_tab()
+  tab.visit("/")
+  tab
+}
+
+fn licks_out(tab: BrowserTab) -> Text { tab.texts(css(".salt small"))[0] }
+
+test "a valley plays in the tab that opened it last, and two tabs can play two valleys" {
+  set_time_limit(10m)
+  a = open_valley()
+  b = second_tab()
+  expect a.is_visible(elsewhere) and not b.is_visible(elsewhere) and not a.is_visible(unkept)
+
+  // Neither time nor the viewer changes a valley that has stopped.
+  stopped = figures(a)
+  tap_ground(a, vec2(70, 70))
+  tap_ground(b, vec2(36, 30))
+  wait(1m)
+  expect figures(a) == stopped and figures(b) != stopped and licks_out(a) == "1 of 4 out"
+
+  last_kept = kept_at(a, 0).valley
+  a.click("Play here")
+  expect b.is_visible(elsewhere) and not a.is_visible(elsewhere)
+  expect are_alike(kept_at(a, 0).valley, last_kept) and last_kept.age() >= 50
+  expect licks_out(a) == "{last_kept.licks.all.size} of 4 out"
+    and last_kept.licks.all.any(lick => (lick.at - vec2(36, 30)).length() < 1)
+
+  b.press("v")
+  expect offers(b, 0) == ["Open", "Save to a file"]
+  begin_valley(b, 1, "7")
+  wait(20s)
+  expect kept_at(a, 0).valley.age() >= last_kept.age() + 10 and kept_at(a, 1).valley.age() >= 10
+  for (tab, number) in [(a, 92), (b, 7), (a, 92)] {
+    expect not tab.is_visible(elsewhere) and not tab.is_visible(unkept)
+
+    // A reload stays with the tab's own valley.
+    tab.reload()
+    tab.press("v")
+    expect tab.texts(css(".current .line"))[0].starts_with("Valley {number},")
+    tab.press("escape")
+  }
+}
+
+test "a valley that another tab deletes plays on unkept, and isn't written over what comes next" {
+  set_time_limit(10m)
+  a = open_with([Snapshot.begin(92), Snapshot.begin(7)])
+  b = second_tab()
+  b.press("v")
+  choose(b, 1, "Open")
+  if each(true, false) { a.click("Play here") }
+
+  b.press("v")
+  choose(b, 0, "Delete")
+  b.click("Delete it")
+  expect a.is_visible(unkept) and not a.is_visible(elsewhere)
+  before = figures(a)
+  wait(11s)
+  expect figures(a) != before and stored_text(a, 0) is none
+
+  // Its place goes to a valley with the same number.
+  begin_valley(b, 0, "92")
+  b.press("p")
+  newcomer = stored_text(b, 0)
+  tap_ground(a, vec2(36, 30))
+  wait(11s)
+  expect a.is_visible(unkept) and stored_text(a, 0) == newcomer and not b.is_visible(elsewhere)
+
+  a.press("v")
+  a.click(css(".current button", text: "Save to a file"))
+  expect Snapshot.read(a.downloads()[0].text())?.valley.age() == 22
+}
+
+test "a question that waits while another tab changes the place does the newcomer no harm" {
+  set_time_limit(10m)
+  a = open_with([Snapshot.begin(92), Snapshot.begin(7), Snapshot.begin(5)])
+  (five, seven) = (stored_text(a, 2), stored_text(a, 1))
+  a.press("v")
+  choose(a, 1, "Delete")
+  a.store(:local, "valley/1", five)
+  a.click("Delete it")
+  expect stored_text(a, 1) == five and a.is_visible("Another tab has just changed this place.")
+
+  a.store(:local, "valley/2", none)
+  a.store(:local, "valley/0", none)
+  begin_valley(a, 2, "1")
+  a.store(:local, "valley/2", seven)
+  a.click("Leave it")
+  expect stored_text(a, 2) == seven and lines(a)[2].starts_with("Valley 7,")
+}
+
+test "a new tab opens the valley that was played last, and not one left in the background" {
+  set_time_limit(10m)
+  a = open_with([Snapshot.begin(92), Snapshot.begin(7)])
+  b = second_tab()
+  b.press("v")
+  choose(b, 1, "Open")
+  a.click("Play here")
+  a.hide()
+  wait(12s)
+  b.close()
+  wait(12s)
+  c = second_tab()
+  c.press("v")
+  expect c.texts(css(".current .line"))[0].starts_with("Valley 7,")
 }

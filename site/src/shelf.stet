@@ -85,6 +85,12 @@ pub fn Contents.borrow(take self) -> Loan? {
   Loan { snapshot, hold: Hold { place, id, opening: page.uuid(), seen: text } }
 }
 
+// The valley as another tab last kept it, if it's still there.
+pub fn Hold.borrow_back(self) -> Loan? {
+  now = Contents.of(@place)
+  if now.kept?.id == @id { now.borrow() } else { none }
+}
+
 // The valley is only put in the place when it's first kept, and only if that's still empty.
 pub fn Loan.of_new(place: Place, take snapshot: Snapshot) -> Loan {
   Loan { snapshot, hold: Hold { place, id: page.uuid(), opening: page.uuid(), seen: none } }

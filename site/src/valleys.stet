@@ -132,7 +132,7 @@ pub view Shelf() {
       for contents in @places key contents.place {
         is_current = session.place == contents.place
         <li class="place" class.current={is_current} aria-current={is_current}>
-          if is_current {
+          if is_current and not session.is_elsewhere {
             <OpenValley/>
           } else if contents.is_empty() {
             <EmptyPlace place={contents.place}/>
@@ -167,7 +167,7 @@ view ShelvedValley(contents: Contents) {
       <button on.click={open(contents)}>"Open"</button>
       <button on.click={save_file(kept.snapshot)}>"Save to a file"</button>
     }
-    <button on.click={delete(contents)}>"Delete"</button>
+    if session.place != contents.place { <button on.click={delete(contents)}>"Delete"</button> }
   </div>
 }
 
