@@ -9,6 +9,7 @@ import ./life/runoff
 import ./portrait { Portrait }
 import ./rules/pasture { Pasture }
 import ./session
+import ./shelf { Contents, Hold }
 import ./stage { Stage }
 import ./toolbar { Toolbar }
 import ./valleys { Shelf }
@@ -19,6 +20,10 @@ claim never uses Pasture.relieve except [Llama.tick]
 
 // Likewise, what's claimed of the runoff covers all the soil that washes.
 claim never uses Pasture.wash except [runoff.wash]
+
+// Nothing else writes to storage, and a valley is only removed once the viewer has said yes.
+claim never uses Storage.set except [Hold.keep, Contents.remove, shelf.note_last_open]
+claim before Contents.remove(_) { dialog.confirm returned true }
 
 view Page() {
   var keys = shortcuts.Listener()

@@ -22,6 +22,7 @@ pub Kept is Json { is_saved = true }
 // What was in a place when it was read. It's empty if it has no `text`, and can't be read if it has
 // that and no `kept`.
 pub type Contents { pub readonly place: Place, text: Text?, pub readonly kept: Kept? }
+  claim if @kept is some(found) { found.snapshot.is_sound() }
 
 pub fn Contents.of(place: Place) -> Contents {
   text = Storage.get(:local, key_of(place))
@@ -44,7 +45,11 @@ pub fn Contents.again(self) -> Contents? {
 }
 
 // Returns false if the browser refuses.
-pub fn Contents.remove(self) -> Bool { Storage.set(:local, key_of(@place), none) }
+pub fn Contents.remove(self) -> Bool {
+  claim before Storage.set(_, key, _) { key == key_of(@place) }
+
+  Storage.set(:local, key_of(@place), none)
+}
 
 // ## A tab's hold on its valley
 
@@ -55,6 +60,7 @@ pub type Standing = kept | refused | placeless | elsewhere
 // `seen` is what was in the place when this tab opened the valley, or last kept it. The tab only
 // ever writes over that.
 pub type Hold { pub readonly place: Place, id: Text, opening: Text, seen: Text? }
+  claim every method { @place == old @place and @id == old @id }
 
 // Returns none if nothing else has written to its place.
 pub fn Hold.loss(self) -> Standing? {
@@ -63,6 +69,19 @@ pub fn Hold.loss(self) -> Standing? {
 }
 
 pub fn Hold.keep(edit self, take snapshot: Snapshot) -> Standing {
+  // It writes to its own place, and only over what it last saw there.
+  claim Storage.set.calls.size == 0
+  claim before Storage.set_if_unchanged(_, key, over, _) {
+    key == key_of(old @place) and over == old @seen and (old snapshot).is_sound()
+  }
+
+  // It only says that the valley is kept if it is, and what it has seen is only ever what it wrote.
+  claim if result == :kept {
+    any Storage.set_if_unchanged(_, _, _, written) returned is_done { is_done and @seen == written }
+  } else {
+    identical(self, old self)
+  }
+
   if @loss() is some(standing) { return standing }
 
   // A copy that can be read is never replaced by one that couldn't.
@@ -80,6 +99,8 @@ pub type Loan { pub readonly snapshot: Snapshot, pub readonly hold: Hold? }
 
 // Returns none if there's no valley there that can be read.
 pub fn Contents.borrow(take self) -> Loan? {
+  claim if result is some(loan) { loan.snapshot.is_sound() }
+
   Contents { place, text, kept } = take self
   Kept { id, snapshot, .. } = try kept
   Loan { snapshot, hold: Hold { place, id, opening: page.uuid(), seen: text } }
@@ -115,5 +136,7 @@ fn last_open() -> Place? {
 
 // If this is refused, the page just comes back to an earlier valley.
 pub fn note_last_open(place: Place) {
+  claim before Storage.set(_, key, _) { key == "last-open" }
+
   for area in [StorageArea.session, :local] { _ = Storage.set(area, last_open_key, "{place}") }
 }

@@ -21,6 +21,13 @@ pub fn Snapshot.is_sound(self) -> Bool { 0.0 <= @between_ticks < 1.0 and @valley
 pub fn Snapshot.read(text: Str) -> Snapshot? {
   claim if result is some(found) { found.is_sound() }
 
+  // Whatever the file says, no herd is empty.
+  claim if result is some(found) {
+    21 <= found.valley.llamas.size <= 33
+      and found.valley.licks.all.size <= 4
+      and every herd in 0..3 { found.valley.llamas[herd].herd == herd }
+  }
+
   found = json.decode_saved<Snapshot>(text) catch _ { return none }
   if found.is_sound() { found } else { none }
 }

@@ -67,7 +67,7 @@ pub type Valley {
   claim @chain.path.is_empty() or chain.is_unbroken(@chain.path)
   // A valley is won exactly when its chain has at some time reached the ice.
   claim every method { @is_won() == (old @is_won() or @chain.has_reached_ice()) }
-  claim if @chain.has_reached_ice() { @is_won() }
+  claim if @chain.has_reached_ice() { @won_at is not none }
   // The time of a win is set as it happens, and never changes.
   claim every method {
     @won_at == old @won_at or (old @won_at is none and @won_at == @ticks)
@@ -229,7 +229,7 @@ fn Valley.pass_second(edit self) {
   runoff.wash(edit @pasture, @ice_row(), @ticks / ticks_per_second, edit @rng)
   @traces.pass_second(@pasture, @ticks / ticks_per_second)
   @chain = Chain.of(@pasture, @ice_row())
-  if @chain.has_reached_ice() and not @is_won() { @won_at = @ticks }
+  if @chain.has_reached_ice() and @won_at is none { @won_at = @ticks }
   for id in 0..herd_count {
     outlook = @outlook(id)
     @herds[id].pass_second(outlook, @pasture, @licks, edit @rng)
