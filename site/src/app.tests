@@ -1,7 +1,10 @@
+import math
 import shading { Vec2, vec2 }
-import test_tabs { css, open_tab, wait }
+import test_tabs { BrowserTab, css, open_tab, wait }
+import ./keeping { choose, open_with }
+import ./life/chain { Garden }
 import ./life/terrain
-import ./life/valley { Valley }
+import ./life/valley { Valley, grow_garden, stand_still }
 
 import ./looking {
   color_in_picture, color_on_ground, is_gray, is_green, is_turquoise, is_yarn, in_window, look,
@@ -14,6 +17,7 @@ import ./picture/perspective
 import ./picture/setting { Setting }
 import ./picture/wings
 import ./rules/grid { Spot }
+import ./snapshot { Snapshot }
 
 with test_tabs
 
@@ -193,6 +197,37 @@ test "dots join the gardens of the chain" {
     color = color_on_ground(tab, dot.center)
     color.g > 215 and color.g > color.b + 25
   })
+}
+
+// How many of eight places around a garden are purple. Grass or a llama may stand in front of some.
+fn purple_around(tab: BrowserTab, garden: Garden) -> Int {
+  List
+    .filled_by(8, k => garden.at + shading.direction(F32(k) * math.tau / 8) * (garden.radius + 1.5))
+    .map(at => color_on_ground(tab, at))
+    .count(color => color.r > 150 and color.g < 110 and color.b > 200)
+}
+
+test "a garden that's not yet linked is circled, by day and by night, until it's linked" {
+  set_time_limit(10m)
+  is_night = each(false, true)
+  var world = Valley.opening(92)
+  if is_night { stand_still(edit world, 178) }
+  expect Setting.new(world.seconds(), 1, 16).night == (if is_night { 1 } else { 0 })
+  grow_garden(edit world, Spot { x: 40, y: 40 }, 4)
+  apart = Snapshot { number: 92, is_paused: true, between_ticks: 0.0, valley: world }
+  grow_garden(edit world, Spot { x: 41, y: 56 }, 4)
+
+  tab = open_with([apart, Snapshot { ..apart, valley: world }])
+  [garden] = apart.valley.chain.cut_off else panic("one is cut off")
+  expect tab.has_text(css(".progress"), "with 1 not yet linked")
+  expect purple_around(tab, garden) >= 6
+  expect apart.valley.chain.path.size == 2
+  for linked in apart.valley.chain.path { expect purple_around(tab, linked) == 0 }
+
+  tab.press("v")
+  choose(tab, 1, "Open")
+  look(tab)
+  expect not tab.has_text(css(".progress"), "not yet linked") and purple_around(tab, garden) == 0
 }
 
 test "the wheel zooms in, and a drag moves the picture" {

@@ -23,7 +23,7 @@ pub view Help(on.close) {
         "Salt draws one fed herd at a time, and only from about half the valley away. Beyond that, lead them."
       </li>
       <li>
-        "Gardens link up across {widest_gap} paces of gravel, and widen as they're fed. Link them from the meadow to the ice."
+        "Gardens link up across {widest_gap} paces of gravel, and widen as they're fed. Link them from the meadow to the ice. One that's not yet linked is circled in purple."
       </li>
       <li>
         "Soil slowly washes back to the old meadow from wherever no llama can graze, such as the walls, the water and the ice. None washes onto the gravel."

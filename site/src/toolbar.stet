@@ -59,7 +59,7 @@ fn hint() -> Text {
   } else if session.world.has_unnoticed_lick() {
     "A lick is too far from the herds to draw them. Try leading a fed herd to it."
   } else if not session.world.chain.cut_off.is_empty() {
-    "A garden is cut off from the chain. Keep feeding it, or grow another in the gap below it."
+    "A garden circled in purple is cut off. Keep feeding it, or grow another in the gap below it."
   } else if not session.has_put_down_salt {
     "Tap the gravel to put down a salt lick, or tap a llama to lead its herd."
   } else {

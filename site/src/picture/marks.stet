@@ -11,6 +11,7 @@ import ./perspective
 import ./setting { Setting }
 
 const chain_color = srgb(0xeaffb0)
+const cut_off_color = srgb(0xc83cff)
 const salt_color = srgb(0xffc9d4)
 
 // What the viewer is attending to. `pointer` is a place on the ground, and `herd` is the one that a
@@ -22,11 +23,20 @@ pub data Attention {
   shows_smell: Bool = false,
 }
 
-// `radius` is in paces. A solid circle has no `dashes`.
-pub data Circle { center: Vec2, radius: F32, color: Rgba, dashes: F32 = 0 }
+// `radius` and the line's `width` are in paces. A solid circle has no `dashes`.
+pub data Circle { center: Vec2, radius: F32, color: Rgba, dashes: F32 = 0, width: F32 = 0.14 }
 
 pub fn circles(valley: Valley, attention: Attention, between_ticks: F32) -> List<Circle> {
   var all = dots_along(valley.chain.path)
+  for garden in valley.chain.cut_off {
+    all.push(Circle {
+      center: garden.at,
+      radius: garden.radius + 1.5,
+      color: cut_off_color.opaque(),
+      width: 0.7,
+    })
+  }
+
   for animal in valley.llamas {
     center = animal.pose_at(between_ticks).at()
     if attention.watched == animal.id {
@@ -72,13 +82,13 @@ fn dots_along(path: [Garden]) -> List<Circle> {
 }
 
 // The quad has room to spare, since a large circle is wider on its near side.
-pub fn Circle.quad(self) -> Quad { perspective.on_ground(@center, @radius * 1.1 + 0.5) }
+pub fn Circle.quad(self) -> Quad { perspective.on_ground(@center, @radius * 1.1 + @width + 0.4) }
 
 pub fn Circle.color_at(self, pixel: Fragment, setting: Setting) -> Rgba {
   at = perspective.to_ground(pixel.position_2d())
   offset = at - @center
   blur = setting.pixel / perspective.pace_at(at.y) * 1.5
-  line = coverage(abs(offset.length() - @radius) - 0.07 - blur * 0.4, blur)
+  line = coverage(abs(offset.length() - @radius) - @width / 2 - blur * 0.4, blur)
   dash = smoothstep(-0.3, 0, sin(offset.y.atan2(offset.x) * @dashes))
   on_floor =
     smoothstep(1, 0, max(terrain.past_edge(at), terrain.ice_front(at.x, setting.ice_row) - at.y))
