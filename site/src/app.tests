@@ -1,6 +1,7 @@
 import math
 import shading { Vec2, vec2 }
 import test_tabs { BrowserTab, css, open_tab, wait }
+import extra/gestures { Motion }
 import ./keeping { choose, open_with }
 import ./life/chain { Garden }
 import ./life/terrain
@@ -10,7 +11,7 @@ import ./looking {
   color_in_picture, color_on_ground, is_gray, is_green, is_turquoise, is_yarn, in_window, look,
   open_valley, shows_above, tap_ground,
 }
-import ./lookout { Lookout }
+import ./lookout { Lookout, feet_of_walls }
 import ./picture/figures
 import ./picture/marks
 import ./picture/perspective
@@ -286,6 +287,31 @@ test "on phones, tablets and laptops, either way up, the controls leave the herd
       expect almanac.x + almanac.width < F64(width) * 0.6
         or perspective.to_ground(twin.point_under(0.0, almanac.y + almanac.height)).y < 20
     }
+  }
+}
+
+test "zoomed right out on a phone, the whole floor shows between the panels" {
+  set_time_limit(10m)
+  tab = open_valley(is_paused: true)
+  for (width, height) in [(320, 568), (390, 800)] {
+    tab.resize(width, height)
+    wait(250ms)
+    for _ in 0..4 { tab.scroll_by(css("canvas"), 0.0, 300.0) }
+    look(tab)
+
+    var twin = Lookout()
+    twin.resize(F32(width), F32(height))
+    twin.follow(Motion { x: 0.0, y: 0.0, scale: 0.01 })
+    (camera, window) = (twin.camera(), vec2(F32(width), F32(height)))
+    (almanac, controls) = (tab.bounding_box(css(".almanac")), tab.bounding_box(css(".controls")))
+    for foot in feet_of_walls() {
+      at = (foot - camera.top_left) / camera.size * window
+      expect 0 < at.x < window.x and almanac.y + almanac.height < F64(at.y) < controls.y
+    }
+
+    // The page has zoomed as its twin has.
+    tarn = (perspective.to_picture(vec2(64, 23)) - camera.top_left) / camera.size * window
+    expect is_turquoise(tab.color_at(css("canvas"), F64(tarn.x), F64(tarn.y)))
   }
 }
 

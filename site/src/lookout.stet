@@ -1,9 +1,12 @@
 // The part of the picture that the window shows. Sizes and places in the window are in CSS pixels.
-import shading { Camera2d, Vec2, sign, vec2 }
+import shading { Camera2d, Vec2, mix, sign, vec2 }
 import extra/gestures { Motion }
 
 const picture_width: F32 = 240
 const picture_height: F32 = 110
+
+// The floor is this wide at its widest, with a little of each wall.
+const floor_width: F32 = 170
 
 // A tall window shows at least this much across, and makes up its height with sky.
 const least_width: F32 = 80
@@ -16,11 +19,15 @@ const extra_foreground: F32 = 18
 
 const most_zoom: F32 = 5
 
+// This much of the height that zooming out adds is meadow, and the rest is sky.
+const meadow_share: F32 = 0.33
+
 // An arrow key moves the aim by this much at a zoom of 1, which is too little to miss a llama.
 const aim_step: F32 = 2
 
-// At a `zoom` of 1 it shows all that it can. `center` is a point of the picture, and so is
-// `aimed`, which is where the keys have moved the aim since the last drag or zoom by hand.
+// It starts at a `zoom` of 1, and can go below that if the window is too narrow for the floor.
+// `center` is a point of the picture, and so is `aimed`, which is where the keys have moved the aim
+// since the last drag or zoom by hand.
 pub type Lookout {
   window: Vec2 = vec2(1280, 800),
   center: Vec2 = vec2(0, 99),
@@ -32,6 +39,13 @@ pub fn Lookout.new() -> Lookout { Lookout {} }
 
 pub fn Lookout.resize(edit self, width: F32, height: F32) {
   @window = vec2(max(width, 1), max(height, 1))
+  @zoom_by(1)
+}
+
+fn Lookout.least_zoom(self) -> F32 { min(@widest().x / floor_width, 1) }
+
+fn Lookout.zoom_by(edit self, scale: F32) {
+  @zoom = (@zoom * scale).clamp(@least_zoom(), most_zoom)
 }
 
 fn Lookout.bottom(self) -> F32 {
@@ -46,9 +60,22 @@ fn Lookout.widest(self) -> Vec2 {
 // The nearest place to this one where a box of this size can have its top left corner, and be
 // inside the picture.
 fn Lookout.inside(self, corner: Vec2, size: Vec2) -> Vec2 {
-  least = vec2(picture_width / -2, min(@bottom() - @widest().y, 0))
-  most = vec2(picture_width / 2, @bottom()) - size
-  corner.max(least).min(most)
+  (least, most) = @edges()
+  corner.max(least).min(most - size)
+}
+
+// The picture's top left and bottom right corners. Below a zoom of 1, its sides close in on the
+// floor, so that this ends up in the middle. It gains meadow as well as sky, which keeps the last
+// row above the controls.
+fn Lookout.edges(self) -> (Vec2, Vec2) {
+  top = min(@bottom() - @widest().y, 0)
+  if @zoom >= 1 {
+    return (vec2(picture_width / -2, top), vec2(picture_width / 2, @bottom()))
+  }
+
+  side = mix(picture_width, floor_width, (1 - @zoom) / (1 - @least_zoom())) / 2
+  gain = @widest().y / @zoom - @widest().y
+  (vec2(-side, top - gain * (1 - meadow_share)), vec2(side, @bottom() + gain * meadow_share))
 }
 
 // The camera never leaves the picture, wherever its center has been put.
@@ -65,7 +92,7 @@ pub fn Lookout.point_under(self, x: F64, y: F64) -> Vec2 {
 // Pans and zooms, so that what was under the gesture stays under it.
 pub fn Lookout.follow(edit self, motion: Motion) {
   held = @point_under(motion.x - motion.dx, motion.y - motion.dy)
-  @zoom = (@zoom * F32(motion.scale)).clamp(1, most_zoom)
+  @zoom_by(F32(motion.scale))
   @center = held - (vec2(F32(motion.x), F32(motion.y)) / @window - 0.5) * (@widest() / @zoom)
   @aimed = none
 }
@@ -77,7 +104,8 @@ pub fn Lookout.aim(self) -> Vec2 { @aimed else (@camera().top_left + @camera().s
 // picture the other way, so the aim goes against the motion.
 pub fn Lookout.steer(edit self, motion: Motion) {
   step = vec2(F32(motion.dx), F32(motion.dy)).map(sign) * (aim_step / @zoom)
-  @center = @inside(@aim() - step, Vec2.zero())
+  wanted = @aim() - step
+  @zoom_by(F32(motion.scale))
+  @center = @inside(wanted, Vec2.zero())
   @aimed = @center
-  @zoom = (@zoom * F32(motion.scale)).clamp(1, most_zoom)
 }
