@@ -15,10 +15,15 @@ canvas { position: fixed; inset: 0; width: 100%; height: 100%; touch-action: non
 .elsewhere { display: grid; justify-items: center; gap: 0.6rem; width: max-content; }
 .elsewhere p { margin: 0; }
 
-.toasts { --toasts-inset: 3rem 0.6rem auto auto; }
+/* Toasts go beside the almanac, or below it where that fills the window's width. */
+.toasts { --toasts-inset: 3rem 0.6rem auto auto; max-width: calc(100vw - 19.2rem); --below-corner: 14rem; }
+
+@supports (anchor-name: --corner) {
+  .toasts { --below-corner: calc(anchor(--corner bottom, 2.6rem) + 0.4rem); }
+}
 
 /* The almanac */
-.corner { position: fixed; top: 0.6rem; left: 0.6rem; display: grid; gap: 0.4rem; width: 17.5rem; }
+.corner { position: fixed; top: 0.6rem; left: 0.6rem; display: grid; gap: 0.4rem; width: 17.5rem; anchor-name: --corner; }
 .almanac { display: grid; gap: 0.35rem; padding: 0.7rem 0.85rem; }
 .almanac h1 { margin: 0; font-size: 1.2rem; font-weight: 400; }
 .almanac p { margin: 0; font-size: 0.85rem; line-height: 1.35; }
@@ -90,11 +95,13 @@ canvas { position: fixed; inset: 0; width: 100%; height: 100%; touch-action: non
 
 @media (max-width: 40rem) {
   .corner { right: 0.6rem; width: auto; }
+  .toasts { --toasts-inset: var(--below-corner) 0.6rem auto auto; max-width: calc(100vw - 1.2rem); }
   .tool { width: calc(25% - 0.2rem); padding-inline: 0.4rem; }
 }
 
 /* A small phone that's held sideways has no height to spare for a second row. */
 @media (max-width: 40rem) and (max-height: 30rem) and (orientation: landscape) {
   .corner { right: auto; width: 17.5rem; }
+  .toasts { --toasts-inset: 3rem 0.6rem auto auto; max-width: calc(100vw - 19.2rem); }
   .tool { width: 5rem; }
 }
