@@ -29,6 +29,10 @@ pub view Help(on.close) {
         "Soil slowly washes back to the old meadow from wherever no llama can graze, such as the walls, the water and the ice. None washes onto the gravel."
       </li>
     </ul>
+    <p>
+      "This browser keeps your valley for when you come back. The Valleys button shows a shelf with "
+      "places for three, where you can begin another, or save one to a file."
+    </p>
     <p>"Drag to look around, and scroll or pinch to zoom."</p>
     <p class="wide-only">
       "With a keyboard, tab to the valley. The arrows aim, Enter taps, and + and - zoom."
