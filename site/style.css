@@ -62,6 +62,7 @@ canvas { position: fixed; inset: 0; width: 100%; height: 100%; touch-action: non
 .shelf input { width: 4.6rem; }
 .place { display: grid; gap: 0.4rem; margin-block-end: 0; padding: 0.7rem 0.85rem; border: 1px solid rgb(255 255 255 / 0.16); border-radius: var(--radius); }
 .place.current { border-color: #8fcf5a; }
+.place.placeless { margin-block-end: 1rem; border: 1px dashed #ffc46b; }
 .place p { margin: 0; }
 
 /* The toolbar */

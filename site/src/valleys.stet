@@ -127,7 +127,7 @@ pub view Shelf() {
 
   <dialog.Dialog class="shelf" aria-label="Valleys" on.close={session.hide_shelf()}>
     <h2 tabindex="-1" autofocus>"Valleys"</h2>
-    if session.place is none { <div class="place current"><OpenValley/></div> }
+    if session.place is none { <div class="place current placeless"><OpenValley/></div> }
     <ol>
       for contents in @places key contents.place {
         is_current = session.place == contents.place
@@ -152,10 +152,14 @@ pub view Shelf() {
 view OpenValley() {
   <p class="line">{describe(session.number, session.world)}</p>
   <small>
-    if session.is_unkept { "It's open, but isn't being kept." } else { "It's open now." }
+    match session.standing {
+      :placeless => "It's open, but it isn't on the shelf."
+      :refused => "It's open, but the browser won't keep it."
+      :kept | :elsewhere => "It's open now."
+    }
   </small>
   <div class="row">
-    <button on.click={session.hide_shelf()}>"Open"</button>
+    if session.place is not none { <button on.click={session.hide_shelf()}>"Open"</button> }
     <button on.click={save_file(session.snapshot())}>"Save to a file"</button>
   </div>
 }

@@ -182,6 +182,7 @@ test "a damaged valley is listed until it's deleted, over a fresh one that isn't
   tab.reload()
   expect lines(tab) == ["Can't be read", "Valley 7, 0:00:00 old: 3 rings, 21 llamas.", empty]
   expect offers(tab, 0) == ["Delete"] and tab.texts(css(".current .line")) == [fresh_92]
+  expect tab.texts(css(".current button")) == ["Save to a file"]
   tab.click("Back to the valley")
   tap_ground(tab, vec2(36, 50))
   wait(11s)
