@@ -1,10 +1,13 @@
 import json { Tree }
 import shading { vec2 }
+import ./life/terrain
 import ./life/valley { are_alike, just_won, run }
 import ./picture/cover
 import ./picture/marks
-import ./picture/wings
 import ./picture/setting { Setting }
+import ./picture/wings
+import ./rules/grid
+import ./rules/nutrients
 import ./target { Target }
 
 // It has trees, worn paths and a growing cria, and it's paused in the middle of a second, with the
@@ -191,6 +194,15 @@ test "nutrients can't be where they could never have got to, and llamas need the
   expect not good.set("valley.ticks", "3600").add_llama(21).add_llama(22).opens()
 }
 
+test "a win can't be taken back, or moved to a time that the valley hasn't had" {
+  world = just_won()
+  good = Draft.of(Snapshot { ..Snapshot.begin(92), valley: world })
+  expect good.opens()
+  for time in ["null", "1700", "{world.ticks + 10}"] {
+    expect not good.set("valley.won_at", time).opens()
+  }
+}
+
 test "what isn't a whole valley is refused" {
   good = Snapshot.begin(92).text()
   for text in ["", "null", "\{}", good[..good.size / 2], good + good, "[".repeat(100_000)] {
@@ -230,4 +242,31 @@ test "whatever any number is changed to, the file is refused or its valley plays
     run(edit back.valley, 20)
     expect back.is_sound()
   }
+}
+
+// It's green all over, with as many fresh piles as fit, and a chain that matches none of them. That
+// makes the most work for the checks.
+pub fn crowded_file() -> Text {
+  var spots = List<grid.Spot>()
+  for index in 0..grid.plot_count {
+    spot = grid.Spot.from_index(index)
+    is_free = spots.all(other => not other.is_within(12, spot))
+    if is_free and terrain.is_on_floor(terrain.center_of(spot), 16) { spots.push(spot) }
+  }
+
+  var green = List.filled_by(grid.plot_count, index => {
+    is_by_pile = spots.any(spot => spot.is_within(10, grid.Spot.from_index(index)))
+    nutrients.Plot { plants: if is_by_pile { 20 } else { 0 } }
+  })
+
+  green[10_348].soil = 600_000 - green.sum(plot => plot.plants)
+  var draft = Draft.of(Snapshot.begin(92)).set(plots, json.encode(green))
+  draft = draft.set("valley.pasture.piles.all", "[]")
+  for id in 0..21 { draft = draft.set("{bellies}.{id}", "\{}") }
+  for k, spot in spots {
+    draft = draft.add_pile(spot.x, spot.y).set("valley.pasture.piles.all.{k}.smell", "160")
+  }
+
+  expect spots.size > 40
+  draft.text()
 }

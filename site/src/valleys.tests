@@ -7,7 +7,7 @@ import ./keeping {
 import ./life/valley { about_to_win, are_alike, run }
 import ./looking { blank_tab, open_valley, tap_ground }
 import ./session { cheers, figures_at_ten_minutes, picture }
-import ./snapshot { busy_snapshot, lawless_files }
+import ./snapshot { busy_snapshot, crowded_file, lawless_files }
 
 with test_tabs
 
@@ -267,6 +267,7 @@ test "a file that's damaged or breaks a rule is refused, and nothing changes" {
   photograph: List<u8> =
     concat([[0xff, 0xd8, 0xff, 0xe0, 0, 16], "JFIF", List.filled(5000, u8(0xa7))])
   hostile = [
+    crowded_file(),
     "[".repeat(1_900_000),
     good.replace(`"bellies":[`, `"bellies":[` + "\{},".repeat(600_000)),
     good.replace(`"between_ticks":0`, `"between_ticks":1e300`),

@@ -1,3 +1,5 @@
+import ../snapshot { Snapshot }
+
 pub fn run(edit valley: Valley, seconds: Int) {
   for _ in 0..seconds * ticks_per_second { valley.tick() }
 }
@@ -399,6 +401,11 @@ test "left alone for eight hours, the page's valley still feeds its herds" {
   for _ in 0..hour { famine.watch_second(edit valley) }
   expect famine.in_all.all(seconds => seconds < hour / 10)
   expect plain_total(valley) == 600_000
+
+  // By now some paths have faded to the smallest floats that there are.
+  text = Snapshot { number: 92, is_paused: false, between_ticks: 0.0, valley }.text()
+  expect Snapshot.read(text) is some(back) and are_alike(back.valley, valley)
+  expect text.size < snapshot.most_bytes / 4
 }
 
 fn somewhere_on_floor(edit rng: Rng) -> Vec2 {

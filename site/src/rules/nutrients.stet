@@ -15,7 +15,7 @@ pub const roots = 18
 pub const full = 1500
 
 pub data Plot { soil: Size = 0, plants: Size = 0, dung: Size = 0 }
-Plot is Json { omits_defaults = true }
+pub Plot is Json { omits_defaults = true }
 
 // `food` has been eaten, and `waste` has been digested and is waiting to be dropped.
 pub data Belly { food: Size = 0, waste: Size = 0 } where food <= full
