@@ -100,6 +100,7 @@ pub type Loan { pub readonly snapshot: Snapshot, pub readonly hold: Hold? }
 // Returns none if there's no valley there that can be read.
 pub fn Contents.borrow(take self) -> Loan? {
   claim if result is some(loan) { loan.snapshot.is_sound() }
+  claim if result?.hold is some(hold) { hold.place == old @place and hold.seen == old @text }
 
   Contents { place, text, kept } = take self
   Kept { id, snapshot, .. } = try kept
@@ -114,6 +115,8 @@ pub fn Hold.borrow_back(self) -> Loan? {
 
 // The valley is only put in the place when it's first kept, and only if that's still empty.
 pub fn Loan.of_new(place: Place, take snapshot: Snapshot) -> Loan {
+  claim result.hold is some(hold) and hold.place == place and hold.seen is none
+
   Loan { snapshot, hold: Hold { place, id: page.uuid(), opening: page.uuid(), seen: none } }
 }
 
