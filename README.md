@@ -7,14 +7,14 @@ takes some ten minutes, and in time the gardens that the llamas leave grow trees
 
     stet run     # serves it at http://127.0.0.1:8080, for a browser that has WebGPU
     stet prove   # proves the claims
-    stet test    # runs the tests, which takes some ten minutes and needs Chromium
+    stet test    # runs the tests, which takes some twenty minutes and needs Chromium
 
 - **Tap the ground** to put down a salt lick, and tap the lick to pick it up. A herd that has eaten
   comes to rest by it, and one that's led there uses it too. Licks wear away. Four can be out at
   once, and a fifth takes the place of the oldest.
 - **Tap a llama,** or its herd's button, and then tap the ground to lead that herd there. The llama's
   card shows its hunger, and the smell where it stands against its tolerance.
-- **Drag** to look around, and scroll or pinch to zoom.
+- **Drag** to look around, and scroll or pinch to zoom. A phone can zoom out to the whole floor.
 - **With a keyboard,** tab to the valley. The arrows aim, Enter taps, and + and - zoom.
 - **Valleys,** or the key v, shows a shelf with places for three valleys.
 - The other buttons pause, run five times as fast, map the smell, and list the keys.
@@ -38,23 +38,55 @@ The browser keeps the open valley, so a reload brings it back.
 ### Keeping valleys
 
 - **A valley that's brought back goes on as if it had never been left,** and no time passes in one
-  that isn't open. It's paused if it was paused. Old wins and births aren't announced again.
-- **The open valley is kept** at once when it's opened, put away, paused or won, or a lick is tapped or
-  a herd led, and otherwise at least every ten seconds. A first visit begins valley 92.
+  that isn't open. It's paused if it was paused, whether it comes from a reload, the shelf or a file.
+  Old wins and births aren't announced again. The camera, the speed and the smell map belong to the
+  page, and aren't kept.
+- **The open valley is kept** at once when it's opened, put away, paused, resumed or won, or a lick is
+  tapped or a herd led, and otherwise every five seconds. A browser that crashes may lose the last
+  minute, since it writes its storage to disk when it likes.
+- **Loading the page opens the valley that was last open.** A reload stays with that tab's own. If it
+  has been deleted, the page opens another from the shelf. An empty shelf begins valley 92.
 - **A valley's number, from 1 to 9999, sets the herds' luck.** Each begins in the morning, unwon, and
   with a ring. Its age, and the time of its win, count from then.
 - **A kept valley is only replaced by its own later self, and only Delete removes it.** One that fails
-  the checks is listed as "Can't be read" until then.
-- **No valley that breaks the rules is opened,** and no file can crash or hang the page.
-- **When the open valley isn't being kept,** play goes on and the almanac says so. It can be saved to
-  a file, and leaving it asks first.
+  the checks below is listed as "Can't be read" until then.
+- **When the open valley isn't being kept,** play goes on and the almanac says so. The shelf can save
+  it to a file, and leaving it always asks first. That goes for the fresh valley 92 that stands in
+  for one that can't be read, too.
 - **A valley plays in the tab that opened it last.** Any other stops, and can take it back as it was
   last kept. If another tab deletes it, it plays on unkept.
+- **Tabs that act in the same instant aren't kept apart.** A browser has no lock on its storage, so if
+  two write to one place within a few milliseconds, the later write wins. If both had the same valley,
+  the other tab stops, and loses what it had just done. If both filled an empty place, the other's
+  valley plays on unkept. A valley that's deleted just as it's kept may come back.
+- **While storage refuses every write,** a tab can't tell the others that it has opened a valley. Both
+  play on unkept, and the first to find room keeps it.
+
+### What's checked before a valley is opened
+
+A file and a kept valley get the same checks, and no valley is kept that would fail them. There's no
+checksum, so one that has been edited opens if it passes.
+
+- It's JSON with the right fields, and no others. A file of over 2 MB is refused unread, and a real
+  one is under a quarter of that.
+- Its number is from 1 to 9999, and its age from nothing to about three thousand years.
+- It has 10,400 plots and 600,000 nutrients. No plot or belly holds more than it can, dung is only on
+  piles, and gravel only has nutrients within 10 rows and columns of one.
+- No two piles are within 12 paces, and their smells and scents are within their limits.
+- It has three herds and 21 to 33 llamas, which belong to the herds in turn and have a belly each.
+  There are no more crias than its rings and its age allow.
+- At most four licks are out, and each has some salt left, but no more than a new one.
+- Llamas, piles, licks and the places that llamas and herds are making for are on the floor. Trees
+  stand where one could sprout, at least 8 paces apart.
+- Its chain and its count of rings are just what its gardens give. If the chain has reached the ice,
+  it's won. If it's won, its gardens reach to where the ice was at that time, which has passed.
+- Timers, poses, growth and worn paths are within their ranges, and its luck is a generator that runs.
 
 ### Proved
 
-Only the code in site/src/rules can write the nutrients or the piles, and only a llama can ask it for
-a bite or leave dung. Each llama gives it its own belly, its own herd and the plot that it stands on.
+Once a valley has been begun or read, only the code in site/src/rules can change its nutrients or its
+piles, and only a llama can ask that for a bite or leave dung. Each llama gives it its own belly, its
+own herd and the plot that it stands on.
 
 - **Nutrients in soil, plants, llamas and dung always add up to 600,000.** Each of the four totals
   that are worked out for the page is the true sum of its kind.
@@ -87,8 +119,14 @@ a bite or leave dung. Each llama gives it its own belly, its own herd and the pl
   whatever its smell and scents, and each one that's found on the gravel is a ring.
 - **The chain and the count of rings are worked out afresh in every second,** after a win too.
 - **A valley is won exactly when its chain has at some time reached the ice.** It doesn't start out
-  won, and nothing takes a win back.
+  won, and nothing takes a win back or changes its time.
 - At most four licks are out, and one that has worn away is gone.
+- **A valley that's read, from a file or the shelf, has passed the checks.** Whatever the text says, it
+  has 600,000 nutrients, no two piles within 12 paces, 21 to 33 llamas with some in each herd, and at
+  most four licks.
+- **A tab only writes over what it last read or wrote in its valley's place,** and a new valley only
+  goes in an empty one. Keeping only reports success if the browser took the write. Nothing else
+  writes to a place but Delete, which comes after the viewer has said yes to a question.
 
 ### Where the proofs stop
 
@@ -107,6 +145,11 @@ Each of these is only tested.
   and so is that the chain is the one that gets nearest the ice, however old its gardens are.
 - So are the chain's two ends. The gaps to the nearest meadow and the nearest ice are checked from
   every plot of the floor. The gap to the ice is rounded up to a whole pace.
+- That the other checks on a saved valley are the right ones is tested, with a file that breaks each.
+  So is that they pass a valley that has only been played, in runs of up to eight hours, and that it
+  reads back the same in every detail.
+- That what a tab writes is the later self of what it replaces is tested, against a model in which
+  three tabs act in any order. So is that Delete removes the valley that it asked about.
 
 The proofs are about calls that return, so they don't rule out a panic. Indexes, sums and ranges
 that aren't proved safe are checked at run time. The proofs also trust Stet's page runtime not to call
@@ -121,6 +164,11 @@ the rules by itself.
 - A tap is for the llama or lick that shows at that point, and the keyboard can do all that a tap does.
 - A patient viewer can link the gardens to the ice, and the page cheers once.
 - Crias go to each herd in turn, and grow up.
+- Every number begins unwon and with a ring. slow/every_number.stet tries all 9,999, and isn't run by
+  `stet test`.
+- When a valley is kept, and all that the shelf and the tabs show.
+- No file crashes or hangs the page. Each kind of number in a file is changed to seven extremes, and
+  the file is refused or its valley plays on. Huge, deep and crowded files are refused.
 - No herd starves for ten minutes on end, in eight hours of the page's valley left alone, or in three
   runs of eight hours where resting herds are led about at random after a win. Left alone, none
   starves for a tenth of the eighth hour. Starving is a mean hunger over 80. Other runs can differ.
@@ -138,8 +186,11 @@ nutrients.
 | rules/ | Nutrients, piles and grazing, in whole numbers. Start with pasture.stet. |
 | life/ | What llamas and herds decide to do, ten times a second. Start with valley.stet. |
 | picture/ | The shaders. There are no images, since each shape is a formula. Start with scene.stet. |
-| the rest | The page. session.stet has its state, and stage.stet its canvas. |
+| snapshot.stet, shelf.stet | A valley as it's saved, and its place in the browser's storage. |
+| the rest | The page. session.stet has its state, stage.stet its canvas, and valleys.stet the shelf's dialog. |
 
-The page uses Stet's look, icons, dialog, toasts, tooltips, shortcuts and extra/gestures. It leaves
-extra/zoomable, which scales an element, because here zooming moves the shaders' camera so that the
-picture stays sharp.
+The page uses Stet's look, icons, dialog, toasts, tooltips, shortcuts, the file button of uploads and
+extra/gestures. It leaves extra/zoomable, which scales an element, because here zooming moves the
+shaders' camera so that the picture stays sharp. It leaves extra/data_table, because the shelf is
+three sentences with nothing to sort. It uses `Storage` in place of a slot, which would write over a
+valley that can't be read, or that another tab has taken.
