@@ -12,8 +12,9 @@ takes some ten minutes, and in time the gardens that the llamas leave grow trees
 - **Tap the ground** to put down a salt lick, and tap the lick to pick it up. A herd that has eaten
   comes to rest by it, and one that's led there uses it too. Licks wear away. Four can be out at
   once, and a fifth takes the place of the oldest.
-- **Tap a llama,** or its herd's button, and then tap the ground to lead that herd there. The llama's
-  card shows its hunger, and the smell where it stands against its tolerance.
+- **Tap a llama,** or its herd's button, and then tap the ground to lead that herd there. Its pennant
+  marks the spot, and says where its new pile goes. The llama's card shows its hunger, and the smell
+  where it stands against its tolerance.
 - **Drag** to look around, and scroll or pinch to zoom. A phone can zoom out to the whole floor.
 - **With a keyboard,** tab to the valley. The arrows aim, Enter taps, and + and - zoom.
 - **Valleys,** or the key v, shows a shelf with places for three valleys.
@@ -34,6 +35,19 @@ The browser keeps the open valley, so a reload brings it back.
 - **The herds may win by themselves.** With nobody watching, that mostly takes two to four hours.
 - **Births stop at 33 llamas.**
 - **A garden that's not yet linked is circled in purple,** by day and by night.
+
+### The pennant
+
+- **A herd starts its pile at its pennant,** which is up while the herd is "on its way" or "settled".
+  A llama of that herd that would start a pile within 8 paces of it walks there, and starts the pile
+  on the pennant's plot. Meanwhile its card says "Walking to the pennant". The 8 paces are measured
+  from the llama's feet to the pennant's, and not between their plots.
+- **If the pennant is moved or comes down during that walk,** the llama thinks again where it is. One
+  that has begun to squat finishes there.
+- **A pennant within 2.5 paces of water has no such effect.** Nor has another herd's, or a salt lick.
+- **A known pile within reach still comes first.** If the llama has one where it stands, it goes there
+  and not to the pennant. If it has one when it gets to the pennant, it walks on to that and starts
+  none. So a pennant that's within 12 paces of any pile, or 15 of one with its herd's scent, gets none.
 
 ### Keeping valleys
 
