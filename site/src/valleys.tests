@@ -1,3 +1,4 @@
+import gzip
 import shading { vec2 }
 import test_tabs { BrowserTab, becomes_true, css, role, wait }
 import ./keeping {
@@ -286,4 +287,28 @@ test "a file that's damaged or breaks a rule is refused, and nothing changes" {
   expect stored_text(tab, 0) == stored and tab.stored_keys(:local) == ["last-open", "valley/0"]
   open_file(tab, 1, "good.json", good)
   expect kept_at(tab, 1).number == 7
+}
+
+// The page wrote these before a pennant said where a pile goes, so they can't be made again.
+const old_led_file: [u8] = embed "golden/led-file.json.gz"
+const old_won_place: [u8] = embed "golden/won-place.json.gz"
+
+test "a won valley on the shelf and a file with a herd on its way, from an earlier page, open" {
+  set_time_limit(10m)
+  tab = blank_tab()
+  tab.store(:local, "valley/0", gzip.decompress(old_won_place).utf8_lossy())
+  tab.visit("/")
+  expect figures(tab) == ["Soil 413,319", "Plants 164,243", "Llamas 20,135", "Dung 2,303"]
+  expect tab.has_text(css(".progress"), "The chain has reached the ice.")
+
+  tab.press("v")
+  open_file(tab, 1, "valley-92.json", gzip.decompress(old_led_file))
+  expect figures(tab) == ["Soil 445,002", "Plants 128,206", "Llamas 23,756", "Dung 3,036"]
+  expect tab.has_text(css(".tool.blue"), "on its way") and not tab.is_visible(unkept)
+  tab.press("v")
+  expect lines(tab) == [
+    "Valley 92, 0:05:20 old: 5 rings, 23 llamas. Reached the ice at 0:04:54.",
+    "Valley 92, 0:00:08 old: 2 rings, 21 llamas.",
+    empty,
+  ]
 }
