@@ -12,6 +12,7 @@ table describe(activity: Activity, is_put_off: Bool) -> Str {
   :walking(:grass)      | _    => "Looking for a mouthful"
   :walking(:pile)       | _    => "Walking to a familiar pile"
   :walking(:dry_ground) | _    => "Looking for dry ground"
+  :walking(:pennant)    | _    => "Walking to the pennant"
   :walking(:salt)       | _    => "Going to the salt"
   :walking(:herd)       | _    => "Keeping up with the herd"
   :walking(:stroll)     | _    => "Strolling"

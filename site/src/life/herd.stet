@@ -52,6 +52,11 @@ pub fn Herd.spread(self) -> F32 {
   if @plan == :grazing { 11 } else { 8 }
 }
 
+// Where its pennant stands, if that's up.
+pub fn Herd.pennant(self) -> Vec2? {
+  if @plan is :led | :staying { @site } else { none }
+}
+
 // The lick that its llamas take turns at: the one that drew it, or one by where it was led.
 pub fn Herd.lick(self, licks: Licks) -> Vec2? {
   match @plan {

@@ -22,13 +22,16 @@ const peckish = 35
 // A new pile is at least this many paces from any water.
 const clear_of_water: F32 = 2.5
 
+// A llama that's within this many paces of its herd's pennant takes a new pile there.
+const pennant_pull: F32 = 8
+
 const ticks_to_grow_up: F32 = 6000
 
 // A llama thinks again after walking for this many ticks, and nothing else that it does takes as
 // long.
 const longest_walk = 120
 
-pub type Errand = grass | pile | dry_ground | salt | herd | stroll
+pub type Errand = grass | pile | dry_ground | pennant | salt | herd | stroll
 
 pub type Activity = standing | walking(Errand) | grazing | recoiling | relieving | licking | chewing
 
@@ -127,6 +130,7 @@ pub fn Llama.tick(
   @ticks_left -= 1
   lick = family.lick(licks)
   match @activity {
+    :walking(:pennant) if family.pennant() != @goal => @ticks_left = 0
     :walking(errand) => @walk(errand, ice_row)
     :grazing => if @ticks_left % 4 == 0 { @bite(edit ground) }
     :relieving => if @ticks_left == 0 { _ = ground.relieve(@id, @herd, terrain.spot_under(@at)) }
@@ -136,7 +140,9 @@ pub fn Llama.tick(
 
   if @ticks_left <= 0 {
     @decide(ground, family, lick, ice_row, edit rng)
-    @goal = terrain.nearest_footing(@goal, ice_row)
+
+    // A pennant was given its footing when it was put up, and a second could be on another plot.
+    if @activity != :walking(:pennant) { @goal = terrain.nearest_footing(@goal, ice_row) }
   }
 
   gaze = if @activity == :licking { lick else @goal } else { @goal }
@@ -145,7 +151,10 @@ pub fn Llama.tick(
 
 // A llama shuffles away from one that's too close, unless it wants a turn at a pile or the salt.
 pub fn Llama.make_room(edit self, other: Vec2, ice_row: F32) {
-  if @activity is :walking(:pile) | :walking(:salt) | :relieving | :licking { return }
+  if @activity is :walking(:pile) | :walking(:pennant) | :walking(:salt) | :relieving | :licking {
+    return
+  }
+
   apart = @at - other
   if apart.length_squared() < 9 {
     @at = terrain.nearest_footing(@at + apart.normalize_or_zero() * 0.04, ice_row)
@@ -166,14 +175,17 @@ fn Llama.begin(edit self, activity: Activity, ticks: Int) {
 // ## Doing
 
 table paces_per_tick(errand: Errand) -> F32 {
-  :grass or :stroll                      => 0.17
-  :pile or :dry_ground or :salt or :herd => 0.3
+  :grass or :stroll                                  => 0.17
+  :pile or :dry_ground or :pennant or :salt or :herd => 0.3
 }
 
 fn Llama.walk(edit self, errand: Errand, ice_row: F32) {
   // Each llama has its own pace, so a herd strings out on a long walk.
   stride = paces_per_tick(errand) * (0.85 + F32(@id * 7 % 10) * 0.035)
-  if (@goal - @at).length() > stride {
+
+  // Where the ice meets a wall, a pennant can stand a little beyond where any stride would land.
+  last_step = if errand == :pennant { 0.5 } else { stride }
+  if (@goal - @at).length() > last_step {
     @at = terrain.nearest_footing(@at + terrain.heading(@at, @goal) * stride, ice_row)
     return
   }
@@ -183,7 +195,7 @@ fn Llama.walk(edit self, errand: Errand, ice_row: F32) {
     :salt => @begin(:licking, 30)
     :grass => @begin(:grazing, 11)
     :pile => @begin(:relieving, 22)
-    :dry_ground => @ticks_left = 0
+    :dry_ground | :pennant => @ticks_left = 0
     :herd | :stroll => @begin(:standing, 0)
   }
 }
@@ -217,7 +229,7 @@ fn Llama.decide(
 
   // Dry ground may be outside the herd's spread, so one that has gone for it keeps to its errand.
   if ground.ledger.bellies[@id].waste >= urge or @activity == :walking(:dry_ground) {
-    @seek_pile(ground, ice_row, edit rng)
+    @seek_pile(ground, family, ice_row, edit rng)
   } else if is_away {
     @follow(family, edit rng)
   } else if @pick_mouthful(ground, family, ice_row, edit rng) is some(mouthful) {
@@ -232,17 +244,27 @@ fn Llama.set_off(edit self, errand: Errand, goal: Vec2) {
   @begin(:walking(errand), longest_walk)
 }
 
-fn Llama.seek_pile(edit self, ground: Pasture, ice_row: F32, edit rng: Rng) {
+fn Llama.seek_pile(edit self, ground: Pasture, family: Herd, ice_row: F32, edit rng: Rng) {
   spec here = terrain.spot_under(old @at)
   claim (@activity == :walking(:pile)) == ground.piles.all.any(pile => pile.serves(@herd, here))
 
   if ground.piles.choose(@herd, terrain.spot_under(@at)) is some(index) {
     @set_off(:pile, foot_of(ground.piles.all[index].spot, @at))
+  } else if @pennant_to_walk_to(family) is some(pennant) {
+    @set_off(:pennant, pennant)
   } else if terrain.from_water(@at) < clear_of_water {
     @set_off(:dry_ground, dry_ground_near(@at, ice_row, edit rng) else @at)
   } else {
     @begin(:relieving, 22)
   }
+}
+
+// Returns none if the pennant has no pull on it, or it's there already.
+fn Llama.pennant_to_walk_to(self, family: Herd) -> Vec2? {
+  pennant = try family.pennant()
+  is_near = (pennant - @at).length() <= pennant_pull
+  is_dry = terrain.from_water(pennant) >= clear_of_water
+  if is_near and is_dry and @at != pennant { pennant } else { none }
 }
 
 // It glances farther and farther around. If it sees none, it looks again in a moment.

@@ -45,8 +45,28 @@ fn is_sent_to_most_familiar(model: [piles.Pile], animal: Llama) -> Bool {
   known.all(pile => pile.scents[animal.herd] <= target.scents[animal.herd])
 }
 
+fn plain_is_pulled(family: Herd, at: Vec2) -> Bool {
+  (family.plan == :led or family.plan == :staying)
+    and terrain.from_water(family.site) >= 2.5
+    and (family.site - at).length() <= 8
+}
+
+// Whether what a llama has just begun to do agrees with its herd's pennant.
+fn heeds_pennant(model: [piles.Pile], animal: Llama, family: Herd) -> Bool {
+  spot = terrain.spot_under(animal.at)
+  needs_new_pile = not model.any(pile => plain_knows(pile, animal.herd, spot))
+  is_pulled = needs_new_pile and plain_is_pulled(family, animal.at)
+  match animal.activity {
+    :walking(:pennant) => is_pulled
+    :walking(:dry_ground) => not is_pulled
+    :relieving => not is_pulled or spot == terrain.spot_under(family.site)
+    else => true
+  }
+}
+
 // Runs the valley beside a plain model of its piles, which goes by each llama's real herd and
-// place. It checks every bite, dropping and walk to a pile, and returns how many bites there were.
+// place. It checks every bite, dropping, squat and walk to a pile or a pennant, and returns how
+// many bites there were.
 pub fn run_watched(edit valley: Valley, seconds: Int) -> Int {
   var bites = 0, model = copy valley.pasture.piles.all
   for _ in 0..seconds * ticks_per_second {
@@ -69,6 +89,12 @@ pub fn run_watched(edit valley: Valley, seconds: Int) -> Int {
       if after.waste < before.waste { plain_drop(edit model, animal.herd, spot) }
       if animal.activity == :walking(:pile) and activities[id] != :walking(:pile) {
         expect is_sent_to_most_familiar(model, animal)
+      }
+
+      family = valley.herds[animal.herd]
+      if animal.activity != activities[id] { expect heeds_pennant(model, animal, family) }
+      if animal.activity == :walking(:pennant) {
+        expect family.plan is :led | :staying and animal.goal == family.site
       }
     }
 
@@ -645,4 +671,96 @@ test "a valley is sound in the moment before its chain counts a pile that's star
   expect valley.pasture.relieve(0, 0, spot)
   expect valley.chain.rings == 2 and Chain.of(valley.pasture, valley.ice_row()).rings == 3
   expect valley.is_sound()
+}
+
+// ## The pennant
+
+// The piles that the herd has used, of those after the first `old_count`.
+fn new_piles(valley: Valley, herd: HerdId, old_count: Int) -> List<Spot> {
+  valley.pasture.piles.all[old_count..].filter(pile => pile.scents[herd] > 0).map(pile => pile.spot)
+}
+
+test "a herd that's led starts its pile on the pennant's plot, unless that's by water" {
+  (number, herd, tapped, expected) = each(
+    (92, 2, Spot { x: 36, y: 45 }, Spot { x: 36, y: 45 }),
+    (92, 1, Spot { x: 72, y: 48 }, Spot { x: 72, y: 48 }),
+    (7, 0, Spot { x: 30, y: 40 }, Spot { x: 30, y: 40 }),
+    (92, 2, Spot { x: 4, y: 45 }, Spot { x: 12, y: 45 }),
+    (92, 2, Spot { x: 51, y: 48 }, Spot { x: 46, y: 49 }),
+  )
+  var valley = Valley.opening(Number(number))
+  old_count = valley.pasture.piles.all.size
+  valley.lead(HerdId(herd), terrain.center_of(tapped))
+  _ = run_watched(edit valley, 30)
+  expect new_piles(valley, HerdId(herd), old_count) == [expected]
+
+  while valley.herds[herd].pennant() is not none { _ = run_watched(edit valley, 1) }
+  expect new_piles(valley, HerdId(herd), old_count) == [expected] and valley.is_sound()
+}
+
+pub const pennant_plot = Spot { x: 36, y: 45 }
+
+// In valley 92, the first blue llama has just set off to start a pile on `pennant_plot`.
+pub fn just_set_off() -> (Valley, Size) {
+  var valley = Valley.opening(92)
+  valley.lead(2, terrain.center_of(pennant_plot))
+  loop {
+    expect valley.age() < 30
+    valley.tick()
+    if valley.llamas.find_where(animal => animal.activity == :walking(:pennant)) is some(id) {
+      return (valley, id)
+    }
+  }
+}
+
+test "the whole herd adds to the pile at its pennant, and a ring grows around that plot" {
+  var valley = just_set_off().0, users = Set<Size>()
+  while valley.herds[2].pennant() is not none {
+    bellies = copy valley.pasture.ledger.bellies
+    valley.tick()
+    for id, before in bellies {
+      is_there = pennant_plot.is_within(2, terrain.spot_under(valley.llamas[id].at))
+      if is_there and valley.pasture.ledger.bellies[id].waste < before.waste { users.add(id) }
+    }
+  }
+
+  expect users.size == 7
+  run(edit valley, 60)
+  gardens = valley.chain.path + valley.chain.cut_off
+  expect gardens.any(garden => garden.at == terrain.center_of(pennant_plot))
+}
+
+test "a pennant that's moved while a llama walks to it gets no pile where it was" {
+  var valley = just_set_off().0
+  valley.lead(2, vec2(30.5, 25.5))
+  expect valley.llamas.all(animal => animal.activity != :walking(:pennant))
+  _ = run_watched(edit valley, 120)
+  spots = valley.pasture.piles.all.map(pile => pile.spot)
+  expect not spots.has(pennant_plot) and spots.has(Spot { x: 30, y: 25 })
+}
+
+test "a llama that has begun to squat finishes there, though the pennant is moved beside it" {
+  start = just_set_off().0
+  var valley = copy start
+  while valley.llamas.all(animal => animal.herd != 2 or animal.activity != :relieving) {
+    valley.tick()
+  }
+
+  valley.lead(2, vec2(31.5, 45.5))
+  _ = run_watched(edit valley, 3)
+  expect new_piles(valley, 2, start.pasture.piles.all.size) == [pennant_plot]
+}
+
+// These figures are from before a pennant said where a pile goes.
+test "a valley that only has salt, or a pennant in the stream, goes as it always has" {
+  var salted = Valley.opening(92), waded = copy salted
+  salted.toggle_lick(vec2(36.5, 60.5))
+  run(edit salted, 600)
+  expect salted.pasture.ledger.totals()
+    == nutrients.Totals { soil: 398_103, plants: 175_652, animals: 20_234, dung: 6011 }
+
+  waded.lead(2, vec2(51.5, 48.5))
+  run(edit waded, 120)
+  expect waded.pasture.ledger.totals()
+    == nutrients.Totals { soil: 433_910, plants: 141_001, animals: 19_874, dung: 5215 }
 }

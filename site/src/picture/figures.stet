@@ -73,8 +73,8 @@ pub fn far_to_near(valley: Valley, between_ticks: F32) -> List<Figure> {
   }
 
   for herd in valley.herds {
-    if herd.plan is :led | :staying {
-      all.push(Figure { at: herd.site, scale: 1.2, kind: :pennant(herd_colors[herd.id]) })
+    if herd.pennant() is some(at) {
+      all.push(Figure { at, scale: 1.2, kind: :pennant(herd_colors[herd.id]) })
     }
   }
 
