@@ -99,3 +99,97 @@ test "a llama that's sent to a pile is on it by its second try, wherever the pil
     }
   }
 }
+
+// ## The pennant
+
+const pennant = vec2(30.5, 50.5)
+
+fn led_to(site: Vec2) -> Herd {
+  var family = Herd(0, site)
+  family.lead(site)
+  family
+}
+
+fn tick_for(edit animal: Llama, edit ground: Pasture, family: Herd, ticks: Int) {
+  var licks = Licks(), rng = random.new(1)
+  for _ in 0..ticks {
+    animal.tick(edit ground, edit licks, family, ice_row, edit rng)
+  }
+}
+
+fn pile_spots(ground: Pasture) -> List<Spot> { ground.piles.all.map(pile => pile.spot) }
+
+test "a pennant pulls from 8 paces and no farther, on the way or settled, and only while it's up" {
+  plan = each(herd.Plan.all)
+  (row, is_near) = each((F32(58.5), true), (F32(58.51), false))
+  var rng = random.new(1), ground = meadow(edit rng)
+  var animal = llama_with_urge(edit ground, 0, vec2(30.5, row))
+  tick_for(edit animal, edit ground, herd.with_plan(plan, pennant), 70)
+  is_pulled = is_near and plan is :led | :staying
+  expect pile_spots(ground) == [Spot { x: 30, y: if is_pulled { 50 } else { 58 } }]
+}
+
+test "a pennant pulls from just outside 2.5 paces of water, even a llama that's in the stream" {
+  (paces, is_pulled) = each((F32(2.45), false), (F32(2.55), true))
+  var rng = random.new(1), ground = meadow(edit rng), site = vec2(terrain.stream_x(70), 70)
+  var animal = llama_with_urge(edit ground, 0, site)
+  while terrain.from_water(site) < paces { site.x -= 0.01 }
+  tick_for(edit animal, edit ground, led_to(site), 1)
+  expect animal.activity == :walking(if is_pulled { :pennant } else { :dry_ground })
+}
+
+test "a llama thinks again where it is, as soon as the pennant that it's walking to comes down" {
+  var rng = random.new(1), ground = meadow(edit rng)
+  var animal = llama_with_urge(edit ground, 0, vec2(30.5, 57.5))
+  tick_for(edit animal, edit ground, led_to(pennant), 10)
+  expect animal.activity == :walking(:pennant)
+
+  stopped_at = animal.at
+  tick_for(edit animal, edit ground, Herd(0, pennant), 23)
+  expect animal.at == stopped_at and pile_spots(ground) == [Spot { x: 30, y: 55 }]
+}
+
+test "a known pile comes first, whether it's in reach of the llama or only of the pennant" {
+  (row, first_errand) = each((64, Errand.pile), (35, Errand.pennant))
+  var rng = random.new(1), ground = meadow(edit rng)
+  known = Spot { x: 30, y: row }
+  expect ground.relieve(ground.add_animal(), 0, known)
+
+  var animal = llama_with_urge(edit ground, 0, vec2(30.5, 57.5))
+  tick_for(edit animal, edit ground, led_to(pennant), 1)
+  expect animal.activity == :walking(first_errand)
+  tick_for(edit animal, edit ground, led_to(pennant), 110)
+  expect pile_spots(ground) == [known] and ground.ledger.at(known).dung >= 1000
+}
+
+// Taps off the floor put pennants all along the walls and the ice, and in their corners. With the
+// ice in these rows, the footing of one in the left corner is a third of a pace off, or on another
+// plot.
+test "wherever a pennant is put up, the slowest llama gets there from any side in one walk" {
+  set_time_limit(5m)
+  ice: F32 = each(16, 9.5, 9)
+  var rng = random.new(1), start = meadow(edit rng), licks = Licks()
+  id = llama_with_urge(edit start, 0, pennant).id
+  for index in 0..grid.plot_count {
+    tap = Spot.from_index(index)
+    site = terrain.nearest_footing(vec2(F32(tap.x), F32(tap.y)), ice)
+    if terrain.from_water(site) < 2.5 { continue }
+
+    var ground = copy start
+    for side in 0..8 {
+      from = terrain.nearest_footing(site + direction(F32(side) * math.tau / 8) * 7.9, ice)
+      if (from - site).length() > 8 { continue }
+      var animal = Llama(id, 0, from, 1), ticks = 0
+      while animal.activity != :relieving {
+        animal.tick(edit ground, edit licks, led_to(site), ice, edit rng)
+        ticks += 1
+        expect animal.activity is :walking(:pennant) | :relieving and ticks < longest_walk
+      }
+
+      expect animal.at == site and animal.is_sound(ice)
+    }
+
+    // A valley is only kept if the middle of each pile's plot is on the floor.
+    expect terrain.is_on_floor(terrain.center_of(terrain.spot_under(site)), ice)
+  }
+}
