@@ -2,6 +2,7 @@
 import widgets/dialog
 import widgets/shortcuts
 import ./life/chain { widest_gap }
+import ./life/llama { pennant_pull }
 import ./rules/piles { reach }
 import ./toolbar
 
@@ -15,6 +16,9 @@ pub view Help(on.close) {
     <ul>
       <li>
         "A llama walks up to {reach} paces to a pile that it knows. To start a new one, have a herd rest well outside the dashed circles."
+      </li>
+      <li>
+        "A herd that you lead starts its pile at its pennant. A llama within {pennant_pull} paces walks there to start it, unless the pennant is by water or a known pile is in reach."
       </li>
       <li>
         "Nobody grazes by a fresh pile. The hungriest come back first as its smell fades, and an old garden is a good base for going higher."

@@ -1,7 +1,9 @@
 import shading { vec2 }
 import test_tabs { css }
-import ./life/valley { Valley }
+import ./keeping { kept_at, open_with, play_until }
+import ./life/valley { Valley, are_alike, just_set_off, pennant_plot }
 import ./looking { open_valley, tap_ground }
+import ./snapshot { Snapshot }
 
 with test_tabs
 
@@ -23,4 +25,22 @@ test "a tapped llama's card gives its name, its hunger, and the smell against it
 
   tab.click("Close")
   expect tab.count(css(".portrait")) == 0
+}
+
+test "a llama's card says that it's walking to the pennant, and a reload doesn't change its walk" {
+  set_time_limit(10m)
+  (world, id) = just_set_off()
+  tab = open_with([Snapshot { number: 92, is_paused: false, between_ticks: 0.0, valley: world }])
+  tab.press("p")
+  walker = kept_at(tab, 0).valley.llamas[id]
+  tap_ground(tab, walker.at - vec2(0, 2.75))
+  expect tab.texts(css(".portrait h2")) == [walker.name()]
+  expect tab.texts(css(".portrait p")) == ["Walking to the pennant"]
+
+  tab.reload()
+  play_until(tab, 0, 60)
+  later = kept_at(tab, 0).valley
+  var twin = copy world
+  while twin.ticks < later.ticks { twin.tick() }
+  expect are_alike(later, twin) and later.pasture.piles.all.any(pile => pile.spot == pennant_plot)
 }

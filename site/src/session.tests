@@ -94,6 +94,17 @@ test "a day later a paused valley looks the same, and goes on like a twin that w
   expect are_alike(later, twin)
 }
 
+test "a tap on the wall puts the pennant and its pile at the wall's foot, and the valley is kept" {
+  set_time_limit(10m)
+  tab = open_valley(is_paused: true)
+  tab.press("3")
+  tap_ground(tab, vec2(4.5, 45.5))
+  play_until(tab, 0, 60)
+  expect kept_at(tab, 0).valley.pasture.piles.all
+    .any(pile => (pile.spot.x, pile.spot.y) == (12, 45))
+  expect not tab.is_visible(unkept)
+}
+
 pub fn cheers(tab: BrowserTab) -> Int {
   tab.texts(css(".toast")).count(toast => toast.contains("The gardens have reached the ice!"))
 }

@@ -105,6 +105,7 @@ test "a lick that no herd can notice is pointed out, and the help opens and clos
 
   tab.press("?")
   expect tab.has_text(role(:dialog), "A llama walks up to 15 paces")
+  expect tab.has_text(role(:dialog), "starts its pile at its pennant. A llama within 8 paces walks")
   expect tab.has_text(role(:dialog), "Soil slowly washes back to the old meadow")
   expect tab.has_text(role(:dialog), "The Valleys button shows a shelf")
   tab.click("Back to the valley")

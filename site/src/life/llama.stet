@@ -23,7 +23,7 @@ const peckish = 35
 const clear_of_water: F32 = 2.5
 
 // A llama that's within this many paces of its herd's pennant takes a new pile there.
-const pennant_pull: F32 = 8
+pub const pennant_pull: F32 = 8
 
 const ticks_to_grow_up: F32 = 6000
 
