@@ -109,6 +109,11 @@ own herd and the plot that it stands on.
   starts a pile exactly when there's no such pile. Otherwise all of its dung lands on the pile that
   it's standing on, and it's only turned away if it isn't within 2 paces of one. When it sets off for
   a pile, no other that it knows within reach has more of its herd's scent.
+- **Within 8 paces of its herd's pennant, a llama only begins to squat at the pennant,** or at the end
+  of a walk to a pile, unless the pennant is within 2.5 paces of water. It only leaves dung from a
+  squat, and nothing moves it during one or cuts one short.
+- **A llama only sets off for the pennant from within those 8 paces,** when that's clear of water and
+  it knows of no pile within reach. No tick leaves it walking to one that has moved or come down.
 - **Piles never move or vanish,** and no two are within 12 paces. A dropping adds 60 to that pile's
   smell, up to 160, and 90 to its own herd's scent there, up to 300. A second takes 1 from each.
   Nothing else changes them.
@@ -147,8 +152,11 @@ own herd and the plot that it stands on.
 Each of these is only tested.
 
 - The proofs say what happens when a llama bites or drops, and not that it ever does. Runs of the
-  whole valley, some with a viewer who taps at random, check every bite, dropping and walk to a pile
-  against a plain model. They also show that smells fade once in each second.
+  whole valley, some with a viewer who taps at random, check every bite, dropping, squat and walk to a
+  pile or a pennant against a plain model. They also show that smells fade once in each second.
+- That a llama does set off for the pennant, and gets there, is tested from eight sides of pennants all
+  over the floor. That a walk to a pile never ends in a new one is only tested, and so is measuring the
+  way to the water.
 - The proofs count time in ticks. That the page runs ten of them a second is tested.
 - Turning a llama's place into a plot is tested for every plot. That the place it's sent to is on its
   pile is tested for piles all over the valley. It can take a second try by a wall or the shore, or
@@ -171,7 +179,9 @@ the rules by itself.
 
 ### Only tested
 
-- A llama by the water walks to dry ground to start a pile.
+- A llama by the water walks to dry ground to start a pile, unless its pennant draws it.
+- A valley that has only had salt, or been left alone, goes as it did before pennants placed piles. A
+  file and a won valley from that time, which are in site/src/golden, still open.
 - Dung rots into a ring, and herds come back to eat an old garden.
 - Herds come to salt and wear it away, and go where they're led. They keep off the walls and the ice,
   and out of the tarn, and aren't drawn to grass that they can't reach.

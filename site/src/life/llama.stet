@@ -64,6 +64,16 @@ pub type Llama {
   claim every pub method {
     before Pasture.digest(_, animal, _) { animal == old @id }
   }
+  // Dung is only left at the end of a squat, which neither a crowd nor the viewer moves or cuts
+  // short.
+  claim every pub method {
+    before Pasture.relieve(_, _, _, _) { old @activity == :relieving }
+  }
+  claim every pub method except [tick] {
+    if old @activity == :relieving { identical(self, old self) }
+  }
+  // Only time has it begin a squat, or a walk to the pennant.
+  claim every pub method except [tick] { @activity == old @activity or @activity == :standing }
 
 pub Llama is Json
 
@@ -102,6 +112,13 @@ table posture_of(activity: Activity) -> Posture {
   else                 => :upright
 }
 
+// The README's figures are spelled out, so that the claims don't follow a constant that's changed.
+spec fn is_pulled(at: Vec2, family: Herd) -> Bool {
+  family.plan is :led | :staying
+    and terrain.from_water(family.site) >= 2.5
+    and (family.site - at).length() <= 8
+}
+
 pub fn Llama.tick(
   edit self,
   edit ground: Pasture,
@@ -122,6 +139,28 @@ pub fn Llama.tick(
         ground.piles.is_most_familiar(pile, @herd, terrain.spot_under(@at))
           and identical(@goal, terrain.nearest_footing(foot_of(pile.spot, @at), ice_row))
       }
+  }
+
+  // A squat is finished where it was begun, whatever becomes of the pennant.
+  spec is_mid_squat = old @activity == :relieving and old @ticks_left > 1
+  claim if old @activity == :relieving { identical(@at, old @at) }
+  claim if is_mid_squat {
+    @activity == :relieving and @ticks_left == old @ticks_left - 1
+  }
+
+  // Near its pennant, a llama only begins to squat at the pennant or where a pile has drawn it.
+  claim if @activity == :relieving and not is_mid_squat and is_pulled(@at, family) {
+    @at == family.site or (old @activity == :walking(:pile) and identical(@at, old @goal))
+  }
+
+  // It never walks to a pennant that has been moved or taken down, and only sets off for one that
+  // pulls it, when it knows of no pile within reach.
+  claim if @activity == :walking(:pennant) {
+    is_keeping_on = old @activity == :walking(:pennant) and @goal == family.site
+    is_setting_off = identical(@goal, family.site)
+      and is_pulled(@at, family)
+      and not ground.piles.all.any(pile => pile.serves(@herd, terrain.spot_under(@at)))
+    family.plan is :led | :staying and (is_keeping_on or is_setting_off)
   }
 
   // Most of a meal is digested at rest, so that's where most of it ends up.
@@ -162,6 +201,7 @@ pub fn Llama.make_room(edit self, other: Vec2, ice_row: F32) {
 }
 
 // It looks up from what it's doing, after a moment of its own, unless it has a pile to see to.
+// One that was walking to the pennant does look up, since that has just been moved.
 pub fn Llama.call(edit self, edit rng: Rng) {
   if @activity is not :relieving | :walking(:pile) | :walking(:dry_ground) {
     @begin(:standing, rng.between(1, 8))
