@@ -130,7 +130,9 @@ test "a viewer who leads fed herds up the valley reaches the ice, and is cheered
   for _ in 0..400 {
     paces = paces_shown(tab) else break
     expect cheers(tab) == 0
-    lead_resting_herds(tab, paces + 4)
+
+    // A pennant that's within reach of the top pile would get none of its own.
+    lead_resting_herds(tab, paces + 2)
   }
 
   expect tab.has_text(css(".progress"), "The chain has reached the ice.")
