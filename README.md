@@ -46,8 +46,8 @@ The browser keeps the open valley, so a reload brings it back.
   that has begun to squat finishes there.
 - **A pennant within 2.5 paces of water has no such effect.** Nor has another herd's, or a salt lick.
 - **A known pile within reach still comes first.** If the llama has one where it stands, it goes there
-  and not to the pennant. If it has one when it gets to the pennant, it walks on to that and starts
-  none. So a pennant that's within 12 paces of any pile, or 15 of one with its herd's scent, gets none.
+  and not to the pennant. If it has one when it gets to the pennant, it walks on to that. So a
+  pennant gets no pile if it's within 12 paces of one, or 15 of one that has its herd's scent.
 
 ### Keeping valleys
 
@@ -154,9 +154,9 @@ Each of these is only tested.
 - The proofs say what happens when a llama bites or drops, and not that it ever does. Runs of the
   whole valley, some with a viewer who taps at random, check every bite, dropping, squat and walk to a
   pile or a pennant against a plain model. They also show that smells fade once in each second.
-- That a llama does set off for the pennant, and gets there, is tested from eight sides of pennants all
-  over the floor. That a walk to a pile never ends in a new one is only tested, and so is measuring the
-  way to the water.
+- That a llama does set off for the pennant, and gets there, is tested from eight sides of pennants
+  all over the floor. So is that a walk to a pile never ends in a new one. The claims take the
+  distance to water from the same formula as the llamas do.
 - The proofs count time in ticks. That the page runs ten of them a second is tested.
 - Turning a llama's place into a plot is tested for every plot. That the place it's sent to is on its
   pile is tested for piles all over the valley. It can take a second try by a wall or the shore, or
