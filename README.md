@@ -98,22 +98,20 @@ checksum, so one that has been edited opens if it passes.
 
 ### Proved
 
-Once a valley has been begun or read, only the code in site/src/rules can change its nutrients or its
-piles, and only a llama can ask that for a bite or leave dung. Each llama gives it its own belly, its
-own herd and the plot that it stands on.
+These rules cover every bite and dropping. Only a llama eats or leaves dung, and each time the rules
+go by its own belly, its own herd and the plot that it stands on.
 
 - **Nutrients in soil, plants, llamas and dung always add up to 600,000.** Each of the four totals
   that are worked out for the page is the true sum of its kind.
-- **A llama uses a known pile within reach before founding one.** It knows a pile that carries its
-  herd's scent, whose reach is 15 paces, and any pile within 12 paces. When it relieves itself, it
-  starts a pile exactly when there's no such pile. Otherwise all of its dung lands on the pile that
-  it's standing on, and it's only turned away if it isn't within 2 paces of one. When it sets off for
-  a pile, no other that it knows within reach has more of its herd's scent.
+- **A llama uses a known pile within reach before founding one.** That's any pile within 12 paces, or
+  within 15 if it has the herd's scent. With none, its dung starts a new pile. Otherwise all of it
+  lands on a pile within 2 paces, or the llama holds on if it isn't that near one. Of the piles in
+  reach, it sets off for the one with the most of its herd's scent.
 - **Within 8 paces of its herd's pennant, a llama only begins to squat at the pennant,** or at the end
-  of a walk to a pile, unless the pennant is within 2.5 paces of water. It only leaves dung from a
-  squat, and nothing moves it during one or cuts one short.
-- **A llama only sets off for the pennant from within those 8 paces,** when that's clear of water and
-  it knows of no pile within reach. No tick leaves it walking to one that has moved or come down.
+  of a walk to a pile, so long as the pennant is judged to be clear of water. It only leaves dung
+  from a squat, and nothing moves it during one or cuts one short.
+- **A llama only sets off for the pennant from within those 8 paces,** when the pennant is judged to
+  be clear of water and no known pile is in reach. It gives up if the pennant is moved or comes down.
 - **Piles never move or vanish,** and no two are within 12 paces. A dropping adds 60 to that pile's
   smell, up to 160, and 90 to its own herd's scent there, up to 300. A second takes 1 from each.
   Nothing else changes them.
@@ -128,26 +126,30 @@ own herd and the plot that it stands on.
   of reach, and only gives to plots of the old meadow that aren't.
 - **A plot of gravel only gains nutrients when dung is dropped on a pile there,** or as a second
   passes with dung on a pile within 10 rows and columns of it.
-- **A cria is born on every third minute that there are two rings to spare for it,** and at no other
-  time, until the 21 llamas have become 33. It starts with an empty belly. No llama dies or changes
-  its herd.
-- **The chain has no gaps.** It's made of gardens that were found, and starts with one that's linked
-  to the meadow. Each one's edge is within 9 paces of the next one's, and it has reached the ice
-  exactly when the last gap is 9 or less.
-- **A ring is counted however long the llamas leave it.** A garden is looked for around every pile,
-  whatever its smell and scents, and each one that's found on the gravel is a ring.
+- **Every three minutes a cria is born, if there are two rings for it and two for each earlier one,**
+  until the 21 llamas have become 33. None is born at any other time. It starts with an empty belly.
+  No llama dies or changes its herd.
+- **The chain has no gap of over 9 paces.** Its first garden is linked to the meadow, and each one's
+  edge is within 9 paces of the next one's. It has reached the ice exactly when the gap from its last
+  garden is 9 or less.
+- **A garden is looked for around every pile,** even one whose smell and scents have gone. Each one
+  that's found on the gravel counts as a ring.
 - **The chain and the count of rings are worked out afresh in every second,** after a win too.
-- **A valley is won exactly when its chain has at some time reached the ice.** It doesn't start out
-  won, and nothing takes a win back or changes its time.
+- **A valley is won exactly when its chain has at some time reached the ice.** Nothing takes a win
+  back or changes its time.
 - At most four licks are out, and one that has worn away is gone.
 - **A valley that's read, from a file or the shelf, has passed the checks.** Whatever the text says, it
   has 600,000 nutrients, no two piles within 12 paces, 21 to 33 llamas with some in each herd, and at
   most four licks.
-- **A tab only writes over what it last read or wrote in its valley's place,** and a new valley only
-  goes in an empty one. Keeping only reports success if the browser took the write. Nothing else
-  writes to a place but Delete, which comes after the viewer has said yes to a question.
+- **A tab only writes over what it last saw in its valley's place,** and a new valley only goes in an
+  empty one, unless two tabs write in the same instant. A valley only counts as kept if the browser
+  took it. Nothing else changes a place but Delete, after the viewer has said yes to a question.
 
 ### Where the proofs stop
+
+**That "clear of water" means 2.5 paces isn't proved, and today it isn't always so.** The claims and
+the tests use the same rough measure as the llamas. At the tarn's two ends, it rules out a pennant
+that's up to 5 paces from the water. REVIEWS.md has a case.
 
 Each of these is only tested.
 
@@ -155,18 +157,18 @@ Each of these is only tested.
   whole valley, some with a viewer who taps at random, check every bite, dropping, squat and walk to a
   pile or a pennant against a plain model. They also show that smells fade once in each second.
 - That a llama does set off for the pennant, and gets there, is tested from eight sides of pennants
-  all over the floor. So is that a walk to a pile never ends in a new one. The claims take the
-  distance to water from the same formula as the llamas do.
-- The proofs count time in ticks. That the page runs ten of them a second is tested.
+  all over the floor. So is that a walk to a pile never ends in a new one.
+- The proofs count time in steps, called ticks. That the page runs ten of them a second is tested.
 - Turning a llama's place into a plot is tested for every plot. That the place it's sent to is on its
   pile is tested for piles all over the valley. It can take a second try by a wall or the shore, or
   when another llama has just started a pile nearby.
 - That soil does wash, and how fast, is tested. So is judging a plot's reach, which is done at 25
   points, and checked at 441 for every plot with the ice in five places.
-- Births and the chain go by the gardens that were found. Finding them and measuring them are tested,
-  and so is that the chain is the one that gets nearest the ice, however old its gardens are.
-- So are the chain's two ends. The gaps to the nearest meadow and the nearest ice are checked from
-  every plot of the floor. The gap to the ice is rounded up to a whole pace.
+- Births, the chain and a win go by the gardens that were found. Finding and measuring them are
+  tested, and so is that a ring still counts however long the llamas leave it. So is that the chain
+  takes the way that gets nearest the ice.
+- The gaps at the chain's two ends, to the nearest meadow and the nearest ice, are checked from every
+  plot of the floor. The gap to the ice is rounded up to a whole pace.
 - That the other checks on a saved valley are the right ones is tested, with a file that breaks each.
   So is that they pass a valley that has only been played, in runs of up to eight hours, and that it
   reads back the same in every detail.
