@@ -764,3 +764,35 @@ test "a valley that only has salt, or a pennant in the stream, goes as it always
   expect waded.pasture.ledger.totals()
     == nutrients.Totals { soil: 433_910, plants: 141_001, animals: 19_874, dung: 5215 }
 }
+
+// These are 4.7, 4.5 and 3.5 paces from the tarn's ends.
+test "a pennant on dry gravel by the tarn gets its pile" {
+  tapped = each(Spot { x: 49, y: 21 }, Spot { x: 78, y: 23 }, Spot { x: 50, y: 22 })
+  var valley = Valley.opening(92)
+  old_count = valley.pasture.piles.all.size
+  valley.lead(2, terrain.center_of(tapped))
+  while valley.herds[2].pennant() is not none { _ = run_watched(edit valley, 1) }
+  expect new_piles(valley, 2, old_count).has(tapped) and valley.is_sound()
+}
+
+// These are 1.5 paces from the tarn, and 2.2 from a bend of the stream.
+test "no llama walks to a pennant that's by the water" {
+  tapped = each(Spot { x: 52, y: 22 }, Spot { x: 66, y: 67 })
+  var valley = Valley.opening(92)
+  valley.lead(2, terrain.center_of(tapped))
+  while valley.herds[2].pennant() is not none {
+    valley.tick()
+    expect valley.llamas.all(animal => animal.activity != :walking(:pennant))
+  }
+
+  expect valley.pasture.piles.all.all(pile => pile.spot != tapped)
+}
+
+test "valley 92, left alone for an hour, is as it has always been" {
+  set_time_limit(5m)
+  var valley = Valley.opening(92)
+  run(edit valley, hour)
+  expect valley.chain.rings == 12 and valley.llamas.size == 27
+  expect valley.pasture.ledger.totals()
+    == nutrients.Totals { soil: 356_694, plants: 210_586, animals: 29_237, dung: 3483 }
+}
