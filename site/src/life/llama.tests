@@ -133,7 +133,7 @@ test "a pennant pulls from just outside 2.5 paces of water, even a llama that's 
   (paces, is_pulled) = each((F32(2.45), false), (F32(2.55), true))
   var rng = random.new(1), ground = meadow(edit rng), site = vec2(terrain.stream_x(70), 70)
   var animal = llama_with_urge(edit ground, 0, site)
-  while terrain.from_water(site) < paces { site.x -= 0.01 }
+  while terrain.plain_paces_from_shore(site) < paces { site.x -= 0.01 }
   tick_for(edit animal, edit ground, led_to(site), 1)
   expect animal.activity == :walking(if is_pulled { :pennant } else { :dry_ground })
 }
@@ -165,7 +165,7 @@ test "a known pile comes first, whether it's in reach of the llama or only of th
 // Taps off the floor put pennants all along the walls and the ice, and in their corners. With the
 // ice in these rows, the footing of one in the left corner is a third of a pace off, or on another
 // plot.
-test "wherever a pennant is put up, the slowest llama gets there from any side in one walk" {
+test "any pennant that's clear of water, and no other, draws the slowest llama in one walk" {
   set_time_limit(5m)
   ice: F32 = each(16, 9.5, 9)
   var rng = random.new(1), start = meadow(edit rng), licks = Licks()
@@ -173,13 +173,18 @@ test "wherever a pennant is put up, the slowest llama gets there from any side i
   for index in 0..grid.plot_count {
     tap = Spot.from_index(index)
     site = terrain.nearest_footing(vec2(F32(tap.x), F32(tap.y)), ice)
-    if terrain.from_water(site) < 2.5 { continue }
-
+    paces = terrain.plain_paces_from_shore(site)
     var ground = copy start
     for side in 0..8 {
       from = terrain.nearest_footing(site + direction(F32(side) * math.tau / 8) * 7.9, ice)
       if (from - site).length() > 8 { continue }
-      var animal = Llama(id, 0, from, 1), ticks = 0
+      var animal = Llama(id, 0, from, 1), ticks = 1
+      animal.tick(edit ground, edit licks, led_to(site), ice, edit rng)
+
+      // A tenth of a pace either way doesn't matter, so long as a llama that sets off gets there.
+      is_drawn = animal.activity == (if from == site { :relieving } else { :walking(:pennant) })
+      expect if is_drawn { paces > 2.4 } else { paces < 2.6 }
+      if not is_drawn { continue }
       while animal.activity != :relieving {
         animal.tick(edit ground, edit licks, led_to(site), ice, edit rng)
         ticks += 1
@@ -188,6 +193,8 @@ test "wherever a pennant is put up, the slowest llama gets there from any side i
 
       expect animal.at == site and animal.is_sound(ice)
     }
+
+    if paces < 2.4 { continue }
 
     // A valley is only kept if the middle of each pile's plot is on the floor.
     expect terrain.is_on_floor(terrain.center_of(terrain.spot_under(site)), ice)

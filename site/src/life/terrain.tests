@@ -1,3 +1,5 @@
+import math
+
 test "wherever a llama is sent, it ends up on dry floor below the ice" (
   x: i8,
   y: i8,
@@ -65,4 +67,37 @@ test "there's footing for every half pace of the valley, and for places far outs
       expect ice_front(at.x, ice_row) < at.y < F32(grid.rows) and 0 <= at.x < F32(grid.columns)
     }
   }
+}
+
+// Places about a tenth of a pace apart, all around the tarn and down both banks of the stream.
+const shores = trace_shores()
+
+fn trace_shores() -> List<Vec2> {
+  var all = List.filled_by(
+    500,
+    k => vec2(64, 23) + shading.direction(F32(k) * math.tau / 500) * vec2(10, 5),
+  )
+
+  for k in 0..1050 {
+    y = F32(k) / 10
+    across = (0.8 + y * 0.009) * vec2(stream_x(y + 0.5) - stream_x(y - 0.5), 1).length()
+    all.extend([vec2(stream_x(y) - across, y), vec2(stream_x(y) + across, y)])
+  }
+
+  all
+}
+
+test "the shores that the tests go by are where the picture's water ends" {
+  expect shores.all(at => from_water(at).abs() < 0.001 or is_where_waters_meet(at))
+}
+
+fn is_where_waters_meet(at: Vec2) -> Bool { from_water(at) < 0 and 17 < at.y < 29 }
+
+pub fn plain_paces_from_shore(at: Vec2) -> F32 {
+  shores.map(shore => (shore - at).length()).min() else panic("there's water")
+}
+
+test "the shore is as far from these plots as a viewer has measured" {
+  (x, y, paces) = each((49, 21, 4.7), (78, 23, 4.5), (50, 22, 3.5), (52, 22, 1.5), (66, 67, 2.2))
+  expect F64(plain_paces_from_shore(center_of(Spot { x, y }))).is_near(paces, 0.06)
 }

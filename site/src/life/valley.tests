@@ -45,19 +45,20 @@ fn is_sent_to_most_familiar(model: [piles.Pile], animal: Llama) -> Bool {
   known.all(pile => pile.scents[animal.herd] <= target.scents[animal.herd])
 }
 
-fn plain_is_pulled(family: Herd, at: Vec2) -> Bool {
+fn plain_is_pulled(family: Herd, at: Vec2, clear_of_water: F32) -> Bool {
   (family.plan == :led or family.plan == :staying)
-    and terrain.from_water(family.site) >= 2.5
     and (family.site - at).length() <= 8
+    and terrain.plain_paces_from_shore(family.site) >= clear_of_water
 }
 
-// Whether what a llama has just begun to do agrees with its herd's pennant.
+// Whether what a llama has just begun to do agrees with its herd's pennant. A tenth of a pace either
+// side of 2.5 from the water doesn't matter.
 fn heeds_pennant(model: [piles.Pile], animal: Llama, family: Herd) -> Bool {
   spot = terrain.spot_under(animal.at)
   needs_new_pile = not model.any(pile => plain_knows(pile, animal.herd, spot))
-  is_pulled = needs_new_pile and plain_is_pulled(family, animal.at)
+  is_pulled = needs_new_pile and plain_is_pulled(family, animal.at, 2.6)
   match animal.activity {
-    :walking(:pennant) => is_pulled
+    :walking(:pennant) => needs_new_pile and plain_is_pulled(family, animal.at, 2.4)
     :walking(:dry_ground) => not is_pulled
     :relieving => not is_pulled or spot == terrain.spot_under(family.site)
     else => true
