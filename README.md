@@ -45,6 +45,8 @@ The browser keeps the open valley, so a reload brings it back.
 - **If the pennant is moved or comes down during that walk,** the llama thinks again where it is. One
   that has begun to squat finishes there.
 - **A pennant within 2.5 paces of water has no such effect.** Nor has another herd's, or a salt lick.
+  That's the straight distance to the nearest of the tarn and the stream, to within a tenth of a pace,
+  and leaves out the ragged edge that's drawn on the shore.
 - **A known pile within reach still comes first.** If the llama has one where it stands, it goes there
   and not to the pennant. If it has one when it gets to the pennant, it walks on to that. So a
   pennant gets no pile if it's within 12 paces of one, or 15 of one that has its herd's scent.
@@ -147,10 +149,6 @@ go by its own belly, its own herd and the plot that it stands on.
 
 ### Where the proofs stop
 
-**That "clear of water" means 2.5 paces isn't proved, and today it isn't always so.** The claims and
-the tests use the same rough measure as the llamas. At the tarn's two ends, it rules out a pennant
-that's up to 5 paces from the water. REVIEWS.md has a case.
-
 Each of these is only tested.
 
 - The proofs say what happens when a llama bites or drops, and not that it ever does. Runs of the
@@ -158,6 +156,8 @@ Each of these is only tested.
   pile or a pennant against a plain model. They also show that smells fade once in each second.
 - That a llama does set off for the pennant, and gets there, is tested from eight sides of pennants
   all over the floor. So is that a walk to a pile never ends in a new one.
+- That "clear of water" means 2.5 paces is tested for a pennant on every plot, against shores that
+  the test traces for itself.
 - The proofs count time in steps, called ticks. That the page runs ten of them a second is tested.
 - Turning a llama's place into a plot is tested for every plot. That the place it's sent to is on its
   pile is tested for piles all over the valley. It can take a second try by a wall or the shore, or
@@ -181,7 +181,9 @@ the rules by itself.
 
 ### Only tested
 
-- A llama by the water walks to dry ground to start a pile, unless its pennant draws it.
+- A llama by the water walks to dry ground to start a pile, unless its pennant draws it. It judges
+  that roughly: a little over 2 paces from a bend of the stream will do, but at the tarn's ends it
+  takes 5.
 - A valley that has only had salt, or been left alone, goes as it did before pennants placed piles. A
   file and a won valley from that time, which are in site/src/golden, still open.
 - Dung rots into a ring, and herds come back to eat an old garden.

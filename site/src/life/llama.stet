@@ -19,7 +19,8 @@ const urge_on_journey = 900
 // It nibbles between meals once it's this hungry.
 const peckish = 35
 
-// A new pile is at least this many paces from any water.
+// A pennant has to be this many paces from any water to draw a pile. A llama that picks a place for
+// itself keeps as far off by a rougher measure, which every valley's course depends on.
 const clear_of_water: F32 = 2.5
 
 // A llama that's within this many paces of its herd's pennant takes a new pile there.
@@ -115,7 +116,7 @@ table posture_of(activity: Activity) -> Posture {
 // The README's figures are spelled out, so that the claims don't follow a constant that's changed.
 spec fn is_pulled(at: Vec2, family: Herd) -> Bool {
   family.plan is :led | :staying
-    and terrain.from_water(family.site) >= 2.5
+    and not terrain.has_water_within(family.site, 2.5)
     and (family.site - at).length() <= 8
 }
 
@@ -212,6 +213,8 @@ fn Llama.begin(edit self, activity: Activity, ticks: Int) {
   (@activity, @ticks_left) = (activity, ticks)
 }
 
+fn Llama.squat(edit self) { @begin(:relieving, 22) }
+
 // ## Doing
 
 table paces_per_tick(errand: Errand) -> F32 {
@@ -234,7 +237,7 @@ fn Llama.walk(edit self, errand: Errand, ice_row: F32) {
   match errand {
     :salt => @begin(:licking, 30)
     :grass => @begin(:grazing, 11)
-    :pile => @begin(:relieving, 22)
+    :pile => @squat()
     :dry_ground | :pennant => @ticks_left = 0
     :herd | :stroll => @begin(:standing, 0)
   }
@@ -290,21 +293,19 @@ fn Llama.seek_pile(edit self, ground: Pasture, family: Herd, ice_row: F32, edit 
 
   if ground.piles.choose(@herd, terrain.spot_under(@at)) is some(index) {
     @set_off(:pile, foot_of(ground.piles.all[index].spot, @at))
-  } else if @pennant_to_walk_to(family) is some(pennant) {
-    @set_off(:pennant, pennant)
+  } else if @pennant_that_pulls(family) is some(pennant) {
+    if @at == pennant { @squat() } else { @set_off(:pennant, pennant) }
   } else if terrain.from_water(@at) < clear_of_water {
     @set_off(:dry_ground, dry_ground_near(@at, ice_row, edit rng) else @at)
   } else {
-    @begin(:relieving, 22)
+    @squat()
   }
 }
 
-// Returns none if the pennant has no pull on it, or it's there already.
-fn Llama.pennant_to_walk_to(self, family: Herd) -> Vec2? {
+fn Llama.pennant_that_pulls(self, family: Herd) -> Vec2? {
   pennant = try family.pennant()
   is_near = (pennant - @at).length() <= pennant_pull
-  is_dry = terrain.from_water(pennant) >= clear_of_water
-  if is_near and is_dry and @at != pennant { pennant } else { none }
+  if is_near and not terrain.has_water_within(pennant, clear_of_water) { pennant } else { none }
 }
 
 // It glances farther and farther around. If it sees none, it looks again in a moment.

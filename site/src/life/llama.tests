@@ -73,7 +73,9 @@ test "a llama that's resting by any water soon starts a pile, and on dry ground"
       if ground.piles.all.is_empty() { animal.tick(edit ground, edit licks, family, ice, edit rng) }
     }
 
-    expect ground.piles.all.size == 1 and terrain.from_water(animal.at) >= 2.5
+    is_at_dry_pennant = animal.at == at and terrain.plain_paces_from_shore(at) > 2.4
+    expect ground.piles.all.size == 1
+    expect is_at_dry_pennant or terrain.from_water(animal.at) >= 2.5
   }
 }
 

@@ -1,10 +1,13 @@
 // The shape of the valley floor, which both the llamas and the shaders go by. Places are measured
 // in paces, with x across the valley and y down it from the ice.
-import shading { Vec2, abs, mix, noise, sin, smoothstep, vec2 }
+import math
+import shading { Vec2, abs, direction, mix, noise, sin, smoothstep, vec2 }
 import ../rules/grid { Spot }
 
 const tarn_center = vec2(64, 23)
 const tarn_radii = vec2(10, 5)
+
+const compass = List.filled_by(48, k => direction(F32(k) * math.tau / 48))
 
 pub fn spot_under(at: Vec2) -> Spot {
   Spot {
@@ -43,6 +46,12 @@ pub fn from_water(at: Vec2) -> F32 {
   slant = stream_x(at.y + 0.5) - stream_x(at.y - 0.5)
   from_stream = abs(at.x - stream_x(at.y)) / (1 + slant * slant).sqrt() - (0.8 + at.y * 0.009)
   min(from_stream, from_tarn(at))
+}
+
+// Whether there's water within a few paces, in a straight line. Only the sign of `from_water` is
+// exact, so this tries that all around a circle, in steps too short to miss the stream.
+pub fn has_water_within(at: Vec2, paces: F32) -> Bool {
+  compass.any(way => from_water(at + way * paces) < 0)
 }
 
 // The nearest place that a llama can stand: off the walls, the ice and the tarn.

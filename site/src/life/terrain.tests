@@ -1,5 +1,3 @@
-import math
-
 test "wherever a llama is sent, it ends up on dry floor below the ice" (
   x: i8,
   y: i8,
@@ -73,10 +71,8 @@ test "there's footing for every half pace of the valley, and for places far outs
 const shores = trace_shores()
 
 fn trace_shores() -> List<Vec2> {
-  var all = List.filled_by(
-    500,
-    k => vec2(64, 23) + shading.direction(F32(k) * math.tau / 500) * vec2(10, 5),
-  )
+  var all =
+    List.filled_by(500, k => vec2(64, 23) + direction(F32(k) * math.tau / 500) * vec2(10, 5))
 
   for k in 0..1050 {
     y = F32(k) / 10
