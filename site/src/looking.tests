@@ -1,6 +1,7 @@
 // Helpers for the tests that open the page and look at its picture.
 import shading { Vec2 }
 import test_tabs { BrowserTab, TestColor, css, open_blank_tab, wait }
+import ./lookout { Lookout }
 import ./picture/perspective
 import ./rules/piles { HerdId }
 
@@ -25,6 +26,17 @@ pub fn open_valley(is_paused: Bool = false) -> BrowserTab {
   tab
 }
 
+pub type Device = mouse | finger
+
+// A first visit, in a window of any size.
+pub fn visit_by(device: Device, window: (Int, Int)) -> BrowserTab {
+  tab = blank_tab()
+  if device == :finger { tab.add_touch_screen() }
+  tab.resize(window.0, window.1)
+  tab.visit("/")
+  tab
+}
+
 pub fn look(tab: BrowserTab) {
   tab.set_gpu_drawing(true)
   wait(500ms)
@@ -35,6 +47,13 @@ pub fn look(tab: BrowserTab) {
 pub fn in_window(point: Vec2) -> (F64, F64) {
   scale = F64(height) / 110.0
   (F64(width) / 2.0 + F64(point.x) * scale, F64(point.y) * scale)
+}
+
+// The same for a window of any size, which is resized on the page's next frame.
+pub fn pixel_of(point: Vec2, window: (Int, Int)) -> Vec2 {
+  var twin = Lookout()
+  twin.resize(F32(window.0), F32(window.1))
+  (point - twin.camera().top_left) / twin.camera().size * shading.vec2(F32(window.0), F32(window.1))
 }
 
 pub fn color_in_picture(tab: BrowserTab, point: Vec2) -> TestColor {
@@ -87,4 +106,17 @@ pub fn tap_ground(tab: BrowserTab, ground: Vec2) {
   point_at_ground(tab, ground)
   tab.pointer_down()
   tab.pointer_up()
+}
+
+// Presses whatever is at this pixel of the window.
+pub fn tap_pixel(tab: BrowserTab, device: Device, pixel: Vec2) {
+  (x, y) = (F64(pixel.x), F64(pixel.y))
+  if device == :finger {
+    tab.finger_down(css("html"), x, y)
+    tab.finger_up()
+  } else {
+    tab.point_at(css("html"), x, y)
+    tab.pointer_down()
+    tab.pointer_up()
+  }
 }

@@ -1,8 +1,9 @@
 import shading { vec2 }
-import test_tabs { css }
+import test_tabs { css, wait }
 import ./keeping { kept_at, open_with, play_until }
 import ./life/valley { Valley, are_alike, just_set_off, pennant_plot }
-import ./looking { open_valley, tap_ground }
+import ./looking { open_valley, pixel_of, tap_ground, tap_pixel, visit_by }
+import ./picture/perspective
 import ./snapshot { Snapshot }
 
 with test_tabs
@@ -43,4 +44,24 @@ test "a llama's card says that it's walking to the pennant, and a reload doesn't
   var twin = copy world
   while twin.ticks < later.ticks { twin.tick() }
   expect are_alike(later, twin) and later.pasture.piles.all.any(pile => pile.spot == pennant_plot)
+}
+
+test "a finger picks a red llama on a sideways phone, and the next tap leads its herd" {
+  set_time_limit(10m)
+  window = (844, 390)
+  tab = visit_by(:finger, window)
+  tab.press("p")
+  wait(500ms)
+  tab.tap("Lead the red herd")
+  tap_pixel(tab, :finger, pixel_of(perspective.to_picture(vec2(18.5, 69.5)), window))
+  play_until(tab, 0, 12)
+
+  tap_pixel(tab, :finger, vec2(260, 201))
+  expect tab.count(css(".portrait.red")) == 1
+  tap_pixel(tab, :finger, pixel_of(perspective.to_picture(vec2(70.5, 50.5)), window))
+  world = kept_at(tab, 0).valley
+  expect (world.herds[0].site - vec2(70.5, 50.5)).length() < 0.5 and world.licks.all.size == 1
+
+  tab.tap("Close")
+  expect tab.count(css(".portrait")) == 0
 }
