@@ -120,3 +120,10 @@ pub fn tap_pixel(tab: BrowserTab, device: Device, pixel: Vec2) {
     tab.pointer_up()
   }
 }
+
+// A finger doesn't land on quite the same pixel twice.
+pub fn double_tap_pixel(tab: BrowserTab, device: Device, pixel: Vec2) {
+  tap_pixel(tab, device, pixel)
+  wait(150ms)
+  tap_pixel(tab, device, pixel + (if device == :finger { shading.vec2(4, 3) } else { Vec2.zero() }))
+}

@@ -1,8 +1,10 @@
-import shading { vec2 }
-import test_tabs { css, wait }
+import shading { Vec2, vec2 }
+import test_tabs { BrowserTab, css, wait }
 import ./keeping { kept_at, open_with, play_until }
 import ./life/valley { Valley, are_alike, just_set_off, pennant_plot }
-import ./looking { open_valley, pixel_of, tap_ground, tap_pixel, visit_by }
+import ./looking {
+  Device, double_tap_pixel, open_valley, pixel_of, tap_ground, tap_pixel, visit_by,
+}
 import ./picture/perspective
 import ./snapshot { Snapshot }
 
@@ -64,4 +66,59 @@ test "a finger picks a red llama on a sideways phone, and the next tap leads its
 
   tab.tap("Close")
   expect tab.count(css(".portrait")) == 0
+}
+
+// Zooms right in on this pixel, so that what's there can be dragged anywhere in the window.
+fn pinch_open(tab: BrowserTab, pixel: Vec2) {
+  (x, y) = (F64(pixel.x), F64(pixel.y))
+  for (finger, side) in [(1, -1.0), (2, 1.0)] {
+    tab.finger_down(css("canvas"), x + side * 15.0, y, finger: finger)
+  }
+
+  for (finger, side) in [(1, -1.0), (2, 1.0)] {
+    tab.finger_move(css("canvas"), x + side * 75.0, y, finger: finger)
+  }
+
+  for finger in [1, 2] { tab.finger_up(finger: finger) }
+}
+
+fn drag(tab: BrowserTab, from: Vec2, to: Vec2) {
+  tab.finger_down(css("canvas"), F64(from.x), F64(from.y))
+  tab.finger_move(css("canvas"), F64(to.x), F64(to.y))
+  tab.finger_up()
+}
+
+test "a tap or a double tap picks a llama under any button of its card, and presses nothing" {
+  set_time_limit(10m)
+  (device, window) = (each(Device.all), each((844, 390), (390, 800)))
+  tab = visit_by(device, window)
+  tab.press("p")
+  wait(500ms)
+  body = perspective.to_picture(Valley.opening(92).llamas[2].at - vec2(0, 2.7))
+  var pixel = pixel_of(body, window)
+  pinch_open(tab, pixel)
+  tap_pixel(tab, device, pixel)
+  places = tab.bounding_boxes(css(".portrait button"))
+  for box in places {
+    for is_double in [false, true] {
+      wait(1s)
+      if device == :finger { tab.tap("Close") } else { tab.click("Close") }
+      expect tab.count(css(".portrait")) == 0
+      wait(1s)
+
+      // A drag has to be longer than a tap's slack, so it goes by way of the middle.
+      (middle, place) = (
+        vec2(F32(window.0), F32(window.1)) * vec2(0.5, 0.7),
+        vec2(F32(box.x + box.width / 2.0), F32(box.y + box.height / 2.0)),
+      )
+      drag(tab, pixel, middle)
+      drag(tab, middle, place)
+      pixel = place
+      wait(1s)
+      if is_double { double_tap_pixel(tab, device, pixel) } else { tap_pixel(tab, device, pixel) }
+      wait(1s)
+      expect tab.count(css(".portrait.blue")) == 1
+      expect tab.attribute("Lead the blue herd", "aria-pressed") == "true"
+    }
+  }
 }
