@@ -13,15 +13,20 @@ pub fn kept_at(tab: BrowserTab, place: Int) -> Snapshot {
   json.decode<Kept>(stored_text(tab, place) else panic("place {place} is empty")).snapshot
 }
 
-// Opens the page in a browser that has these on its shelf, with the first as the last one open.
-pub fn open_with(snapshots: [Snapshot]) -> BrowserTab {
-  tab = blank_tab()
+// The first is the last one that was open.
+pub fn put_on_shelf(tab: BrowserTab, snapshots: [Snapshot]) {
   for place, snapshot in snapshots {
     kept = Kept { id: "valley {place}", opening: "yesterday", snapshot }
     tab.store(:local, "valley/{place}", json.encode(kept))
   }
 
   tab.store(:local, "last-open", "0")
+}
+
+// Opens the page in a browser that has these on its shelf.
+pub fn open_with(snapshots: [Snapshot]) -> BrowserTab {
+  tab = blank_tab()
+  put_on_shelf(tab, snapshots)
   tab.visit("/")
   look(tab)
   tab

@@ -1,6 +1,6 @@
 // Helpers for the tests that open the page and look at its picture.
 import shading { Vec2 }
-import test_tabs { BrowserTab, TestColor, css, open_blank_tab, wait }
+import test_tabs { BoundingBox, BrowserTab, TestColor, css, open_blank_tab, wait }
 import ./lookout { Lookout }
 import ./picture/perspective
 import ./rules/piles { HerdId }
@@ -108,14 +108,21 @@ pub fn tap_ground(tab: BrowserTab, ground: Vec2) {
   tab.pointer_up()
 }
 
+pub fn middle_of(box: BoundingBox) -> Vec2 {
+  shading.vec2(F32(box.x + box.width / 2.0), F32(box.y + box.height / 2.0))
+}
+
 // Presses whatever is at this pixel of the window.
 pub fn tap_pixel(tab: BrowserTab, device: Device, pixel: Vec2) {
-  (x, y) = (F64(pixel.x), F64(pixel.y))
+  layers = [css("dialog.confirm"), css("dialog"), css("html")]
+  top = layers.first_where(layer => tab.count(layer) > 0) else panic("there's a page")
+  box = tab.bounding_box(top)
+  (x, y) = (F64(pixel.x) - box.x, F64(pixel.y) - box.y)
   if device == :finger {
-    tab.finger_down(css("html"), x, y)
+    tab.finger_down(top, x, y)
     tab.finger_up()
   } else {
-    tab.point_at(css("html"), x, y)
+    tab.point_at(top, x, y)
     tab.pointer_down()
     tab.pointer_up()
   }

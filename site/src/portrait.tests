@@ -3,7 +3,7 @@ import test_tabs { BrowserTab, css, wait }
 import ./keeping { kept_at, open_with, play_until }
 import ./life/valley { Valley, are_alike, just_set_off, pennant_plot }
 import ./looking {
-  Device, double_tap_pixel, open_valley, pixel_of, tap_ground, tap_pixel, visit_by,
+  Device, double_tap_pixel, middle_of, open_valley, pixel_of, tap_ground, tap_pixel, visit_by,
 }
 import ./picture/perspective
 import ./snapshot { Snapshot }
@@ -98,21 +98,17 @@ test "a tap or a double tap picks a llama under any button of its card, and pres
   var pixel = pixel_of(body, window)
   pinch_open(tab, pixel)
   tap_pixel(tab, device, pixel)
-  places = tab.bounding_boxes(css(".portrait button"))
-  for box in places {
+  for place in tab.bounding_boxes(css(".portrait button")).map(middle_of) {
     for is_double in [false, true] {
       wait(1s)
       if device == :finger { tab.tap("Close") } else { tab.click("Close") }
       expect tab.count(css(".portrait")) == 0
       wait(1s)
 
-      // A drag has to be longer than a tap's slack, so it goes by way of the middle.
-      (middle, place) = (
-        vec2(F32(window.0), F32(window.1)) * vec2(0.5, 0.7),
-        vec2(F32(box.x + box.width / 2.0), F32(box.y + box.height / 2.0)),
-      )
-      drag(tab, pixel, middle)
-      drag(tab, middle, place)
+      // A drag has to be longer than a tap's slack, so it takes a detour.
+      aside = vec2(F32(window.0), F32(window.1)) * vec2(0.5, 0.7)
+      drag(tab, pixel, aside)
+      drag(tab, aside, place)
       pixel = place
       wait(1s)
       if is_double { double_tap_pixel(tab, device, pixel) } else { tap_pixel(tab, device, pixel) }

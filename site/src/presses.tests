@@ -1,8 +1,8 @@
 import shading { Vec2, vec2 }
 import test_tabs { BrowserTab, css, role, wait }
-import ./keeping { kept_at, open_with, within }
-import ./life/valley { Valley }
-import ./looking { Device, blank_tab, pixel_of, tap_pixel, visit_by }
+import ./keeping { choose, kept_at, open_with, put_on_shelf, stored_text, within }
+import ./life/valley { Valley, run }
+import ./looking { Device, blank_tab, double_tap_pixel, middle_of, pixel_of, tap_pixel, visit_by }
 import ./picture/perspective
 import ./snapshot { Snapshot }
 
@@ -63,5 +63,69 @@ test "quick taps that are aimed at the valley all count" {
   for count in [2, 3] {
     tap_pixel(tab, device, right)
     expect licks_at(tab, 0).size == count
+  }
+}
+
+// Each thing that the page draws over the valley, with the buttons that it has.
+table Overlay | buttons: Str {
+  toolbar     | ".toolbar button"
+  card        | ".portrait button"
+  toast       | ".toast button"
+  elsewhere   | ".elsewhere button"
+  help        | ".help button"
+  shelf       | ".shelf button"
+  question    | "dialog.confirm button"
+}
+
+// No dialog has to be scrolled in this.
+const tall_window = (800, 1000)
+
+// The valley is paused, and a second from its first birth.
+fn bring_up(tab: BrowserTab, overlay: Overlay, start: Snapshot) {
+  put_on_shelf(tab, [start, start])
+  tab.store(:local, "valley/2", none)
+  tab.reload()
+  wait(250ms)
+  match overlay {
+    :toolbar => {}
+    :card => {
+      body = perspective.to_picture(start.valley.llamas[2].at - vec2(0, 2.7))
+      tap_pixel(tab, :mouse, pixel_of(body, tall_window))
+    }
+    :toast => {
+      tab.press("p")
+      wait(1500ms)
+      tab.press("p")
+    }
+    :elsewhere => {
+      taken = stored_text(tab, 0)?.replace(`"opening":"`, `"opening":"another `)
+      tab.store(:local, "valley/0", taken)
+    }
+    :help => tab.press("?")
+    :shelf => tab.press("v")
+    :question => {
+      tab.store(:local, "valley/0", none)
+      tab.press("v")
+      choose(tab, 1, "Open")
+    }
+  }
+
+  wait(1s)
+}
+
+test "a double click or tap on any button, or outside a dialog, never taps the valley" {
+  set_time_limit(20m)
+  (device, overlay) = (each(Device.all), each(Overlay.all))
+  var start = Snapshot { ..Snapshot.begin(92), is_paused: true }
+  run(edit start.valley, 9)
+  tab = visit_by(device, tall_window)
+  bring_up(tab, overlay, start)
+  var pixels = tab.bounding_boxes(css(overlay.buttons)).map(middle_of)
+  if overlay is :help | :shelf { pixels.push(vec2(30, 500)) }
+  for k, pixel in pixels {
+    if k > 0 { bring_up(tab, overlay, start) }
+    double_tap_pixel(tab, device, pixel)
+    expect tab.texts(css(".salt small")) == ["1 of 4 out"]
+    expect not tab.has_text(css(".toolbar"), "on its way") and tab.count(css(".portrait")) == 0
   }
 }
