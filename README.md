@@ -36,6 +36,13 @@ The browser keeps the open valley, so a reload brings it back.
 - **Births stop at 33 llamas.**
 - **A garden that's not yet linked is circled in purple,** by day and by night.
 
+### Taps and the window
+
+- **One tap or double click does only what it was aimed at.** A tap on a llama never presses the card
+  that it brings up, and a double click on a button never taps the valley. So after a press on a
+  panel, one on the valley is ignored if it's within half a second and 10 pixels, or 24 for a finger.
+  That goes the other way too. Quick taps on the valley all count.
+
 ### The pennant
 
 - **A herd starts its pile at its pennant,** which is up while the herd is "on its way" or "settled".
@@ -190,6 +197,8 @@ the rules by itself.
 - Herds come to salt and wear it away, and go where they're led. They keep off the walls and the ice,
   and out of the tarn, and aren't drawn to grass that they can't reach.
 - A tap is for the llama or lick that shows at that point, and the keyboard can do all that a tap does.
+- A double click or tap on each of the page's buttons leaves the valley alone, and a llama can be
+  picked where its card's Close button appears.
 - A patient viewer can link the gardens to the ice, and the page cheers once.
 - Crias go to each herd in turn, and grow up.
 - Every number begins unwon and with a ring. slow/every_number.stet tries all 9,999, and isn't run by
@@ -219,6 +228,7 @@ nutrients.
 
 The page uses Stet's look, icons, dialog, toasts, tooltips, shortcuts, the file button of uploads and
 extra/gestures. It leaves extra/zoomable, which scales an element, because here zooming moves the
-shaders' camera so that the picture stays sharp. It leaves extra/data_table, because the shelf is
+shaders' camera so that the picture stays sharp. It leaves `gestures.Taps`, which doesn't wait as long
+as a slow double click takes, and doesn't say what the first half was on. It leaves extra/data_table, because the shelf is
 three sentences with nothing to sort. It uses `Storage` in place of a slot, which would write over a
 valley that can't be read, or that another tab has taken.

@@ -7,6 +7,7 @@ import ./almanac { Almanac }
 import ./life/llama { Llama }
 import ./life/runoff
 import ./portrait { Portrait }
+import ./presses
 import ./rules/pasture { Pasture }
 import ./session
 import ./shelf { Contents, Hold }
@@ -30,6 +31,7 @@ view Page() {
 
   <main
     class="dark"
+    on.mount={presses.watch_panels()}
     on.keydown={if @keys.press(event, toolbar.commands) is some(order) { toolbar.obey(order) }}
   >
     <Stage/>

@@ -1,4 +1,3 @@
-import shading { Vec2, vec2 }
 import test_tabs { BrowserTab, css, role, wait }
 import ./keeping { choose, kept_at, open_with, put_on_shelf, stored_text, within }
 import ./life/valley { Valley, run }
@@ -7,6 +6,9 @@ import ./picture/perspective
 import ./snapshot { Snapshot }
 
 with test_tabs
+
+// No dialog has to be scrolled in this.
+const tall_window = (800, 1000)
 
 fn licks_at(tab: BrowserTab, place: Int) -> List<Vec2> {
   kept_at(tab, place).valley.licks.all.map(lick => lick.at)
@@ -66,6 +68,31 @@ test "quick taps that are aimed at the valley all count" {
   }
 }
 
+test "a tap counts if it's beside a button that has just gone, or comes over half a second later" {
+  set_time_limit(10m)
+  (device, slack) = each((Device.mouse, F32(10)), (Device.finger, F32(24)))
+  tab = visit_by(device, tall_window)
+  tab.press("p")
+  for (aside, delay, is_counted) in [
+    (slack - 2, 450ms, false),
+    (slack + 2, 0ms, true),
+    (F32(0), 550ms, true),
+  ] {
+    wait(1s)
+    before = licks_at(tab, 0)
+    tab.press("v")
+    button = middle_of(tab.bounding_box("Back to the valley"))
+    tap_pixel(tab, device, button)
+    wait(delay)
+    tap_pixel(tab, device, button + vec2(aside, 0))
+    expect tab.count(role(:dialog)) == 0 and (licks_at(tab, 0) != before) == is_counted
+  }
+
+  // A key can press a button at any time.
+  tab.press_in("Pause", "enter")
+  expect not kept_at(tab, 0).is_paused
+}
+
 // Each thing that the page draws over the valley, with the buttons that it has.
 table Overlay | buttons: Str {
   toolbar     | ".toolbar button"
@@ -76,9 +103,6 @@ table Overlay | buttons: Str {
   shelf       | ".shelf button"
   question    | "dialog.confirm button"
 }
-
-// No dialog has to be scrolled in this.
-const tall_window = (800, 1000)
 
 // The valley is paused, and a second from its first birth.
 fn bring_up(tab: BrowserTab, overlay: Overlay, start: Snapshot) {

@@ -5,6 +5,7 @@ import graphics
 import extra/gestures
 import ./lookout { Lookout }
 import ./picture/scene { Scene }
+import ./presses
 import ./session
 
 // A hidden tab gets no frames, so the time that one frame can cover is limited.
@@ -79,7 +80,9 @@ pub view Stage() {
     aria-label="A valley of gray gravel below a glacier, with llamas and the gardens that they leave"
     tabindex="0"
     on.mount={@screen = element}
-    on.pointerdown={if event.button == 0 { @pointers.press(event) }}
+    on.pointerdown={
+      if event.button == 0 and presses.admit_to_valley(event) { @pointers.press(event) }
+    }
     on.pointermove={move(event)}
     on.pointerleave={session.hover(none)}
     on.pointerup={if @pointers.lift(event) { session.tap(@lookout.point_under(event.x, event.y)) }}

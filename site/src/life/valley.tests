@@ -51,8 +51,8 @@ fn plain_is_pulled(family: Herd, at: Vec2, clear_of_water: F32) -> Bool {
     and terrain.plain_paces_from_shore(family.site) >= clear_of_water
 }
 
-// Whether what a llama has just begun to do agrees with its herd's pennant. A tenth of a pace either
-// side of 2.5 from the water doesn't matter.
+// Whether what a llama has just begun to do agrees with its herd's pennant. A tenth of a pace
+// either side of 2.5 from the water doesn't matter.
 fn heeds_pennant(model: [piles.Pile], animal: Llama, family: Herd) -> Bool {
   spot = terrain.spot_under(animal.at)
   needs_new_pile = not model.any(pile => plain_knows(pile, animal.herd, spot))
