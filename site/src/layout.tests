@@ -1,7 +1,7 @@
 // Where the panels are, in a small window that's sideways.
-import shading { Vec2, vec2 }
-import test_tabs { BoundingBox, BrowserTab, css, wait }
-import ./keeping { unkept }
+import shading { vec2 }
+import test_tabs { BoundingBox, BrowserTab, becomes_true, css, wait }
+import ./keeping { kept_at, play_until, unkept }
 import ./life/valley { Valley }
 import ./looking { Device, pixel_of, tap_pixel, visit_by }
 import ./picture/figures
@@ -69,4 +69,53 @@ test "on a small sideways phone a card is whole and clear, whether or not the va
   tab.store(:local, "valley/0", none)
   expect tab.is_visible(unkept)
   expect_card_clear(tab, window)
+}
+
+// These cover the README's range, and both sides of each size at which the style sheet changes.
+fn in_each_window(tab: BrowserTab, check: fn((Int, Int))) {
+  for width in [568, 600, 640, 641, 672, 673, 715, 760, 799, 800, 844, 880, 932] {
+    for height in [320, 340, 360, 375, 430] {
+      tab.resize(width, height)
+      check((width, height))
+    }
+  }
+}
+
+test "in any small sideways window, nothing covers a llama on a first visit, kept or not" {
+  set_time_limit(20m)
+  (device, is_kept) = (each(Device.all), each(true, false))
+  tab = visit_by(device, (568, 320))
+  tab.set_storage_full(not is_kept)
+  tab.press("p")
+  expect tab.is_visible(unkept) == not is_kept
+  world = Valley.opening(92)
+  in_each_window(tab, window => expect_llamas_in_sight(tab, world, window))
+}
+
+test "in any small sideways window, a card is clear with a toast, a warning and a hint showing" {
+  set_time_limit(20m)
+  device = each(Device.all)
+  tab = visit_by(device, (568, 320))
+  play_until(tab, 0, 11)
+  world = kept_at(tab, 0).valley
+  tap_blue_llama(tab, device, world, (568, 320))
+  tab.store(:local, "valley/0", none)
+  expect tab.is_visible(unkept) and tab.count(css(".toast")) == 1
+  in_each_window(tab, window => {
+    expect_card_clear(tab, window)
+    toast = tab.bounding_box(css(".toast"))
+    expect not tab.bounding_boxes(css(".panel, .hint")).any(panel => panel.overlaps(toast))
+  })
+}
+
+test "in any small sideways window, the toolbar is one row, with room for its longest words" {
+  set_time_limit(20m)
+  tab = visit_by(each(Device.all), (568, 320))
+  tab.press("f")
+  expect becomes_true(60s, () => tab.has_text(css(".toolbar"), "drawn to salt"))
+  tab.press("p")
+  in_each_window(tab, window => {
+    expect (window, tab.bounding_box(css(".toolbar")).height < 60) == (window, true)
+    expect not tab.overflows_horizontally(css(".toolbar, .tool"))
+  })
 }
