@@ -42,6 +42,10 @@ The browser keeps the open valley, so a reload brings it back.
   that it brings up, and a double click on a button never taps the valley. So after a press on a
   panel, one on the valley is ignored if it's within half a second and 10 pixels, or 24 for a finger.
   That goes the other way too. Quick taps on the valley all count.
+- **In a sideways window from 568 by 320 to 932 by 430,** no panel or hint covers a llama as a first
+  visit begins, and a card is whole and clear, by touch or mouse. The toolbar has one row, and the card
+  is at the top right. So is the hint, in a window under 800 wide. In one that's two and a half times
+  as wide as it's tall, the almanac has no title. A herd can still walk behind a panel.
 
 ### The pennant
 
@@ -199,6 +203,8 @@ the rules by itself.
 - A tap is for the llama or lick that shows at that point, and the keyboard can do all that a tap does.
 - A double click or tap on each of the page's buttons leaves the valley alone, and a llama can be
   picked where its card's Close button appears.
+- The panels are clear of the llamas and the card in 65 sideways windows, with a mouse and with a touch
+  screen. That's in Chromium, and no real phone has been tried.
 - A patient viewer can link the gardens to the ice, and the page cheers once.
 - Crias go to each herd in turn, and grow up.
 - Every number begins unwon and with a ring. slow/every_number.stet tries all 9,999, and isn't run by

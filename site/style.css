@@ -100,9 +100,38 @@ canvas { position: fixed; inset: 0; width: 100%; height: 100%; touch-action: non
   .tool { width: calc(25% - 0.2rem); padding-inline: 0.4rem; }
 }
 
-/* A small phone that's held sideways has no height to spare for a second row. */
+/* A phone that's held sideways has the herds just above the toolbar. So that keeps to one row, and
+   the other panels keep to the top: the almanac on the left, and a card and toasts on the right. */
+@media (max-height: 30rem) and (orientation: landscape) {
+  main { --right-width: min(17.5rem, 100vw - 18.7rem); --below-card: 0.4rem; }
+  main:has(.portrait) { --below-card: 6.6rem; }
+
+  .corner { inset: 0.4rem auto auto 0.4rem; width: 17.5rem; }
+  .almanac { gap: 0.125rem; padding: 0.3rem 0.7rem; }
+  .almanac h1 { font-size: 1rem; line-height: 1.2; }
+  .almanac p { font-size: 0.8rem; line-height: 1.25; }
+  .shares { margin-top: 0; }
+  .portrait { position: fixed; top: 0.4rem; right: 0.4rem; width: var(--right-width); padding: 0.4rem 0.7rem; }
+  .toasts { --toasts-inset: var(--below-card) 0.4rem auto auto; max-width: calc(100vw - 18.7rem); }
+  .toast { padding-block: 0.3rem; font-size: 0.8rem; }
+
+  .toolbar { gap: 0.125rem; }
+  .tool { flex: 1 1 4rem; width: 6.6rem; }
+}
+
+/* The picture is too small here to leave meadow for the hint, so that goes above the toasts. */
+@media (width < 50rem) and (max-height: 30rem) and (orientation: landscape) {
+  .hint { position: fixed; top: var(--below-card); right: 0.4rem; width: var(--right-width); padding-block: 0.2rem; font-size: 0.8rem; line-height: 1.25; }
+  .toasts { --toasts-inset: calc(var(--below-card) + 3.2rem) 0.4rem auto auto; }
+}
+
 @media (max-width: 40rem) and (max-height: 30rem) and (orientation: landscape) {
-  .corner { right: auto; width: 17.5rem; }
-  .toasts { --toasts-inset: 3rem 0.6rem auto auto; max-width: calc(100vw - 19.2rem); }
-  .tool { width: 5rem; }
+  .controls { inset-inline: 0.25rem; }
+  .tool { padding-inline: 0.25rem; }
+  .tool small { font-size: 0.68rem; }
+}
+
+/* In the flattest windows the herds are high up, so the almanac does without its title. */
+@media (max-height: 30rem) and (min-aspect-ratio: 5/2) {
+  .almanac h1 { position: absolute; opacity: 0; }
 }
