@@ -1,9 +1,13 @@
-import shading { vec2 }
-import test_tabs { TestColor, becomes_true, css, role, wait }
-import ./life/valley { Valley }
+import math
+import shading { Vec2, direction, vec2 }
+import test_tabs { BrowserTab, TestColor, becomes_true, css, role, wait }
+import ./keeping { kept_at, play_until }
+import ./life/valley { Valley, pennant_plot }
 import ./looking {
-  color_on_ground, is_gray, is_yarn, look, open_valley, point_at_ground, shows_above, tap_ground,
+  color_on_ground, is_gray, is_yarn, look, open_valley, pixel_of, point_at_ground, shows_above,
+  tap_ground, tap_pixel, visit_by,
 }
+import ./picture/perspective
 
 with test_tabs
 
@@ -118,4 +122,47 @@ test "the help opens at its beginning, in a window that's too short for all of i
   tab.resize(844, 390)
   tab.press("?")
   expect tab.bounding_box(css(".help h2")).y > tab.bounding_box(role(:dialog)).y
+}
+
+const phone = (390, 800)
+
+// How light a phone's picture is at 40 places on each of two circles, of 12 and 15 paces.
+fn lightness_around(tab: BrowserTab, center: Vec2) -> List<Int> {
+  look(tab)
+  List.filled_by(80, k => {
+    at = center + direction(F32(k) * math.tau / 40) * (if k < 40 { 12 } else { 15 })
+    pixel = pixel_of(perspective.to_picture(at), phone)
+    tab.color_at(css("canvas"), F64(pixel.x), F64(pixel.y)).r
+  })
+}
+
+// The radius of each of those circles that has dashes, which `plain` hadn't.
+fn dashed_around(tab: BrowserTab, center: Vec2, plain: [Int]) -> List<Int> {
+  now = lightness_around(tab, center)
+  is_lighter = List.filled_by(80, k => now[k] > plain[k] + 20)
+  [(12, 0), (15, 40)]
+    .filter(((_, first)) => is_lighter[first..first + 40].count(is_so => is_so) >= 10)
+    .map(((paces, _)) => paces)
+}
+
+test "with a herd in hand and no finger down, a pile's circle shows that herd's reach" {
+  set_time_limit(10m)
+  tab = visit_by(:finger, phone)
+  tab.press("p")
+  wait(500ms)
+  center = vec2(36.5, 45.5)
+  tab.tap("Lead the blue herd")
+  tap_pixel(tab, :finger, pixel_of(perspective.to_picture(center), phone))
+  play_until(tab, 0, 60)
+  pile = kept_at(tab, 0).valley.pasture.piles.all.first_where(found => found.spot == pennant_plot)
+    else panic("the pennant has no pile")
+  expect pile.scents.map(scent => scent > 0) == [false, false, true]
+
+  plain = lightness_around(tab, center)
+  tab.tap("Lead the red herd")
+  expect dashed_around(tab, center, plain) == [12]
+  tab.press("3")
+  expect dashed_around(tab, center, plain) == [15]
+  tab.tap("Salt lick")
+  expect lightness_around(tab, center) == plain
 }
