@@ -4,7 +4,7 @@ import shading { Quad, Rgb, Rgba, Vec2, abs, sin, smoothstep, srgb, white }
 import ../life/chain { Garden }
 import ../life/terrain
 import ../life/valley { Valley }
-import ../rules/piles { HerdId }
+import ../rules/piles { HerdId, Pile }
 import ./llamas { herd_colors }
 import ./paint { coverage }
 import ./perspective
@@ -26,7 +26,21 @@ pub data Attention {
 // `radius` and the line's `width` are in paces. A solid circle has no `dashes`.
 pub data Circle { center: Vec2, radius: F32, color: Rgba, dashes: F32 = 0, width: F32 = 0.14 }
 
+spec fn shows_reach(circle: Circle, pile: Pile, herd: HerdId) -> Bool {
+  identical(circle.center, terrain.center_of(pile.spot))
+    and circle.radius == (if pile.scents[herd] > 0 { 15 } else { 12 })
+    and circle.dashes > 0
+    and circle.color.a > 0.5
+}
+
 pub fn circles(valley: Valley, attention: Attention, between_ticks: F32) -> List<Circle> {
+  // With a herd in hand, every pile shows that herd's reach, whether or not there's a pointer.
+  claim if attention.herd is some(herd) {
+    every pile in valley.pasture.piles.all {
+      any circle in result { shows_reach(circle, pile, herd) }
+    }
+  }
+
   var all = dots_along(valley.chain.path)
   for garden in valley.chain.cut_off {
     all.push(Circle {
