@@ -61,6 +61,8 @@ The browser keeps the open valley, so a reload brings it back.
 - **A known pile within reach still comes first.** If the llama has one where it stands, it goes there
   and not to the pennant. If it has one when it gets to the pennant, it walks on to that. So a
   pennant gets no pile if it's within 12 paces of one, or 15 of one that has its herd's scent.
+- **While a herd is in hand, every pile has a dashed circle** of those 12 or 15 paces. With the salt in
+  hand, a circle only shows near the mouse or the keyboard's aim, and is 15 for any herd's scent.
 
 ### Keeping valleys
 
@@ -125,6 +127,8 @@ go by its own belly, its own herd and the plot that it stands on.
   from a squat, and nothing moves it during one or cuts one short.
 - **A llama only sets off for the pennant from within those 8 paces,** when the pennant is judged to
   be clear of water and no known pile is in reach. It gives up if the pennant is moved or comes down.
+- **With a herd in hand, every pile is given a dashed circle of that herd's reach.** That the GPU draws
+  it is only tested.
 - **Piles never move or vanish,** and no two are within 12 paces. A dropping adds 60 to that pile's
   smell, up to 160, and 90 to its own herd's scent there, up to 300. A second takes 1 from each.
   Nothing else changes them.

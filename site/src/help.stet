@@ -15,7 +15,7 @@ pub view Help(on.close) {
     </p>
     <ul>
       <li>
-        "A llama walks up to {reach} paces to a pile that it knows. To start a new one, have a herd rest well outside the dashed circles."
+        "A llama walks up to {reach} paces to a pile that it knows. To start a new one, have a herd rest well outside the dashed circles, which show while that herd is in hand."
       </li>
       <li>
         "A herd that you lead starts its pile at its pennant. A llama within {pennant_pull} paces walks there to start it, unless the pennant is by water or a known pile is in reach."

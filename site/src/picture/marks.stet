@@ -62,21 +62,37 @@ pub fn circles(valley: Valley, attention: Attention, between_ticks: F32) -> List
     }
   }
 
-  pointer = attention.pointer else return all
-  color = attention.herd.map(id => herd_colors[id]) else salt_color
-  all.push(Circle { center: pointer, radius: 2.2, color: color.opaque() })
-
-  // Llamas that rest inside one of these go on using its pile, and outside it they start another.
-  for pile in valley.pasture.piles.all {
-    center = terrain.center_of(pile.spot)
-    radius = F32(if pile.scents.any(scent => scent > 0) { piles.reach } else { piles.notice })
-    nearness = smoothstep(radius + 5, radius, (center - pointer).length())
-    if nearness > 0 {
-      all.push(Circle { center, radius, color: white.with_alpha(nearness * 0.6), dashes: 44 })
-    }
+  if attention.pointer is some(pointer) {
+    color = attention.herd.map(id => herd_colors[id]) else salt_color
+    all.push(Circle { center: pointer, radius: 2.2, color: color.opaque() })
   }
 
-  all
+  all + reaches(valley.pasture.piles.all, attention)
+}
+
+// Llamas that rest inside one of these go on using its pile, and outside it they start another.
+// Salt is for any herd, so with that in hand they show the longest reach, and only near the
+// pointer.
+fn reaches(all: [Pile], attention: Attention) -> List<Circle> {
+  if attention.herd is some(herd) {
+    return all.map(pile => dashed_around(pile, F32(pile.reach_for(herd)), 1))
+  }
+
+  pointer = attention.pointer else return []
+  all.filter_map(pile => {
+    radius = F32(if pile.scents.any(scent => scent > 0) { piles.reach } else { piles.notice })
+    nearness = smoothstep(radius + 5, radius, (terrain.center_of(pile.spot) - pointer).length())
+    if nearness > 0 { dashed_around(pile, radius, nearness) } else { none }
+  })
+}
+
+fn dashed_around(pile: Pile, radius: F32, strength: F32) -> Circle {
+  Circle {
+    center: terrain.center_of(pile.spot),
+    radius,
+    color: white.with_alpha(strength * 0.6),
+    dashes: 44,
+  }
 }
 
 // A line of dots joins each garden of the chain to the next, and stops short of their rings.

@@ -72,13 +72,18 @@ pub fn Piles.smell_at(self, spot: Spot) -> Int {
   @all.sum(pile => pile.smell_at(spot))
 }
 
+// How many paces a llama of this herd will walk to it.
+pub fn Pile.reach_for(self, herd: HerdId) -> u8 {
+  if @scents[herd] > 0 { reach } else { notice }
+}
+
 // Whether a llama of this herd, standing here, knows of the pile and has it within reach.
 pub fn Pile.serves(self, herd: HerdId, spot: Spot) -> Bool {
   claim if result { @spot.is_within(15, spot) }
   claim if @scents[herd] > 0 { result == @spot.is_within(15, spot) }
   claim if @scents[herd] == 0 { result == @spot.is_within(12, spot) }
 
-  @spot.is_within(if @scents[herd] > 0 { reach } else { notice }, spot)
+  @spot.is_within(@reach_for(herd), spot)
 }
 
 // The pile serves this llama, and none that does has more of its herd's scent.
