@@ -66,10 +66,10 @@ The browser keeps the open valley, so a reload brings it back.
 
 ### Keeping valleys
 
-- **A valley that's brought back goes on as if it had never been left,** and no time passes in one
-  that isn't open. It's paused if it was paused, whether it comes from a reload, the shelf or a file.
-  Old wins and births aren't announced again. The camera, the speed and the smell map belong to the
-  page, and aren't kept.
+- **A valley that's brought back goes on from its last keep as if it had never been left,** and no time
+  passes in one that isn't open. It's paused if it was paused, whether it comes from a reload, the
+  shelf or a file. Wins and births from before that keep aren't announced again. The camera, the speed
+  and the smell map belong to the page, and aren't kept.
 - **The open valley is kept** at once when it's opened, put away, paused, resumed or won, or a lick is
   tapped or a herd led, and otherwise every five seconds. A browser that crashes may lose the last
   minute, since it writes its storage to disk when it likes.
@@ -77,19 +77,28 @@ The browser keeps the open valley, so a reload brings it back.
   has been deleted, the page opens another from the shelf. An empty shelf begins valley 92.
 - **A valley's number, from 1 to 9999, sets the herds' luck.** Each begins in the morning, unwon, and
   with a ring. Its age, and the time of its win, count from then.
-- **A kept valley is only replaced by its own later self, and only Delete removes it.** One that fails
-  the checks below is listed as "Can't be read" until then.
+- **A kept valley is only replaced by its own later self,** within the limits on tabs below, and only
+  Delete removes it. One that fails the checks is listed as "Can't be read" until then.
 - **When the open valley isn't being kept,** play goes on and the almanac says so. The shelf can save
-  it to a file, and leaving it always asks first. That goes for the fresh valley 92 that stands in
-  for one that can't be read, too.
+  it to a file, and leaving it by the shelf asks first. That goes for the fresh valley 92 that stands
+  in for one that can't be read, too.
 - **A valley plays in the tab that opened it last.** Any other stops, and can take it back as it was
   last kept. If another tab deletes it, it plays on unkept.
-- **Tabs that act in the same instant aren't kept apart.** A browser has no lock on its storage, so if
-  two write to one place within a few milliseconds, the later write wins. If both had the same valley,
-  the other tab stops, and loses what it had just done. If both filled an empty place, the other's
-  valley plays on unkept. A valley that's deleted just as it's kept may come back.
 - **While storage refuses every write,** a tab can't tell the others that it has opened a valley. Both
   play on unkept, and the first to find room keeps it.
+
+### Limits
+
+- **Play that isn't being kept is lost without a question** on a reload, or when another tab takes the
+  valley. Only leaving it by the shelf asks first.
+- **A birth since the last keep happens again after a reload,** and is announced again.
+- **Tabs that act at about the same time aren't kept apart.** A browser has no lock on its storage, so
+  the later write wins, and a tab that's loading can write over what another kept a quarter of a second
+  before. If both had the same valley, one tab stops, and loses what it had just done. If both filled
+  an empty place, the other's valley plays on unkept. A valley that's deleted just as it's kept may
+  come back.
+- **A valley that has been led a lot may starve a herd** after some twenty hours.
+- A toast may outlast its valley, and a held key may repeat.
 
 ### What's checked before a valley is opened
 
@@ -159,8 +168,8 @@ go by its own belly, its own herd and the plot that it stands on.
   has 600,000 nutrients, no two piles within 12 paces, 21 to 33 llamas with some in each herd, and at
   most four licks.
 - **A tab only writes over what it last saw in its valley's place,** and a new valley only goes in an
-  empty one, unless two tabs write in the same instant. A valley only counts as kept if the browser
-  took it. Nothing else changes a place but Delete, after the viewer has said yes to a question.
+  empty one, unless another tab has written since it looked. A valley only counts as kept if the
+  browser took it. Nothing else changes a place but Delete, after the viewer has said yes to a question.
 
 ### Where the proofs stop
 
@@ -218,7 +227,8 @@ the rules by itself.
   the file is refused or its valley plays on. Huge, deep and crowded files are refused.
 - No herd starves for ten minutes on end, in eight hours of the page's valley left alone, or in three
   runs of eight hours where resting herds are led about at random after a win. Left alone, none
-  starves for a tenth of the eighth hour. Starving is a mean hunger over 80. Other runs can differ.
+  starves for a tenth of the eighth hour. Starving is a mean hunger over 80. Other runs can differ,
+  and longer ones do, as the limits say.
 - The picture shows each kind of thing where it is, the smell map has the smell that llamas go by,
   and the panels say what's so. The tests use a GPU that's drawn in software, so the frame rate on a
   real one hasn't been measured.
@@ -234,11 +244,11 @@ nutrients.
 | life/ | What llamas and herds decide to do, ten times a second. Start with valley.stet. |
 | picture/ | The shaders. There are no images, since each shape is a formula. Start with scene.stet. |
 | snapshot.stet, shelf.stet | A valley as it's saved, and its place in the browser's storage. |
-| the rest | The page. session.stet has its state, stage.stet its canvas, and valleys.stet the shelf's dialog. |
+| the rest | The page. session.stet has its state, stage.stet its canvas, and valleys.stet the shelf's dialog. presses.stet keeps a press to what it was aimed at. |
 
-The page uses Stet's look, icons, dialog, toasts, tooltips, shortcuts, the file button of uploads and
-extra/gestures. It leaves extra/zoomable, which scales an element, because here zooming moves the
-shaders' camera so that the picture stays sharp. It leaves `gestures.Taps`, which doesn't wait as long
-as a slow double click takes, and doesn't say what the first half was on. It leaves extra/data_table, because the shelf is
-three sentences with nothing to sort. It uses `Storage` in place of a slot, which would write over a
-valley that can't be read, or that another tab has taken.
+The page uses Stet's look, icons, dialog, toasts, tooltips, shortcuts, the file button of uploads
+and extra/gestures. It leaves extra/zoomable, which scales an element, because here zooming moves
+the shaders' camera so that the picture stays sharp. It leaves `gestures.Taps`, which doesn't wait
+as long as a slow double click takes, and doesn't say what the first half was on. It leaves
+extra/data_table, because the shelf is three sentences with nothing to sort. It uses `Storage` in
+place of a slot, which would write over a valley that can't be read, or that another tab has taken.
