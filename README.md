@@ -43,9 +43,9 @@ The browser keeps the open valley, so a reload brings it back.
   panel, one on the valley is ignored if it's within half a second and 10 pixels, or 24 for a finger.
   That goes the other way too. Quick taps on the valley all count.
 - **In a sideways window from 568 by 320 to 932 by 430,** no panel or hint covers a llama as a first
-  visit begins, and a card is whole and clear, by touch or mouse. The toolbar has one row, and the card
-  is at the top right. So is the hint, in a window under 800 wide. In one that's two and a half times
-  as wide as it's tall, the almanac has no title. A herd can still walk behind a panel.
+  visit begins, and a card is whole and clear, by touch or mouse. The toolbar has one row, and the
+  card is at the top right. So is the hint, in a window under 800 wide. In one that's two and a half
+  times as wide as it's tall, the almanac has no title. A herd can still walk behind a panel.
 
 ### The pennant
 
@@ -61,15 +61,15 @@ The browser keeps the open valley, so a reload brings it back.
 - **A known pile within reach still comes first.** If the llama has one where it stands, it goes there
   and not to the pennant. If it has one when it gets to the pennant, it walks on to that. So a
   pennant gets no pile if it's within 12 paces of one, or 15 of one that has its herd's scent.
-- **While a herd is in hand, every pile has a dashed circle** of those 12 or 15 paces. With the salt in
-  hand, a circle only shows near the mouse or the keyboard's aim, and is 15 for any herd's scent.
+- **While a herd is in hand, every pile has a dashed circle** of those 12 or 15 paces. With the salt
+  in hand, a circle only shows near the mouse or the keyboard's aim, and is 15 for any herd's scent.
 
 ### Keeping valleys
 
-- **A valley that's brought back goes on from its last keep as if it had never been left,** and no time
-  passes in one that isn't open. It's paused if it was paused, whether it comes from a reload, the
-  shelf or a file. Wins and births from before that keep aren't announced again. The camera, the speed
-  and the smell map belong to the page, and aren't kept.
+- **A valley that's brought back goes on from its last keep as if it had never been left,** and no
+  time passes in one that isn't open. It's paused if it was paused, whether it comes from a reload,
+  the shelf or a file. Wins and births from before that keep aren't announced again. The camera, the
+  speed and the smell map belong to the page, and aren't kept.
 - **The open valley is kept** at once when it's opened, put away, paused, resumed or won, or a lick is
   tapped or a herd led, and otherwise every five seconds. A browser that crashes may lose the last
   minute, since it writes its storage to disk when it likes.
@@ -92,11 +92,11 @@ The browser keeps the open valley, so a reload brings it back.
 - **Play that isn't being kept is lost without a question** on a reload, or when another tab takes the
   valley. Only leaving it by the shelf asks first.
 - **A birth since the last keep happens again after a reload,** and is announced again.
-- **Tabs that act at about the same time aren't kept apart.** A browser has no lock on its storage, so
-  the later write wins, and a tab that's loading can write over what another kept a quarter of a second
-  before. If both had the same valley, one tab stops, and loses what it had just done. If both filled
-  an empty place, the other's valley plays on unkept. A valley that's deleted just as it's kept may
-  come back.
+- **Tabs that act at about the same time aren't kept apart.** A browser has no lock on its storage,
+  so the later write wins, and a tab that's loading can write over what another kept a quarter of a
+  second before. If both had the same valley, one tab stops, and loses what it had just done. If
+  both filled an empty place, the other's valley plays on unkept. A valley that's deleted just as
+  it's kept may come back.
 - **A valley that has been led a lot may starve a herd** after some twenty hours.
 - A toast may outlast its valley, and a held key may repeat.
 
@@ -136,8 +136,8 @@ go by its own belly, its own herd and the plot that it stands on.
   from a squat, and nothing moves it during one or cuts one short.
 - **A llama only sets off for the pennant from within those 8 paces,** when the pennant is judged to
   be clear of water and no known pile is in reach. It gives up if the pennant is moved or comes down.
-- **With a herd in hand, every pile is given a dashed circle of that herd's reach.** That the GPU draws
-  it is only tested.
+- **With a herd in hand, every pile is given a dashed circle of that herd's reach.** That the GPU
+  draws it is only tested.
 - **Piles never move or vanish,** and no two are within 12 paces. A dropping adds 60 to that pile's
   smell, up to 160, and 90 to its own herd's scent there, up to 300. A second takes 1 from each.
   Nothing else changes them.
@@ -164,12 +164,13 @@ go by its own belly, its own herd and the plot that it stands on.
 - **A valley is won exactly when its chain has at some time reached the ice.** Nothing takes a win
   back or changes its time.
 - At most four licks are out, and one that has worn away is gone.
-- **A valley that's read, from a file or the shelf, has passed the checks.** Whatever the text says, it
-  has 600,000 nutrients, no two piles within 12 paces, 21 to 33 llamas with some in each herd, and at
-  most four licks.
-- **A tab only writes over what it last saw in its valley's place,** and a new valley only goes in an
-  empty one, unless another tab has written since it looked. A valley only counts as kept if the
-  browser took it. Nothing else changes a place but Delete, after the viewer has said yes to a question.
+- **A valley that's read, from a file or the shelf, has passed the checks.** Whatever the text says,
+  it has 600,000 nutrients, no two piles within 12 paces, 21 to 33 llamas with some in each herd,
+  and at most four licks.
+- **A tab only writes over what it last saw in its valley's place,** and a new valley only goes in
+  an empty one, unless another tab has written since it looked. A valley only counts as kept if the
+  browser took it. Nothing else changes a place but Delete, after the viewer has said yes to a
+  question.
 
 ### Where the proofs stop
 
@@ -213,11 +214,12 @@ the rules by itself.
 - Dung rots into a ring, and herds come back to eat an old garden.
 - Herds come to salt and wear it away, and go where they're led. They keep off the walls and the ice,
   and out of the tarn, and aren't drawn to grass that they can't reach.
-- A tap is for the llama or lick that shows at that point, and the keyboard can do all that a tap does.
+- A tap is for the llama or lick that shows at that point, and the keyboard can do all that a tap
+  does.
 - A double click or tap on each of the page's buttons leaves the valley alone, and a llama can be
   picked where its card's Close button appears.
-- The panels are clear of the llamas and the card in 65 sideways windows, with a mouse and with a touch
-  screen. That's in Chromium, and no real phone has been tried.
+- The panels are clear of the llamas and the card in 65 sideways windows, with a mouse and with a
+  touch screen. That's in Chromium, and no real phone has been tried.
 - A patient viewer can link the gardens to the ice, and the page cheers once.
 - Crias go to each herd in turn, and grow up.
 - Every number begins unwon and with a ring. slow/every_number.stet tries all 9,999, and isn't run by

@@ -773,7 +773,7 @@ test "a pennant on dry gravel by the tarn gets its pile" {
   old_count = valley.pasture.piles.all.size
   valley.lead(2, terrain.center_of(tapped))
   while valley.herds[2].pennant() is not none { _ = run_watched(edit valley, 1) }
-  expect new_piles(valley, 2, old_count).has(tapped) and valley.is_sound()
+  expect new_piles(valley, 2, old_count) == [tapped] and valley.is_sound()
 }
 
 // These are 1.5 paces from the tarn, and 2.2 from a bend of the stream.
