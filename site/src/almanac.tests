@@ -1,6 +1,7 @@
 import shading { vec2 }
 import test_tabs { BrowserTab, css, wait }
-import ./life/valley { Valley, grow_garden, one_pace_short, stand_still, top_pile }
+import ./life/samples { grow_garden, one_pace_short, top_pile }
+import ./life/valley { Valley, stand_still }
 import ./looking { open_valley, tap_ground }
 import ./rules/grid
 

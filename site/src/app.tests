@@ -4,8 +4,9 @@ import test_tabs { BrowserTab, css, open_tab, wait }
 import extra/gestures { Motion }
 import ./keeping { choose, open_with }
 import ./life/chain { Garden }
+import ./life/samples { grow_garden }
 import ./life/terrain
-import ./life/valley { Valley, grow_garden, stand_still }
+import ./life/valley { Valley, stand_still }
 
 import ./looking {
   color_in_picture, color_on_ground, is_gray, is_green, is_turquoise, is_yarn, in_window, look,

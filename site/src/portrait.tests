@@ -1,7 +1,8 @@
 import shading { Vec2, vec2 }
 import test_tabs { BrowserTab, css, wait }
 import ./keeping { kept_at, open_with, play_until }
-import ./life/valley { Valley, are_alike, just_set_off, pennant_plot }
+import ./life/samples { just_set_off, pennant_plot }
+import ./life/valley { Valley, are_alike }
 import ./looking {
   Device, double_tap_pixel, middle_of, open_valley, pixel_of, tap_ground, tap_pixel, visit_by,
 }

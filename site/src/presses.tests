@@ -1,6 +1,7 @@
 import test_tabs { BrowserTab, css, role, wait }
 import ./keeping { choose, kept_at, open_with, put_on_shelf, stored_text, within }
-import ./life/valley { Valley, run }
+import ./life/samples { run }
+import ./life/valley { Valley }
 import ./looking { Device, blank_tab, double_tap_pixel, middle_of, pixel_of, tap_pixel, visit_by }
 import ./picture/perspective
 import ./snapshot { Snapshot }

@@ -4,7 +4,8 @@ import ./keeping {
   begin_valley, choose, figures, is_paused, kept_at, lines, offers, open_with, play_until,
   stored_text, unkept,
 }
-import ./life/valley { Valley, about_to_win, are_alike }
+import ./life/samples { about_to_win }
+import ./life/valley { Valley, are_alike }
 import ./looking { blank_tab, look, open_valley, tap_ground }
 import ./snapshot { busy_snapshot }
 

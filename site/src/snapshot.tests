@@ -1,7 +1,8 @@
 import json { Tree }
 import shading { vec2 }
+import ./life/samples { just_won, run }
 import ./life/terrain
-import ./life/valley { are_alike, just_won, run }
+import ./life/valley { are_alike }
 import ./picture/cover
 import ./picture/marks
 import ./picture/setting { Setting }

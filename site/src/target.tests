@@ -1,5 +1,5 @@
+import ./life/samples { run }
 import ./life/terrain
-import ./life/valley { run }
 import ./picture/figures { Figure }
 
 // The picture is sampled at this many points to each of its units.

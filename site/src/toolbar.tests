@@ -2,7 +2,8 @@ import math
 import shading { Vec2, direction, vec2 }
 import test_tabs { BrowserTab, TestColor, becomes_true, css, role, wait }
 import ./keeping { kept_at, play_until }
-import ./life/valley { Valley, pennant_plot }
+import ./life/samples { pennant_plot }
+import ./life/valley { Valley }
 import ./looking {
   color_on_ground, is_gray, is_yarn, look, open_valley, pixel_of, point_at_ground, shows_above,
   tap_ground, tap_pixel, visit_by,

@@ -5,7 +5,8 @@ import ./keeping {
   begin_valley, choose, figures, is_paused, kept_at, lines, offers, open_file, open_with,
   play_until, stored_text, unkept, within,
 }
-import ./life/valley { about_to_win, are_alike, run }
+import ./life/samples { about_to_win, run }
+import ./life/valley { are_alike }
 import ./looking { blank_tab, open_valley, tap_ground }
 import ./session { cheers, figures_at_ten_minutes, picture }
 import ./snapshot { busy_snapshot, crowded_file, lawless_files }

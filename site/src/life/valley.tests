@@ -1,117 +1,33 @@
 import ../snapshot { Snapshot }
-
-pub fn run(edit valley: Valley, seconds: Int) {
-  for _ in 0..seconds * ticks_per_second { valley.tick() }
+import ./model { plain_total, run_watched }
+import ./samples {
+  all_spots, coax, grow_garden, just_set_off, just_won, pennant_plot, run, take_root,
 }
 
-// These work the rules out again in plain arithmetic, and share no code with the pasture.
-fn squared_paces(a: Spot, b: Spot) -> Int { (a.x - b.x).pow(2) + (a.y - b.y).pow(2) }
+// ## Helpers that other files' tests need, and that use a valley's private fields
 
-fn plain_smell(all: [piles.Pile], spot: Spot) -> Int {
-  all.sum(pile => pile.smell * max(81 - squared_paces(pile.spot, spot), 0) / 81)
+// Changes the pasture with no llama's help.
+pub fn tamper(edit valley: Valley, change: fn(edit Pasture, edit Rng)) {
+  change(edit valley.pasture, edit valley.rng)
 }
 
-fn plain_total(valley: Valley) -> Int {
-  ledger = valley.pasture.ledger
-  ledger.plots.sum(plot => plot.soil + plot.plants + plot.dung)
-    + ledger.bellies.sum(belly => belly.food + belly.waste)
-}
-
-fn plain_knows(pile: piles.Pile, herd: HerdId, spot: Spot) -> Bool {
-  squared_paces(pile.spot, spot) <= (if pile.scents[herd] > 0 { 225 } else { 144 })
-}
-
-fn plain_fade(edit model: List<piles.Pile>) {
-  for edit pile in model {
-    if pile.smell > 0 { pile.smell -= 1 }
-    for herd in 0..3 {
-      if pile.scents[herd] > 0 { pile.scents[herd] -= 1 }
-    }
+// Time passes with no llama eating or dropping.
+pub fn stand_still(edit valley: Valley, seconds: Int) {
+  for _ in 0..seconds {
+    valley.ticks += ticks_per_second
+    valley.pass_second()
   }
 }
 
-fn plain_drop(edit model: List<piles.Pile>, herd: HerdId, spot: Spot) {
-  if not model.any(pile => plain_knows(pile, herd, spot)) { model.push(piles.Pile { spot }) }
-  used = model.find_where(pile => squared_paces(pile.spot, spot) <= 4)
-    else panic("a llama left dung away from any pile")
-  model[used].smell = min(model[used].smell + 60, 160)
-  model[used].scents[herd] = min(model[used].scents[herd] + 90, 300)
+// Whether they're the same in every detail, down to their luck.
+pub fn are_alike(one: Valley, other: Valley) -> Bool {
+  Valley { pasture, herds, llamas, licks, chain, won_at, traces, ticks, rng } = one
+  (pasture, herds, llamas, licks) == (other.pasture, other.herds, other.llamas, other.licks)
+    and (chain, won_at, traces, ticks) == (other.chain, other.won_at, other.traces, other.ticks)
+    and rng.stand_in() == other.rng.stand_in()
 }
 
-fn is_sent_to_most_familiar(model: [piles.Pile], animal: Llama) -> Bool {
-  known = model.filter(pile => plain_knows(pile, animal.herd, terrain.spot_under(animal.at)))
-  target = known.first_where(pile => (terrain.center_of(pile.spot) - animal.goal).length() < 3)
-    else return false
-  known.all(pile => pile.scents[animal.herd] <= target.scents[animal.herd])
-}
-
-fn plain_is_pulled(family: Herd, at: Vec2, clear_of_water: F32) -> Bool {
-  (family.plan == :led or family.plan == :staying)
-    and (family.site - at).length() <= 8
-    and terrain.plain_paces_from_shore(family.site) >= clear_of_water
-}
-
-// Whether what a llama has just begun to do agrees with its herd's pennant. A tenth of a pace
-// either side of 2.5 from the water doesn't matter.
-fn heeds_pennant(model: [piles.Pile], animal: Llama, family: Herd) -> Bool {
-  spot = terrain.spot_under(animal.at)
-  needs_new_pile = not model.any(pile => plain_knows(pile, animal.herd, spot))
-  is_pulled = needs_new_pile and plain_is_pulled(family, animal.at, 2.6)
-  match animal.activity {
-    :walking(:pennant) => needs_new_pile and plain_is_pulled(family, animal.at, 2.4)
-    :walking(:dry_ground) => not is_pulled
-    :relieving => not is_pulled or spot == terrain.spot_under(family.site)
-    else => true
-  }
-}
-
-// Runs the valley beside a plain model of its piles, which goes by each llama's real herd and
-// place. It checks every bite, dropping, squat and walk to a pile or a pennant, and returns how
-// many bites there were.
-pub fn run_watched(edit valley: Valley, seconds: Int) -> Int {
-  var bites = 0, model = copy valley.pasture.piles.all
-  for _ in 0..seconds * ticks_per_second {
-    bellies = copy valley.pasture.ledger.bellies
-    activities = valley.llamas.map(animal => animal.activity)
-    valley.tick()
-    if valley.ticks % ticks_per_second == 0 { plain_fade(edit model) }
-    for id, before in bellies {
-      (animal, after) = (valley.llamas[id], valley.pasture.ledger.bellies[id])
-      spot = terrain.spot_under(animal.at)
-      expect terrain.past_edge(animal.at) < 0 and terrain.from_tarn(animal.at) > 0
-      expect animal.at.y > terrain.ice_front(animal.at.x, valley.ice_row())
-      expect (animal.pose_at(1).at() - animal.at).length() < 0.001
-      if after.food + after.waste > before.food + before.waste {
-        bites += 1
-        food_at_bite = before.food - (after.waste - before.waste)
-        expect plain_smell(model, spot) <= 8 + (100 - food_at_bite / 15) / 2
-      }
-
-      if after.waste < before.waste { plain_drop(edit model, animal.herd, spot) }
-      if animal.activity == :walking(:pile) and activities[id] != :walking(:pile) {
-        expect is_sent_to_most_familiar(model, animal)
-      }
-
-      family = valley.herds[animal.herd]
-      if animal.activity != activities[id] { expect heeds_pennant(model, animal, family) }
-      if animal.activity == :walking(:pennant) {
-        expect family.plan is :led | :staying and animal.goal == family.site
-      }
-    }
-
-    expect valley.pasture.piles.all == model
-    expect valley.ticks < opening_ticks or valley.ticks % 37 != 0 or valley.is_sound()
-  }
-
-  expect plain_total(valley) == 600_000
-  bites
-}
-
-test "living llamas keep the rules, wherever they stand" {
-  var valley = Valley.new(each(1, 2))
-  expect run_watched(edit valley, 240) > 1000
-  expect valley.pasture.piles.all.size >= 3
-}
+// ## Tests
 
 test "left alone, the herds green the gravel at the meadow's edge, and go no farther" {
   var valley = Valley.new(1)
@@ -265,41 +181,6 @@ test "herds get to wherever they're led, from wherever they are" {
     }
 
     expect valley.herds.all(family => family.plan != :led)
-  }
-}
-
-type Meddling = lick(i8, i8) | lead(HerdId, i8, i8) | wait
-
-test "the rules hold whatever the viewer does" (seed: u8, deeds: [Meddling; 6]) {
-  set_time_limit(3m)
-  var valley = Valley.new(seed)
-  run(edit valley, 25)
-  for deed in deeds {
-    match deed {
-      :lick(x, y) => valley.toggle_lick(vec2(F32(x), F32(y)))
-      :lead(id, x, y) => valley.lead(id, vec2(F32(x), F32(y)))
-      :wait => {}
-    }
-
-    _ = run_watched(edit valley, 15)
-  }
-}
-
-// A patient viewer, who keeps a lick a little above the top of the chain, or below a garden that's
-// cut off, and leads a fed herd there if it settles down anywhere else.
-pub fn coax(edit valley: Valley) {
-  top = valley.chain.path.last()?.at.y else 88
-  lowest_cut_off = valley.chain.cut_off.map(garden => garden.at.y).max()
-  row = lowest_cut_off.map(y => y + 14) else (min(top, 88) - 17)
-  if valley.licks.all.last().map(lick => (lick.at.y - row).abs() > 5) else true {
-    valley.toggle_lick(vec2(42, row))
-  }
-
-  lick = valley.licks.all.last() else return
-  for id in 0..herd_count {
-    if valley.herds[id].plan == :resting and valley.outlook(id).hunger < 40 {
-      valley.lead(id, lick.at)
-    }
   }
 }
 
@@ -463,14 +344,6 @@ test "herds that are led all over the floor after a win are still fed in the eig
   expect plain_total(valley) == 600_000
 }
 
-// Time passes with no llama eating or dropping.
-pub fn stand_still(edit valley: Valley, seconds: Int) {
-  for _ in 0..seconds {
-    valley.ticks += ticks_per_second
-    valley.pass_second()
-  }
-}
-
 // Whether a llama could stand with dry feet at any of 441 places, from one corner of the plot to
 // the other.
 fn plain_can_be_grazed(spot: Spot, ice_row: F32) -> Bool {
@@ -486,10 +359,6 @@ fn plain_can_be_grazed(spot: Spot, ice_row: F32) -> Bool {
 fn gain(was: Valley, now: Valley, spot: Spot) -> Int {
   (before, after) = (was.pasture.ledger.at(spot), now.pasture.ledger.at(spot))
   after.soil + after.plants - before.soil - before.plants
-}
-
-fn all_spots() -> List<Spot> {
-  List.filled_by(grid.plot_count, index => Spot.from_index(index))
 }
 
 test "in ten still minutes, the grazed meadow gains just what the plots out of reach lose" {
@@ -556,39 +425,6 @@ test "with rings to spare, crias still come three minutes apart, and to each her
   expect births == [(180, 0), (360, 1), (540, 2)]
 }
 
-// A ring takes root out to this many paces from a pile, on soil that's borrowed from the meadow.
-// The valley then has one second to notice.
-pub fn grow_garden(edit valley: Valley, pile: Spot, radius: F32) {
-  expect valley.pasture.relieve(0, 0, pile)
-  take_root(edit valley, pile, radius)
-}
-
-fn take_root(edit valley: Valley, pile: Spot, radius: F32) {
-  spots = all_spots()
-  for spot in spots {
-    paces = (terrain.center_of(spot) - terrain.center_of(pile)).length()
-    if paces < 3 or paces > radius + 0.5 or valley.pasture.ledger.at(spot).plants > 0 { continue }
-    richest = spots.max_by(other => valley.pasture.ledger.at(other).soil) else panic("no plots")
-    valley.pasture.wash(richest, spot, 45)
-  }
-
-  for _ in 0..9 { valley.pasture.pass_second(edit valley.rng) }
-  run(edit valley, 1)
-}
-
-pub const top_pile = Spot { x: 43, y: 28 }
-
-// Seven rings are linked, and the top one, whose radius is 4, is 10 paces from the ice.
-pub fn one_pace_short() -> Valley {
-  var valley = Valley.new(1)
-  for (x, y) in [(40, 76), (56, 76), (40, 60), (24, 60), (40, 44), (24, 44)] {
-    grow_garden(edit valley, Spot { x, y }, 4)
-  }
-
-  grow_garden(edit valley, top_pile, 4)
-  valley
-}
-
 test "a ring that the herds have left for six minutes is still counted, and still tops the chain" {
   var valley = Valley.new(1)
   for y in [76, 60] { grow_garden(edit valley, Spot { x: 40, y }, 4) }
@@ -613,24 +449,6 @@ test "a valley's age counts from when it's first shown, and is rounded down" {
   expect ages == List.filled(10, 0) + List.filled(10, 1) + [2]
 }
 
-// A patient viewer has played until the chain is a second from reaching the ice.
-pub fn about_to_win(number: Number) -> Valley {
-  var valley = Valley.opening(number)
-  loop {
-    expect valley.age() < 3600 and valley.age_at_win() is none
-    if valley.age() % 10 == 0 { coax(edit valley) }
-    before = copy valley
-    run(edit valley, 1)
-    if valley.chain.has_reached_ice() { return before }
-  }
-}
-
-pub fn just_won() -> Valley {
-  var valley = about_to_win(92)
-  run(edit valley, 1)
-  valley
-}
-
 test "a valley remembers how old it was when it was won" {
   var valley = just_won()
   age = valley.age()
@@ -647,14 +465,6 @@ test "valley 92 is as it has always been, when it's first shown and ten minutes 
   expect valley.age() == 600 and valley.chain.rings == 3 and valley.llamas.size == 22
   expect valley.pasture.ledger.totals()
     == nutrients.Totals { soil: 400_285, plants: 173_654, animals: 23_430, dung: 2631 }
-}
-
-// Whether they're the same in every detail, down to their luck.
-pub fn are_alike(one: Valley, other: Valley) -> Bool {
-  Valley { pasture, herds, llamas, licks, chain, won_at, traces, ticks, rng } = one
-  (pasture, herds, llamas, licks) == (other.pasture, other.herds, other.llamas, other.licks)
-    and (chain, won_at, traces, ticks) == (other.chain, other.won_at, other.traces, other.ticks)
-    and rng.stand_in() == other.rng.stand_in()
 }
 
 test "each number begins in its own way, and the same way every time" {
@@ -697,21 +507,6 @@ test "a herd that's led starts its pile on the pennant's plot, unless that's by 
 
   while valley.herds[herd].pennant() is not none { _ = run_watched(edit valley, 1) }
   expect new_piles(valley, HerdId(herd), old_count) == [expected] and valley.is_sound()
-}
-
-pub const pennant_plot = Spot { x: 36, y: 45 }
-
-// In valley 92, the first blue llama has just set off to start a pile on `pennant_plot`.
-pub fn just_set_off() -> (Valley, Size) {
-  var valley = Valley.opening(92)
-  valley.lead(2, terrain.center_of(pennant_plot))
-  loop {
-    expect valley.age() < 30
-    valley.tick()
-    if valley.llamas.find_where(animal => animal.activity == :walking(:pennant)) is some(id) {
-      return (valley, id)
-    }
-  }
 }
 
 test "the whole herd adds to the pile at its pennant, and a ring grows around that plot" {

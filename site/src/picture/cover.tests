@@ -1,5 +1,5 @@
 import shading { vec2 }
-import ../life/valley
+import ../life/samples { run }
 
 fn have_smells_met(world: Valley) -> Bool {
   fresh = world.pasture.piles.all.filter(pile => pile.smell > 50)
@@ -10,8 +10,8 @@ fn have_smells_met(world: Valley) -> Bool {
 test "the picture is given each plot's own plants, and the smell that a llama would find there" {
   var world = Valley.new(1)
   world.toggle_lick(vec2(36, 60))
-  valley.run(edit world, 200)
-  while not have_smells_met(world) { valley.run(edit world, 10) }
+  run(edit world, 200)
+  while not have_smells_met(world) { run(edit world, 10) }
   (covers, ground) = (survey(world), world.pasture)
   var has_overlap = false
   for index, cover in covers {
