@@ -1,4 +1,7 @@
 import shading { vec2 }
+import ../rules/piles { herd_count }
+import ./samples { coax, grow_garden, run }
+import ./valley { Valley }
 
 // Gardens of one size in a line, below ice whose tip is in row 16.
 fn up_the_middle(rows: [Int], radius: F32 = 5) -> Chain {
@@ -130,4 +133,32 @@ test "a garden reaches as far as most of its ring has taken root" {
 
   // The green beyond a bare band is somebody else's.
   expect garden_rooted(offset => not (5.5 < offset.length() < 7.5))?.radius == 5
+}
+
+// ## In a whole valley
+
+test "salt, herding and patience bring the chain to the ice, but not quickly" {
+  set_time_limit(3m)
+  var valley = Valley.new(each(1, 2, 3))
+  while not valley.chain.has_reached_ice() {
+    expect valley.seconds() < 3600
+    coax(edit valley)
+    run(edit valley, 10)
+  }
+
+  expect valley.seconds() > 240 and valley.chain.path.size >= 4
+}
+
+test "a ring that the herds have left for six minutes is still counted, and still tops the chain" {
+  var valley = Valley.new(1)
+  for y in [76, 60] { grow_garden(edit valley, Spot { x: 40, y }, 4) }
+  for _ in 0..36 {
+    for id in 0..herd_count { valley.lead(id, vec2(90, 92)) }
+    run(edit valley, 10)
+  }
+
+  expect valley.pasture.piles.all[1]
+    == piles.Pile { spot: Spot { x: 40, y: 60 }, smell: 0, scents: [0, 0, 0] }
+  expect valley.chain.rings == 2 and valley.chain.cut_off.is_empty()
+  expect valley.chain.path.map(garden => garden.at) == [vec2(40.5, 76.5), vec2(40.5, 60.5)]
 }

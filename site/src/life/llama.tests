@@ -1,6 +1,8 @@
 import math
 import shading { direction, vec2 }
 import ../rules/grid
+import ./samples { run }
+import ./valley { Valley }
 
 const ice_row: F32 = 16
 
@@ -100,6 +102,16 @@ test "a llama that's sent to a pile is on it by its second try, wherever the pil
       expect tries.any(at => pile.is_within(2, terrain.spot_under(at)))
     }
   }
+}
+
+test "llamas are drawn to the growth by a fresh pile, and turn it down" {
+  var valley = Valley.new(1), has_recoiled = false
+  for _ in 0..240 {
+    run(edit valley, 1)
+    if valley.llamas.any(animal => animal.activity == :recoiling) { has_recoiled = true }
+  }
+
+  expect has_recoiled
 }
 
 // ## The pennant

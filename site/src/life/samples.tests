@@ -1,5 +1,5 @@
-// The valleys that tests start from, and the ways to make one.
-import shading { vec2 }
+// The valleys that tests start from, and the ways to make and measure one.
+import shading { Vec2, vec2 }
 import ../rules/grid { Spot }
 import ../rules/piles { herd_count }
 import ./terrain
@@ -11,6 +11,12 @@ pub fn run(edit valley: Valley, seconds: Int) {
 
 pub fn all_spots() -> List<Spot> {
   List.filled_by(grid.plot_count, index => Spot.from_index(index))
+}
+
+pub fn plants_around(valley: Valley, at: Vec2) -> Int {
+  all_spots()
+    .filter(spot => (terrain.center_of(spot) - at).length() < 14)
+    .sum(spot => valley.pasture.ledger.at(spot).plants)
 }
 
 // ## Valleys that have been played

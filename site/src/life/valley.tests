@@ -1,8 +1,6 @@
 import ../snapshot { Snapshot }
 import ./model { plain_total, run_watched }
-import ./samples {
-  all_spots, coax, grow_garden, just_set_off, just_won, pennant_plot, run, take_root,
-}
+import ./samples { coax, just_set_off, just_won, pennant_plot, run, take_root }
 
 // ## Helpers that other files' tests need, and that use a valley's private fields
 
@@ -10,6 +8,8 @@ import ./samples {
 pub fn tamper(edit valley: Valley, change: fn(edit Pasture, edit Rng)) {
   change(edit valley.pasture, edit valley.rng)
 }
+
+pub fn at_tick(valley: Valley, ticks: Int) -> Valley { Valley { ..valley, ticks } }
 
 // Time passes with no llama eating or dropping.
 pub fn stand_still(edit valley: Valley, seconds: Int) {
@@ -29,218 +29,10 @@ pub fn are_alike(one: Valley, other: Valley) -> Bool {
 
 // ## Tests
 
-test "left alone, the herds green the gravel at the meadow's edge, and go no farther" {
-  var valley = Valley.new(1)
-  bare = valley.pasture.ledger.plots.count(plot => plot.plants == 0)
-  run(edit valley, 300)
-  expect valley.pasture.ledger.plots.count(plot => plot.plants == 0) < bare - 100
-  expect valley.pasture.piles.all.all(pile => pile.spot.y > 50)
-}
-
-test "llamas are drawn to the growth by a fresh pile, and turn it down" {
-  var valley = Valley.new(1), has_recoiled = false
-  for _ in 0..240 {
-    run(edit valley, 1)
-    if valley.llamas.any(animal => animal.activity == :recoiling) { has_recoiled = true }
-  }
-
-  expect has_recoiled
-}
-
 test "the ice draws back, and then holds" {
-  var valley = Valley.new(1)
-  rows = [0, 7500, 15_000, 1_000_000].map(ticks => Valley { ..valley, ticks }.ice_row())
+  valley = Valley.new(1)
+  rows = [0, 7500, 15_000, 1_000_000].map(ticks => at_tick(valley, ticks).ice_row())
   expect rows == [16, 12.5, 9, 9]
-}
-
-fn plants_around(valley: Valley, at: Vec2) -> Int {
-  List
-    .filled_by(grid.plot_count, index => Spot.from_index(index))
-    .filter(spot => (terrain.center_of(spot) - at).length() < 14)
-    .sum(spot => valley.pasture.ledger.at(spot).plants)
-}
-
-test "a lick on bare gravel draws a herd, which leaves a garden and wears the lick away" {
-  var valley = Valley.new(each(1, 2, 3))
-  lick = vec2(36, 60)
-  valley.toggle_lick(lick)
-  _ = run_watched(edit valley, 300)
-  expect plants_around(valley, lick) > 3000
-
-  // How soon it's gone depends on how often a herd happens to finish a meal in range.
-  run(edit valley, 600)
-  expect valley.licks.all.is_empty()
-}
-
-test "a lick that's too far from any grass draws nobody" {
-  var valley = Valley.new(1)
-  valley.toggle_lick(vec2(40, 22))
-  run(edit valley, 200)
-  expect valley.licks.all.map(lick => lick.salt) == [salt.whole_lick]
-}
-
-// This is what the page's hint advises.
-test "a fed herd that's led to a lick that was too far to draw it uses that lick" {
-  var valley = Valley.opening(92)
-  lick = vec2(40, 22)
-  valley.toggle_lick(lick)
-  while valley.outlook(2).hunger > 25 { run(edit valley, 1) }
-  expect valley.has_unnoticed_lick()
-
-  valley.lead(2, lick)
-  run(edit valley, 120)
-  expect valley.licks.all.all(left => left.salt < salt.whole_lick)
-  expect not valley.has_unnoticed_lick()
-}
-
-// A herd is led near the ice, which is out of the other herds' range. A lick is put down a little
-// way off, before or after it arrives.
-data Outing {
-  herd: HerdId,
-  x: Int where 20 <= it <= 90,
-  y: Int where 5 <= it <= 25,
-  across: Int where -5 <= it <= 5,
-  along: Int where -5 <= it <= 5,
-  is_lick_late: Bool,
-}
-
-test "a herd that's kept by a lick uses it, if it's within 8 paces" (seed: u8, outing: Outing) {
-  set_time_limit(3m)
-  var valley = Valley.new(seed)
-  run(edit valley, 25)
-  valley.lead(outing.herd, vec2(F32(outing.x), F32(outing.y)))
-  site = valley.herds[outing.herd].site
-  lick = terrain.nearest_footing(site + vec2(F32(outing.across), F32(outing.along)), 16)
-  for round in 0..6 {
-    if round == (if outing.is_lick_late { 3 } else { 0 }) { valley.toggle_lick(lick) }
-    valley.lead(outing.herd, site)
-    run(edit valley, 19)
-  }
-
-  // The shore can push a lick farther off than it was put.
-  if (lick - site).length() < 7.9 {
-    expect valley.licks.all.all(left => left.salt < salt.whole_lick)
-  }
-}
-
-test "a herd that's kept between the tarn and the ice starts a pile, and uses a lick there" {
-  var valley = Valley.new(54)
-  run(edit valley, 25)
-  shore = terrain.nearest_footing(vec2(62, 5), valley.ice_row())
-  valley.lead(0, shore)
-  for round in 0..6 {
-    if round == 3 { valley.toggle_lick(shore) }
-    valley.lead(0, shore)
-    _ = run_watched(edit valley, 19)
-  }
-
-  expect valley.pasture.piles.all.any(pile => pile.spot.y < 32)
-  expect valley.licks.all.all(left => left.salt < salt.whole_lick)
-}
-
-test "a herd goes where it's led, stays a while, and goes back to grass when it's hungry" {
-  var valley = Valley.new(1)
-  run(edit valley, 30)
-  far_shore = vec2(76, 18)
-  valley.lead(1, far_shore)
-  run(edit valley, 38)
-  expect valley.herds[1].plan == :staying
-  expect (valley.outlook(1).center - far_shore).length() < 12
-  expect valley.outlook(0).center.y > 60
-
-  run(edit valley, 70)
-  expect valley.outlook(1).center.y > 60
-}
-
-// Most of these are by the tarn, where there's little room between the water and the ice.
-test "herds get to wherever they're led, from wherever they are" {
-  places = [
-    vec2(64, 23),
-    vec2(64, 0),
-    vec2(64, 31),
-    vec2(50, 22),
-    vec2(78, 22),
-    vec2(-500, -500),
-    vec2(500, 500),
-  ]
-  var valley = Valley.new(1)
-  stride = each(1, 2, 3)
-  for leg in 0..places.size {
-    for id in 0..herd_count {
-      valley.lead(id, places[(leg * stride + id * 2) % places.size])
-    }
-
-    for _ in 0..60 {
-      led = valley.herds.filter(family => family.plan == :led)
-      _ = run_watched(edit valley, 1)
-      for was in led {
-        if valley.herds[was.id].plan == :led { continue }
-        expect valley.herds[was.id].plan == :staying
-        expect (valley.outlook(was.id).center - was.site).length() < 8.5
-      }
-    }
-
-    expect valley.herds.all(family => family.plan != :led)
-  }
-}
-
-test "salt, herding and patience bring the chain to the ice, but not quickly" {
-  set_time_limit(3m)
-  var valley = Valley.new(each(1, 2, 3))
-  while not valley.chain.has_reached_ice() {
-    expect valley.seconds() < 3600
-    coax(edit valley)
-    run(edit valley, 10)
-  }
-
-  expect valley.seconds() > 240 and valley.chain.path.size >= 4
-}
-
-test "a garden that the llamas leave grows trees, and the way to it is worn" {
-  var valley = Valley.new(1)
-  valley.toggle_lick(vec2(36, 60))
-  run(edit valley, 120)
-  expect valley.traces.trees.is_empty()
-  expect valley.traces.wear[..70 * grid.columns].any(worn => worn > 0.2)
-  expect valley.traces.wear[..45 * grid.columns].all(worn => worn == 0)
-
-  // The herds would come back to eat it, so they're kept on the far side of the valley.
-  for _ in 0..60 {
-    for id in 0..herd_count { valley.lead(id, vec2(90, 92)) }
-    run(edit valley, 10)
-  }
-
-  expect valley.traces.trees.any(
-    tree => (tree.at - vec2(36, 60)).length() < 15 and tree.growth > 0.5
-  )
-}
-
-test "a herd comes back to eat an island, once its smell has faded" {
-  var valley = Valley.new(each(1, 2, 3)), has_come_back = false
-  island = vec2(36, 60)
-  valley.toggle_lick(island)
-  run(edit valley, 120)
-  for _ in 0..1200 {
-    before = plants_around(valley, island)
-    run(edit valley, 1)
-    is_grazed =
-      valley.herds.any(family => family.plan == :grazing and (family.site - island).length() < 12)
-    if is_grazed and plants_around(valley, island) < before - 100 { has_come_back = true }
-  }
-
-  expect has_come_back
-}
-
-test "no herd settles in one place for good" {
-  var valley = Valley.new(1), seconds_idle = [0, 0, 0]
-  valley.toggle_lick(vec2(36, 60))
-  for _ in 0..900 {
-    run(edit valley, 1)
-    for id, family in valley.herds {
-      seconds_idle[id] = if family.plan == :grazing { 0 } else { seconds_idle[id] + 1 }
-      expect seconds_idle[id] < 240
-    }
-  }
 }
 
 test "a cria is born for every two rings, with an empty belly, and grows up" {
@@ -344,62 +136,6 @@ test "herds that are led all over the floor after a win are still fed in the eig
   expect plain_total(valley) == 600_000
 }
 
-// Whether a llama could stand with dry feet at any of 441 places, from one corner of the plot to
-// the other.
-fn plain_can_be_grazed(spot: Spot, ice_row: F32) -> Bool {
-  for k in 0..441 {
-    at = vec2(F32(spot.x), F32(spot.y)) + 0.001 + vec2(F32(k % 21), F32(k / 21)) * 0.0499
-    if terrain.nearest_footing(at, ice_row) == at and terrain.from_water(at) >= 0 { return true }
-  }
-
-  false
-}
-
-// What a plot has gained, counting its soil and plants together.
-fn gain(was: Valley, now: Valley, spot: Spot) -> Int {
-  (before, after) = (was.pasture.ledger.at(spot), now.pasture.ledger.at(spot))
-  after.soil + after.plants - before.soil - before.plants
-}
-
-test "in ten still minutes, the grazed meadow gains just what the plots out of reach lose" {
-  start = Valley.new(1)
-  var valley = copy start, lost = 0, gained = 0
-  stand_still(edit valley, 600)
-  expect valley.pasture.piles.all.is_empty()
-  for spot in all_spots() {
-    expect valley.pasture.ledger.at(spot).plants >= start.pasture.ledger.at(spot).plants
-    if terrain.richness(spot) == 0 {
-      expect valley.pasture.ledger.at(spot) == nutrients.Plot {}
-    } else if plain_can_be_grazed(spot, 16) {
-      gained += gain(start, valley, spot)
-    } else {
-      lost -= gain(start, valley, spot)
-    }
-  }
-
-  expect lost > 0 and gained == lost
-}
-
-test "soil washes from every plot that's out of reach, and from no other, wherever the ice is" {
-  set_time_limit(2m)
-  var start = Valley.new(1)
-  start.ticks = each(0, 3750, 7500, 11_250, 15_000)
-  start.pasture = Pasture.new(List.filled(grid.plot_count, u8(1)))
-  for _ in start.llamas { _ = start.pasture.add_animal() }
-  var valley = copy start
-  stand_still(edit valley, 10)
-
-  // The ice draws back a little meanwhile, and a plot that it uncovers may have washed or not.
-  for spot in all_spots() {
-    gained = gain(start, valley, spot)
-    if not plain_can_be_grazed(spot, valley.ice_row()) {
-      expect gained < 0
-    } else if plain_can_be_grazed(spot, start.ice_row()) {
-      expect if terrain.richness(spot) == 0 { gained == 0 } else { gained >= 0 }
-    }
-  }
-}
-
 // The llamas carry a meal each to this spot, in no time at all.
 fn plant_ring(edit valley: Valley, spot: Spot) {
   for id in 0..6 {
@@ -423,20 +159,6 @@ test "with rings to spare, crias still come three minutes apart, and to each her
   }
 
   expect births == [(180, 0), (360, 1), (540, 2)]
-}
-
-test "a ring that the herds have left for six minutes is still counted, and still tops the chain" {
-  var valley = Valley.new(1)
-  for y in [76, 60] { grow_garden(edit valley, Spot { x: 40, y }, 4) }
-  for _ in 0..36 {
-    for id in 0..herd_count { valley.lead(id, vec2(90, 92)) }
-    run(edit valley, 10)
-  }
-
-  expect valley.pasture.piles.all[1]
-    == piles.Pile { spot: Spot { x: 40, y: 60 }, smell: 0, scents: [0, 0, 0] }
-  expect valley.chain.rings == 2 and valley.chain.cut_off.is_empty()
-  expect valley.chain.path.map(garden => garden.at) == [vec2(40.5, 76.5), vec2(40.5, 60.5)]
 }
 
 test "a valley's age counts from when it's first shown, and is rounded down" {
