@@ -30,7 +30,7 @@ const ticks_to_grow_up: F32 = 6000
 
 // A llama thinks again after walking for this many ticks, and nothing else that it does takes as
 // long.
-const longest_walk = 120
+pub const longest_walk = 120
 
 pub type Errand = grass | pile | dry_ground | pennant | salt | herd | stroll
 

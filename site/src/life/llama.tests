@@ -4,17 +4,17 @@ import ../rules/grid
 import ./samples { run }
 import ./valley { Valley }
 
-const ice_row: F32 = 16
+pub const ice_row: F32 = 16
 
 // Grass everywhere, with no piles and no llamas.
-fn meadow(edit rng: Rng) -> Pasture {
+pub fn meadow(edit rng: Rng) -> Pasture {
   var ground = Pasture.new(List.filled(grid.plot_count, u8(1)))
   for _ in 0..20 { ground.pass_second(edit rng) }
   ground
 }
 
 // A llama that has digested a meal, which it ate far from here.
-fn llama_with_urge(edit ground: Pasture, herd: HerdId, at: Vec2) -> Llama {
+pub fn llama_with_urge(edit ground: Pasture, herd: HerdId, at: Vec2) -> Llama {
   id = ground.add_animal()
   for x in 0..grid.columns { _ = ground.graze(id, Spot { x, y: 99 }) }
   for _ in 0..4 { ground.digest(id, 250) }
@@ -112,105 +112,4 @@ test "llamas are drawn to the growth by a fresh pile, and turn it down" {
   }
 
   expect has_recoiled
-}
-
-// ## The pennant
-
-const pennant = vec2(30.5, 50.5)
-
-fn led_to(site: Vec2) -> Herd {
-  var family = Herd(0, site)
-  family.lead(site)
-  family
-}
-
-fn tick_for(edit animal: Llama, edit ground: Pasture, family: Herd, ticks: Int) {
-  var licks = Licks(), rng = random.new(1)
-  for _ in 0..ticks {
-    animal.tick(edit ground, edit licks, family, ice_row, edit rng)
-  }
-}
-
-fn pile_spots(ground: Pasture) -> List<Spot> { ground.piles.all.map(pile => pile.spot) }
-
-test "a pennant pulls from 8 paces and no farther, on the way or settled, and only while it's up" {
-  plan = each(herd.Plan.all)
-  (row, is_near) = each((F32(58.5), true), (F32(58.51), false))
-  var rng = random.new(1), ground = meadow(edit rng)
-  var animal = llama_with_urge(edit ground, 0, vec2(30.5, row))
-  tick_for(edit animal, edit ground, herd.with_plan(plan, pennant), 70)
-  is_pulled = is_near and plan is :led | :staying
-  expect pile_spots(ground) == [Spot { x: 30, y: if is_pulled { 50 } else { 58 } }]
-}
-
-test "a pennant pulls from just outside 2.5 paces of water, even a llama that's in the stream" {
-  (paces, is_pulled) = each((F32(2.45), false), (F32(2.55), true))
-  var rng = random.new(1), ground = meadow(edit rng), site = vec2(terrain.stream_x(70), 70)
-  var animal = llama_with_urge(edit ground, 0, site)
-  while terrain.plain_paces_from_shore(site) < paces { site.x -= 0.01 }
-  tick_for(edit animal, edit ground, led_to(site), 1)
-  expect animal.activity == :walking(if is_pulled { :pennant } else { :dry_ground })
-}
-
-test "a llama thinks again where it is, as soon as the pennant that it's walking to comes down" {
-  var rng = random.new(1), ground = meadow(edit rng)
-  var animal = llama_with_urge(edit ground, 0, vec2(30.5, 57.5))
-  tick_for(edit animal, edit ground, led_to(pennant), 10)
-  expect animal.activity == :walking(:pennant)
-
-  stopped_at = animal.at
-  tick_for(edit animal, edit ground, Herd(0, pennant), 23)
-  expect animal.at == stopped_at and pile_spots(ground) == [Spot { x: 30, y: 55 }]
-}
-
-test "a known pile comes first, whether it's in reach of the llama or only of the pennant" {
-  (row, first_errand) = each((64, Errand.pile), (35, Errand.pennant))
-  var rng = random.new(1), ground = meadow(edit rng)
-  known = Spot { x: 30, y: row }
-  expect ground.relieve(ground.add_animal(), 0, known)
-
-  var animal = llama_with_urge(edit ground, 0, vec2(30.5, 57.5))
-  tick_for(edit animal, edit ground, led_to(pennant), 1)
-  expect animal.activity == :walking(first_errand)
-  tick_for(edit animal, edit ground, led_to(pennant), 110)
-  expect pile_spots(ground) == [known] and ground.ledger.at(known).dung >= 1000
-}
-
-// Taps off the floor put pennants all along the walls and the ice, and in their corners. With the
-// ice in these rows, the footing of one in the left corner is a third of a pace off, or on another
-// plot.
-test "any pennant that's clear of water, and no other, draws the slowest llama in one walk" {
-  set_time_limit(5m)
-  ice: F32 = each(16, 9.5, 9)
-  var rng = random.new(1), start = meadow(edit rng), licks = Licks()
-  id = llama_with_urge(edit start, 0, pennant).id
-  for index in 0..grid.plot_count {
-    tap = Spot.from_index(index)
-    site = terrain.nearest_footing(vec2(F32(tap.x), F32(tap.y)), ice)
-    paces = terrain.plain_paces_from_shore(site)
-    var ground = copy start
-    for side in 0..8 {
-      from = terrain.nearest_footing(site + direction(F32(side) * math.tau / 8) * 7.9, ice)
-      if (from - site).length() > 8 { continue }
-      var animal = Llama(id, 0, from, 1), ticks = 1
-      animal.tick(edit ground, edit licks, led_to(site), ice, edit rng)
-
-      // A tenth of a pace either way doesn't matter, so long as a llama that sets off gets there.
-      is_drawn = animal.activity == (if from == site { :relieving } else { :walking(:pennant) })
-      expect if is_drawn { paces > 2.4 } else { paces < 2.6 }
-      if not is_drawn { continue }
-      while animal.activity != :relieving {
-        animal.tick(edit ground, edit licks, led_to(site), ice, edit rng)
-        ticks += 1
-        expect animal.activity is :walking(:pennant) | :relieving and ticks < longest_walk
-      }
-
-      expect animal.at == site and animal.is_sound(ice)
-    }
-
-    if paces < 2.4 { continue }
-
-    // A valley is only kept if the middle of each pile's plot is on the floor.
-    expect terrain.is_on_floor(terrain.center_of(terrain.spot_under(site)), ice)
-  }
 }

@@ -1,6 +1,6 @@
 import ../snapshot { Snapshot }
 import ./model { plain_total, run_watched }
-import ./samples { coax, just_set_off, just_won, pennant_plot, run, take_root }
+import ./samples { coax, just_won, run, take_root }
 
 // ## Helpers that other files' tests need, and that use a valley's private fields
 
@@ -206,69 +206,6 @@ test "a valley is sound in the moment before its chain counts a pile that's star
   expect valley.is_sound()
 }
 
-// ## The pennant
-
-// The piles that the herd has used, of those after the first `old_count`.
-fn new_piles(valley: Valley, herd: HerdId, old_count: Int) -> List<Spot> {
-  valley.pasture.piles.all[old_count..].filter(pile => pile.scents[herd] > 0).map(pile => pile.spot)
-}
-
-test "a herd that's led starts its pile on the pennant's plot, unless that's by water" {
-  (number, herd, tapped, expected) = each(
-    (92, 2, Spot { x: 36, y: 45 }, Spot { x: 36, y: 45 }),
-    (92, 1, Spot { x: 72, y: 48 }, Spot { x: 72, y: 48 }),
-    (7, 0, Spot { x: 30, y: 40 }, Spot { x: 30, y: 40 }),
-    (92, 2, Spot { x: 4, y: 45 }, Spot { x: 12, y: 45 }),
-    (92, 2, Spot { x: 51, y: 48 }, Spot { x: 46, y: 49 }),
-  )
-  var valley = Valley.opening(Number(number))
-  old_count = valley.pasture.piles.all.size
-  valley.lead(HerdId(herd), terrain.center_of(tapped))
-  _ = run_watched(edit valley, 30)
-  expect new_piles(valley, HerdId(herd), old_count) == [expected]
-
-  while valley.herds[herd].pennant() is not none { _ = run_watched(edit valley, 1) }
-  expect new_piles(valley, HerdId(herd), old_count) == [expected] and valley.is_sound()
-}
-
-test "the whole herd adds to the pile at its pennant, and a ring grows around that plot" {
-  var valley = just_set_off().0, users = Set<Size>()
-  while valley.herds[2].pennant() is not none {
-    bellies = copy valley.pasture.ledger.bellies
-    valley.tick()
-    for id, before in bellies {
-      is_there = pennant_plot.is_within(2, terrain.spot_under(valley.llamas[id].at))
-      if is_there and valley.pasture.ledger.bellies[id].waste < before.waste { users.add(id) }
-    }
-  }
-
-  expect users.size == 7
-  run(edit valley, 60)
-  gardens = valley.chain.path + valley.chain.cut_off
-  expect gardens.any(garden => garden.at == terrain.center_of(pennant_plot))
-}
-
-test "a pennant that's moved while a llama walks to it gets no pile where it was" {
-  var valley = just_set_off().0
-  valley.lead(2, vec2(30.5, 25.5))
-  expect valley.llamas.all(animal => animal.activity != :walking(:pennant))
-  _ = run_watched(edit valley, 120)
-  spots = valley.pasture.piles.all.map(pile => pile.spot)
-  expect not spots.has(pennant_plot) and spots.has(Spot { x: 30, y: 25 })
-}
-
-test "a llama that has begun to squat finishes there, though the pennant is moved beside it" {
-  start = just_set_off().0
-  var valley = copy start
-  while valley.llamas.all(animal => animal.herd != 2 or animal.activity != :relieving) {
-    valley.tick()
-  }
-
-  valley.lead(2, vec2(31.5, 45.5))
-  _ = run_watched(edit valley, 3)
-  expect new_piles(valley, 2, start.pasture.piles.all.size) == [pennant_plot]
-}
-
 // These figures are from before a pennant said where a pile goes.
 test "a valley that only has salt, or a pennant in the stream, goes as it always has" {
   var salted = Valley.opening(92), waded = copy salted
@@ -281,29 +218,6 @@ test "a valley that only has salt, or a pennant in the stream, goes as it always
   run(edit waded, 120)
   expect waded.pasture.ledger.totals()
     == nutrients.Totals { soil: 433_910, plants: 141_001, animals: 19_874, dung: 5215 }
-}
-
-// These are 4.7, 4.5 and 3.5 paces from the tarn's ends.
-test "a pennant on dry gravel by the tarn gets its pile" {
-  tapped = each(Spot { x: 49, y: 21 }, Spot { x: 78, y: 23 }, Spot { x: 50, y: 22 })
-  var valley = Valley.opening(92)
-  old_count = valley.pasture.piles.all.size
-  valley.lead(2, terrain.center_of(tapped))
-  while valley.herds[2].pennant() is not none { _ = run_watched(edit valley, 1) }
-  expect new_piles(valley, 2, old_count) == [tapped] and valley.is_sound()
-}
-
-// These are 1.5 paces from the tarn, and 2.2 from a bend of the stream.
-test "no llama walks to a pennant that's by the water" {
-  tapped = each(Spot { x: 52, y: 22 }, Spot { x: 66, y: 67 })
-  var valley = Valley.opening(92)
-  valley.lead(2, terrain.center_of(tapped))
-  while valley.herds[2].pennant() is not none {
-    valley.tick()
-    expect valley.llamas.all(animal => animal.activity != :walking(:pennant))
-  }
-
-  expect valley.pasture.piles.all.all(pile => pile.spot != tapped)
 }
 
 test "valley 92, left alone for an hour, is as it has always been" {
