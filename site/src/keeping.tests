@@ -1,6 +1,7 @@
 // Helpers for the tests of what the page keeps.
 import json
 import test_tabs { BrowserTab, css, wait }
+import ./life/valley_92 { alone_for_ten_minutes }
 import ./looking { blank_tab, look }
 import ./shelf { Kept }
 import ./snapshot { Snapshot }
@@ -35,6 +36,14 @@ pub fn open_with(snapshots: [Snapshot]) -> BrowserTab {
 pub fn is_paused(tab: BrowserTab) -> Bool { tab.attribute("Pause", "aria-pressed") == "true" }
 
 pub fn figures(tab: BrowserTab) -> List<Text> { tab.texts(css(".stores div")) }
+
+// What those are for valley 92, when it has been left alone for ten minutes.
+pub const figures_at_ten_minutes: List<Text> = [
+  "Soil {alone_for_ten_minutes.soil.with_commas()}",
+  "Plants {alone_for_ten_minutes.plants.with_commas()}",
+  "Llamas {alone_for_ten_minutes.animals.with_commas()}",
+  "Dung {alone_for_ten_minutes.dung.with_commas()}",
+]
 
 // Plays the valley that's open in this place until it's exactly this many seconds old, and leaves
 // it paused. A frame is 2.5 ticks, or 12.5 at fast forward.

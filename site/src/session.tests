@@ -1,8 +1,8 @@
 import shading { vec2 }
 import test_tabs { BrowserTab, TestColor, becomes_true, css, wait }
 import ./keeping {
-  begin_valley, choose, figures, is_paused, kept_at, lines, offers, open_with, play_until,
-  stored_text, unkept,
+  begin_valley, choose, figures, figures_at_ten_minutes, is_paused, kept_at, lines, offers,
+  open_with, play_until, stored_text, unkept,
 }
 import ./life/samples { about_to_win }
 import ./life/valley { Valley, are_alike }
@@ -10,10 +10,6 @@ import ./looking { blank_tab, look, open_valley, tap_ground }
 import ./snapshot { busy_snapshot }
 
 with test_tabs
-
-pub const figures_at_ten_minutes: List<Text> = [
-  "Soil 400,285", "Plants 173,654", "Llamas 23,430", "Dung 2,631",
-]
 
 test "a valley that's paused and reloaded at five minutes has the same figures at ten" {
   set_time_limit(10m)

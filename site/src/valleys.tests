@@ -2,13 +2,13 @@ import gzip
 import shading { vec2 }
 import test_tabs { BrowserTab, becomes_true, css, role, wait }
 import ./keeping {
-  begin_valley, choose, figures, is_paused, kept_at, lines, offers, open_file, open_with,
-  play_until, stored_text, unkept, within,
+  begin_valley, choose, figures, figures_at_ten_minutes, is_paused, kept_at, lines, offers,
+  open_file, open_with, play_until, stored_text, unkept, within,
 }
 import ./life/samples { about_to_win, run }
 import ./life/valley { are_alike }
 import ./looking { blank_tab, open_valley, tap_ground }
-import ./session { cheers, figures_at_ten_minutes, picture }
+import ./session { cheers, picture }
 import ./snapshot { busy_snapshot, crowded_file, lawless_files }
 
 with test_tabs
