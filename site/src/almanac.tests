@@ -2,7 +2,7 @@ import shading { vec2 }
 import test_tabs { BrowserTab, css, wait }
 import ./life/samples { grow_garden, one_pace_short, top_pile }
 import ./life/valley { Valley, stand_still }
-import ./looking { open_valley, tap_ground }
+import ./looking { cheers, open_valley, tap_ground }
 import ./rules/grid
 
 with test_tabs
@@ -114,10 +114,6 @@ fn lead_resting_herds(tab: BrowserTab, row: Int) {
   }
 
   wait(1s)
-}
-
-fn cheers(tab: BrowserTab) -> Int {
-  tab.texts(css(".toast")).count(toast => toast.contains("The gardens have reached the ice!"))
 }
 
 fn has_drawn_back(tab: BrowserTab) -> Bool {

@@ -9,8 +9,8 @@ import ./life/terrain
 import ./life/valley { Valley, stand_still }
 
 import ./looking {
-  color_in_picture, color_on_ground, is_gray, is_green, is_turquoise, is_yarn, in_window, look,
-  open_valley, shows_above, tap_ground,
+  color_at_pixel, color_in_picture, color_on_ground, is_gray, is_green, is_turquoise, is_yarn, look,
+  open_valley, pixel_of_ground, shows_above, tap_ground, usual_window,
 }
 import ./lookout { Lookout, feet_of_walls }
 import ./picture/figures
@@ -237,19 +237,19 @@ test "the wheel zooms in, and a drag moves the picture" {
   tab = open_valley()
 
   // The wheel is turned over the middle of the window, and each notch zooms by 1.35.
-  (x, y) = in_window(perspective.to_picture(vec2(64, 23)))
-  (zoomed_x, zoomed_y) = (400.0 + (x - 400.0) * 2.46, 250.0 + (y - 250.0) * 2.46)
-  expect not is_turquoise(tab.color_at(css("canvas"), zoomed_x, zoomed_y))
+  middle = vec2(400, 250)
+  zoomed_tarn = middle + (pixel_of_ground(vec2(64, 23), usual_window) - middle) * 2.46
+  expect not is_turquoise(color_at_pixel(tab, zoomed_tarn))
   for _ in 0..3 { tab.scroll_by(css("canvas"), 0.0, -300.0) }
   look(tab)
-  expect is_turquoise(tab.color_at(css("canvas"), zoomed_x, zoomed_y))
+  expect is_turquoise(color_at_pixel(tab, zoomed_tarn))
 
   tab.point_at(css("canvas"), 500.0, 200.0)
   tab.pointer_down()
   tab.point_at(css("canvas"), 300.0, 350.0)
   tab.pointer_up()
   look(tab)
-  expect is_turquoise(tab.color_at(css("canvas"), zoomed_x - 200.0, zoomed_y + 150.0))
+  expect is_turquoise(color_at_pixel(tab, zoomed_tarn + vec2(-200, 150)))
 }
 
 test "on a phone, the panels fit the window and leave the llamas in sight" {
@@ -312,7 +312,7 @@ test "zoomed right out on a phone, the whole floor shows between the panels" {
 
     // The page has zoomed as its twin has.
     tarn = (perspective.to_picture(vec2(64, 23)) - camera.top_left) / camera.size * window
-    expect is_turquoise(tab.color_at(css("canvas"), F64(tarn.x), F64(tarn.y)))
+    expect is_turquoise(color_at_pixel(tab, tarn))
   }
 }
 

@@ -1,22 +1,20 @@
 // Where the panels are, in a small window that's sideways.
-import shading { vec2 }
 import test_tabs { BoundingBox, BrowserTab, becomes_true, css, wait }
 import ./keeping { kept_at, play_until, unkept }
 import ./life/valley { Valley }
-import ./looking { Device, pixel_of, tap_pixel, visit_by }
+import ./looking { Device, WindowSize, pixel_of, tap_llama, visit }
 import ./picture/figures
-import ./picture/perspective
 
 with test_tabs
 
-fn is_inside(box: BoundingBox, window: (Int, Int)) -> Bool {
+fn is_inside(box: BoundingBox, window: WindowSize) -> Bool {
   min(box.x, box.y) >= 0
     and box.x + box.width <= F64(window.0)
     and box.y + box.height <= F64(window.1)
 }
 
 // The square that each llama is drawn in.
-fn llama_boxes(world: Valley, window: (Int, Int)) -> List<BoundingBox> {
+fn llama_boxes(world: Valley, window: WindowSize) -> List<BoundingBox> {
   figures.far_to_near(world, 0).filter(figure => figure.kind is :llama(_, _)).map(figure => {
     quad = figure.quad()
     corner = pixel_of(quad.center - quad.across - quad.down, window)
@@ -25,7 +23,7 @@ fn llama_boxes(world: Valley, window: (Int, Int)) -> List<BoundingBox> {
   })
 }
 
-fn expect_llamas_in_sight(tab: BrowserTab, world: Valley, window: (Int, Int)) {
+fn expect_llamas_in_sight(tab: BrowserTab, world: Valley, window: WindowSize) {
   panels = tab.bounding_boxes(css(".panel, .hint"))
   llamas = llama_boxes(world, window)
   expect llamas.size >= 21 and llamas.all(llama => is_inside(llama, window))
@@ -34,7 +32,7 @@ fn expect_llamas_in_sight(tab: BrowserTab, world: Valley, window: (Int, Int)) {
   expect tab.bounding_boxes(css("button")).all(button => is_inside(button, window))
 }
 
-fn expect_card_clear(tab: BrowserTab, window: (Int, Int)) {
+fn expect_card_clear(tab: BrowserTab, window: WindowSize) {
   card = tab.bounding_box(css(".portrait"))
   others = tab.bounding_boxes(css(".panel:not(.portrait), .hint, .toast"))
   expect (window, others.filter(other => other.overlaps(card))) == (window, [])
@@ -43,27 +41,19 @@ fn expect_card_clear(tab: BrowserTab, window: (Int, Int)) {
   expect parts.size == 8 and parts.all(part => is_inside(part, window))
 }
 
-fn tap_blue_llama(tab: BrowserTab, device: Device, world: Valley, window: (Int, Int)) {
-  tap_pixel(
-    tab,
-    device,
-    pixel_of(perspective.to_picture(world.llamas[2].at - vec2(0, 2.7)), window),
-  )
-}
-
 test "on a first visit with a sideways phone, all the llamas and buttons show" {
   set_time_limit(10m)
   window = each((568, 320), (640, 360), (667, 375), (844, 390))
-  expect_llamas_in_sight(visit_by(:finger, window), Valley.opening(92), window)
+  expect_llamas_in_sight(visit(device: :finger, window: window), Valley.opening(92), window)
 }
 
 test "on a small sideways phone a card is whole and clear, whether or not the valley is kept" {
   set_time_limit(10m)
   (device, window) = (each(Device.all), each((568, 320), (667, 375)))
-  tab = visit_by(device, window)
+  tab = visit(device: device, window: window)
   tab.press("p")
   wait(500ms)
-  tap_blue_llama(tab, device, Valley.opening(92), window)
+  tap_llama(tab, Valley.opening(92).llamas[2], device: device)
   expect_card_clear(tab, window)
 
   tab.store(:local, "valley/0", none)
@@ -72,7 +62,7 @@ test "on a small sideways phone a card is whole and clear, whether or not the va
 }
 
 // These cover the README's range, and both sides of each size at which the style sheet changes.
-fn in_each_window(tab: BrowserTab, check: fn((Int, Int))) {
+fn in_each_window(tab: BrowserTab, check: fn(WindowSize)) {
   for width in [568, 600, 640, 641, 672, 673, 715, 760, 799, 800, 844, 880, 932] {
     for height in [320, 340, 360, 375, 430] {
       tab.resize(width, height)
@@ -84,7 +74,7 @@ fn in_each_window(tab: BrowserTab, check: fn((Int, Int))) {
 test "in any small sideways window, nothing covers a llama on a first visit, kept or not" {
   set_time_limit(20m)
   (device, is_kept) = (each(Device.all), each(true, false))
-  tab = visit_by(device, (568, 320))
+  tab = visit(device: device, window: (568, 320))
   tab.set_storage_full(not is_kept)
   tab.press("p")
   expect tab.is_visible(unkept) == not is_kept
@@ -95,10 +85,9 @@ test "in any small sideways window, nothing covers a llama on a first visit, kep
 test "in any small sideways window, a card is clear with a toast, a warning and a hint showing" {
   set_time_limit(20m)
   device = each(Device.all)
-  tab = visit_by(device, (568, 320))
+  tab = visit(device: device, window: (568, 320))
   play_until(tab, 0, 11)
-  world = kept_at(tab, 0).valley
-  tap_blue_llama(tab, device, world, (568, 320))
+  tap_llama(tab, kept_at(tab, 0).valley.llamas[2], device: device)
   tab.store(:local, "valley/0", none)
   expect tab.is_visible(unkept) and tab.count(css(".toast")) == 1
   in_each_window(tab, window => {
@@ -110,7 +99,7 @@ test "in any small sideways window, a card is clear with a toast, a warning and 
 
 test "in any small sideways window, the toolbar is one row, with room for its longest words" {
   set_time_limit(20m)
-  tab = visit_by(each(Device.all), (568, 320))
+  tab = visit(device: each(Device.all), window: (568, 320))
   tab.press("f")
   expect becomes_true(60s, () => tab.has_text(css(".toolbar"), "drawn to salt"))
   tab.press("p")

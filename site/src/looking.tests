@@ -1,41 +1,82 @@
-// Helpers for the tests that open the page and look at its picture.
-import shading { Vec2 }
+// Helpers for the tests that open the page, look at it and tap it. They work in any window.
+import shading { Vec2, vec2 }
 import test_tabs { BoundingBox, BrowserTab, TestColor, css, open_blank_tab, wait }
+import ./life/llama { Llama }
 import ./lookout { Lookout }
 import ./picture/perspective
 import ./rules/piles { HerdId }
 
-const width = 800
-const height = 500
+// ## Opening the page
+
+pub type Device = mouse | finger
+
+// Its width and height, in pixels.
+pub type WindowSize = (Int, Int)
+
+pub const usual_window: WindowSize = (800, 500)
 
 // Drawing in software is slow, so the tab only draws when it's asked to `look`.
 pub fn blank_tab(browser: Str = "tab") -> BrowserTab {
   tab = open_blank_tab(browser: browser)
   tab.add_gpu()
-  tab.resize(width, height)
+  tab.resize(usual_window.0, usual_window.1)
   tab.set_frame_rate(4)
   tab.set_gpu_drawing(false)
   tab
 }
 
-pub fn open_valley(is_paused: Bool = false) -> BrowserTab {
-  tab = blank_tab()
-  tab.visit("/")
-  if is_paused { tab.press("p") }
-  look(tab)
-  tab
-}
-
-pub type Device = mouse | finger
-
-// A first visit, in a window of any size.
-pub fn visit_by(device: Device, window: (Int, Int)) -> BrowserTab {
-  tab = blank_tab()
+// Loads the page in a new tab, and lets no time pass.
+pub fn visit(
+  device: Device = :mouse,
+  window: WindowSize = usual_window,
+  browser: Str = "tab",
+) -> BrowserTab {
+  tab = blank_tab(browser: browser)
   if device == :finger { tab.add_touch_screen() }
   tab.resize(window.0, window.1)
   tab.visit("/")
   tab
 }
+
+// A visit, and a first look.
+pub fn open_valley(is_paused: Bool = false) -> BrowserTab {
+  tab = visit()
+  if is_paused { tab.press("p") }
+  look(tab)
+  tab
+}
+
+// ## Where things are
+
+fn window_of(tab: BrowserTab) -> WindowSize {
+  canvas = tab.bounding_box(css("canvas"))
+  (
+    canvas.width.to_int() else panic("it has a width"),
+    canvas.height.to_int() else panic("and a height"),
+  )
+}
+
+// Where a point of the picture is, before any zooming. The page only notices a new size of window
+// on its next frame.
+pub fn pixel_of(point: Vec2, window: WindowSize) -> Vec2 {
+  var twin = Lookout()
+  twin.resize(F32(window.0), F32(window.1))
+  (point - twin.camera().top_left) / twin.camera().size * vec2(F32(window.0), F32(window.1))
+}
+
+pub fn pixel_of_ground(ground: Vec2, window: WindowSize) -> Vec2 {
+  pixel_of(perspective.to_picture(ground), window)
+}
+
+// A llama's body is 1.5 paces above its feet. The ground is drawn flattened, so the body hides what
+// lies 2.75 paces farther up the valley, and that's where to aim.
+pub fn ground_behind(animal: Llama) -> Vec2 { animal.at - vec2(0, 2.75) }
+
+pub fn middle_of(box: BoundingBox) -> Vec2 {
+  vec2(F32(box.x + box.width / 2.0), F32(box.y + box.height / 2.0))
+}
+
+// ## Looking
 
 pub fn look(tab: BrowserTab) {
   tab.set_gpu_drawing(true)
@@ -43,35 +84,17 @@ pub fn look(tab: BrowserTab) {
   tab.set_gpu_drawing(false)
 }
 
-// Where a point of the picture is in the window, before any zooming.
-pub fn in_window(point: Vec2) -> (F64, F64) {
-  scale = F64(height) / 110.0
-  (F64(width) / 2.0 + F64(point.x) * scale, F64(point.y) * scale)
-}
-
-// The same for a window of any size, which is resized on the page's next frame.
-pub fn pixel_of(point: Vec2, window: (Int, Int)) -> Vec2 {
-  var twin = Lookout()
-  twin.resize(F32(window.0), F32(window.1))
-  (point - twin.camera().top_left) / twin.camera().size * shading.vec2(F32(window.0), F32(window.1))
+pub fn color_at_pixel(tab: BrowserTab, pixel: Vec2) -> TestColor {
+  tab.color_at(css("canvas"), F64(pixel.x), F64(pixel.y))
 }
 
 pub fn color_in_picture(tab: BrowserTab, point: Vec2) -> TestColor {
-  (x, y) = in_window(point)
-  tab.color_at(css("canvas"), x, y)
+  color_at_pixel(tab, pixel_of(point, window_of(tab)))
 }
 
 pub fn color_on_ground(tab: BrowserTab, ground: Vec2) -> TestColor {
   color_in_picture(tab, perspective.to_picture(ground))
 }
-
-pub fn is_green(color: TestColor) -> Bool { color.g > color.r + 8 and color.g > color.b + 30 }
-
-pub fn is_gray(color: TestColor) -> Bool {
-  (color.r - color.g).abs() < 22 and (color.g - color.b).abs() < 22 and 90 < color.g < 205
-}
-
-pub fn is_turquoise(color: TestColor) -> Bool { min(color.g, color.b) > color.r + 50 }
 
 // Whether any pixel is of this kind, within `paces` to each side of a point and twice that above
 // it.
@@ -82,13 +105,32 @@ pub fn shows_above(
   is_wanted: fn(TestColor) -> Bool,
 ) -> Bool {
   (foot, pace) = (perspective.to_picture(ground), perspective.pace_at(ground.y))
+  window = window_of(tab)
   for k in 0..81 {
-    offset = shading.vec2(F32(k % 9 - 4), F32(-(k / 9))) * (paces * pace / 4)
-    if is_wanted(color_in_picture(tab, foot + offset)) { return true }
+    offset = vec2(F32(k % 9 - 4), F32(-(k / 9))) * (paces * pace / 4)
+    if is_wanted(color_at_pixel(tab, pixel_of(foot + offset, window))) { return true }
   }
 
   false
 }
+
+// The colors at 120 places in the lower half of the usual window, with the mouse out of the way.
+pub fn picture(tab: BrowserTab) -> List<TestColor> {
+  tab.point_at(css("canvas"), 700.0, 100.0)
+  look(tab)
+  List.filled_by(
+    120,
+    k => tab.color_at(css("canvas"), 200.0 + F64(k % 12) * 35.0, 230.0 + F64(k / 12) * 22.0),
+  )
+}
+
+pub fn is_green(color: TestColor) -> Bool { color.g > color.r + 8 and color.g > color.b + 30 }
+
+pub fn is_gray(color: TestColor) -> Bool {
+  (color.r - color.g).abs() < 22 and (color.g - color.b).abs() < 22 and 90 < color.g < 205
+}
+
+pub fn is_turquoise(color: TestColor) -> Bool { min(color.g, color.b) > color.r + 50 }
 
 // The colors of the three herds' blankets.
 pub table is_yarn(herd: HerdId, color: TestColor) -> Bool {
@@ -97,19 +139,15 @@ pub table is_yarn(herd: HerdId, color: TestColor) -> Bool {
   _ | _ => color.b > 190 and color.r < 110 and color.g < 160
 }
 
+pub fn cheers(tab: BrowserTab) -> Int {
+  tab.texts(css(".toast")).count(toast => toast.contains("The gardens have reached the ice!"))
+}
+
+// ## Pointing and tapping
+
 pub fn point_at_ground(tab: BrowserTab, ground: Vec2) {
-  (x, y) = in_window(perspective.to_picture(ground))
-  tab.point_at(css("canvas"), x, y)
-}
-
-pub fn tap_ground(tab: BrowserTab, ground: Vec2) {
-  point_at_ground(tab, ground)
-  tab.pointer_down()
-  tab.pointer_up()
-}
-
-pub fn middle_of(box: BoundingBox) -> Vec2 {
-  shading.vec2(F32(box.x + box.width / 2.0), F32(box.y + box.height / 2.0))
+  pixel = pixel_of_ground(ground, window_of(tab))
+  tab.point_at(css("canvas"), F64(pixel.x), F64(pixel.y))
 }
 
 // Presses whatever is at this pixel of the window.
@@ -132,5 +170,17 @@ pub fn tap_pixel(tab: BrowserTab, device: Device, pixel: Vec2) {
 pub fn double_tap_pixel(tab: BrowserTab, device: Device, pixel: Vec2) {
   tap_pixel(tab, device, pixel)
   wait(150ms)
-  tap_pixel(tab, device, pixel + (if device == :finger { shading.vec2(4, 3) } else { Vec2.zero() }))
+  tap_pixel(tab, device, pixel + (if device == :finger { vec2(4, 3) } else { Vec2.zero() }))
+}
+
+pub fn tap_ground(tab: BrowserTab, ground: Vec2, device: Device = :mouse) {
+  tap_pixel(tab, device, pixel_of_ground(ground, window_of(tab)))
+}
+
+pub fn tap_llama(tab: BrowserTab, animal: Llama, device: Device = :mouse) {
+  tap_ground(tab, ground_behind(animal), device: device)
+}
+
+pub fn tap_button(tab: BrowserTab, device: Device, label: Str) {
+  if device == :finger { tab.tap(label) } else { tab.click(label) }
 }

@@ -4,9 +4,9 @@ import ./keeping { kept_at, open_with, play_until }
 import ./life/samples { just_set_off, pennant_plot }
 import ./life/valley { Valley, are_alike }
 import ./looking {
-  Device, double_tap_pixel, middle_of, open_valley, pixel_of, tap_ground, tap_pixel, visit_by,
+  Device, double_tap_pixel, ground_behind, middle_of, open_valley, pixel_of_ground, tap_button,
+  tap_ground, tap_llama, tap_pixel, visit,
 }
-import ./picture/perspective
 import ./snapshot { Snapshot }
 
 with test_tabs
@@ -20,7 +20,7 @@ test "a tapped llama's card gives its name, its hunger, and the smell against it
   animal = twin.llamas.max_by(animal => smell_under[animal.id]) else panic("no llamas")
   hunger = 100 - twin.pasture.ledger.bellies[animal.id].food / 15
 
-  tap_ground(tab, animal.at - vec2(0, 2.75))
+  tap_llama(tab, animal)
   expect tab.texts(css(".portrait h2")) == [animal.name()]
   expect tab.texts(css(".portrait p"))
     == [describe(animal.activity, smell_under[animal.id] > 8 + hunger / 2)]
@@ -37,7 +37,7 @@ test "a llama's card says that it's walking to the pennant, and a reload doesn't
   tab = open_with([Snapshot { number: 92, is_paused: false, between_ticks: 0.0, valley: world }])
   tab.press("p")
   walker = kept_at(tab, 0).valley.llamas[id]
-  tap_ground(tab, walker.at - vec2(0, 2.75))
+  tap_llama(tab, walker)
   expect tab.texts(css(".portrait h2")) == [walker.name()]
   expect tab.texts(css(".portrait p")) == ["Walking to the pennant"]
 
@@ -51,17 +51,16 @@ test "a llama's card says that it's walking to the pennant, and a reload doesn't
 
 test "a finger picks a red llama on a sideways phone, and the next tap leads its herd" {
   set_time_limit(10m)
-  window = (844, 390)
-  tab = visit_by(:finger, window)
+  tab = visit(device: :finger, window: (844, 390))
   tab.press("p")
   wait(500ms)
   tab.tap("Lead the red herd")
-  tap_pixel(tab, :finger, pixel_of(perspective.to_picture(vec2(18.5, 69.5)), window))
+  tap_ground(tab, vec2(18.5, 69.5), device: :finger)
   play_until(tab, 0, 12)
 
   tap_pixel(tab, :finger, vec2(260, 201))
   expect tab.count(css(".portrait.red")) == 1
-  tap_pixel(tab, :finger, pixel_of(perspective.to_picture(vec2(70.5, 50.5)), window))
+  tap_ground(tab, vec2(70.5, 50.5), device: :finger)
   world = kept_at(tab, 0).valley
   expect (world.herds[0].site - vec2(70.5, 50.5)).length() < 0.5 and world.licks.all.size == 1
 
@@ -92,17 +91,16 @@ fn drag(tab: BrowserTab, from: Vec2, to: Vec2) {
 test "a tap or a double tap picks a llama under any button of its card, and presses nothing" {
   set_time_limit(10m)
   (device, window) = (each(Device.all), each((844, 390), (390, 800)))
-  tab = visit_by(device, window)
+  tab = visit(device: device, window: window)
   tab.press("p")
   wait(500ms)
-  body = perspective.to_picture(Valley.opening(92).llamas[2].at - vec2(0, 2.7))
-  var pixel = pixel_of(body, window)
+  var pixel = pixel_of_ground(ground_behind(Valley.opening(92).llamas[2]), window)
   pinch_open(tab, pixel)
   tap_pixel(tab, device, pixel)
   for place in tab.bounding_boxes(css(".portrait button")).map(middle_of) {
     for is_double in [false, true] {
       wait(1s)
-      if device == :finger { tab.tap("Close") } else { tab.click("Close") }
+      tap_button(tab, device, "Close")
       expect tab.count(css(".portrait")) == 0
       wait(1s)
 

@@ -2,8 +2,9 @@ import test_tabs { BrowserTab, css, role, wait }
 import ./keeping { choose, kept_at, open_with, put_on_shelf, stored_text, within }
 import ./life/samples { run }
 import ./life/valley { Valley }
-import ./looking { Device, blank_tab, double_tap_pixel, middle_of, pixel_of, tap_pixel, visit_by }
-import ./picture/perspective
+import ./looking {
+  Device, double_tap_pixel, middle_of, tap_button, tap_ground, tap_llama, tap_pixel, visit,
+}
 import ./snapshot { Snapshot }
 
 with test_tabs
@@ -35,7 +36,7 @@ test "a double click that opens, begins or goes back to a valley changes no lick
     expect licks_at(tab, 1) == four and tab.count(role(:dialog)) == 0
   }
 
-  blank_tab().visit("/")
+  _ = visit()
   wait(1s)
   tab.double_click("Play here")
   expect licks_at(tab, 1) == four and tab.count(css(".elsewhere")) == 0
@@ -50,21 +51,18 @@ test "a double click that opens, begins or goes back to a valley changes no lick
 test "quick taps that are aimed at the valley all count" {
   set_time_limit(10m)
   device = each(Device.all)
-  window = (800, 500)
-  tab = visit_by(device, window)
+  tab = visit(device: device)
   tab.press("p")
   wait(500ms)
-  [pennant, left, right] = [vec2(30, 60), vec2(25, 45), vec2(45, 45)].map(
-    ground => pixel_of(perspective.to_picture(ground), window)
-  ) else panic("there are three")
-  if device == :finger { tab.tap("Lead the red herd") } else { tab.click("Lead the red herd") }
-  for pixel in [pennant, left, right] { tap_pixel(tab, device, pixel) }
-  expect (kept_at(tab, 0).valley.herds[0].site - vec2(30, 60)).length() < 0.5
+  (pennant, left, right) = (vec2(30, 60), vec2(25, 45), vec2(45, 45))
+  tap_button(tab, device, "Lead the red herd")
+  for ground in [pennant, left, right] { tap_ground(tab, ground, device: device) }
+  expect (kept_at(tab, 0).valley.herds[0].site - pennant).length() < 0.5
   expect licks_at(tab, 0).size == 3
 
   // The second of these puts back what the first picks up.
   for count in [2, 3] {
-    tap_pixel(tab, device, right)
+    tap_ground(tab, right, device: device)
     expect licks_at(tab, 0).size == count
   }
 }
@@ -72,7 +70,7 @@ test "quick taps that are aimed at the valley all count" {
 test "a tap counts if it's beside a button that has just gone, or comes over half a second later" {
   set_time_limit(10m)
   (device, slack) = each((Device.mouse, F32(10)), (Device.finger, F32(24)))
-  tab = visit_by(device, tall_window)
+  tab = visit(device: device, window: tall_window)
   tab.press("p")
   for (aside, delay, is_counted) in [
     (slack - 2, 450ms, false),
@@ -113,10 +111,7 @@ fn bring_up(tab: BrowserTab, overlay: Overlay, start: Snapshot) {
   wait(250ms)
   match overlay {
     :toolbar => {}
-    :card => {
-      body = perspective.to_picture(start.valley.llamas[2].at - vec2(0, 2.7))
-      tap_pixel(tab, :mouse, pixel_of(body, tall_window))
-    }
+    :card => tap_llama(tab, start.valley.llamas[2])
     :toast => {
       tab.press("p")
       wait(1500ms)
@@ -143,7 +138,7 @@ test "a double click or tap on any button, or outside a dialog, never taps the v
   (device, overlay) = (each(Device.all), each(Overlay.all))
   var start = Snapshot { ..Snapshot.begin(92), is_paused: true }
   run(edit start.valley, 9)
-  tab = visit_by(device, tall_window)
+  tab = visit(device: device, window: tall_window)
   bring_up(tab, overlay, start)
   var pixels = tab.bounding_boxes(css(overlay.buttons)).map(middle_of)
   if overlay is :help | :shelf { pixels.push(vec2(30, 500)) }

@@ -1,12 +1,12 @@
 import shading { vec2 }
-import test_tabs { BrowserTab, TestColor, becomes_true, css, wait }
+import test_tabs { BrowserTab, becomes_true, css, wait }
 import ./keeping {
   begin_valley, choose, figures, figures_at_ten_minutes, is_paused, kept_at, lines, offers,
   open_with, play_until, stored_text, unkept,
 }
 import ./life/samples { about_to_win }
 import ./life/valley { Valley, are_alike }
-import ./looking { blank_tab, look, open_valley, tap_ground }
+import ./looking { cheers, open_valley, picture, tap_ground, visit }
 import ./snapshot { busy_snapshot }
 
 with test_tabs
@@ -56,15 +56,6 @@ test "the valley is kept at once when it's opened, tapped or paused, and else wi
   expect not is_paused(tab) and tab.count(css(".toast")) == 0
 }
 
-pub fn picture(tab: BrowserTab) -> List<TestColor> {
-  tab.point_at(css("canvas"), 700.0, 100.0)
-  look(tab)
-  List.filled_by(
-    120,
-    k => tab.color_at(css("canvas"), 200.0 + F64(k % 12) * 35.0, 230.0 + F64(k / 12) * 22.0),
-  )
-}
-
 test "a day later a paused valley looks the same, and goes on like a twin that was never left" {
   set_time_limit(10m)
   tab = open_with([busy_snapshot()])
@@ -79,8 +70,7 @@ test "a day later a paused valley looks the same, and goes on like a twin that w
 
   tab.close()
   wait(24h)
-  next_day = blank_tab()
-  next_day.visit("/")
+  next_day = visit()
   expect picture(next_day) == before
   expect is_paused(next_day) and next_day.has_text(css(".tool.blue"), "on its way")
   expect are_alike(kept_at(next_day, 0).valley, twin)
@@ -100,10 +90,6 @@ test "a tap on the wall puts the pennant and its pile at the wall's foot, and th
   expect kept_at(tab, 0).valley.pasture.piles.all
     .any(pile => (pile.spot.x, pile.spot.y) == (12, 45))
   expect not tab.is_visible(unkept)
-}
-
-pub fn cheers(tab: BrowserTab) -> Int {
-  tab.texts(css(".toast")).count(toast => toast.contains("The gardens have reached the ice!"))
 }
 
 test "a win is kept at once, and isn't cheered again after a reload" {
@@ -137,18 +123,12 @@ test "while storage refuses writes the almanac says so, and the last copy stays 
 
 const elsewhere = "This valley is open in another tab."
 
-fn second_tab() -> BrowserTab {
-  tab = blank_tab()
-  tab.visit("/")
-  tab
-}
-
 fn licks_out(tab: BrowserTab) -> Text { tab.texts(css(".salt small"))[0] }
 
 test "a valley plays in the tab that opened it last, and two tabs can play two valleys" {
   set_time_limit(10m)
   a = open_valley()
-  b = second_tab()
+  b = visit()
   expect a.is_visible(elsewhere) and not b.is_visible(elsewhere) and not a.is_visible(unkept)
 
   // Neither time nor the viewer changes a valley that has stopped.
@@ -184,7 +164,7 @@ test "a valley plays in the tab that opened it last, and two tabs can play two v
 test "a valley that another tab deletes plays on unkept, and isn't written over what comes next" {
   set_time_limit(10m)
   a = open_with([Snapshot.begin(92), Snapshot.begin(7)])
-  b = second_tab()
+  b = visit()
   b.press("v")
   choose(b, 1, "Open")
   if each(true, false) { a.click("Play here") }
@@ -231,7 +211,7 @@ test "a question that waits while another tab changes the place does the newcome
 test "a new tab opens the valley that was played last, and not one left in the background" {
   set_time_limit(10m)
   a = open_with([Snapshot.begin(92), Snapshot.begin(7)])
-  b = second_tab()
+  b = visit()
   b.press("v")
   choose(b, 1, "Open")
   a.click("Play here")
@@ -239,7 +219,7 @@ test "a new tab opens the valley that was played last, and not one left in the b
   wait(12s)
   b.close()
   wait(12s)
-  c = second_tab()
+  c = visit()
   c.press("v")
   expect c.texts(css(".current .line"))[0].starts_with("Valley 7,")
 }

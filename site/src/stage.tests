@@ -1,7 +1,7 @@
 import shading { Vec2, vec2 }
 import test_tabs { BrowserTab, css }
 import ./life/valley { Valley }
-import ./looking { is_yarn, look, open_valley, shows_above }
+import ./looking { ground_behind, is_yarn, look, open_valley, shows_above }
 import ./picture/perspective
 
 with test_tabs
@@ -51,7 +51,7 @@ test "all that a tap does can be done with the keyboard alone" {
   }
 
   animal = Valley.opening(92).llamas.min_by(other => other.at.y) else panic("no llamas")
-  aim_at(tab, edit aim, animal.at - vec2(0, 2.75))
+  aim_at(tab, edit aim, ground_behind(animal))
   tab.press("enter")
   expect tab.texts(css(".portrait h2")) == [animal.name()]
 

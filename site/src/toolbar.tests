@@ -5,10 +5,9 @@ import ./keeping { kept_at, play_until }
 import ./life/samples { pennant_plot }
 import ./life/valley { Valley }
 import ./looking {
-  color_on_ground, is_gray, is_yarn, look, open_valley, pixel_of, point_at_ground, shows_above,
-  tap_ground, tap_pixel, visit_by,
+  color_on_ground, is_gray, is_yarn, look, open_valley, point_at_ground, shows_above, tap_ground,
+  tap_llama, visit,
 }
-import ./picture/perspective
 
 with test_tabs
 
@@ -49,8 +48,7 @@ test "a tap on the top of a lick picks it up" {
 test "a tap on a llama takes its herd in hand, and the next tap leads it to a pennant" {
   set_time_limit(10m)
   tab = open_valley(is_paused: true)
-  blue = Valley.opening(92).llamas[2]
-  tap_ground(tab, blue.at - vec2(0, 2.7))
+  tap_llama(tab, Valley.opening(92).llamas[2])
   expect tab.attribute("Lead the blue herd", "aria-pressed") == "true"
   expect tab.has_text(role(:status), "lead the blue herd there")
 
@@ -125,15 +123,12 @@ test "the help opens at its beginning, in a window that's too short for all of i
   expect tab.bounding_box(css(".help h2")).y > tab.bounding_box(role(:dialog)).y
 }
 
-const phone = (390, 800)
-
-// How light a phone's picture is at 40 places on each of two circles, of 12 and 15 paces.
+// How light the picture is at 40 places on each of two circles, of 12 and 15 paces.
 fn lightness_around(tab: BrowserTab, center: Vec2) -> List<Int> {
   look(tab)
   List.filled_by(80, k => {
     at = center + direction(F32(k) * math.tau / 40) * (if k < 40 { 12 } else { 15 })
-    pixel = pixel_of(perspective.to_picture(at), phone)
-    tab.color_at(css("canvas"), F64(pixel.x), F64(pixel.y)).r
+    color_on_ground(tab, at).r
   })
 }
 
@@ -148,12 +143,12 @@ fn dashed_around(tab: BrowserTab, center: Vec2, plain: [Int]) -> List<Int> {
 
 test "with a herd in hand and no finger down, a pile's circle shows that herd's reach" {
   set_time_limit(10m)
-  tab = visit_by(:finger, phone)
+  tab = visit(device: :finger, window: (390, 800))
   tab.press("p")
   wait(500ms)
   center = vec2(36.5, 45.5)
   tab.tap("Lead the blue herd")
-  tap_pixel(tab, :finger, pixel_of(perspective.to_picture(center), phone))
+  tap_ground(tab, center, device: :finger)
   play_until(tab, 0, 60)
   pile = kept_at(tab, 0).valley.pasture.piles.all.first_where(found => found.spot == pennant_plot)
     else panic("the pennant has no pile")

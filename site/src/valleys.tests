@@ -7,8 +7,7 @@ import ./keeping {
 }
 import ./life/samples { about_to_win, run }
 import ./life/valley { are_alike }
-import ./looking { blank_tab, open_valley, tap_ground }
-import ./session { cheers, picture }
+import ./looking { blank_tab, cheers, open_valley, picture, tap_ground, tap_llama, visit }
 import ./snapshot { busy_snapshot, crowded_file, lawless_files }
 
 with test_tabs
@@ -39,8 +38,7 @@ test "a line counts one ring as one, and gives the time of a win for good" {
 
 test "a first visit has valley 92, which is the same at ten minutes if it was put away at five" {
   set_time_limit(10m)
-  tab = blank_tab()
-  tab.visit("/")
+  tab = visit()
   tab.click("Valleys")
   expect lines(tab) == [fresh_92, empty, empty]
   expect offers(tab, 1) == ["Begin a valley", "Open a file"]
@@ -161,7 +159,7 @@ test "changing valleys lets go of a llama and its herd, and draws the new valley
     Snapshot { ..Snapshot.begin(7), is_paused: true },
   )
   tab = open_with([first, second])
-  tap_ground(tab, first.valley.llamas[2].at - vec2(0, 2.7))
+  tap_llama(tab, first.valley.llamas[2])
   expect tab.count(css(".portrait")) == 1
   tab.press("v")
   choose(tab, 1, "Open")
@@ -249,8 +247,7 @@ test "a valley that's saved at five minutes, and opened in another browser, is t
   expect file.name == "valley-92.json" and from_shelf == file
   tab.close()
 
-  other = blank_tab(browser: "other")
-  other.visit("/")
+  other = visit(browser: "other")
   other.press("v")
   open_file(other, 2, file.name, file.body)
   expect other.count(role(:dialog)) == 0 and other.count(css(".toast")) == 0
