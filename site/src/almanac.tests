@@ -80,25 +80,6 @@ test "a birth is announced" {
   expect tab.has_text(css(".toast"), "Ch'iti is born to the red herd.")
 }
 
-test "on a phone, either way up, a birth's toast leaves the almanac and the controls clear" {
-  set_time_limit(10m)
-  tab = open_valley()
-
-  // This makes the almanac a line taller.
-  tab.set_storage_full(true)
-  wait(11s)
-  for (short, long) in [(390, 800), (320, 568), (360, 640), (375, 667)] {
-    for (width, height) in [(short, long), (long, short)] {
-      tab.resize(width, height)
-      toast = tab.bounding_box(css(".toast"))
-      expect toast.x >= 0 and toast.x + toast.width <= F64(width) and toast.y >= 0
-      for panel in [".almanac", ".controls"] {
-        expect not toast.overlaps(tab.bounding_box(css(panel)))
-      }
-    }
-  }
-}
-
 fn paces_shown(tab: BrowserTab) -> Int? {
   (_, rest) = tab.texts(css(".progress"))[0].cut_text("The chain is ")
   (try rest).cut(' ').0.to_int()

@@ -1,21 +1,17 @@
 import math
 import shading { Vec2, vec2 }
 import test_tabs { BrowserTab, css, open_tab, wait }
-import extra/gestures { Motion }
 import ./keeping { choose, open_with }
 import ./life/chain { Garden }
 import ./life/samples { grow_garden }
 import ./life/terrain
 import ./life/valley { Valley, stand_still }
-
 import ./looking {
   color_at_pixel, color_in_picture, color_on_ground, is_gray, is_green, is_turquoise, is_yarn, look,
   open_valley, pixel_of_ground, shows_above, tap_ground, usual_window,
 }
-import ./lookout { Lookout, feet_of_walls }
 import ./picture/figures
 import ./picture/marks
-import ./picture/perspective
 import ./picture/setting { Setting }
 import ./picture/wings
 import ./rules/grid { Spot }
@@ -250,70 +246,6 @@ test "the wheel zooms in, and a drag moves the picture" {
   tab.pointer_up()
   look(tab)
   expect is_turquoise(color_at_pixel(tab, zoomed_tarn + vec2(-200, 150)))
-}
-
-test "on a phone, the panels fit the window and leave the llamas in sight" {
-  set_time_limit(10m)
-  tab = open_valley(is_paused: true)
-  tab.resize(390, 800)
-  look(tab)
-  for panel in [".almanac", ".toolbar", ".hint"] {
-    box = tab.bounding_box(css(panel))
-    expect box.x >= 0 and box.x + box.width <= 390 and box.y + box.height <= 800
-  }
-
-  expect is_green(tab.color_at(css("canvas"), 290.0, tab.bounding_box(css(".hint")).y - 4.0))
-}
-
-test "on a phone that's held sideways, the meadow shows above the controls" {
-  set_time_limit(10m)
-  tab = open_valley(is_paused: true)
-  tab.resize(844, 390)
-  look(tab)
-  expect is_green(tab.color_at(css("canvas"), 480.0, tab.bounding_box(css(".hint")).y - 4.0))
-}
-
-test "on phones, tablets and laptops, either way up, the controls leave the herds in sight" {
-  set_time_limit(10m)
-  tab = open_valley(is_paused: true)
-  for (short, long) in [(320, 568), (360, 640), (375, 667), (390, 844), (768, 1024), (650, 1366)] {
-    for (width, height) in [(long, short), (short, long)] {
-      tab.resize(width, height)
-      var twin = Lookout()
-      twin.resize(F32(width), F32(height))
-      (almanac, controls) = (tab.bounding_box(css(".almanac")), tab.bounding_box(css(".controls")))
-
-      // The herds graze from about row 85 down, and the ice is at row 16.
-      expect perspective.to_ground(twin.point_under(0.0, controls.y)).y > 88
-      expect almanac.x + almanac.width < F64(width) * 0.6
-        or perspective.to_ground(twin.point_under(0.0, almanac.y + almanac.height)).y < 20
-    }
-  }
-}
-
-test "zoomed right out on a phone, the whole floor shows between the panels" {
-  set_time_limit(10m)
-  tab = open_valley(is_paused: true)
-  for (width, height) in [(320, 568), (390, 800)] {
-    tab.resize(width, height)
-    wait(250ms)
-    for _ in 0..4 { tab.scroll_by(css("canvas"), 0.0, 300.0) }
-    look(tab)
-
-    var twin = Lookout()
-    twin.resize(F32(width), F32(height))
-    twin.follow(Motion { x: 0.0, y: 0.0, scale: 0.01 })
-    (camera, window) = (twin.camera(), vec2(F32(width), F32(height)))
-    (almanac, controls) = (tab.bounding_box(css(".almanac")), tab.bounding_box(css(".controls")))
-    for foot in feet_of_walls() {
-      at = (foot - camera.top_left) / camera.size * window
-      expect 0 < at.x < window.x and almanac.y + almanac.height < F64(at.y) < controls.y
-    }
-
-    // The page has zoomed as its twin has.
-    tarn = (perspective.to_picture(vec2(64, 23)) - camera.top_left) / camera.size * window
-    expect is_turquoise(color_at_pixel(tab, tarn))
-  }
 }
 
 test "the valley outlasts a GPU that's lost" {

@@ -1,9 +1,16 @@
-// Where the panels are, in a small window that's sideways.
+// Where the panels are, in windows of each shape.
+import shading { vec2 }
 import test_tabs { BoundingBox, BrowserTab, becomes_true, css, wait }
+import extra/gestures { Motion }
 import ./keeping { kept_at, play_until, unkept }
 import ./life/valley { Valley }
-import ./looking { Device, WindowSize, pixel_of, tap_llama, visit }
+import ./looking {
+  Device, WindowSize, color_at_pixel, is_green, is_turquoise, look, open_valley, pixel_of,
+  tap_llama, visit,
+}
+import ./lookout { Lookout, feet_of_walls }
 import ./picture/figures
+import ./picture/perspective
 
 with test_tabs
 
@@ -12,6 +19,92 @@ fn is_inside(box: BoundingBox, window: WindowSize) -> Bool {
     and box.x + box.width <= F64(window.0)
     and box.y + box.height <= F64(window.1)
 }
+
+// ## Either way up
+
+test "on a phone, the panels fit the window and leave the llamas in sight" {
+  set_time_limit(10m)
+  tab = open_valley(is_paused: true)
+  tab.resize(390, 800)
+  look(tab)
+  for panel in [".almanac", ".toolbar", ".hint"] {
+    expect is_inside(tab.bounding_box(css(panel)), (390, 800))
+  }
+
+  expect is_green(tab.color_at(css("canvas"), 290.0, tab.bounding_box(css(".hint")).y - 4.0))
+}
+
+test "on a phone that's held sideways, the meadow shows above the controls" {
+  set_time_limit(10m)
+  tab = open_valley(is_paused: true)
+  tab.resize(844, 390)
+  look(tab)
+  expect is_green(tab.color_at(css("canvas"), 480.0, tab.bounding_box(css(".hint")).y - 4.0))
+}
+
+test "on phones, tablets and laptops, either way up, the controls leave the herds in sight" {
+  set_time_limit(10m)
+  tab = open_valley(is_paused: true)
+  for (short, long) in [(320, 568), (360, 640), (375, 667), (390, 844), (768, 1024), (650, 1366)] {
+    for (width, height) in [(long, short), (short, long)] {
+      tab.resize(width, height)
+      var twin = Lookout()
+      twin.resize(F32(width), F32(height))
+      (almanac, controls) = (tab.bounding_box(css(".almanac")), tab.bounding_box(css(".controls")))
+
+      // The herds graze from about row 85 down, and the ice is at row 16.
+      expect perspective.to_ground(twin.point_under(0.0, controls.y)).y > 88
+      expect almanac.x + almanac.width < F64(width) * 0.6
+        or perspective.to_ground(twin.point_under(0.0, almanac.y + almanac.height)).y < 20
+    }
+  }
+}
+
+test "zoomed right out on a phone, the whole floor shows between the panels" {
+  set_time_limit(10m)
+  tab = open_valley(is_paused: true)
+  for (width, height) in [(320, 568), (390, 800)] {
+    tab.resize(width, height)
+    wait(250ms)
+    for _ in 0..4 { tab.scroll_by(css("canvas"), 0.0, 300.0) }
+    look(tab)
+
+    var twin = Lookout()
+    twin.resize(F32(width), F32(height))
+    twin.follow(Motion { x: 0.0, y: 0.0, scale: 0.01 })
+    (camera, window) = (twin.camera(), vec2(F32(width), F32(height)))
+    (almanac, controls) = (tab.bounding_box(css(".almanac")), tab.bounding_box(css(".controls")))
+    for foot in feet_of_walls() {
+      at = (foot - camera.top_left) / camera.size * window
+      expect 0 < at.x < window.x and almanac.y + almanac.height < F64(at.y) < controls.y
+    }
+
+    // The page has zoomed as its twin has.
+    tarn = (perspective.to_picture(vec2(64, 23)) - camera.top_left) / camera.size * window
+    expect is_turquoise(color_at_pixel(tab, tarn))
+  }
+}
+
+test "on a phone, either way up, a birth's toast leaves the almanac and the controls clear" {
+  set_time_limit(10m)
+  tab = open_valley()
+
+  // This makes the almanac a line taller.
+  tab.set_storage_full(true)
+  wait(11s)
+  for (short, long) in [(390, 800), (320, 568), (360, 640), (375, 667)] {
+    for (width, height) in [(short, long), (long, short)] {
+      tab.resize(width, height)
+      toast = tab.bounding_box(css(".toast"))
+      expect toast.x >= 0 and toast.x + toast.width <= F64(width) and toast.y >= 0
+      for panel in [".almanac", ".controls"] {
+        expect not toast.overlaps(tab.bounding_box(css(panel)))
+      }
+    }
+  }
+}
+
+// ## Small windows that are sideways
 
 // The square that each llama is drawn in.
 fn llama_boxes(world: Valley, window: WindowSize) -> List<BoundingBox> {
