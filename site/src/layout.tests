@@ -104,6 +104,22 @@ test "on a phone, either way up, a birth's toast leaves the almanac and the cont
   }
 }
 
+test "with a card up, a laptop's and a phone's panels are in their places, to the nearest pixel" {
+  set_time_limit(10m)
+  (device, window, panel, expected) = each(
+    (Device.mouse, (1280, 800), ".toolbar", [316.0, 736.0, 647.0, 56.0]),
+    (Device.finger, (390, 800), ".toolbar", [8.0, 688.0, 374.0, 104.0]),
+    (Device.finger, (568, 320), ".portrait", [293.0, 6.0, 269.0, 92.0]),
+  )
+  tab = visit(device: device, window: window)
+  tab.press("p")
+  wait(500ms)
+  tap_llama(tab, Valley.opening(92).llamas[2], device: device)
+  expect tab.count(css(".portrait")) == 1
+  box = tab.bounding_box(css(panel))
+  expect [box.x, box.y, box.width, box.height].map(pixels => pixels.round()) == expected
+}
+
 // ## Small windows that are sideways
 
 // The square that each llama is drawn in.

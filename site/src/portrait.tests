@@ -31,6 +31,18 @@ test "a tapped llama's card gives its name, its hunger, and the smell against it
   expect tab.count(css(".portrait")) == 0
 }
 
+test "a cria's card says that it's one, until it has grown up" {
+  set_time_limit(10m)
+  tab = visit()
+  play_until(tab, 0, 30)
+  tap_llama(tab, kept_at(tab, 0).valley.llamas[21])
+  expect tab.texts(css(".portrait h2")) == ["Ch'iti, a cria"]
+  play_until(tab, 0, 620)
+  expect tab.texts(css(".portrait h2")) == ["Ch'iti"]
+}
+
+expect describe(:walking(:pile), false) == "Walking to a familiar pile"
+
 test "a llama's card says that it's walking to the pennant, and a reload doesn't change its walk" {
   set_time_limit(10m)
   (world, id) = just_set_off()

@@ -1,7 +1,7 @@
 import shading { Vec2, vec2 }
-import test_tabs { BrowserTab, css }
+import test_tabs { BrowserTab, css, wait }
 import ./life/valley { Valley }
-import ./looking { ground_behind, is_yarn, look, open_valley, shows_above }
+import ./looking { ground_behind, is_yarn, look, open_valley, shows_above, visit }
 import ./picture/perspective
 
 with test_tabs
@@ -13,6 +13,24 @@ test "a lick can be put down with the keyboard" {
   expect tab.is_focused(css("canvas"))
   tab.press("enter")
   expect tab.texts(css(".salt")) == ["Salt lick 2 of 4 out"]
+}
+
+test "a right click puts down no lick, and an Enter that's held down puts down just one" {
+  set_time_limit(10m)
+  tab = visit()
+  tab.press("p")
+  wait(500ms)
+  if each(true, false) {
+    tab.right_click(css("canvas"))
+    expect tab.texts(css(".salt small")) == ["1 of 4 out"]
+  } else {
+    tab.press("tab")
+    tab.key_down("enter")
+    for _ in 0..3 {
+      tab.key_repeat("enter")
+      expect tab.texts(css(".salt small")) == ["2 of 4 out"]
+    }
+  }
 }
 
 // Presses arrows until the aim is as near to this ground as steps of 2 can bring it.

@@ -115,6 +115,26 @@ test "a lick that no herd can notice is pointed out, and the help opens and clos
   expect tab.count(role(:dialog)) == 0
 }
 
+fn shown_hint(tab: BrowserTab) -> Text { tab.texts(css(".hint"))[0] }
+
+test "the hint is about a herd in hand, or else the smell map, or else a lick that's too far" {
+  set_time_limit(10m)
+  tab = visit()
+  tab.press("p")
+  wait(500ms)
+  tap_ground(tab, vec2(36.5, 60.5))
+  expect shown_hint(tab) == "A herd comes to salt once it has eaten. Tap a lick to pick it up."
+  tap_ground(tab, vec2(40.5, 20.5))
+  expect shown_hint(tab).starts_with("A lick is too far from the herds")
+  tab.press("m")
+  expect shown_hint(tab).starts_with("No llama will graze in the orange")
+  tab.press("2")
+  expect shown_hint(tab).starts_with("Tap the ground to lead the gold herd there.")
+  tab.press("2")
+  expect tab.attribute("Salt lick", "aria-pressed") == "true"
+  expect shown_hint(tab).starts_with("No llama will graze in the orange")
+}
+
 test "the help opens at its beginning, in a window that's too short for all of it" {
   set_time_limit(10m)
   tab = open_valley(is_paused: true)
@@ -161,4 +181,22 @@ test "with a herd in hand and no finger down, a pile's circle shows that herd's 
   expect dashed_around(tab, center, plain) == [15]
   tab.tap("Salt lick")
   expect lightness_around(tab, center) == plain
+}
+
+test "with the salt in hand, a cut-off garden has a hint, and its pile a circle by the mouse" {
+  set_time_limit(10m)
+  tab = visit()
+  tab.press("p")
+  wait(500ms)
+  center = vec2(36.5, 45.5)
+  tab.press("3")
+  tap_ground(tab, center)
+  play_until(tab, 0, 60)
+  expect shown_hint(tab)
+    == "A garden circled in purple is cut off. Keep feeding it, or grow another in the gap below it."
+
+  point_at_ground(tab, center - vec2(0, 21))
+  plain = lightness_around(tab, center)
+  point_at_ground(tab, center - vec2(0, 11))
+  expect dashed_around(tab, center, plain) == [15]
 }

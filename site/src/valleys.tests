@@ -203,6 +203,19 @@ test "a damaged valley is listed until it's deleted, over a fresh one that isn't
   expect lines(tab)[0] == empty
 }
 
+test "the shelf says whether the open valley is being kept, and if not, why" {
+  set_time_limit(10m)
+  tab = visit()
+  tab.press("v")
+  expect tab.texts(css(".current small")) == ["It's open now."]
+  tab.set_storage_full(true)
+  wait(6s)
+  expect tab.texts(css(".current small")) == ["It's open, but the browser won't keep it."]
+  tab.set_storage_full(false)
+  tab.store(:local, "valley/0", none)
+  expect tab.texts(css(".current small")) == ["It's open, but it isn't on the shelf."]
+}
+
 test "leaving a valley that isn't being kept asks first, and a new one is kept once there's room" {
   set_time_limit(10m)
   tab = open_with([Snapshot.begin(92), Snapshot.begin(7)])

@@ -198,3 +198,26 @@ test "a llama that has begun to squat finishes there, though the pennant is move
   _ = run_watched(edit valley, 3)
   expect new_piles(valley, 2, start.pasture.piles.all.size) == [pennant_plot]
 }
+
+// The pennant is 14 paces from the blue herd's pile.
+test "a llama that finds a known pile in reach when it gets to the pennant walks on in that tick" {
+  var valley = Valley.opening(92)
+  (tapped, amaru) = (Spot { x: 44, y: 59 }, 17)
+  valley.lead(2, terrain.center_of(tapped))
+  for _ in 0..119 { valley.tick() }
+  for _ in 119..136 {
+    expect valley.llamas[amaru].activity == :walking(:pennant)
+    valley.tick()
+  }
+
+  arrived = copy valley.llamas[amaru]
+  expect arrived.name() == "Amaru" and arrived.at == terrain.center_of(tapped)
+  expect arrived.activity == :walking(:pile)
+  while valley.herds[2].pennant() is not none {
+    valley.tick()
+    expect valley.llamas[amaru].activity != :relieving or valley.llamas[amaru].at != arrived.at
+  }
+
+  expect pile_spots(valley.pasture).has(Spot { x: 44, y: 73 })
+  expect not pile_spots(valley.pasture).has(tapped)
+}

@@ -42,3 +42,17 @@ test "a valley that only has salt, or a pennant in the stream, goes as it always
   expect waded.pasture.ledger.totals()
     == Totals { soil: 433_910, plants: 141_001, animals: 19_874, dung: 5215 }
 }
+
+test "valley 92 goes as it always has, with herds led to the stream, a wall and the tarn" {
+  var valley = Valley.opening(92)
+  old_count = valley.pasture.piles.all.size
+  valley.lead(0, vec2(66.5, 67.5))
+  valley.lead(1, vec2(4.5, 45.5))
+  valley.lead(2, vec2(49.5, 21.5))
+  run(edit valley, 600)
+  expect valley.chain.rings == 5 and valley.llamas.size == 23
+  expect valley.pasture.ledger.totals()
+    == Totals { soil: 400_158, plants: 170_819, animals: 23_772, dung: 5251 }
+  expect valley.pasture.piles.all[old_count..].map(pile => (pile.spot.x, pile.spot.y))
+    == [(63, 72), (49, 21), (12, 45), (14, 79), (5, 92)]
+}
