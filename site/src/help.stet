@@ -2,7 +2,7 @@
 import widgets/dialog
 import widgets/shortcuts
 import ./life/chain { widest_gap }
-import ./life/llama { pennant_pull }
+import ./life/pennant { pennant_pull }
 import ./rules/piles { reach }
 import ./toolbar
 

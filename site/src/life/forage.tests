@@ -29,7 +29,7 @@ test "a starving herd leaves the lush row that it can't step onto, for grass tha
 fn standing_room(spot: Spot, ice_row: F32) -> Int {
   List
     .filled_by(16, k => vec2(F32(spot.x), F32(spot.y)) + (vec2(F32(k % 4), F32(k / 4)) + 0.5) / 4)
-    .count(at => terrain.nearest_footing(at, ice_row) == at and terrain.from_water(at) >= 0)
+    .count(at => terrain.nearest_footing(at, ice_row) == at and terrain.roughly_from_water(at) >= 0)
 }
 
 test "no herd is drawn to grass that's out of reach, by any wall, shore or edge of the valley" {

@@ -7,6 +7,7 @@ import ../rules/pasture { Pasture, tolerance }
 import ../rules/piles { HerdId }
 import ./forage
 import ./herd { Herd }
+import ./pennant { pennant_that_pulls }
 import ./pose { Pose, Posture }
 import ./salt { Licks }
 import ./terrain
@@ -19,12 +20,9 @@ const urge_on_journey = 900
 // It nibbles between meals once it's this hungry.
 const peckish = 35
 
-// A pennant has to be this many paces from any water to draw a pile. A llama that picks a place for
-// itself keeps as far off by a rougher measure, which every valley's course depends on.
-const clear_of_water: F32 = 2.5
-
-// A llama that's within this many paces of its herd's pennant takes a new pile there.
-pub const pennant_pull: F32 = 8
+// A llama that picks its own place for a pile wants to be this far from water, by the rough
+// measure. That comes to between 2 and 5 true paces.
+const dry_enough: F32 = 2.5
 
 const ticks_to_grow_up: F32 = 6000
 
@@ -116,7 +114,7 @@ table posture_of(activity: Activity) -> Posture {
 // The README's figures are spelled out, so that the claims don't follow a constant that's changed.
 spec fn is_pulled(at: Vec2, family: Herd) -> Bool {
   family.plan is :led | :staying
-    and not terrain.has_water_within(family.site, 2.5)
+    and not terrain.is_water_on_circle(family.site, 2.5)
     and (family.site - at).length() <= 8
 }
 
@@ -293,26 +291,20 @@ fn Llama.seek_pile(edit self, ground: Pasture, family: Herd, ice_row: F32, edit 
 
   if ground.piles.choose(@herd, terrain.spot_under(@at)) is some(index) {
     @set_off(:pile, foot_of(ground.piles.all[index].spot, @at))
-  } else if @pennant_that_pulls(family) is some(pennant) {
+  } else if pennant_that_pulls(family, @at) is some(pennant) {
     if @at == pennant { @squat() } else { @set_off(:pennant, pennant) }
-  } else if terrain.from_water(@at) < clear_of_water {
+  } else if terrain.roughly_from_water(@at) < dry_enough {
     @set_off(:dry_ground, dry_ground_near(@at, ice_row, edit rng) else @at)
   } else {
     @squat()
   }
 }
 
-fn Llama.pennant_that_pulls(self, family: Herd) -> Vec2? {
-  pennant = try family.pennant()
-  is_near = (pennant - @at).length() <= pennant_pull
-  if is_near and not terrain.has_water_within(pennant, clear_of_water) { pennant } else { none }
-}
-
 // It glances farther and farther around. If it sees none, it looks again in a moment.
 fn dry_ground_near(from: Vec2, ice_row: F32, edit rng: Rng) -> Vec2? {
   for paces in 3..24 {
     at = terrain.nearest_footing(forage.somewhere_near(from, F32(paces), edit rng), ice_row)
-    if terrain.from_water(at) >= clear_of_water { return at }
+    if terrain.roughly_from_water(at) >= dry_enough { return at }
   }
 
   none
@@ -344,7 +336,7 @@ fn Llama.idle(edit self, family: Herd, lick: Vec2?, edit rng: Rng) {
   if lick is some(block) and @activity != :licking and rng.chance(0.35) {
     side: F32 = if @at.x < block.x { -1 } else { 1 }
     @set_off(:salt, block + vec2(side * 2.3, F32(rng.float()) * 2.4 - 1.2))
-  } else if family.plan != :grazing and terrain.from_water(@at) > 1 and rng.chance(0.6) {
+  } else if family.plan != :grazing and terrain.roughly_from_water(@at) > 1 and rng.chance(0.6) {
     @begin(:chewing, rng.between(40, 80))
   } else if rng.chance(0.5) {
     @set_off(:stroll, forage.somewhere_near(family.site, family.spread() * 0.9, edit rng))

@@ -68,7 +68,7 @@ test "a llama that's resting by any water soon starts a pile, and on dry ground"
   expect 300 <= start.ledger.bellies[id].waste < 650
   for index in 0..grid.plot_count {
     at = terrain.center_of(Spot.from_index(index))
-    if terrain.from_water(at) > 2.5 or terrain.nearest_footing(at, ice) != at { continue }
+    if terrain.roughly_from_water(at) > 2.5 or terrain.nearest_footing(at, ice) != at { continue }
     var ground = copy start, animal = Llama(id, 0, at, 1), family = Herd(0, at)
     family.lead(at)
     for _ in 0..250 {
@@ -77,7 +77,7 @@ test "a llama that's resting by any water soon starts a pile, and on dry ground"
 
     is_at_dry_pennant = animal.at == at and terrain.plain_paces_from_shore(at) > 2.4
     expect ground.piles.all.size == 1
-    expect is_at_dry_pennant or terrain.from_water(animal.at) >= 2.5
+    expect is_at_dry_pennant or terrain.roughly_from_water(animal.at) >= 2.5
   }
 }
 

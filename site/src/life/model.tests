@@ -49,10 +49,10 @@ fn is_sent_to_most_familiar(model: [piles.Pile], animal: Llama) -> Bool {
   known.all(pile => pile.scents[animal.herd] <= target.scents[animal.herd])
 }
 
-fn plain_is_pulled(family: Herd, at: Vec2, clear_of_water: F32) -> Bool {
+fn plain_is_pulled(family: Herd, at: Vec2, least_paces: F32) -> Bool {
   (family.plan == :led or family.plan == :staying)
     and (family.site - at).length() <= 8
-    and terrain.plain_paces_from_shore(family.site) >= clear_of_water
+    and terrain.plain_paces_from_shore(family.site) >= least_paces
 }
 
 // Whether what a llama has just begun to do agrees with its herd's pennant. A tenth of a pace
@@ -82,7 +82,7 @@ pub fn run_watched(edit valley: Valley, seconds: Int) -> Int {
     for id, before in bellies {
       (animal, after) = (valley.llamas[id], valley.pasture.ledger.bellies[id])
       spot = terrain.spot_under(animal.at)
-      expect terrain.past_edge(animal.at) < 0 and terrain.from_tarn(animal.at) > 0
+      expect terrain.past_edge(animal.at) < 0 and terrain.roughly_from_tarn(animal.at) > 0
       expect animal.at.y > terrain.ice_front(animal.at.x, valley.ice_row())
       expect (animal.pose_at(1).at() - animal.at).length() < 0.001
       if after.food + after.waste > before.food + before.waste {

@@ -1,15 +1,13 @@
 import math
 import random
-import shading { Vec2, direction, vec2 }
+import shading { direction, vec2 }
 import ../rules/grid { Spot }
 import ../rules/pasture { Pasture }
 import ../rules/piles { HerdId }
-import ./herd { Herd }
 import ./llama { Errand, Llama, ice_row, llama_with_urge, longest_walk, meadow }
 import ./model { run_watched }
 import ./salt { Licks }
 import ./samples { just_set_off, pennant_plot, run }
-import ./terrain
 import ./valley { Number, Valley }
 
 // ## One llama

@@ -21,7 +21,9 @@ test "a plot that's out of reach loses a hundredth of its soil in ten seconds, r
 fn plain_can_be_grazed(spot: Spot, ice_row: F32) -> Bool {
   for k in 0..441 {
     at = vec2(F32(spot.x), F32(spot.y)) + 0.001 + vec2(F32(k % 21), F32(k / 21)) * 0.0499
-    if terrain.nearest_footing(at, ice_row) == at and terrain.from_water(at) >= 0 { return true }
+    if terrain.nearest_footing(at, ice_row) == at and terrain.roughly_from_water(at) >= 0 {
+      return true
+    }
   }
 
   false

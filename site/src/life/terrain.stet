@@ -36,30 +36,39 @@ pub fn stream_x(y: F32) -> F32 {
     + sin(y * 0.5) * 0.6
 }
 
-// Roughly how far a place is from the tarn's shore. It's negative in the water.
-pub fn from_tarn(at: Vec2) -> F32 {
+// ## Water
+//
+// There are two measures of how near it is. `roughly_from_water` is quick, and is what the picture
+// and a llama's own choices go by. `is_water_on_circle` is in true paces but 48 times the work, and
+// is for the pennant, whose rule the viewer can see. Every valley's course depends on both, so
+// neither can stand in for the other.
+
+// This is 0 on the tarn's shore and negative in the water, but otherwise it isn't a true distance.
+// Off the tarn's ends it's only half of one.
+pub fn roughly_from_tarn(at: Vec2) -> F32 {
   (((at - tarn_center) / tarn_radii).length() - 1) * tarn_radii.y
 }
 
 // The same for any water. The stream is shallow, so llamas wade across it.
-pub fn from_water(at: Vec2) -> F32 {
+pub fn roughly_from_water(at: Vec2) -> F32 {
   slant = stream_x(at.y + 0.5) - stream_x(at.y - 0.5)
   from_stream = abs(at.x - stream_x(at.y)) / (1 + slant * slant).sqrt() - (0.8 + at.y * 0.009)
-  min(from_stream, from_tarn(at))
+  min(from_stream, roughly_from_tarn(at))
 }
 
-// Whether there's water within a few paces, in a straight line. Only the sign of `from_water` is
-// exact, so this tries that all around a circle, in steps too short to miss the stream.
-pub fn has_water_within(at: Vec2, paces: F32) -> Bool {
-  compass.any(way => from_water(at + way * paces) < 0)
+// Whether any of 48 places on a circle's rim is in the water. It doesn't look inside the circle.
+pub fn is_water_on_circle(center: Vec2, radius: F32) -> Bool {
+  compass.any(way => roughly_from_water(center + way * radius) < 0)
 }
+
+// ## Ground
 
 // The nearest place that a llama can stand: off the walls, the ice and the tarn.
 pub fn nearest_footing(at: Vec2, ice_row: F32) -> Vec2 {
   y = at.y.clamp(ice_front(at.x.clamp(25, 85), ice_row) + 2, F32(grid.rows) - 2)
   room = half_width(y) - 2
   place = vec2(at.x.clamp(middle(y) - room, middle(y) + room), y)
-  if from_tarn(place) >= 0.5 { return place }
+  if roughly_from_tarn(place) >= 0.5 { return place }
 
   outward = ((place - tarn_center) / tarn_radii).normalize() else vec2(0, 1)
   tarn_center + outward * tarn_radii * 1.1
@@ -67,18 +76,20 @@ pub fn nearest_footing(at: Vec2, ice_row: F32) -> Vec2 {
 
 // Whether a place is off the walls and the ice, and out of the tarn. Any footing is, by a margin.
 pub fn is_on_floor(at: Vec2, ice_row: F32) -> Bool {
-  ice_front(at.x, ice_row) < at.y < F32(grid.rows) and past_edge(at) < 0 and from_tarn(at) > 0
+  ice_front(at.x, ice_row) < at.y < F32(grid.rows)
+    and past_edge(at) < 0
+    and roughly_from_tarn(at) > 0
 }
 
 // Whether a llama can stand here, out of the stream, which is where it will graze.
 pub fn is_dry_footing(at: Vec2, ice_row: F32) -> Bool {
-  nearest_footing(at, ice_row) == at and from_water(at) >= 0
+  nearest_footing(at, ice_row) == at and roughly_from_water(at) >= 0
 }
 
 // The way to walk from one place toward another, which follows the shore if the tarn is in between.
 pub fn heading(from: Vec2, to: Vec2) -> Vec2 {
   straight = (to - from).normalize_or_zero()
-  if (to - from).length() < 1.5 or from_tarn(from + straight) >= 0.5 { return straight }
+  if (to - from).length() < 1.5 or roughly_from_tarn(from + straight) >= 0.5 { return straight }
 
   (here, there) = ((from - tarn_center) / tarn_radii, (to - tarn_center) / tarn_radii)
   shore = (here.perpendicular() * tarn_radii).normalize_or_zero()

@@ -5,7 +5,7 @@ test "wherever a llama is sent, it ends up on dry floor below the ice" (
 ) {
   ice_row: F32 = if is_late { 9 } else { 16 }
   at = nearest_footing(vec2(F32(x), F32(y)), ice_row)
-  expect past_edge(at) < 0 and from_tarn(at) > 0
+  expect past_edge(at) < 0 and roughly_from_tarn(at) > 0
   expect ice_front(at.x, ice_row) < at.y < F32(grid.rows)
 }
 
@@ -61,7 +61,7 @@ test "there's footing for every half pace of the valley, and for places far outs
   for y in steps {
     for x in steps {
       at = nearest_footing(vec2(x, y), ice_row)
-      expect past_edge(at) < 0 and from_tarn(at) > 0
+      expect past_edge(at) < 0 and roughly_from_tarn(at) > 0
       expect ice_front(at.x, ice_row) < at.y < F32(grid.rows) and 0 <= at.x < F32(grid.columns)
     }
   }
@@ -84,10 +84,10 @@ fn trace_shores() -> List<Vec2> {
 }
 
 test "the shores that the tests go by are where the picture's water ends" {
-  expect shores.all(at => from_water(at).abs() < 0.001 or is_where_waters_meet(at))
+  expect shores.all(at => roughly_from_water(at).abs() < 0.001 or is_where_waters_meet(at))
 }
 
-fn is_where_waters_meet(at: Vec2) -> Bool { from_water(at) < 0 and 17 < at.y < 29 }
+fn is_where_waters_meet(at: Vec2) -> Bool { roughly_from_water(at) < 0 and 17 < at.y < 29 }
 
 pub fn plain_paces_from_shore(at: Vec2) -> F32 {
   shores.map(shore => (shore - at).length()).min() else panic("there's water")

@@ -44,7 +44,7 @@ fn scatter_boulders() -> List<Figure> {
     }
   })
 
-  all.filter(rock => terrain.from_tarn(rock.at) > 0)
+  all.filter(rock => terrain.roughly_from_tarn(rock.at) > 0)
 }
 
 pub fn far_to_near(valley: Valley, between_ticks: F32) -> List<Figure> {

@@ -24,7 +24,7 @@ pub fn color_at(at: Vec2, covers: Grid<Cover>, setting: Setting) -> Rgb {
   // Looking the cover up a little to one side hides the plots' square edges.
   wobble = vec2(noise(at * 1.3), noise(at * 1.3 + 40)) - 0.5
   here = cover_at(covers, at + wobble * 0.9)
-  from_water = terrain.from_water(at) + (noise(at * 0.5) - 0.5) * 0.9
+  from_water = terrain.roughly_from_water(at) + (noise(at * 0.5) - 0.5) * 0.9
   damp = smoothstep(1.6, 0, from_water)
   trodden = gravel(at, blur).mix(dust, smoothstep(0.04, 0.5, here.wear) * 0.55)
   land = overgrown(trodden, at, here) * (1 - damp * 0.3)
@@ -72,7 +72,7 @@ fn overgrown(ground: Rgb, at: Vec2, here: Cover) -> Rgb {
 // Meltwater is milky turquoise with rock flour. It ripples in the stream, and lies still in the
 // tarn.
 fn water(at: Vec2, from_shore: F32, time: F32) -> Rgb {
-  rush = smoothstep(-1, 2, terrain.from_tarn(at))
+  rush = smoothstep(-1, 2, terrain.roughly_from_tarn(at))
   current = noise(vec2((at.x - terrain.stream_x(at.y)) * 2.4, at.y * 0.9 - time * 2.2))
   swell = noise(vec2(at.x * 0.5 + time * 0.2, at.y * 2.6))
   glints = smoothstep(0.68, 0.85, current) * rush + smoothstep(0.72, 0.9, swell) * (1 - rush) * 0.3

@@ -46,7 +46,7 @@ pub fn sow() -> gpu.Buffer<Tuft> {
   })
 
   gpu.Buffer.of(
-    all.filter(tuft => terrain.from_water(tuft.at) > 0.5 and terrain.past_edge(tuft.at) < 1)
+    all.filter(tuft => terrain.roughly_from_water(tuft.at) > 0.5 and terrain.past_edge(tuft.at) < 1)
   )
 }
 
