@@ -25,6 +25,7 @@ const peckish = 35
 const dry_enough: F32 = 2.5
 
 const ticks_to_grow_up: F32 = 6000
+const squat_ticks = 22
 
 // A llama thinks again after walking for this many ticks, and nothing else that it does takes as
 // long.
@@ -168,7 +169,7 @@ pub fn Llama.tick(
   @ticks_left -= 1
   lick = family.lick(licks)
   match @activity {
-    :walking(:pennant) if family.pennant() != @goal => @ticks_left = 0
+    :walking(:pennant) => @walk_to_pennant(family, ice_row)
     :walking(errand) => @walk(errand, ice_row)
     :grazing => if @ticks_left % 4 == 0 { @bite(edit ground) }
     :relieving => if @ticks_left == 0 { _ = ground.relieve(@id, @herd, terrain.spot_under(@at)) }
@@ -177,10 +178,7 @@ pub fn Llama.tick(
   }
 
   if @ticks_left <= 0 {
-    @decide(ground, family, lick, ice_row, edit rng)
-
-    // A pennant was given its footing when it was put up, and a second could be on another plot.
-    if @activity != :walking(:pennant) { @goal = terrain.nearest_footing(@goal, ice_row) }
+    @take_up(@decide(ground, family, lick, ice_row, edit rng), ice_row)
   }
 
   gaze = if @activity == :licking { lick else @goal } else { @goal }
@@ -211,8 +209,6 @@ fn Llama.begin(edit self, activity: Activity, ticks: Int) {
   (@activity, @ticks_left) = (activity, ticks)
 }
 
-fn Llama.squat(edit self) { @begin(:relieving, 22) }
-
 // ## Doing
 
 table paces_per_tick(errand: Errand) -> F32 {
@@ -220,22 +216,38 @@ table paces_per_tick(errand: Errand) -> F32 {
   :pile or :dry_ground or :pennant or :salt or :herd => 0.3
 }
 
+// Each llama has its own pace, so a herd strings out on a long walk.
+fn Llama.stride(self, errand: Errand) -> F32 {
+  paces_per_tick(errand) * (0.85 + F32(@id * 7 % 10) * 0.035)
+}
+
 fn Llama.walk(edit self, errand: Errand, ice_row: F32) {
-  // Each llama has its own pace, so a herd strings out on a long walk.
-  stride = paces_per_tick(errand) * (0.85 + F32(@id * 7 % 10) * 0.035)
+  stride = @stride(errand)
+  if (@goal - @at).length() > stride { @step(stride, ice_row) } else { @arrive(errand) }
+}
 
-  // Where the ice meets a wall, a pennant can stand a little beyond where any stride would land.
-  last_step = if errand == :pennant { 0.5 } else { stride }
-  if (@goal - @at).length() > last_step {
-    @at = terrain.nearest_footing(@at + terrain.heading(@at, @goal) * stride, ice_row)
-    return
+// Unlike other goals, a pennant can be moved or come down. And where the ice meets a wall, it can
+// stand a little beyond where any stride would land, so the last step may be half a pace.
+fn Llama.walk_to_pennant(edit self, family: Herd, ice_row: F32) {
+  if family.pennant() != @goal {
+    @ticks_left = 0
+  } else if (@goal - @at).length() > 0.5 {
+    @step(@stride(:pennant), ice_row)
+  } else {
+    @arrive(:pennant)
   }
+}
 
+fn Llama.step(edit self, stride: F32, ice_row: F32) {
+  @at = terrain.nearest_footing(@at + terrain.heading(@at, @goal) * stride, ice_row)
+}
+
+fn Llama.arrive(edit self, errand: Errand) {
   @at = @goal
   match errand {
     :salt => @begin(:licking, 30)
     :grass => @begin(:grazing, 11)
-    :pile => @squat()
+    :pile => @begin(:relieving, squat_ticks)
     :dry_ground | :pennant => @ticks_left = 0
     :herd | :stroll => @begin(:standing, 0)
   }
@@ -251,14 +263,39 @@ fn Llama.bite(edit self, edit ground: Pasture) {
 
 // ## Deciding
 
+// What a llama will do next: walk to a place that it has picked, walk to its herd's pennant, or do
+// something where it is for a number of ticks.
+type Choice = walk(Errand, Vec2) | walk_to_pennant(Vec2) | stay(Activity, Int)
+
+// A llama's own goal may be on a wall, the ice or the tarn, so it's moved to the nearest footing.
+// The pennant is on its footing already, and moving it again could put it on another plot.
+fn Llama.take_up(edit self, choice: Choice, ice_row: F32) {
+  claim if choice is :walk(errand, _) { @activity == :walking(errand) }
+
+  match choice {
+    :walk(errand, goal) => {
+      @goal = terrain.nearest_footing(goal, ice_row)
+      @begin(:walking(errand), longest_walk)
+    }
+    :walk_to_pennant(pennant) => {
+      @goal = pennant
+      @begin(:walking(:pennant), longest_walk)
+    }
+    :stay(activity, ticks) => {
+      @goal = terrain.nearest_footing(@goal, ice_row)
+      @begin(activity, ticks)
+    }
+  }
+}
+
 fn Llama.decide(
-  edit self,
+  self,
   ground: Pasture,
   family: Herd,
   lick: Vec2?,
   ice_row: F32,
   edit rng: Rng,
-) {
+) -> Choice {
   is_away = (family.site - @at).length() > family.spread()
   urge = if is_away {
     urge_on_journey
@@ -274,29 +311,24 @@ fn Llama.decide(
   } else if is_away {
     @follow(family, edit rng)
   } else if @pick_mouthful(ground, family, ice_row, edit rng) is some(mouthful) {
-    @set_off(:grass, mouthful)
+    :walk(:grass, mouthful)
   } else {
     @idle(family, lick, edit rng)
   }
 }
 
-fn Llama.set_off(edit self, errand: Errand, goal: Vec2) {
-  @goal = goal
-  @begin(:walking(errand), longest_walk)
-}
-
-fn Llama.seek_pile(edit self, ground: Pasture, family: Herd, ice_row: F32, edit rng: Rng) {
-  spec here = terrain.spot_under(old @at)
-  claim (@activity == :walking(:pile)) == ground.piles.all.any(pile => pile.serves(@herd, here))
+fn Llama.seek_pile(self, ground: Pasture, family: Herd, ice_row: F32, edit rng: Rng) -> Choice {
+  spec here = terrain.spot_under(@at)
+  claim (result is :walk(:pile, _)) == ground.piles.all.any(pile => pile.serves(@herd, here))
 
   if ground.piles.choose(@herd, terrain.spot_under(@at)) is some(index) {
-    @set_off(:pile, foot_of(ground.piles.all[index].spot, @at))
+    :walk(:pile, foot_of(ground.piles.all[index].spot, @at))
   } else if pennant_that_pulls(family, @at) is some(pennant) {
-    if @at == pennant { @squat() } else { @set_off(:pennant, pennant) }
+    if @at == pennant { :stay(:relieving, squat_ticks) } else { :walk_to_pennant(pennant) }
   } else if terrain.roughly_from_water(@at) < dry_enough {
-    @set_off(:dry_ground, dry_ground_near(@at, ice_row, edit rng) else @at)
+    :walk(:dry_ground, dry_ground_near(@at, ice_row, edit rng) else @at)
   } else {
-    @squat()
+    :stay(:relieving, squat_ticks)
   }
 }
 
@@ -317,9 +349,9 @@ fn foot_of(pile: Spot, from: Vec2) -> Vec2 {
 }
 
 // A long way is walked in short legs, so the herd straggles and each llama can change its mind.
-fn Llama.follow(edit self, family: Herd, edit rng: Rng) {
+fn Llama.follow(self, family: Herd, edit rng: Rng) -> Choice {
   way = forage.somewhere_near(family.site, family.spread() * 0.8, edit rng) - @at
-  @set_off(:herd, if way.length() > 14 { @at + way.normalize_or_zero() * 9 } else { @at + way })
+  :walk(:herd, if way.length() > 14 { @at + way.normalize_or_zero() * 9 } else { @at + way })
 }
 
 fn Llama.pick_mouthful(self, ground: Pasture, family: Herd, ice_row: F32, edit rng: Rng) -> Vec2? {
@@ -332,15 +364,15 @@ fn Llama.pick_mouthful(self, ground: Pasture, family: Herd, ice_row: F32, edit r
   forage.next_mouthful(ground, @at, bearable, ice_row, edit rng)
 }
 
-fn Llama.idle(edit self, family: Herd, lick: Vec2?, edit rng: Rng) {
+fn Llama.idle(self, family: Herd, lick: Vec2?, edit rng: Rng) -> Choice {
   if lick is some(block) and @activity != :licking and rng.chance(0.35) {
     side: F32 = if @at.x < block.x { -1 } else { 1 }
-    @set_off(:salt, block + vec2(side * 2.3, F32(rng.float()) * 2.4 - 1.2))
+    :walk(:salt, block + vec2(side * 2.3, F32(rng.float()) * 2.4 - 1.2))
   } else if family.plan != :grazing and terrain.roughly_from_water(@at) > 1 and rng.chance(0.6) {
-    @begin(:chewing, rng.between(40, 80))
+    :stay(:chewing, rng.between(40, 80))
   } else if rng.chance(0.5) {
-    @set_off(:stroll, forage.somewhere_near(family.site, family.spread() * 0.9, edit rng))
+    :walk(:stroll, forage.somewhere_near(family.site, family.spread() * 0.9, edit rng))
   } else {
-    @begin(:standing, rng.between(8, 25))
+    :stay(:standing, rng.between(8, 25))
   }
 }
