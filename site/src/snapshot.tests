@@ -106,7 +106,7 @@ fn Draft.add_llama(take self, id: Int) -> Draft {
   @push("valley.llamas", sibling).set("valley.llamas.{id}.id", "{id}").push(bellies, "\{}")
 }
 
-// The valleys that the ticket says are never to be opened.
+// Each of these breaks one of the rules that are proved of any valley that's opened.
 pub fn lawless_files() -> List<Text> {
   good = Draft.of(Snapshot.begin(92))
   var crowded = copy good, herdless = copy good

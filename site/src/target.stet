@@ -1,6 +1,6 @@
 // What a tap on a point of the picture is meant for.
 import shading { Vec2, vec2 }
-import ./life/valley { Valley, ticks_per_second }
+import ./life/valley { Valley }
 import ./picture/figures
 import ./picture/perspective
 
@@ -9,7 +9,7 @@ pub type Target = llama(id: Size) | ground(at: Vec2)
 // A tap is for the llama or lick that shows at that point, and a lick stands for the ground at its
 // foot. A llama is thin, so a near miss counts too.
 pub fn Target.under(point: Vec2, valley: Valley, between_ticks: F32) -> Target {
-  time = valley.seconds() + between_ticks / F32(ticks_per_second)
+  time = valley.time_at(between_ticks)
   for figure in reverse figures.far_to_near(valley, between_ticks) {
     match figure.kind {
       :llama(id, _) if figure.covers(point, time) => return :llama(id)

@@ -5,7 +5,7 @@ import ../rules/grid { Spot }
 import ../rules/nutrients { Ledger }
 import ../rules/pasture { Pasture }
 import ../rules/piles { smell_per_visit }
-import ./terrain
+import ./terrain { is_on_meadow }
 
 // A garden is linked to another, to the meadow or to the ice across at most this many paces of
 // gravel. A gap that's too wide is closed by feeding the gardens, or by starting one between them.
@@ -76,9 +76,9 @@ spec fn is_among(path: [Garden], gardens: [Garden]) -> Bool {
 
 fn Chain.through(gardens: [Garden], ice_row: F32) -> Chain {
   claim is_among(result.path, gardens)
-  claim result.rings == gardens.count(garden => not is_meadow(garden.at))
+  claim result.rings == gardens.count(garden => not is_on_meadow(garden.at))
 
-  rings = gardens.count(garden => not is_meadow(garden.at))
+  rings = gardens.count(garden => not is_on_meadow(garden.at))
   paths = paths_from_meadow(gardens)
   cut_off = gardens.filter(garden => not paths.any(links => links.last() == garden))
   path = paths.min_by(links => links[links.size - 1].paces_to_ice(ice_row))
@@ -129,8 +129,6 @@ fn paths_from_meadow(gardens: [Garden]) -> List<List<Garden>> {
   paths
 }
 
-fn is_meadow(at: Vec2) -> Bool { terrain.richness(terrain.spot_under(at)) > 0 }
-
 // The middle of each plot of the meadow that has gravel beside it.
 const meadow_edge = find_meadow_edge()
 
@@ -138,12 +136,12 @@ fn find_meadow_edge() -> List<Vec2> {
   sides = [vec2(-1, 0), vec2(1, 0), vec2(0, -1), vec2(0, 1)]
   List
     .filled_by(grid.plot_count, index => terrain.center_of(Spot.from_index(index)))
-    .filter(at => is_meadow(at) and not sides.all(side => is_meadow(at + side)))
+    .filter(at => is_on_meadow(at) and not sides.all(side => is_on_meadow(at + side)))
 }
 
 // The gap ends at a plot's side, which is half a pace short of its middle.
 fn Garden.is_by_meadow(self) -> Bool {
-  is_meadow(@at)
+  is_on_meadow(@at)
     or meadow_edge.any(
       plot => ((plot - @at).abs() - 0.5).max(Vec2.zero()).length() <= @radius + F32(widest_gap)
     )

@@ -62,7 +62,7 @@ pub fn best_patch(ground: Pasture, outlook: Outlook) -> Vec2? {
       at = vec2(F32(x), F32(y))
       amount = edible_around(ground, at, bearable, outlook.ice_row)
       if amount == 0 { continue }
-      is_sweet = not is_starving and terrain.richness(terrain.spot_under(at)) == 0
+      is_sweet = not is_starving and not terrain.is_on_meadow(at)
       crowding = outlook.others.count(other => (other - at).length() < 13)
       effort = (short_walk + (at - outlook.center).length()) * F32(1 + 2 * crowding)
       worth = F32(if is_sweet { amount * garden_relish } else { amount }) / effort

@@ -33,7 +33,8 @@ pub fn wash(edit ground: Pasture, ice_row: F32, second: Int, edit rng: Rng) {
   }
 }
 
-// Soil has only left plots that can't be grazed, and has only arrived on old meadow that can.
+// Soil has only left plots that can't be grazed, and has only arrived on old meadow that can. The
+// claims spell out what the meadow is, so that they don't share a slip in `terrain.is_meadow`.
 spec fn is_washed_to_meadow(was: Ledger, now: Ledger, ice_row: F32) -> Bool {
   every i in 0..plot_count {
     spot = Spot.from_index(i)
@@ -60,9 +61,8 @@ fn can_be_grazed(spot: Spot, ice_row: F32) -> Bool {
   false
 }
 
-const old_meadow = List
-  .filled_by(plot_count, index => Spot.from_index(index))
-  .filter(spot => terrain.richness(spot) > 0)
+const old_meadow =
+  List.filled_by(plot_count, index => Spot.from_index(index)).filter(terrain.is_meadow)
 
 // Any plot of the old meadow whose middle can be grazed. Herds overlook one that llamas can only
 // get a corner of, so soil would gather there for good.

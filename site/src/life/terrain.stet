@@ -106,3 +106,8 @@ pub fn richness(spot: Spot) -> u8 {
   depth = smoothstep(95, 108, at.y + toward_walls + ragged)
   u8((depth * depth * 255).to_int_clamped(0, 255))
 }
+
+// The old meadow is the plots that start with something, and all the rest are gravel.
+pub fn is_meadow(spot: Spot) -> Bool { richness(spot) > 0 }
+
+pub fn is_on_meadow(at: Vec2) -> Bool { is_meadow(spot_under(at)) }

@@ -59,7 +59,7 @@ fn Traces.can_sprout(self, at: Vec2, ground: Pasture) -> Bool {
 }
 
 fn suits_tree(at: Vec2, others: [Tree]) -> Bool {
-  terrain.richness(terrain.spot_under(at)) == 0
+  not terrain.is_on_meadow(at)
     and terrain.roughly_from_water(at) > 1
     and terrain.past_edge(at) < 0
     and at.y > 19

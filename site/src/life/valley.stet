@@ -23,11 +23,11 @@ const last_ice_row: F32 = 9
 const retreat_seconds: F32 = 1500
 
 const first_sites: [Vec2; herd_count] = [vec2(16, 84), vec2(46, 93), vec2(86, 86)]
-const first_herd_size = 7
+const first_llamas = herd_count * 7
 
 // A cria is born for every so many rings on the gravel, until there are this many llamas.
 const rings_per_cria = 2
-const seconds_between_births = 180
+const ticks_between_births = 180 * ticks_per_second
 const most_llamas = 33
 
 // The viewer first sees a valley when it has run for this long.
@@ -91,7 +91,7 @@ pub fn Valley.new(seed: Int) -> Valley {
 
   // The meadow is fully grown before the llamas come.
   for _ in 0..50 { valley.pasture.pass_second(edit valley.rng) }
-  for k in 0..herd_count * first_herd_size {
+  for k in 0..first_llamas {
     valley.add_llama(k % herd_count, first_sites[k % herd_count], 1)
   }
 
@@ -120,6 +120,12 @@ fn Valley.add_llama(edit self, herd: HerdId, near: Vec2, growth: F32) {
 }
 
 pub fn Valley.seconds(self) -> F32 { seconds_at(@ticks) }
+
+// The same at a moment between the last tick and the next. The picture and taps on it both go by
+// this.
+pub fn Valley.time_at(self, between_ticks: F32) -> F32 {
+  @seconds() + between_ticks / F32(ticks_per_second)
+}
 
 fn seconds_at(ticks: Int) -> F32 { F32(ticks) / F32(ticks_per_second) }
 
@@ -235,7 +241,7 @@ fn Valley.pass_second(edit self) {
     @herds[id].pass_second(outlook, @pasture, @licks, edit @rng)
   }
 
-  if @ticks % (seconds_between_births * ticks_per_second) == 0 { @maybe_give_birth() }
+  if @ticks % ticks_between_births == 0 { @maybe_give_birth() }
 }
 
 // The valley starts with 21 llamas. Every third minute, it gains one if it has two rings to spare.
@@ -243,11 +249,14 @@ spec fn crias_due(llamas: Int, ticks: Int, rings: Int) -> Int {
   if ticks % 1800 == 0 and llamas < 33 and (llamas - 21) + 1 <= rings / 2 { 1 } else { 0 }
 }
 
+fn Valley.crias_born(self) -> Int { @llamas.size - first_llamas }
+
+fn Valley.crias_earned(self) -> Int { @chain.rings / rings_per_cria }
+
 // The herds take turns. A cria's belly starts empty, so it adds nothing to the ledger.
 fn Valley.maybe_give_birth(edit self) {
-  born = @llamas.size - herd_count * first_herd_size
-  if @llamas.size == most_llamas or born >= @chain.rings / rings_per_cria { return }
-  mother = @llamas[born]
+  if @llamas.size == most_llamas or @crias_born() >= @crias_earned() { return }
+  mother = @llamas[@crias_born()]
   @add_llama(mother.herd, mother.at, 0)
 }
 
@@ -282,7 +291,7 @@ fn Valley.has_sound_ground(self) -> Bool {
     spot = Spot.from_index(index)
     if plot.plants > nutrients.lush or (plot.dung > 0 and not spots.has(spot)) { return false }
     is_by_pile = spots.any(pile => max((pile.x - spot.x).abs(), (pile.y - spot.y).abs()) <= 10)
-    if not is_by_pile and terrain.richness(spot) == 0 { return false }
+    if not is_by_pile and not terrain.is_meadow(spot) { return false }
   }
 
   true
@@ -295,7 +304,5 @@ fn Valley.has_sound_win(self) -> Bool {
 }
 
 fn Valley.has_sound_births(self) -> Bool {
-  born = @llamas.size - herd_count * first_herd_size
-  0 <= born <= @chain.rings / rings_per_cria
-    and born <= @ticks / (seconds_between_births * ticks_per_second)
+  0 <= @crias_born() <= min(@crias_earned(), @ticks / ticks_between_births)
 }

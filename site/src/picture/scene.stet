@@ -3,7 +3,7 @@ import browser
 import gpu
 import graphics { Frame, Grid, RenderPass }
 import shading { Camera2d, black }
-import ../life/valley { Valley, ticks_per_second }
+import ../life/valley { Valley }
 import ../rules/grid
 import ./cover { Cover }
 import ./dung { Heap }
@@ -33,7 +33,7 @@ pub fn Scene.draw(
   if @surveyed_tick != valley.ticks { @survey(valley) }
 
   frame = Frame.new(canvas)
-  time = valley.seconds() + between_ticks / F32(ticks_per_second)
+  time = valley.time_at(between_ticks)
   setting = Setting.new(time, camera.size.y / F32(frame.height), valley.ice_row())
   heaps = gpu.Buffer.of(dung.heaps(valley))
   frame.render_to_screen(black, (edit pass) => {
