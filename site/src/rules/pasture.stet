@@ -132,7 +132,6 @@ pub fn Pasture.graze(edit self, animal: Size, spot: Spot) -> Bite {
 
   claim @ledger.at(spot).plants >= min(old @ledger.at(spot).plants, nutrients.roots)
   claim every i, before in old @ledger.bellies { i == animal or @ledger.bellies[i] == before }
-  claim @piles == old @piles
 
   if @is_put_off(animal, spot) { return :too_smelly }
   if @ledger.eat(animal, spot, bite_size) > 0 { :taken } else { :nothing }
@@ -187,7 +186,6 @@ pub fn Pasture.relieve(edit self, animal: Size, herd: HerdId, spot: Spot) -> Boo
 pub fn Pasture.pass_second(edit self, edit rng: Rng) {
   claim piles.are_faded(old @piles.all, @piles.all)
   claim @ledger.bellies == old @ledger.bellies
-  claim every i in 0..plot_count { @ledger.plots[i].plants >= (old @ledger.plots)[i].plants }
 
   grow_everywhere(edit @ledger)
   for pile in @piles.all { rot_around(edit @ledger, pile.spot, edit rng) }

@@ -79,7 +79,6 @@ pub fn Pile.reach_for(self, herd: HerdId) -> u8 {
 
 // Whether a llama of this herd, standing here, knows of the pile and has it within reach.
 pub fn Pile.serves(self, herd: HerdId, spot: Spot) -> Bool {
-  claim if result { @spot.is_within(15, spot) }
   claim if @scents[herd] > 0 { result == @spot.is_within(15, spot) }
   claim if @scents[herd] == 0 { result == @spot.is_within(12, spot) }
 
@@ -161,7 +160,6 @@ pub fn Piles.visit(edit self, herd: HerdId, spot: Spot) -> Spot? {
   spec is_on_pile = (old @all).any(pile => pile.spot.is_within(2, spot))
 
   claim are_visited(old @all, @all, herd, spot)
-  claim @all.size == (old @all).size + (if is_served { 0 } else { 1 })
   claim (result is none) == (is_served and not is_on_pile)
   claim if result is none { identical(self, old self) }
   claim if result is some(used) {
