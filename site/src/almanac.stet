@@ -1,9 +1,9 @@
 // The panel in the corner, which says how the chain is getting on and where the nutrients are.
 import widgets/toasts
 import ./life/chain { Chain, widest_gap }
+import ./life/herd { herd_name }
 import ./rules/nutrients { supply }
 import ./session
-import ./toolbar { herd_name }
 
 live totals = session.world.pasture.ledger.totals()
 live is_won = session.world.is_won()

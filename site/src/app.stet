@@ -11,9 +11,9 @@ import ./presses
 import ./rules/pasture { Pasture }
 import ./session
 import ./shelf { Contents, Hold }
+import ./shelf_dialog { ShelfDialog }
 import ./stage { Stage }
 import ./toolbar { Toolbar }
-import ./valleys { Shelf }
 
 // Only a llama eats or leaves dung, so what's claimed of llamas covers every bite and dropping.
 claim never uses Pasture.graze except [Llama.tick]
@@ -49,7 +49,7 @@ view Page() {
         </div>
       }
       <Toolbar/>
-      if session.shows_shelf { <Shelf/> }
+      if session.shows_shelf { <ShelfDialog/> }
     }
     <dialog.ConfirmDialog/>
     <toasts.ToastList/>

@@ -1,10 +1,10 @@
 // The card for the llama that was tapped, which shows the rules at work in one animal.
 import icons { Icon }
+import ./life/herd { herd_name }
 import ./life/llama { Activity }
 import ./life/terrain
 import ./rules/pasture { tolerance }
 import ./session
-import ./toolbar { herd_name }
 
 // A llama has its head down for a moment before it finds that the grass is too smelly to bite.
 table describe(activity: Activity, is_put_off: Bool) -> Str {

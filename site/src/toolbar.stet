@@ -2,16 +2,10 @@
 import icons { Icon }
 import widgets/shortcuts { Command }
 import ./help { Help }
-import ./life/herd { Plan }
+import ./life/herd { Plan, herd_name }
 import ./life/salt
 import ./rules/piles { HerdId, herd_count }
 import ./session
-
-pub table herd_name(herd: HerdId) -> Literal {
-  0    => "red"
-  1    => "gold"
-  else => "blue"
-}
 
 table describe(plan: Plan) -> Str {
   :grazing => "grazing"

@@ -23,6 +23,13 @@ const longest_rest = 70
 // A herd that has been led somewhere stays for at least this many seconds, however hungry it is.
 const shortest_stay = 20
 
+// A herd is named for the color of its blankets.
+pub table herd_name(herd: HerdId) -> Literal {
+  0    => "red"
+  1    => "gold"
+  else => "blue"
+}
+
 // A herd is `led` while it's on its way to where the viewer sent it, and then `staying` there.
 pub type Plan = grazing | resting | salting | led | staying
 

@@ -117,7 +117,7 @@ fn line_of(contents: Contents) -> Text {
   describe(kept.snapshot.number, kept.snapshot.valley)
 }
 
-pub view Shelf() {
+pub view ShelfDialog() {
   live other_tabs = storage.watch(shelf.key_prefix, on.outside_change: read_places())
 
   task start_afresh {
