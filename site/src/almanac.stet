@@ -5,8 +5,8 @@ import ./life/herd { herd_name }
 import ./rules/nutrients { supply }
 import ./session
 
-live totals = session.world.pasture.ledger.totals()
-live is_won = session.world.is_won()
+live totals = session.snapshot.valley.pasture.ledger.totals()
+live is_won = session.snapshot.valley.is_won()
 
 fn progress(reached: Chain, has_won: Bool) -> Text {
   made = "{reached.rings.with_noun("ring", "rings")} on the gravel"
@@ -30,10 +30,10 @@ fn progress(reached: Chain, has_won: Bool) -> Text {
 }
 
 task announce_birth {
-  restart on session.newborn
+  restart on session.play.newborn
 
-  id = session.newborn else return
-  cria = session.world.llamas[id]
+  id = session.play.newborn else return
+  cria = session.snapshot.valley.llamas[id]
   toasts.show(
     "The new grass has brought a cria. {cria.name()} is born to the {herd_name(cria.herd)} herd."
   )
@@ -41,7 +41,7 @@ task announce_birth {
 
 // A win is never taken back, so this runs once for each valley.
 task celebrate {
-  run while session.has_just_won
+  run while session.play.has_just_won
 
   toasts.show(
     "The gardens have reached the ice! There's a whole valley left to green.",
@@ -69,7 +69,7 @@ fn amount_in(store: Store) -> Int {
 pub view Almanac() {
   <header class="almanac panel">
     <h1>"Gardens the Llamas Leave"</h1>
-    <p class="progress">{progress(session.world.chain, @is_won)}</p>
+    <p class="progress">{progress(session.snapshot.valley.chain, @is_won)}</p>
     <div class="shares">
       for store in Store.all {
         <span

@@ -40,7 +40,7 @@ view Page() {
     } else {
       <div class="corner">
         <Almanac/>
-        if session.watched is some(id) { <Portrait id={id}/> }
+        if session.play.watched is some(id) { <Portrait id={id}/> }
       </div>
       if session.is_elsewhere {
         <div class="notice panel elsewhere" role="alert">
@@ -49,7 +49,7 @@ view Page() {
         </div>
       }
       <Toolbar/>
-      if session.shows_shelf { <ShelfDialog/> }
+      if shelf_dialog.is_showing { <ShelfDialog/> }
     }
     <dialog.ConfirmDialog/>
     <toasts.ToastList/>

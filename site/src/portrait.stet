@@ -25,9 +25,9 @@ table describe(activity: Activity, is_put_off: Bool) -> Str {
 }
 
 pub view Portrait(id: Size) {
-  live animal = session.world.llamas[id]
-  live hunger = session.world.pasture.hunger(id)
-  live smell = session.world.pasture.piles.smell_at(terrain.spot_under(@animal.at))
+  live animal = session.snapshot.valley.llamas[id]
+  live hunger = session.snapshot.valley.pasture.hunger(id)
+  live smell = session.snapshot.valley.pasture.piles.smell_at(terrain.spot_under(@animal.at))
 
   <section class="portrait panel {herd_name(@animal.herd)}" aria-label="The llama that you tapped">
     <h2>

@@ -7,7 +7,7 @@ import ./keeping {
 import ./life/samples { about_to_win }
 import ./life/valley { Valley, are_alike }
 import ./looking { cheers, open_valley, picture, tap_ground, visit }
-import ./snapshot { busy_snapshot }
+import ./snapshot { Snapshot, busy_snapshot }
 
 with test_tabs
 

@@ -23,6 +23,21 @@ fn parse_number(typed: Str) -> Number? { Number.of(try typed.trim().to_int()) }
 
 // ## What can be done
 
+// Time stands still while it shows. It shows from the start if the last valley can't be read.
+pub var is_showing = session.is_stand_in
+
+pub fn show() {
+  session.keep()
+  @is_showing = true
+}
+
+fn hide() { @is_showing = false }
+
+fn switch_to(take loan: Loan) {
+  session.open(loan)
+  hide()
+}
+
 // This is as it was last read, and what's done to a place starts by reading that again.
 var places = List<Contents>()
 
@@ -57,13 +72,13 @@ action open(take listed: Contents) {
 
   if not await may_leave() { return }
   loan = listed.again()?.borrow() else return complain(listed.place, changed_meanwhile)
-  session.open(loan)
+  switch_to(loan)
 }
 
 fn put(place: Place, take newcomer: Snapshot) {
   if not await may_leave() { return }
   if not Contents.of(place).is_empty() { return complain(place, changed_meanwhile) }
-  session.open(Loan.of_new(place, newcomer))
+  switch_to(Loan.of_new(place, newcomer))
 }
 
 action begin(place: Place, typed: Text) {
@@ -125,7 +140,7 @@ pub view ShelfDialog() {
     read_places()
   }
 
-  <dialog.Dialog class="shelf" aria-label="Valleys" on.close={session.hide_shelf()}>
+  <dialog.Dialog class="shelf" aria-label="Valleys" on.close={hide()}>
     <h2 tabindex="-1" autofocus>"Valleys"</h2>
     if session.place is none { <div class="place current placeless"><OpenValley/></div> }
     <ol>
@@ -145,12 +160,12 @@ pub view ShelfDialog() {
         </li>
       }
     </ol>
-    <button class="primary" on.click={session.hide_shelf()}>"Back to the valley"</button>
+    <button class="primary" on.click={hide()}>"Back to the valley"</button>
   </dialog.Dialog>
 }
 
 view OpenValley() {
-  <p class="line">{describe(session.number, session.world)}</p>
+  <p class="line">{describe(session.snapshot.number, session.snapshot.valley)}</p>
   <small>
     match session.standing {
       :placeless => "It's open, but it isn't on the shelf."
@@ -159,8 +174,8 @@ view OpenValley() {
     }
   </small>
   <div class="row">
-    if session.place is not none { <button on.click={session.hide_shelf()}>"Open"</button> }
-    <button on.click={save_file(session.snapshot())}>"Save to a file"</button>
+    if session.place is not none { <button on.click={hide()}>"Open"</button> }
+    <button on.click={save_file(session.snapshot)}>"Save to a file"</button>
   </div>
 }
 

@@ -7,6 +7,8 @@ import ./lookout { Lookout }
 import ./picture/scene { Scene }
 import ./presses
 import ./session
+import ./shelf_dialog
+import ./viewer
 
 // A hidden tab gets no frames, so the time that one frame can cover is limited.
 const longest_frame_ms = 250.0
@@ -40,23 +42,24 @@ task play {
   var picture = Scene(), last_frame = await Window.next_frame()
   loop {
     now = await Window.next_frame()
-    session.advance(min(now - last_frame, longest_frame_ms) / 1000.0)
+    seconds = min(now - last_frame, longest_frame_ms) / 1000.0
+    if not shelf_dialog.is_showing { session.advance(seconds, viewer.speed()) }
     last_frame = now
     graphics.resize_to_display(canvas, most_pixels: most_pixels)
     @lookout.resize(F32(canvas.client_width), F32(canvas.client_height))
     picture.draw(
       canvas,
-      session.world,
-      F32(session.between_ticks),
+      session.snapshot.valley,
+      F32(session.snapshot.between_ticks),
       @lookout.camera(),
-      session.attention(),
+      viewer.attention(),
     )
   }
 }
 
 fn move(event: PointerEvent) {
   if @pointers.move(event) is some(motion) { @lookout.follow(motion) }
-  session.hover(if event.touch { none } else { @lookout.point_under(event.x, event.y) })
+  viewer.hover(if event.touch { none } else { @lookout.point_under(event.x, event.y) })
 }
 
 fn move_by_key(event: KeyEvent) {
@@ -64,14 +67,14 @@ fn move_by_key(event: KeyEvent) {
   motion = gestures.key(event, F64(canvas.client_width), F64(canvas.client_height)) else return
   event.prevent_default()
   @lookout.steer(motion)
-  session.hover(@lookout.aim())
+  viewer.hover(@lookout.aim())
 }
 
 // A key that's held down would put a lick down and pick it up over and over.
 fn tap_by_key(event: KeyEvent) {
   if event.repeat { return }
-  session.tap(@lookout.aim())
-  session.hover(@lookout.aim())
+  viewer.tap(@lookout.aim())
+  viewer.hover(@lookout.aim())
 }
 
 pub view Stage() {
@@ -84,11 +87,11 @@ pub view Stage() {
       if event.button == 0 and presses.admit_to_valley(event) { @pointers.press(event) }
     }
     on.pointermove={move(event)}
-    on.pointerleave={session.hover(none)}
-    on.pointerup={if @pointers.lift(event) { session.tap(@lookout.point_under(event.x, event.y)) }}
+    on.pointerleave={viewer.hover(none)}
+    on.pointerup={if @pointers.lift(event) { viewer.tap(@lookout.point_under(event.x, event.y)) }}
     on.pointercancel={@pointers.cancel(event)}
     on.wheel.prevent={@lookout.follow(gestures.wheel(event, always_zooms: true))}
     on.keydown={if event.key == "Enter" { tap_by_key(event) } else { move_by_key(event) }}
-    on.blur={session.hover(none)}
+    on.blur={viewer.hover(none)}
   ></canvas>
 }

@@ -6,6 +6,8 @@ import ./life/herd { Plan, herd_name }
 import ./life/salt
 import ./rules/piles { HerdId, herd_count }
 import ./session
+import ./shelf_dialog
+import ./viewer
 
 table describe(plan: Plan) -> Str {
   :grazing => "grazing"
@@ -34,27 +36,27 @@ var is_helping = false
 pub fn obey(order: Order) {
   match order {
     :take_salt => session.take_in_hand(none)
-    :take_herd(id) => session.take_in_hand(if session.herd_in_hand == id { none } else { id })
+    :take_herd(id) => session.take_in_hand(if session.play.herd_in_hand == id { none } else { id })
     :pause => session.toggle_pause()
-    :speed => session.toggle_speed()
-    :smell => session.toggle_smell()
-    :shelf => session.show_shelf()
+    :speed => viewer.toggle_speed()
+    :smell => viewer.toggle_smell()
+    :shelf => shelf_dialog.show()
     :help => @is_helping = not @is_helping
   }
 }
 
 fn hint() -> Text {
-  if session.herd_in_hand is some(id) {
+  if session.play.herd_in_hand is some(id) {
     return "Tap the ground to lead the {herd_name(id)} herd there. Full bellies make the best gardens."
   }
 
-  if session.shows_smell {
+  if viewer.shows_smell {
     "No llama will graze in the orange, and only a hungry one will in the yellow."
-  } else if session.world.has_unnoticed_lick() {
+  } else if session.snapshot.valley.has_unnoticed_lick() {
     "A lick is too far from the herds to draw them. Try leading a fed herd to it."
-  } else if not session.world.chain.cut_off.is_empty() {
+  } else if not session.snapshot.valley.chain.cut_off.is_empty() {
     "A garden circled in purple is cut off. Keep feeding it, or grow another in the gap below it."
-  } else if not session.has_put_down_salt {
+  } else if not viewer.has_put_down_salt {
     "Tap the gravel to put down a salt lick, or tap a llama to lead its herd."
   } else {
     "A herd comes to salt once it has eaten. Tap a lick to pick it up."
@@ -68,21 +70,16 @@ pub view Toolbar() {
       <button
         class="tool salt"
         aria-label="Salt lick"
-        aria-pressed={session.herd_in_hand is none}
+        aria-pressed={session.play.herd_in_hand is none}
         on.click={obey(:take_salt)}
       >
         <b>"Salt"<span class="wide-only">" lick"</span></b>
-        <small>"{session.world.licks.all.size} of {salt.most_licks} out"</small>
+        <small>"{session.snapshot.valley.licks.all.size} of {salt.most_licks} out"</small>
       </button>
       for id in 0..herd_count { <HerdButton id={id}/> }
-      <Switch label="Pause" icon={icons.pause} is_on={session.is_paused} order={:pause}/>
-      <Switch
-        label="Fast forward"
-        icon={icons.fast_forward}
-        is_on={session.is_fast}
-        order={:speed}
-      />
-      <Switch label="Show the smell" icon={icons.wind} is_on={session.shows_smell} order={:smell}/>
+      <Switch label="Pause" icon={icons.pause} is_on={session.snapshot.is_paused} order={:pause}/>
+      <Switch label="Fast forward" icon={icons.fast_forward} is_on={viewer.is_fast} order={:speed}/>
+      <Switch label="Show the smell" icon={icons.wind} is_on={viewer.shows_smell} order={:smell}/>
       <button class="ghost valleys" aria-haspopup="dialog" on.click={obey(:shelf)}>
         "Valleys"
       </button>
@@ -110,16 +107,16 @@ view Switch(label: Str, icon: icons.Drawing, is_on: Bool, order: Order) {
 }
 
 view HerdButton(id: HerdId) {
-  live fullness = 100 - session.world.outlook(id).hunger
+  live fullness = 100 - session.snapshot.valley.outlook(id).hunger
 
   <button
     class="tool {herd_name(id)}"
     aria-label="Lead the {herd_name(id)} herd"
-    aria-pressed={session.herd_in_hand == id}
+    aria-pressed={session.play.herd_in_hand == id}
     on.click={obey(:take_herd(id))}
   >
     <b>{herd_name(id)}<span class="wide-only">" herd"</span></b>
-    <small>{describe(session.world.herds[id].plan)}</small>
+    <small>{describe(session.snapshot.valley.herds[id].plan)}</small>
     <span class="belly" title="How full their bellies are">
       <span style.width="{@fullness}%"></span>
     </span>
