@@ -15,15 +15,7 @@ canvas { position: fixed; inset: 0; width: 100%; height: 100%; touch-action: non
 .elsewhere { display: grid; justify-items: center; gap: 0.6rem; width: max-content; }
 .elsewhere p { margin: 0; }
 
-/* Toasts go beside the almanac, or below it where that fills the window's width. */
-.toasts { --toasts-inset: 3rem 0.6rem auto auto; max-width: calc(100vw - 19.2rem); --below-corner: 14rem; }
-
-@supports (anchor-name: --corner) {
-  .toasts { --below-corner: calc(anchor(--corner bottom, 2.6rem) + 0.4rem); }
-}
-
 /* The almanac */
-.corner { position: fixed; top: 0.6rem; left: 0.6rem; display: grid; gap: 0.4rem; width: 17.5rem; anchor-name: --corner; }
 .almanac { display: grid; gap: 0.35rem; padding: 0.7rem 0.85rem; }
 .almanac h1 { margin: 0; font-size: 1.2rem; font-weight: 400; }
 .almanac p { margin: 0; font-size: 0.85rem; line-height: 1.35; }
@@ -77,7 +69,7 @@ canvas { position: fixed; inset: 0; width: 100%; height: 100%; touch-action: non
 .gold { --yarn: #f7c13a; }
 .blue { --yarn: #6cb0ff; }
 
-.tool { display: grid; align-content: start; justify-content: stretch; gap: 0; width: 6.6rem; height: 2.9rem; padding: 0.25rem 0.55rem; line-height: 1.2; text-align: left; border: 1px solid transparent; background: none; box-shadow: none; }
+.tool { display: grid; align-content: start; justify-content: stretch; gap: 0; width: var(--tool-width); height: 2.9rem; padding: 0.25rem var(--tool-padding); line-height: 1.2; text-align: left; border: 1px solid transparent; background: none; box-shadow: none; }
 .tool:hover { background: rgb(255 255 255 / 0.08); }
 .tool[aria-pressed=true] { border-color: var(--yarn); background: rgb(255 255 255 / 0.12); }
 .tool b { color: var(--yarn); }
@@ -86,52 +78,93 @@ canvas { position: fixed; inset: 0; width: 100%; height: 100%; touch-action: non
 .belly { height: 3px; margin-top: 2px; border-radius: 2px; background: rgb(255 255 255 / 0.18); }
 .belly > span { display: block; height: 100%; border-radius: 2px; background: var(--yarn); }
 
-@media (min-width: 70rem) {
+/* Where the panels go
+
+   These measures are a roomy window's, where toasts go beside the almanac. A narrow window and a
+   sideways one change some of them below, and no window is both.
+
+   40rem wide and 30rem tall are the 640 and 480 pixels at which src/lookout.stet adds meadow for
+   the controls to cover, so change the two files together. */
+main {
+  --edge: 0.6rem; /* between a panel and the window's edge */
+  --gutter: 0.5rem; /* between the almanac and what's beside it */
+  --almanac-width: 17.5rem;
+  --beside-almanac: calc(100vw - var(--almanac-width) - 2 * var(--edge) - var(--gutter));
+  --toasts-top: 3rem;
+  --toasts-width: var(--beside-almanac);
+  --tool-width: 6.6rem;
+  --tool-padding: 0.55rem;
+}
+
+.corner { position: fixed; top: var(--edge); left: var(--edge); display: grid; gap: 0.4rem; width: var(--almanac-width); anchor-name: --corner; }
+.toasts { --toasts-inset: var(--toasts-top) var(--edge) auto auto; max-width: var(--toasts-width); }
+
+/* The widest windows have room for the hint at the top. */
+@media (width >= 70rem) {
   .hint { position: fixed; top: 0.7rem; left: 50%; translate: -50%; font-size: 0.95rem; }
 }
 
-@media (max-width: 42rem) {
-  .tool { width: 6rem; }
+/* In one that's only just roomy, the tools give a little, so that the toolbar keeps to one row. */
+@media (40rem < width <= 42rem) and (height > 30rem) {
+  main { --tool-width: 6rem; }
 }
 
-@media (max-width: 40rem) {
-  .corner { right: 0.6rem; width: auto; }
-  .toasts { --toasts-inset: var(--below-corner) 0.6rem auto auto; max-width: calc(100vw - 1.2rem); }
-  .tool { width: calc(25% - 0.2rem); padding-inline: 0.4rem; }
+/* Narrow: the almanac fills the width, with toasts below it, and the four tools fill a row. */
+@media (width <= 40rem) and ((height > 30rem) or (orientation: portrait)) {
+  main {
+    --almanac-width: auto;
+    --toasts-top: 14rem; /* for a browser that can't tell where the almanac and the card end */
+    --toasts-width: calc(100vw - 2 * var(--edge));
+    --tool-width: calc(25% - 0.2rem);
+    --tool-padding: 0.4rem;
+  }
+
+  @supports (anchor-name: --corner) {
+    main { --toasts-top: calc(anchor(--corner bottom, 2.6rem) + 0.4rem); }
+  }
+
+  .corner { right: var(--edge); }
 }
 
-/* A phone that's held sideways has the herds just above the toolbar. So that keeps to one row, and
-   the other panels keep to the top: the almanac on the left, and a card and toasts on the right. */
-@media (max-height: 30rem) and (orientation: landscape) {
-  main { --right-width: min(17.5rem, 100vw - 18.7rem); --below-card: 0.4rem; }
-  main:has(.portrait) { --below-card: 6.6rem; }
+/* Sideways: a phone that's held this way has the herds just above the toolbar. So that keeps to one
+   row, and the other panels keep to the top: the almanac on the left, and on the right a card and
+   then toasts. */
+@media (height <= 30rem) and (orientation: landscape) {
+  main {
+    --edge: 0.4rem;
+    --gutter: 0.4rem;
+    --card-width: min(var(--almanac-width), var(--beside-almanac));
+    --card-height: 5.8rem; /* what its padding and text come to, rounded up */
+    --below-card: var(--edge);
+    --toasts-top: calc(var(--below-card) + var(--room-for-hint, 0rem));
+  }
 
-  .corner { inset: 0.4rem auto auto 0.4rem; width: 17.5rem; }
+  main:has(.portrait) { --below-card: calc(var(--card-height) + 2 * var(--edge)); }
+
   .almanac { gap: 0.125rem; padding: 0.3rem 0.7rem; }
   .almanac h1 { font-size: 1rem; line-height: 1.2; }
   .almanac p { font-size: 0.8rem; line-height: 1.25; }
   .shares { margin-top: 0; }
-  .portrait { position: fixed; top: 0.4rem; right: 0.4rem; width: var(--right-width); padding: 0.4rem 0.7rem; }
-  .toasts { --toasts-inset: var(--below-card) 0.4rem auto auto; max-width: calc(100vw - 18.7rem); }
+  .portrait { position: fixed; top: var(--edge); right: var(--edge); width: var(--card-width); padding: 0.4rem 0.7rem; }
   .toast { padding-block: 0.3rem; font-size: 0.8rem; }
-
   .toolbar { gap: 0.125rem; }
-  .tool { flex: 1 1 4rem; width: 6.6rem; }
-}
+  .tool { flex: 1 1 4rem; }
 
-/* The picture is too small here to leave meadow for the hint, so that goes above the toasts. */
-@media (width < 50rem) and (max-height: 30rem) and (orientation: landscape) {
-  .hint { position: fixed; top: var(--below-card); right: 0.4rem; width: var(--right-width); padding-block: 0.2rem; font-size: 0.8rem; line-height: 1.25; }
-  .toasts { --toasts-inset: calc(var(--below-card) + 3.2rem) 0.4rem auto auto; }
-}
+  /* The picture is too small here to leave meadow for the hint, so that goes above the toasts. */
+  @media (width < 50rem) {
+    main { --room-for-hint: 3.2rem; }
+    .hint { position: fixed; top: var(--below-card); right: var(--edge); width: var(--card-width); padding-block: 0.2rem; font-size: 0.8rem; line-height: 1.25; }
+  }
 
-@media (max-width: 40rem) and (max-height: 30rem) and (orientation: landscape) {
-  .controls { inset-inline: 0.25rem; }
-  .tool { padding-inline: 0.25rem; }
-  .tool small { font-size: 0.68rem; }
-}
+  /* On the smallest phones, the toolbar needs every pixel. */
+  @media (width <= 40rem) {
+    main { --tool-padding: 0.25rem; }
+    .controls { inset-inline: 0.25rem; }
+    .tool small { font-size: 0.68rem; }
+  }
 
-/* In the flattest windows the herds are high up, so the almanac does without its title. */
-@media (max-height: 30rem) and (min-aspect-ratio: 5/2) {
-  .almanac h1 { position: absolute; opacity: 0; }
+  /* In the flattest windows the herds are high up, so the almanac does without its title. */
+  @media (min-aspect-ratio: 5/2) {
+    .almanac h1 { position: absolute; opacity: 0; }
+  }
 }

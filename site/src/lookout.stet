@@ -12,7 +12,8 @@ const floor_width: F32 = 170
 const least_width: F32 = 80
 
 // The controls take up more of a narrow or a short window, so there's this much more meadow for
-// them to cover.
+// them to cover. These sizes are the 40rem and 30rem at which ../style.css rearranges the panels,
+// so change the two files together.
 const narrow_window: F32 = 640
 const short_window: F32 = 480
 const extra_foreground: F32 = 18
