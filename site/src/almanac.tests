@@ -1,8 +1,8 @@
 import shading { vec2 }
-import test_tabs { BrowserTab, css, wait }
+import test_tabs { BrowserTab, becomes_true, css, wait }
 import ./life/samples { grow_garden, one_pace_short, top_pile }
 import ./life/valley { Valley, stand_still }
-import ./looking { cheers, open_valley, tap_ground }
+import ./looking { cheers, open_valley, tap_ground, visit }
 import ./rules/grid
 
 with test_tabs
@@ -78,6 +78,22 @@ test "a birth is announced" {
   expect tab.count(css(".toast")) == 0
   wait(11s)
   expect tab.has_text(css(".toast"), "Ch'iti is born to the red herd.")
+}
+
+test "the README's first ring comes as it says, early or late in the first half minute" {
+  set_time_limit(10m)
+  (delay, place) = each((1s, vec2(36, 45)), (15s, vec2(28, 50)), (30s, vec2(40, 40)))
+  tab = visit()
+  wait(delay)
+  expect tab.texts(css(".progress"))
+    == ["2 rings on the gravel. The chain is 54 paces from the ice."]
+  tab.click("Lead the blue herd")
+  tap_ground(tab, place)
+  expect tab.has_text(css(".tool.blue"), "on its way")
+  expect becomes_true(
+    1m,
+    () => tab.has_text(css(".progress"), "3 rings on the gravel, with 1 not yet linked."),
+  )
 }
 
 fn paces_shown(tab: BrowserTab) -> Int? {
