@@ -38,7 +38,7 @@ All three are proved, and they cover every bite and every dropping.
    the ice."
 2. Within the first half minute, while the blue herd is well fed, press its button in the toolbar at
    the bottom. A dashed circle appears around each pile, to show that pile's reach.
-3. Tap the bare gravel about halfway up the valley, to the left of the stream and outside every
+3. Tap the bare gravel about halfway up the valley, well to the left of the stream and outside every
    circle. A blue flag, the herd's **pennant**, goes up there, and its button says "on its way".
 4. Wait for up to a minute. The herd walks there and starts a pile at the pennant, and grass comes up
    around it. The almanac then says "3 rings on the gravel, with 1 not yet linked."
