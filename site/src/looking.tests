@@ -1,5 +1,5 @@
 // Helpers for the tests that open the page, look at it and tap it. They work in any window.
-import shading { Vec2, vec2 }
+import shading { Camera2d, Vec2, vec2 }
 import test_tabs { BoundingBox, BrowserTab, TestColor, css, open_blank_tab, wait }
 import ./life/llama { Llama }
 import ./lookout { Lookout }
@@ -61,7 +61,16 @@ fn window_of(tab: BrowserTab) -> WindowSize {
 pub fn pixel_of(point: Vec2, window: WindowSize) -> Vec2 {
   var twin = Lookout()
   twin.resize(F32(window.0), F32(window.1))
-  (point - twin.camera().top_left) / twin.camera().size * vec2(F32(window.0), F32(window.1))
+  Camera2d { top_left, size } = twin.camera()
+  vec2(
+    pixel_along(point.x, top_left.x, size.x, window.0),
+    pixel_along(point.y, top_left.y, size.y, window.1),
+  )
+}
+
+// This only rounds once. A tap that's off in its last digit sends a long game on another course.
+fn pixel_along(at: F32, start: F32, length: F32, pixels: Int) -> F32 {
+  F32((F64(at) - F64(start)) / F64(length) * F64(pixels))
 }
 
 pub fn pixel_of_ground(ground: Vec2, window: WindowSize) -> Vec2 {
